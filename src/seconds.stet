@@ -62,3 +62,10 @@ pub fn Seconds.excess_over(self, limit: Seconds) -> Seconds? {
 
   if @compare(limit) > 0 { @since(limit) } else { none }
 }
+
+pub proof fn order_is_transitive(a: Seconds, b: Seconds, c: Seconds) {
+  require not is_before(b, a), not is_before(c, b)
+
+  claim not is_before(c, a)
+  claim if is_before(a, b) or is_before(b, c) { is_before(a, c) }
+}
