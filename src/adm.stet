@@ -1,0 +1,73 @@
+// The part of the Audio Definition Model (ITU-R BS.2076) that this program understands.
+import ./problem { Location, Problem }
+
+// In an ID's form, each x is a hexadecimal digit.
+pub table Kind | element: Str         | id_attribute: Str      | id_form: Str {
+  programme    | "audioProgramme"     | "audioProgrammeID"     | "APR_xxxx"
+  content      | "audioContent"       | "audioContentID"       | "ACO_xxxx"
+  object       | "audioObject"        | "audioObjectID"        | "AO_xxxx"
+  pack         | "audioPackFormat"    | "audioPackFormatID"    | "AP_xxxxxxxx"
+  channel      | "audioChannelFormat" | "audioChannelFormatID" | "AC_xxxxxxxx"
+  stream       | "audioStreamFormat"  | "audioStreamFormatID"  | "AS_xxxxxxxx"
+  track_format | "audioTrackFormat"   | "audioTrackFormatID"   | "AT_xxxxxxxx_xx"
+  track        | "audioTrackUID"      | "UID"                  | "ATU_xxxxxxxx"
+}
+
+// The kind that a child element of this name refers to, if the standard allows it in `owner`.
+pub table referenced_kind(owner: Kind, element: Str) -> Kind? {
+  :programme                            | "audioContentIDRef"             => :content
+  :content or :object                   | "audioObjectIDRef"              => :object
+  :object                               | "audioComplementaryObjectIDRef" => :object
+  :object                               | "audioTrackUIDRef"              => :track
+  :object or :pack or :stream or :track | "audioPackFormatIDRef"          => :pack
+  :pack or :stream or :track            | "audioChannelFormatIDRef"       => :channel
+  :stream or :track                     | "audioTrackFormatIDRef"         => :track_format
+  :track_format                         | "audioStreamFormatIDRef"        => :stream
+  _                                     | _                               => none
+}
+
+// What a reference has to match to find a definition.
+pub data Key { kind: Kind, id: Text }
+
+// A complementary object is an alternative to the one that names it, and isn't nested in it.
+pub data Reference { target: Key, at: Location, is_complement: Bool = false }
+
+pub data Definition {
+  key: Key,
+  name: Text,
+  at: Location,
+  references: List<Reference> = [],
+  silent_tracks: Int = 0,  // How often an object names ATU_00000000, which needs no definition.
+  problems: List<Problem> = [],  // What was wrong with the element itself, as it was read.
+}
+
+pub const silent_track_id = "ATU_00000000"
+
+// The digits of an ID are hexadecimal, so their case doesn't matter.
+pub fn canonical_id(written: Str) -> Text {
+  (prefix, some(digits)) = written.cut('_') else return written
+  "{prefix}_{digits.upper_ascii()}"
+}
+
+pub fn has_form(id: Str, form: Str) -> Bool {
+  if id.size != form.size { return false }
+  for at, wanted in form.bytes {
+    fits = if wanted == 'x' { id[at].to_digit(16) is not none } else { id[at] == wanted }
+    if not fits { return false }
+  }
+
+  true
+}
+
+// What the definition refers to of one kind, in order and with any repeats.
+pub fn Definition.targets(self, kind: Kind) -> List<Key> {
+  claim every key: Key {
+    result.has(key)
+      == (key.kind == kind
+        and any link in @references { link.target == key and not link.is_complement })
+  }
+
+  @references
+    .filter(link => link.target.kind == kind and not link.is_complement)
+    .map(link => link.target)
+}

@@ -1,0 +1,118 @@
+// Reads the definitions in an ADM file. Their references aren't followed here.
+import ./adm { Definition, Key, Kind, Reference }
+import ./encoding
+import ./problem { Location, Problem, Source }
+import ./xml
+
+// `problems` has those that belong to no definition.
+pub data Document { definitions: List<Definition> = [], problems: List<Problem> = [] }
+
+// Valid elements that are outside the core, and so are passed over without a warning.
+const other_top_elements: List<Text> = ["profileList", "tagList"]
+
+const other_references: List<Text> = [
+  "alternativeValueSetIDRef", "encodePackFormatIDRef", "decodePackFormatIDRef",
+  "inputPackFormatIDRef", "outputPackFormatIDRef",
+]
+
+fn looks_like_reference(element: Str) -> Bool {
+  element.ends_with("Ref") and element.starts_with("audio")
+    or element.lower_ascii().ends_with("idref")
+}
+
+fn read_child(edit reader: xml.Reader, tag: xml.Tag, edit owner: Definition) {
+  at = Location.of(owner.at.source, tag.at)
+  kind = adm.referenced_kind(owner.key.kind, tag.name) else {
+    if looks_like_reference(tag.name) and not other_references.any(name => name == tag.name) {
+      owner.problems.push(
+        at.error("{tag.name} isn't a reference that {owner.key.kind.element} can have")
+      )
+    }
+
+    return reader.skip()
+  }
+
+  target = Key { kind, id: adm.canonical_id(reader.text()) }
+  if kind is :track and target.id == adm.silent_track_id {
+    owner.silent_tracks += 1
+  } else {
+    is_complement = tag.name == "audioComplementaryObjectIDRef"
+    owner.references.push(Reference { target, at, is_complement })
+  }
+}
+
+// Starts a definition from its element's attributes.
+fn definition_of(tag: xml.Tag, key: Key, at: Location) -> Definition {
+  name_attribute = "{key.kind.element}Name"
+  name = tag.attribute(name_attribute)
+  var problems = List<Problem>()
+  if name is none and key.kind is not :track {
+    problems.push(at.warning("{key.id} has no {name_attribute}"))
+  }
+
+  if not adm.has_form(key.id, key.kind.id_form) {
+    problems.push(
+      at.error("the ID {key.id} should have the form {key.kind.id_form}, in hexadecimal")
+    )
+  } else if key.id == adm.silent_track_id {
+    problems.push(at.error("{key.id} stands for silence, and can't be defined"))
+  }
+
+  Definition { key, name: name else "", at, problems }
+}
+
+fn Document.read_element(edit self, edit reader: xml.Reader, tag: xml.Tag, at: Location) {
+  kind = Kind.all.first_where(candidate => candidate.element == tag.name) else {
+    if not other_top_elements.any(name => name == tag.name) {
+      @problems.push(at.warning("{tag.name} isn't an ADM element, and is ignored"))
+    }
+
+    return reader.skip()
+  }
+
+  id = tag.attribute(kind.id_attribute)?.trim() else ""
+  if id.is_empty() {
+    @problems.push(at.error("this {kind.element} has no {kind.id_attribute}"))
+    return reader.skip()
+  }
+
+  var definition = definition_of(tag, Key { kind, id: adm.canonical_id(id) }, at)
+  while reader.next_child() is some(child) { read_child(edit reader, child, edit definition) }
+  @definitions.push(definition)
+}
+
+// The definitions are in audioFormatExtended, which may be the root or have any wrapper around it.
+fn read_text(text: Str, source: Source) -> Document {
+  var reader = xml.Reader(text), document = Document {}, is_found = false
+  var next: xml.Tag? = reader.root()
+  loop {
+    if next is some(tag) and tag.name == "audioFormatExtended" {
+      if is_found {
+        fail Location.of(source, tag.at).error("a file can have only one {tag.name}")
+      }
+
+      is_found = true
+      while reader.next_child() is some(child) {
+        document.read_element(edit reader, child, Location.of(source, child.at))
+      }
+    }
+
+    if reader.is_done() { break }
+    next = reader.next_child()
+  }
+
+  reader.finish()
+  if not is_found {
+    fail Location.of(source, xml.Position {})
+      .error("this isn't ADM, since it has no audioFormatExtended")
+  }
+
+  document
+}
+
+// Fails with a Problem if the file isn't well-formed XML, or doesn't hold one ADM description.
+pub fn read(bytes: [u8], source: Source) -> Document {
+  read_text(encoding.decode(bytes), source) catch xml.XmlError(e) {
+    fail Location.of(source, e.at).error(e.message)
+  }
+}

@@ -1,0 +1,44 @@
+// Writes small ADM files for tests, with one definition on each line.
+import ./problem { Problem }
+
+table element_of(id_prefix: Str) -> Str {
+  "APR" => "audioProgramme"
+  "ACO" => "audioContent"
+  "AO"  => "audioObject"
+  "AP"  => "audioPackFormat"
+  "AC"  => "audioChannelFormat"
+  "AS"  => "audioStreamFormat"
+  "AT"  => "audioTrackFormat"
+  else  => "audioTrackUID"
+}
+
+// `ids` is the definition's ID and then those that it refers to, as in "AO_1001 AP_00010002".
+// Its name is its ID in lower case.
+pub fn define(ids: Str, attributes: Str = "", inside: Str = "") -> Text {
+  words = ids.words().list()
+  id = words[0]
+  element = element_of(id.cut('_').0)
+  identity = if element == "audioTrackUID" {
+    "UID='{id}'"
+  } else {
+    "{element}ID='{id}' {element}Name='{id.lower_ascii()}'"
+  }
+
+  var children = ""
+  for target in words[1..] {
+    kind = element_of(target.cut('_').0)
+    tag = if kind == "audioTrackUID" { "{kind}Ref" } else { "{kind}IDRef" }
+    children.add("<{tag}>{target}</{tag}>")
+  }
+
+  "<{element} {identity} {attributes}>{children}{inside}</{element}>"
+}
+
+pub fn file_of(lines: [Text]) -> Text {
+  "<audioFormatExtended>{lines.join("\n")}</audioFormatExtended>"
+}
+
+// Each problem as "LINE SEVERITY: MESSAGE".
+pub fn listed(problems: [Problem]) -> List<Text> {
+  problems.map(problem => "{problem.at.line} {problem.severity.name}: {problem.message}")
+}

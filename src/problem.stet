@@ -1,0 +1,23 @@
+// What's wrong with a mix, and where.
+import ./xml
+
+pub type Source = mix | common
+pub data Location { source: Source, line: Int, column: Int }
+
+// An error makes the mix unfit to deliver. A warning is about something that may be intended.
+pub type Severity = error | warning
+pub data Problem { at: Location, severity: Severity, message: Text }
+
+pub fn Location.of(source: Source, position: xml.Position) -> Location {
+  Location { source, line: position.line, column: position.column }
+}
+
+pub fn Location.error(self, take message: Text) -> Problem {
+  claim result.at == self and result.severity is :error
+
+  Problem { at: self, severity: :error, message }
+}
+
+pub fn Location.warning(self, take message: Text) -> Problem {
+  Problem { at: self, severity: :warning, message }
+}
