@@ -71,3 +71,12 @@ pub fn Definition.targets(self, kind: Kind) -> List<Key> {
     .filter(link => link.target.kind == kind and not link.is_complement)
     .map(link => link.target)
 }
+
+// Whether two definitions differ at most in their names and where they're written.
+pub fn Definition.means_the_same_as(self, other: Definition) -> Bool {
+  @key == other.key and @silent_tracks == other.silent_tracks and @links() == other.links()
+}
+
+fn Definition.links(self) -> List<(Int, Text, Bool)> {
+  @references.map(link => (Int(link.target.kind), link.target.id, link.is_complement)).sorted()
+}

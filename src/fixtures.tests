@@ -1,4 +1,6 @@
 // Writes small ADM files for tests, with one definition on each line.
+import ./catalog { Catalog }
+import ./document
 import ./problem { Problem }
 
 table element_of(id_prefix: Str) -> Str {
@@ -37,6 +39,8 @@ pub fn define(ids: Str, attributes: Str = "", inside: Str = "") -> Text {
 pub fn file_of(lines: [Text]) -> Text {
   "<audioFormatExtended>{lines.join("\n")}</audioFormatExtended>"
 }
+
+pub fn catalog_of(mix: [Text]) -> Catalog { Catalog(document.read(file_of(mix), :mix).definitions) }
 
 // Each problem as "LINE SEVERITY: MESSAGE".
 pub fn listed(problems: [Problem]) -> List<Text> {

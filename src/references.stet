@@ -1,0 +1,41 @@
+// Checks that every reference leads somewhere.
+import ./adm { Definition, Key, Kind, Reference }
+import ./catalog { Catalog }
+import ./problem { Problem }
+
+fn missing_reference(catalog: Catalog, owner: Key, link: Reference) -> Problem {
+  claim result.at == link.at and result.severity is :error
+
+  Key { kind, id } = link.target
+  if id.is_empty() {
+    return link.at.error("{owner.id} has an empty reference to an {kind.element}")
+  }
+
+  actual = Kind.all.first_where(other => catalog.defines(Key { kind: other, id }))
+  why = if actual is some(other) { "but that's an {other.element}" } else { "which isn't defined" }
+  link.at.error("{owner.id} refers to {kind.element} {id}, {why}")
+}
+
+fn missing_from(catalog: Catalog, owner: Definition) -> List<Problem> {
+  owner.references
+    .filter(link => not catalog.defines(link.target))
+    .map(link => missing_reference(catalog, owner.key, link))
+}
+
+pub fn missing(catalog: Catalog) -> List<Problem> {
+  // Each reference that leads nowhere has an error at its own place, and no other does.
+  claim every owner in catalog.definitions {
+    every link in owner.references {
+      catalog.defines(link.target)
+        or any problem in result { problem.at == link.at and problem.severity is :error }
+    }
+  }
+
+  claim every problem in result {
+    any owner in catalog.definitions {
+      any link in owner.references { problem.at == link.at and not catalog.defines(link.target) }
+    }
+  }
+
+  catalog.definitions.flat_map(owner => missing_from(catalog, owner))
+}

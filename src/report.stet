@@ -1,0 +1,46 @@
+// Runs every check on a mix, and lays out what was found.
+import printf
+import ./catalog { Catalog }
+import ./document
+import ./problem { Problem }
+import ./references
+
+pub data Report { problems: List<Problem> }
+
+// A file that can't be read as ADM gets a report with just that problem.
+pub fn validate(mix: [u8]) -> Report {
+  found = document.read(mix, :mix) catch problem { return Report { problems: [problem] } }
+  catalog = Catalog(found.definitions)
+  var problems = found.problems + catalog.definitions.flat_map(definition => definition.problems)
+  problems.extend(catalog.conflicts)
+  problems.append(references.missing(catalog))
+  problems.sort_by(problem => (problem.at.line, problem.at.column))
+  Report { problems }
+}
+
+pub fn Report.exit_code(self) -> u8 {
+  claim result == if any problem in @problems { problem.severity is :error } { 1 } else { 0 }
+
+  if @problems.any(problem => problem.severity is :error) { 1 } else { 0 }
+}
+
+// Names come from the files, so they mustn't be able to add a line or control the terminal.
+fn add_line(edit out: Text, line: Str) {
+  out.add(printf.replace_control_chars(line))
+  out.push('\n')
+}
+
+pub fn Report.text(self, mix_name: Str) -> Text {
+  var out = ""
+  for Problem { at, severity, message } in @problems {
+    add_line(edit out, "{mix_name}:{at.line}:{at.column}: {severity.name}: {message}")
+  }
+
+  errors = @problems.count(problem => problem.severity is :error)
+  warnings = @problems.size - errors
+  add_line(
+    edit out,
+    "{errors.with_noun("error", "errors")}, {warnings.with_noun("warning", "warnings")}",
+  )
+  out
+}
