@@ -2,6 +2,7 @@
 import printf
 import ./catalog { Catalog }
 import ./document
+import ./nesting { Nesting }
 import ./problem { Problem }
 import ./references
 
@@ -11,9 +12,11 @@ pub data Report { problems: List<Problem> }
 pub fn validate(mix: [u8]) -> Report {
   found = document.read(mix, :mix) catch problem { return Report { problems: [problem] } }
   catalog = Catalog(found.definitions)
+  nesting = Nesting(catalog)
   var problems = found.problems + catalog.definitions.flat_map(definition => definition.problems)
   problems.extend(catalog.conflicts)
   problems.append(references.missing(catalog))
+  problems.extend(nesting.problems)
   problems.sort_by(problem => (problem.at.line, problem.at.column))
   Report { problems }
 }
