@@ -72,6 +72,8 @@ pub fn Definition.targets(self, kind: Kind) -> List<Key> {
     .map(link => link.target)
 }
 
+pub fn Definition.refers_to(self, kind: Kind) -> Bool { not @targets(kind).is_empty() }
+
 // Whether two definitions differ at most in their names and where they're written.
 pub fn Definition.means_the_same_as(self, other: Definition) -> Bool {
   @key == other.key and @silent_tracks == other.silent_tracks and @links() == other.links()

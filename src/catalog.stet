@@ -1,5 +1,5 @@
 // All the definitions that a mix can refer to, found by their IDs.
-import ./adm { Definition, Key }
+import ./adm { Definition, Key, Kind }
 import ./problem { Problem }
 
 // If an ID is defined twice in different ways, neither is preferred.
@@ -9,6 +9,7 @@ pub type Catalog {
   pub readonly definitions: List<Definition> = [],
   pub readonly conflicts: List<Problem> = [],
   entries: Map<Key, Entry> = Map(),
+  referrers_by_key: Map<Key, Set<Key>> = Map(),
 }
 
 pub fn Catalog.new(mix: [Definition]) -> Catalog {
@@ -27,6 +28,12 @@ fn Catalog.add(edit self, take definition: Definition) {
     @entries[definition.key] = Entry { first: @definitions.size }
   }
 
+  for link in definition.references {
+    if not link.is_complement {
+      @referrers_by_key.get_or_insert(link.target, Set()).add(definition.key)
+    }
+  }
+
   @definitions.push(definition)
 }
 
@@ -43,4 +50,10 @@ pub fn Catalog.get(self, key: Key) -> read Definition? {
 
   entry = try @entries.get(key)
   if entry.is_ambiguous { none } else { @definitions[entry.first] }
+}
+
+// The definitions of one kind that refer to `key`, each once.
+pub fn Catalog.referrers(self, key: Key, kind: Kind) -> List<Key> {
+  all = @referrers_by_key.get(key) else return []
+  all.keys().filter(referrer => referrer.kind == kind)
 }

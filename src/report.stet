@@ -1,6 +1,7 @@
 // Runs every check on a mix, and lays out what was found.
 import printf
 import ./catalog { Catalog }
+import ./chain
 import ./document
 import ./nesting { Nesting }
 import ./problem { Problem }
@@ -17,6 +18,7 @@ pub fn validate(mix: [u8]) -> Report {
   problems.extend(catalog.conflicts)
   problems.append(references.missing(catalog))
   problems.extend(nesting.problems)
+  problems.append(chain.problems(catalog))
   problems.sort_by(problem => (problem.at.line, problem.at.column))
   Report { problems }
 }

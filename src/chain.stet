@@ -1,0 +1,144 @@
+// Follows a track to its channel, either directly or through a track format and a stream format.
+import ./adm { Definition, Key }
+import ./catalog { Catalog }
+import ./problem { Problem }
+
+// Why a chain can't be followed, and at which ID.
+pub type Break =
+  | missing(Key)
+  | ambiguous(Key)
+  | dead_end(Key)
+  | fork(Key, first: Key, second: Key)
+  | coded(Key)  // A stream that holds a whole pack, as Dolby E does.
+
+pub fn Break.describe(self) -> Text {
+  match self {
+    :missing(key) => if key.id.is_empty() {
+      "a reference is empty"
+    } else {
+      "{key.id} isn't defined"
+    }
+    :ambiguous(key) => "{key.id} has conflicting definitions"
+    :dead_end(key) => {
+      "{key.id} leads to no {if key.kind is :track_format { "stream format" } else { "channel" }}"
+    }
+    :fork(key, first, second) => "{key.id} leads to both {first.id} and {second.id}"
+    :coded(key) => "{key.id} is a coded stream, whose channels aren't checked"
+  }
+}
+
+pub fn look_up(catalog: Catalog, key: Key) -> read Definition {
+  from catalog
+
+  catalog.get(key)
+    else fail if catalog.defines(key) { Break.ambiguous(key) } else { Break.missing(key) }
+}
+
+spec fn is_only(keys: [Key], key: Key) -> Bool {
+  keys.size > 0 and every other in keys { other == key }
+}
+
+fn only(owner: Key, keys: [Key]) -> Key {
+  claim every key: Key { is_only(keys, key) == (succeeds and result == key) }
+
+  first = keys.first() else fail Break.dead_end(owner)
+  if keys.first_where(key => key != first) is some(second) { fail Break.fork(owner, first, second) }
+  first
+}
+
+// The standard lets the link between a track format and its stream be written at either end.
+fn streams_of(catalog: Catalog, format: Definition) -> List<Key> {
+  format.targets(:stream) + catalog.referrers(format.key, :stream)
+}
+
+spec fn stream_carries(catalog: Catalog, key: Key, channel: Key) -> Bool {
+  catalog.get(key) is some(stream) and is_only(stream.targets(:channel), channel)
+}
+
+spec fn format_carries(catalog: Catalog, key: Key, channel: Key) -> Bool {
+  format = catalog.get(key) else return false
+  streams = streams_of(catalog, format)
+  streams.size > 0 and is_only(streams, streams[0]) and stream_carries(catalog, streams[0], channel)
+}
+
+// Whether the track has a route to this channel, and all of its routes end there.
+spec fn track_carries(catalog: Catalog, track: Definition, channel: Key) -> Bool {
+  formats = track.targets(:track_format)
+  direct = track.targets(:channel)
+  if formats.size == 0 { return is_only(direct, channel) }
+  is_only(formats, formats[0])
+    and format_carries(catalog, formats[0], channel)
+    and every other in direct { other == channel }
+}
+
+fn stream_channel(catalog: Catalog, key: Key) -> Key {
+  claim every channel: Key {
+    stream_carries(catalog, key, channel) == (succeeds and result == channel)
+  }
+
+  stream = look_up(catalog, key)
+  channels = stream.targets(:channel)
+  if channels.is_empty() and stream.refers_to(:pack) { fail Break.coded(key) }
+  only(key, channels)
+}
+
+fn format_channel(catalog: Catalog, key: Key) -> Key {
+  claim every channel: Key {
+    format_carries(catalog, key, channel) == (succeeds and result == channel)
+  }
+
+  stream_channel(catalog, only(key, streams_of(catalog, look_up(catalog, key))))
+}
+
+// Returns the channel that a track carries, or fails with a Break.
+pub fn channel_of(catalog: Catalog, key: Key) -> Key {
+  claim every channel: Key {
+    (succeeds and result == channel)
+      == (catalog.get(key) is some(track)
+        and track_carries(catalog, track, channel)
+        and catalog.get(channel) is not none)
+  }
+
+  track = look_up(catalog, key)
+  formats = track.targets(:track_format)
+  var channels = track.targets(:channel)
+  if not formats.is_empty() { channels.push(format_channel(catalog, only(key, formats))) }
+  channel = only(key, channels)
+  _ = look_up(catalog, channel)
+  channel
+}
+
+fn break_from(catalog: Catalog, key: Key) -> Break? {
+  _ = match key.kind {
+    :track => channel_of(catalog, key)
+    :track_format => format_channel(catalog, key)
+    :stream => stream_channel(catalog, key)
+    else => return none
+  } catch found {
+    return found
+  }
+
+  none
+}
+
+// A break is reported once, at the definition that causes it. A missing or an ambiguous ID has its
+// own error elsewhere.
+fn break_problem(catalog: Catalog, owner: Definition) -> Problem? {
+  cause = try break_from(catalog, owner.key)
+  match cause {
+    :dead_end(key) | :fork(key, _, _) if key == owner.key => owner.at.error(cause.describe())
+    :coded(key) if key == owner.key => owner.at.warning(cause.describe())
+    else => none
+  }
+}
+
+pub fn problems(catalog: Catalog) -> List<Problem> {
+  var found = catalog.definitions.filter_map(owner => break_problem(catalog, owner))
+  for stream in catalog.definitions {
+    if stream.key.kind is :stream and stream.refers_to(:channel) and stream.refers_to(:pack) {
+      found.push(stream.at.warning("{stream.key.id} should name a channel or a pack, and not both"))
+    }
+  }
+
+  found
+}
