@@ -12,7 +12,7 @@ test "problems are listed in order, and an error gives exit code 1" with scenari
       stdout: """
         mix.xml:1:97: error: APR_1001 refers to audioContent ACO_1001, which isn't defined
         mix.xml:2:1: warning: note isn't an ADM element, and is ignored
-        1 error, 1 warning
+        0 tracks, 1 error, 1 warning
 
         """,
     }
@@ -22,6 +22,14 @@ test "problems are listed in order, and an error gives exit code 1" with scenari
 test "warnings alone give exit code 0" with scenarios {
   with_tool(() => {
     expect run_command("-", input: file_of(["<note/>"])).exit_code == 0
+  })
+}
+
+test "a name can't add a line to the report" with scenarios {
+  object = define("AO_1001 ATU_00000001").replace("ao_1001", "a&#10;0 errors")
+  with_tool(() => {
+    expect run_command("-", input: file_of([object])).stdout
+      .contains("  object     AO_1001 \"a\u{fffd}0 errors\"\n")
   })
 }
 

@@ -1,5 +1,6 @@
 // Runs every check on a mix, and lays out what was found.
 import printf
+import ./assignment { Assignment }
 import ./catalog { Catalog }
 import ./chain
 import ./document
@@ -7,7 +8,7 @@ import ./nesting { Nesting }
 import ./problem { Problem }
 import ./references
 
-pub data Report { problems: List<Problem> }
+pub data Report { tracks: List<Assignment> = [], problems: List<Problem> }
 
 // A file that can't be read as ADM gets a report with just that problem.
 pub fn validate(mix: [u8]) -> Report {
@@ -20,7 +21,7 @@ pub fn validate(mix: [u8]) -> Report {
   problems.extend(nesting.problems)
   problems.append(chain.problems(catalog))
   problems.sort_by(problem => (problem.at.line, problem.at.column))
-  Report { problems }
+  Report { tracks: assignment.assignments(catalog, nesting), problems }
 }
 
 pub fn Report.exit_code(self) -> u8 {
@@ -35,17 +36,35 @@ fn add_line(edit out: Text, line: Str) {
   out.push('\n')
 }
 
+fn add_rows(edit out: Text, heading: Str, values: [Text]) {
+  for value in values { add_line(edit out, "  {heading.pad_end(10)} {value}") }
+}
+
+fn add_track(edit out: Text, track: Assignment) {
+  add_line(edit out, track.track)
+  add_rows(edit out, "channel", [track.channel])
+  add_rows(edit out, "pack", track.packs)
+  add_rows(edit out, "object", track.objects)
+  add_rows(edit out, "inside", track.enclosing)
+  add_rows(edit out, "content", track.contents)
+  add_rows(edit out, "programme", track.programmes)
+  out.push('\n')
+}
+
+// The problems come after the tracks, so that they're still on the screen at the end.
 pub fn Report.text(self, mix_name: Str) -> Text {
   var out = ""
+  for track in @tracks { add_track(edit out, track) }
   for Problem { at, severity, message } in @problems {
     add_line(edit out, "{mix_name}:{at.line}:{at.column}: {severity.name}: {message}")
   }
 
   errors = @problems.count(problem => problem.severity is :error)
-  warnings = @problems.size - errors
-  add_line(
-    edit out,
-    "{errors.with_noun("error", "errors")}, {warnings.with_noun("warning", "warnings")}",
-  )
+  totals = [
+    @tracks.size.with_noun("track", "tracks"),
+    errors.with_noun("error", "errors"),
+    (@problems.size - errors).with_noun("warning", "warnings"),
+  ]
+  add_line(edit out, totals.join(", "))
   out
 }
