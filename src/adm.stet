@@ -59,6 +59,13 @@ pub fn has_form(id: Str, form: Str) -> Bool {
   true
 }
 
+// The standard keeps the formats that are numbered below 1000 for its common definitions.
+pub fn Key.is_common(self) -> Bool {
+  @kind is :pack | :channel | :stream | :track_format
+    and has_form(@id, @kind.id_form)
+    and @id[7] == '0'
+}
+
 // What the definition refers to of one kind, in order and with any repeats.
 pub fn Definition.targets(self, kind: Kind) -> List<Key> {
   claim every key: Key {

@@ -1,4 +1,5 @@
 // All the definitions that a mix can refer to, found by their IDs.
+import graph
 import ./adm { Definition, Key, Kind }
 import ./problem { Problem }
 
@@ -12,10 +13,34 @@ pub type Catalog {
   referrers_by_key: Map<Key, Set<Key>> = Map(),
 }
 
-pub fn Catalog.new(mix: [Definition]) -> Catalog {
+// Holds the mix's definitions and the common ones that it uses, which are then treated alike. The
+// other common ones are left out, so that they can't add to the report.
+pub fn Catalog.new(take mix: List<Definition>, take common: List<Definition>) -> Catalog {
+  used = keys_in_use(mix, common)
   var catalog = Catalog {}
-  for definition in mix { catalog.add(definition) }
+  for definition in take mix { catalog.add(definition) }
+  for definition in take common {
+    if used.has(definition.key) { catalog.add(definition) }
+  }
+
   catalog
+}
+
+fn keys_in_use(mix: [Definition], common: [Definition]) -> Set<Key> {
+  var needs = Map<Key, List<Key>>()
+  for definition in common {
+    needs.get_or_insert(definition.key, []).append(definition.references.map(link => link.target))
+
+    // A track format needs its stream even if only the stream names the other.
+    if definition.key.kind is :stream {
+      for format in definition.targets(:track_format) {
+        needs.get_or_insert(format, []).push(definition.key)
+      }
+    }
+  }
+
+  named = mix.flat_map(definition => definition.references.map(link => link.target))
+  graph.reachable(mix.map(definition => definition.key) + named, key => needs.get(key) else [])
 }
 
 fn Catalog.add(edit self, take definition: Definition) {
@@ -23,7 +48,10 @@ fn Catalog.add(edit self, take definition: Definition) {
     first = @definitions[entry.first]
     agrees = first.means_the_same_as(definition)
     if not agrees { entry.is_ambiguous = true }
-    @conflicts.push(conflict(first, definition, agrees))
+    if conflict(first, definition, agrees) is some(problem) { @conflicts.push(problem) }
+
+    // Checking a faithful copy as well would report each of its problems twice.
+    if agrees and first.at.source != definition.at.source { return }
   } else {
     @entries[definition.key] = Entry { first: @definitions.size }
   }
@@ -37,9 +65,21 @@ fn Catalog.add(edit self, take definition: Definition) {
   @definitions.push(definition)
 }
 
-fn conflict(first: Definition, second: Definition, agrees: Bool) -> Problem {
-  how = if agrees { "already" } else { "differently" }
-  second.at.error("{second.key.id} is {how} defined on line {first.at.line}")
+// A mix may repeat a common definition. Its own comes first, and is the one to mend.
+fn conflict(first: Definition, second: Definition, agrees: Bool) -> Problem? {
+  id = first.key.id
+  if first.at.source == second.at.source {
+    how = if agrees { "already" } else { "differently" }
+    return second.at.error("{id} is {how} defined on line {first.at.line}")
+  }
+
+  place = "on line {second.at.line} of the common definitions"
+  if not agrees { return first.at.error("{id} is differently defined {place}") }
+  if first.name != second.name {
+    return first.at.warning("{id} is named \"{second.name}\" {place}")
+  }
+
+  none
 }
 
 pub fn Catalog.defines(self, key: Key) -> Bool { @entries.has(key) }

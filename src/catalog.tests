@@ -16,3 +16,33 @@ test "an ID with two meanings gives neither" {
   expect listed(catalog.conflicts) == ["2 error: AP_00011001 is differently defined on line 1"]
   expect catalog.defines(pack_key()) and catalog.get(pack_key()) is none
 }
+
+test "a mix may repeat a common definition, but not change it" {
+  standard = define("AP_00011001 AC_00011001")
+  repeated = catalog_of([standard], [standard])
+  expect repeated.conflicts.is_empty() and repeated.definitions.size == 1
+
+  renamed = catalog_of([standard.replace("ap_00011001", "Mine")], [standard])
+  expect listed(renamed.conflicts)
+    == [`1 warning: AP_00011001 is named "ap_00011001" on line 1 of the common definitions`]
+  expect renamed.get(pack_key())?.name == "Mine"
+
+  changed = catalog_of([define("AP_00011001 AC_00011002")], ["", standard])
+  expect listed(changed.conflicts)
+    == ["1 error: AP_00011001 is differently defined on line 2 of the common definitions"]
+  expect changed.get(pack_key()) is none
+}
+
+test "only the common definitions that the mix uses are kept" {
+  catalog = catalog_of(
+    [define("ATU_00000001 AT_00010001_01")],
+    [
+      define("AP_00010001 AC_00010001 AC_00010009"),
+      define("AC_00010001"),
+      define("AS_00010001 AC_00010001 AT_00010001_01"),
+      define("AT_00010001_01"),
+    ],
+  )
+  expect catalog.definitions.map(definition => definition.key.id)
+    == ["ATU_00000001", "AC_00010001", "AS_00010001", "AT_00010001_01"]
+}

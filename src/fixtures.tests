@@ -40,7 +40,12 @@ pub fn file_of(lines: [Text]) -> Text {
   "<audioFormatExtended>{lines.join("\n")}</audioFormatExtended>"
 }
 
-pub fn catalog_of(mix: [Text]) -> Catalog { Catalog(document.read(file_of(mix), :mix).definitions) }
+pub fn catalog_of(mix: [Text], common: [Text] = []) -> Catalog {
+  Catalog(
+    document.read(file_of(mix), :mix).definitions,
+    document.read(file_of(common), :common).definitions,
+  )
+}
 
 // Each problem as "LINE SEVERITY: MESSAGE".
 pub fn listed(problems: [Problem]) -> List<Text> {

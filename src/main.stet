@@ -1,4 +1,4 @@
-// admcheck MIX
+// admcheck MIX [--common FILE]
 import cli
 import io
 import ./report
@@ -7,18 +7,22 @@ import ./report
 // errors.
 data Options {
   mix: cli.FileOrDash,  // the mix's XML, or - for standard input
+  common: cli.File?,    // the XML of the common definitions that the mix cites
 }
 
-Options is cli.Cli { mix as "MIX" }
+Options is cli.Cli { mix as "MIX", common as "-c --common FILE" }
+
+fn validate_files(options: Options) -> report.Report {
+  mix = io.reader_or_stdin(options.mix.path()).read_all()
+  common = options.common else return report.validate(mix, none)
+  report.validate(mix, io.read(common.path()))
+}
 
 fn main() -> u8 {
   options = cli.read<Options>("admcheck") catch e { return cli.report(e) }
-  mix = io.reader_or_stdin(options.mix.path()).read_all() catch e {
-    return io.report(2, "admcheck: {e}")
-  }
-
-  found = report.validate(mix)
-  io.with_stdout(add => add(found.text(options.mix.text()))) catch e {
+  found = validate_files(options) catch e { return io.report(2, "admcheck: {e}") }
+  text = found.text(options.mix.text(), options.common?.text() else "")
+  io.with_stdout(add => add(text)) catch e {
     return io.report(3, "admcheck: the report is incomplete: {e}")
   }
 

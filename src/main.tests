@@ -33,6 +33,22 @@ test "a name can't add a line to the report" with scenarios {
   })
 }
 
+test "common definitions come from a second file, which errors in them name" with scenarios {
+  with_tool(() => {
+    write_file("mix.xml", file_of([define("ATU_00000001 AT_00010001_01")]))
+    write_file("common.xml", file_of([define("AT_00010001_01 AS_00010001")]))
+    expect run_command("mix.xml").stdout.contains("give their file with --common")
+
+    out = run_command("mix.xml --common common.xml").stdout
+    expect out.contains("\ncommon.xml:1:115: error: AT_00010001_01 refers to audioStreamFormat")
+    expect not out.contains("--common")
+
+    write_file("common.xml", "<a>")
+    expect run_command("mix.xml -c common.xml").stdout.starts_with("common.xml:1:4: error: ")
+    expect run_command("mix.xml -c none.xml").exit_code == 2
+  })
+}
+
 test "broken XML is an error with a location" with scenarios {
   with_tool(() => {
     result = run_command("-", input: "<a>\n  <b c>")

@@ -39,3 +39,9 @@ pub fn missing(catalog: Catalog) -> List<Problem> {
 
   catalog.definitions.flat_map(owner => missing_from(catalog, owner))
 }
+
+pub fn lacks_common_definitions(catalog: Catalog) -> Bool {
+  catalog.definitions.any(owner => {
+    owner.references.any(link => link.target.is_common() and not catalog.defines(link.target))
+  })
+}

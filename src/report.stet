@@ -8,20 +8,34 @@ import ./nesting { Nesting }
 import ./problem { Problem }
 import ./references
 
-pub data Report { tracks: List<Assignment> = [], problems: List<Problem> }
+pub data Report {
+  tracks: List<Assignment> = [],
+  problems: List<Problem>,
+  needs_common_file: Bool = false,
+}
 
 // A file that can't be read as ADM gets a report with just that problem.
-pub fn validate(mix: [u8]) -> Report {
-  found = document.read(mix, :mix) catch problem { return Report { problems: [problem] } }
-  catalog = Catalog(found.definitions)
+pub fn validate(mix: [u8], common: [u8]?) -> Report {
+  check_files(mix, common) catch problem { Report { problems: [problem] } }
+}
+
+fn check_files(mix: [u8], common: [u8]?) -> Report {
+  document.Document { definitions, problems: loose_problems } = document.read(mix, :mix)
+  standard = if common is some(bytes) { document.read(bytes, :common).definitions } else { [] }
+  catalog = Catalog(definitions, standard)
   nesting = Nesting(catalog)
-  var problems = found.problems + catalog.definitions.flat_map(definition => definition.problems)
+
+  var problems = loose_problems + catalog.definitions.flat_map(definition => definition.problems)
   problems.extend(catalog.conflicts)
   problems.append(references.missing(catalog))
   problems.extend(nesting.problems)
   problems.append(chain.problems(catalog))
-  problems.sort_by(problem => (problem.at.line, problem.at.column))
-  Report { tracks: assignment.assignments(catalog, nesting), problems }
+  problems.sort_by(problem => (Int(problem.at.source), problem.at.line, problem.at.column))
+  Report {
+    tracks: assignment.assignments(catalog, nesting),
+    problems,
+    needs_common_file: common is none and references.lacks_common_definitions(catalog),
+  }
 }
 
 pub fn Report.exit_code(self) -> u8 {
@@ -52,11 +66,20 @@ fn add_track(edit out: Text, track: Assignment) {
 }
 
 // The problems come after the tracks, so that they're still on the screen at the end.
-pub fn Report.text(self, mix_name: Str) -> Text {
+pub fn Report.text(self, mix_name: Str, common_name: Str) -> Text {
   var out = ""
   for track in @tracks { add_track(edit out, track) }
   for Problem { at, severity, message } in @problems {
-    add_line(edit out, "{mix_name}:{at.line}:{at.column}: {severity.name}: {message}")
+    file = match at.source {
+      :mix => mix_name
+      :common => common_name
+    }
+
+    add_line(edit out, "{file}:{at.line}:{at.column}: {severity.name}: {message}")
+  }
+
+  if @needs_common_file {
+    add_line(edit out, "note: this mix cites common definitions, so give their file with --common")
   }
 
   errors = @problems.count(problem => problem.severity is :error)
