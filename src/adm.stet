@@ -1,4 +1,5 @@
 // The part of the Audio Definition Model (ITU-R BS.2076) that this program understands.
+import ./format_type { FormatType }
 import ./problem { Location, Problem }
 
 // In an ID's form, each x is a hexadecimal digit.
@@ -38,6 +39,7 @@ pub data Definition {
   at: Location,
   references: List<Reference> = [],
   silent_tracks: Int = 0,  // How often an object names ATU_00000000, which needs no definition.
+  format_type: FormatType? = none,  // For a pack or a channel.
   problems: List<Problem> = [],  // What was wrong with the element itself, as it was read.
 }
 
@@ -83,7 +85,10 @@ pub fn Definition.refers_to(self, kind: Kind) -> Bool { not @targets(kind).is_em
 
 // Whether two definitions differ at most in their names and where they're written.
 pub fn Definition.means_the_same_as(self, other: Definition) -> Bool {
-  @key == other.key and @silent_tracks == other.silent_tracks and @links() == other.links()
+  @key == other.key
+    and @format_type == other.format_type
+    and @silent_tracks == other.silent_tracks
+    and @links() == other.links()
 }
 
 fn Definition.links(self) -> List<(Int, Text, Bool)> {

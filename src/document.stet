@@ -1,6 +1,7 @@
 // Reads the definitions in an ADM file. Their references aren't followed here.
 import ./adm { Definition, Key, Kind, Reference }
 import ./encoding
+import ./format_type
 import ./problem { Location, Problem, Source }
 import ./xml
 
@@ -58,7 +59,13 @@ fn definition_of(tag: xml.Tag, key: Key, at: Location) -> Definition {
     problems.push(at.error("{key.id} stands for silence, and can't be defined"))
   }
 
-  Definition { key, name: name else "", at, problems }
+  var definition = Definition { key, name: name else "", at, problems }
+  if key.kind is :pack | :channel {
+    (label, title) = (tag.attribute("typeLabel"), tag.attribute("typeDefinition"))
+    definition.format_type = format_type.read(key.id, label, title, at, edit definition.problems)
+  }
+
+  definition
 }
 
 fn Document.read_element(edit self, edit reader: xml.Reader, tag: xml.Tag, at: Location) {

@@ -26,6 +26,12 @@ pub fn define(ids: Str, attributes: Str = "", inside: Str = "") -> Text {
     "{element}ID='{id}' {element}Name='{id.lower_ascii()}'"
   }
 
+  type_label = if id.starts_with("AP_") or id.starts_with("AC_") {
+    " typeLabel='{id[3..7]}'"
+  } else {
+    ""
+  }
+
   var children = ""
   for target in words[1..] {
     kind = element_of(target.cut('_').0)
@@ -33,7 +39,7 @@ pub fn define(ids: Str, attributes: Str = "", inside: Str = "") -> Text {
     children.add("<{tag}>{target}</{tag}>")
   }
 
-  "<{element} {identity} {attributes}>{children}{inside}</{element}>"
+  "<{element} {identity}{type_label} {attributes}>{children}{inside}</{element}>"
 }
 
 pub fn file_of(lines: [Text]) -> Text {
