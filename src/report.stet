@@ -5,6 +5,7 @@ import ./catalog { Catalog }
 import ./chain
 import ./document
 import ./nesting { Nesting }
+import ./packs
 import ./problem { Problem }
 import ./references
 
@@ -24,12 +25,14 @@ fn check_files(mix: [u8], common: [u8]?) -> Report {
   standard = if common is some(bytes) { document.read(bytes, :common).definitions } else { [] }
   catalog = Catalog(definitions, standard)
   nesting = Nesting(catalog)
+  layouts = packs.layouts(catalog, nesting)
 
   var problems = loose_problems + catalog.definitions.flat_map(definition => definition.problems)
   problems.extend(catalog.conflicts)
   problems.append(references.missing(catalog))
   problems.extend(nesting.problems)
   problems.append(chain.problems(catalog))
+  problems.append(packs.problems(catalog, layouts))
   problems.sort_by(problem => (Int(problem.at.source), problem.at.line, problem.at.column))
   Report {
     tracks: assignment.assignments(catalog, nesting),

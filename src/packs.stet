@@ -1,0 +1,161 @@
+// Checks that tracks, packs and objects agree about which channels there are.
+import graph
+import ./adm { Definition, Key, Reference }
+import ./catalog { Catalog }
+import ./chain
+import ./nesting { Nesting }
+import ./problem { Problem }
+
+// All that's in a pack at any depth, including the pack itself. If some of it is missing, ambiguous
+// or circular, it isn't whole, and nothing is concluded from what it lacks.
+pub data Layout { packs: Set<Key>, channels: Set<Key>, is_whole: Bool }
+
+fn layout_of(catalog: Catalog, nesting: Nesting, pack: Key) -> Layout {
+  packs = graph.reachable([pack], key => catalog.get(key)?.targets(:pack) else [])
+  channels = Set.of(packs.keys().flat_map(key => catalog.get(key)?.targets(:channel) else []))
+  is_whole = packs.all(key => catalog.get(key) is not none and not nesting.circular.has(key))
+    and channels.all(key => catalog.get(key) is not none)
+  Layout { packs, channels, is_whole }
+}
+
+// The layout of each pack that an object or a track names.
+pub fn layouts(catalog: Catalog, nesting: Nesting) -> Map<Key, Layout> {
+  var found = Map<Key, Layout>()
+  for owner in catalog.definitions {
+    if owner.key.kind is not :object | :track { continue }
+    for pack in owner.targets(:pack) {
+      if not found.has(pack) { found[pack] = layout_of(catalog, nesting, pack) }
+    }
+  }
+
+  found
+}
+
+fn check_pack(catalog: Catalog, pack: Definition, edit problems: List<Problem>) {
+  var seen = Set<Key>()
+  for Reference { target, at, .. } in pack.references {
+    if seen.has(target) {
+      problems.push(at.error("{pack.key.id} lists {target.id} twice"))
+    }
+
+    seen.add(target)
+
+    if pack.format_type is some(outer)
+        and catalog.get(target)?.format_type is some(inner)
+        and inner != outer {
+      problems.push(
+        at.error("{pack.key.id} is of type {outer.title}, but {target.id} is {inner.title}")
+      )
+    }
+  }
+}
+
+fn check_track(
+  catalog: Catalog,
+  layouts: Map<Key, Layout>,
+  track: Definition,
+  edit problems: List<Problem>,
+) {
+  id = track.key.id
+  match track.targets(:pack) {
+    [] => problems.push(track.at.warning("{id} names no pack"))
+    [pack] => {
+      channel = chain.channel_of(catalog, track.key) catch _ { return }  // That has its own error.
+      if layouts[pack].is_whole and not layouts[pack].channels.has(channel) {
+        problems.push(
+          track.at.error("{id} carries {channel.id}, which isn't in its pack {pack.id}")
+        )
+      }
+    }
+    else => problems.push(track.at.error("{id} names more than one pack"))
+  }
+}
+
+// An object may name a pack several times, and then has room for each of its channels as often.
+fn room_in(layouts: Map<Key, Layout>, packs: [Key]) -> Map<Key, Int> {
+  var room = Map<Key, Int>()
+  for pack in packs {
+    for inner in layouts[pack].packs { room.increment(inner) }
+    for channel in layouts[pack].channels { room.increment(channel) }
+  }
+
+  room
+}
+
+// Each track has to fill one place in the object's packs, and silent tracks have to fill the rest.
+fn check_object(
+  catalog: Catalog,
+  layouts: Map<Key, Layout>,
+  object: Definition,
+  edit problems: List<Problem>,
+) {
+  id = object.key.id
+  packs = object.targets(:pack)
+  if not packs.all(pack => layouts[pack].is_whole) { return }
+
+  room = room_in(layouts, packs)
+  var filled = Map<Key, Int>(), filled_in_pack = Map<(Key, Key), Int>(), seen = Set<Key>()
+  var knows_all_tracks = true
+  for Reference { target: track, at, .. } in object.references {
+    if track.kind is not :track { continue }
+    if seen.has(track) {
+      problems.push(at.error("{id} lists {track.id} twice"))
+      continue
+    }
+
+    seen.add(track)
+    channel = chain.channel_of(catalog, track) catch _ {
+      knows_all_tracks = false
+      continue
+    }
+
+    filled.increment(channel)
+    if filled[channel] > (room.get(channel) else 0) {
+      problems.push(
+        at.error("{track.id} carries {channel.id}, for which the packs of {id} have no place")
+      )
+    } else if catalog.get(track)?.targets(:pack) is some([pack]) and layouts[pack].is_whole {
+      filled_in_pack.increment((pack, channel))
+      if filled_in_pack[(pack, channel)] > (room.get(pack) else 0) {
+        problems.push(at.error("{track.id} belongs to {pack.id}, for which {id} has no place"))
+      }
+    }
+  }
+
+  if knows_all_tracks and unfilled_error(object, room, filled) is some(problem) {
+    problems.push(problem)
+  }
+}
+
+fn unfilled_error(object: Definition, room: Map<Key, Int>, filled: Map<Key, Int>) -> Problem? {
+  var unfilled = List<Str>()
+  for key, places in room {
+    if key.kind is not :channel { continue }
+    for _ in (filled.get(key) else 0)..places { unfilled.push(key.id) }
+  }
+
+  if unfilled.size == object.silent_tracks { return none }
+  silent = object.silent_tracks.with_noun("silent track", "silent tracks")
+  channels = unfilled.size.with_noun("channel", "channels")
+  object.at.error(
+    if object.silent_tracks == 0 {
+      "{object.key.id} has no track for {unfilled.join(", ")}"
+    } else {
+      "{object.key.id} has {silent} for {channels} without a track"
+    }
+  )
+}
+
+pub fn problems(catalog: Catalog, layouts: Map<Key, Layout>) -> List<Problem> {
+  var found = List<Problem>()
+  for definition in catalog.definitions {
+    match definition.key.kind {
+      :pack => check_pack(catalog, definition, edit found)
+      :track => check_track(catalog, layouts, definition, edit found)
+      :object => check_object(catalog, layouts, definition, edit found)
+      :programme | :content | :channel | :stream | :track_format => {}
+    }
+  }
+
+  found
+}

@@ -1,0 +1,73 @@
+import ./fixtures { catalog_of, define, listed }
+
+// Stereo is AP_00010002, and AP_00010003 adds a center to it. Tracks 1 and 2 are a stereo pair.
+const standard: List<Text> = [
+  "AC_00010001",
+  "AC_00010002",
+  "AC_00010003",
+  "AC_00031001",
+  "AP_00010002 AC_00010001 AC_00010002",
+  "AP_00010003 AP_00010002 AC_00010003",
+  "ATU_00000001 AC_00010001 AP_00010002",
+  "ATU_00000002 AC_00010002 AP_00010002",
+  "ATU_00000003 AC_00010003 AP_00010003",
+  "ATU_00000004 AC_00010001 AP_00010002",
+]
+
+fn problems_in(definitions: [Str]) -> List<Text> {
+  catalog = catalog_of(definitions.map(ids => define(ids)) + standard.map(ids => define(ids)))
+  listed(problems(catalog, layouts(catalog, Nesting(catalog))))
+}
+
+test "objects whose tracks fill their packs" {
+  expect problems_in([
+    each(
+      "AO_1001 AP_00010002 ATU_00000002 ATU_00000001",
+      "AO_1001 AP_00010003 ATU_00000001 ATU_00000002 ATU_00000003",
+      "AO_1001 AP_00010003 ATU_00000000 ATU_00000000 ATU_00000003",
+      "AO_1001 AP_00010002 AP_00010002 ATU_00000001 ATU_00000002 ATU_00000004 ATU_00000000",
+    ),
+  ]).is_empty()
+}
+
+fn object_problem(references: Str) -> Text { problems_in(["AO_1001 {references}"]).join("; ") }
+
+test object_problem {
+  "AP_00010002 ATU_00000001"                           => "1 error: AO_1001 has no track for AC_00010002"
+  "AP_00010002 ATU_00000000"                           => "1 error: AO_1001 has 1 silent track for 2 channels without a track"
+  "ATU_00000000"                                       => "1 error: AO_1001 has 1 silent track for 0 channels without a track"
+  "AP_00010002 ATU_00000001 ATU_00000002 ATU_00000001" => "1 error: AO_1001 lists ATU_00000001 twice"
+  "AP_00010002 ATU_00000001 ATU_00000002 ATU_00000004" => "1 error: ATU_00000004 carries AC_00010001, for which the packs of AO_1001 have no place"
+  "ATU_00000003"                                       => "1 error: ATU_00000003 carries AC_00010003, for which the packs of AO_1001 have no place"
+}
+
+test "a track's pack has to be one of its object's" {
+  expect problems_in(["AO_1001 AP_00011001 ATU_00000001", "AP_00011001 AC_00010001"])
+    == ["1 error: ATU_00000001 belongs to AP_00010002, for which AO_1001 has no place"]
+}
+
+test "a track has one pack, which holds its channel" {
+  expect problems_in([
+    "ATU_00000011 AC_00010003 AP_00010002",
+    "ATU_00000012 AC_00010003",
+    "ATU_00000013 AC_00010001 AP_00010002 AP_00010003",
+  ])
+    == [
+      "1 error: ATU_00000011 carries AC_00010003, which isn't in its pack AP_00010002",
+      "2 warning: ATU_00000012 names no pack",
+      "3 error: ATU_00000013 names more than one pack",
+    ]
+}
+
+test "a pack lists things of its own type, once each" {
+  expect problems_in(["AP_00031001 AC_00031001 AC_00031001 AP_00010002"]) == [
+    "1 error: AP_00031001 lists AC_00031001 twice",
+    "1 error: AP_00031001 is of type Objects, but AP_00010002 is DirectSpeakers",
+  ]
+}
+
+test "nothing is concluded from what's missing or circular" {
+  expect object_problem(each("AP_00010002 ATU_00000001 ATU_00000099", "AP_00011009 ATU_00000001"))
+    == ""
+  expect problems_in(["AO_1001 AP_00011001 ATU_00000001", "AP_00011001 AP_00011001"]).is_empty()
+}
