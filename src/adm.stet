@@ -1,4 +1,5 @@
 // The part of the Audio Definition Model (ITU-R BS.2076) that this program understands.
+import ./block { Block }
 import ./format_type { FormatType }
 import ./problem { Location, Problem }
 
@@ -40,6 +41,7 @@ pub data Definition {
   references: List<Reference> = [],
   silent_tracks: Int = 0,  // How often an object names ATU_00000000, which needs no definition.
   format_type: FormatType? = none,  // For a pack or a channel.
+  blocks: List<Block> = [],  // For a channel of a type that's covered.
   problems: List<Problem> = [],  // What was wrong with the element itself, as it was read.
 }
 
@@ -85,6 +87,11 @@ pub fn Definition.refers_to(self, kind: Kind) -> Bool { not @targets(kind).is_em
 
 // Whether two definitions differ at most in their names and where they're written.
 pub fn Definition.means_the_same_as(self, other: Definition) -> Bool {
+  if @blocks.size != other.blocks.size { return false }
+  for at, block in @blocks {
+    if not block.means_the_same_as(other.blocks[at]) { return false }
+  }
+
   @key == other.key
     and @format_type == other.format_type
     and @silent_tracks == other.silent_tracks

@@ -1,6 +1,7 @@
 // What each track carries, in words. Nothing here depends on where a definition was written.
 import graph
 import ./adm { Key, Kind }
+import ./block
 import ./catalog { Catalog }
 import ./chain
 import ./nesting { Nesting }
@@ -8,6 +9,7 @@ import ./nesting { Nesting }
 pub data Assignment {
   track: Text,
   channel: Text,
+  sound: Text?,  // None if the channel or its type is unknown.
   packs: List<Text>,
   objects: List<Text>,    // Those that name the track.
   enclosing: List<Text>,  // Those that these are nested in, at any depth.
@@ -29,6 +31,11 @@ fn referrers_of(catalog: Catalog, keys: [Key], kind: Kind) -> List<Key> {
   keys.flat_map(key => catalog.referrers(key, kind))
 }
 
+fn sound_of(catalog: Catalog, track: Key) -> Text? {
+  channel = try catalog.get(chain.channel_of(catalog, track) catch _ { return none })
+  block.describe(channel.blocks, try channel.format_type)
+}
+
 fn assignment_of(catalog: Catalog, nesting: Nesting, track: Key) -> Assignment {
   objects = catalog.referrers(track, :object)
   parents = referrers_of(catalog, objects, :object)
@@ -41,6 +48,7 @@ fn assignment_of(catalog: Catalog, nesting: Nesting, track: Key) -> Assignment {
   Assignment {
     track: track.id,
     channel,
+    sound: sound_of(catalog, track),
     packs: labels(catalog, nesting, catalog.get(track)?.targets(:pack) else []),
     objects: labels(catalog, nesting, objects),
     enclosing: labels(catalog, nesting, enclosing),

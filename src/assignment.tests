@@ -25,6 +25,7 @@ test "a track is traced up through nested and shared objects" {
       Assignment {
         track: "ATU_00000001",
         channel: `AC_00010003 "ac_00010003"`,
+        sound: "loudspeaker with no blocks",
         packs: [`AP_00010001 "ap_00010001"`],
         objects: [`AO_1003 "ao_1003"`],
         enclosing: [`AO_1001 "ao_1001"`, `AO_1002 "ao_1002"`],

@@ -1,5 +1,6 @@
 // Reads the definitions in an ADM file. Their references aren't followed here.
 import ./adm { Definition, Key, Kind, Reference }
+import ./block { Block }
 import ./encoding
 import ./format_type
 import ./problem { Location, Problem, Source }
@@ -7,6 +8,8 @@ import ./xml
 
 // `problems` has those that belong to no definition.
 pub data Document { definitions: List<Definition> = [], problems: List<Problem> = [] }
+
+const block_id_form = "AB_xxxxxxxx_xxxxxxxx"
 
 // Valid elements that are outside the core, and so are passed over without a warning.
 const other_top_elements: List<Text> = ["profileList", "tagList"]
@@ -21,8 +24,46 @@ fn looks_like_reference(element: Str) -> Bool {
     or element.lower_ascii().ends_with("idref")
 }
 
+fn read_block(edit reader: xml.Reader, tag: xml.Tag, at: Location, edit channel: Definition) {
+  channel_type = channel.format_type else return reader.skip()
+  if not channel_type.is_covered { return reader.skip() }
+
+  id = adm.canonical_id(tag.attribute("audioBlockFormatID")?.trim() else "")
+  name = if id.is_empty() { "a block of {channel.key.id}" } else { id }
+  if id.is_empty() {
+    channel.problems.push(at.error("{name} has no audioBlockFormatID"))
+  } else if not adm.has_form(id, block_id_form) {
+    channel.problems.push(
+      at.error("the ID {id} should have the form {block_id_form}, in hexadecimal")
+    )
+  } else if channel.key.id.strip_prefix("AC_") != id[3..11] {
+    channel.problems.push(at.warning("{id} isn't numbered after its channel {channel.key.id}"))
+  }
+
+  channel.blocks.push(block.read(edit reader, name, at, channel_type, edit channel.problems))
+}
+
+fn check_blocks(edit channel: Definition) {
+  if channel.format_type?.is_covered == true and channel.blocks.is_empty() {
+    channel.problems.push(channel.at.error("{channel.key.id} has no audioBlockFormat"))
+  }
+
+  var first_lines = Map<Str, Int>()
+  for Block { id, at, .. } in channel.blocks {
+    if first_lines.get(id) is some(line) {
+      channel.problems.push(at.error("{id} is already defined on line {line}"))
+    } else if adm.has_form(id, block_id_form) {
+      first_lines[id] = at.line
+    }
+  }
+}
+
 fn read_child(edit reader: xml.Reader, tag: xml.Tag, edit owner: Definition) {
   at = Location.of(owner.at.source, tag.at)
+  if owner.key.kind is :channel and tag.name == "audioBlockFormat" {
+    return read_block(edit reader, tag, at, edit owner)
+  }
+
   kind = adm.referenced_kind(owner.key.kind, tag.name) else {
     if looks_like_reference(tag.name) and not other_references.any(name => name == tag.name) {
       owner.problems.push(
@@ -85,6 +126,7 @@ fn Document.read_element(edit self, edit reader: xml.Reader, tag: xml.Tag, at: L
 
   var definition = definition_of(tag, Key { kind, id: adm.canonical_id(id) }, at)
   while reader.next_child() is some(child) { read_child(edit reader, child, edit definition) }
+  if kind is :channel { check_blocks(edit definition) }
   @definitions.push(definition)
 }
 

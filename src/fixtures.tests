@@ -42,6 +42,16 @@ pub fn define(ids: Str, attributes: Str = "", inside: Str = "") -> Text {
   "<{element} {identity}{type_label} {attributes}>{children}{inside}</{element}>"
 }
 
+// `values` is like "azimuth=30 elevation=0".
+pub fn placed(values: Str) -> Text {
+  values.words()
+    .map(pair => {
+      (axis, value) = pair.cut('=')
+      "<position coordinate='{axis}'>{value else ""}</position>"
+    })
+    .join("")
+}
+
 pub fn file_of(lines: [Text]) -> Text {
   "<audioFormatExtended>{lines.join("\n")}</audioFormatExtended>"
 }

@@ -60,6 +60,7 @@ fn add_rows(edit out: Text, heading: Str, values: [Text]) {
 fn add_track(edit out: Text, track: Assignment) {
   add_line(edit out, track.track)
   add_rows(edit out, "channel", [track.channel])
+  if track.sound is some(sound) { add_rows(edit out, "carries", [sound]) }
   add_rows(edit out, "pack", track.packs)
   add_rows(edit out, "object", track.objects)
   add_rows(edit out, "inside", track.enclosing)
