@@ -2,17 +2,21 @@
 import ./format_type { FormatType }
 import ./position { Coordinate, Position }
 import ./problem { Location, Problem }
+import ./times { Times }
 import ./xml
 
 pub data Block {
   id: Text,
   at: Location,
+  times: Times,  // The start is measured from that of the object.
   speakers: List<Text> = [],
   position: Position? = none,  // None if it's absent or unusable.
 }
 
 pub fn Block.means_the_same_as(self, other: Block) -> Bool {
-  @speakers == other.speakers and @position == other.position
+  @speakers == other.speakers
+    and @position == other.position
+    and @times.means_the_same_as(other.times)
 }
 
 // What a block's child elements say. The others, such as gain and width, only affect rendering.
@@ -44,13 +48,20 @@ fn read_children(edit reader: xml.Reader, block_at: Location) -> Children {
 // Reads the rest of the element that has just been opened.
 pub fn read(
   edit reader: xml.Reader,
+  tag: xml.Tag,
   id: Str,
   at: Location,
   channel_type: FormatType,
   edit problems: List<Problem>,
 ) -> Block {
   children = read_children(edit reader, at)
-  var block = Block { id, at, speakers: children.speakers }
+  var block = Block {
+    id,
+    at,
+    times: times.read(tag, "rtime", id, at, edit problems),
+    speakers: children.speakers,
+  }
+
   if channel_type is :speakers
       and children.coordinates.is_empty()
       and not block.speakers.is_empty() {

@@ -40,7 +40,7 @@ fn read_block(edit reader: xml.Reader, tag: xml.Tag, at: Location, edit channel:
     channel.problems.push(at.warning("{id} isn't numbered after its channel {channel.key.id}"))
   }
 
-  channel.blocks.push(block.read(edit reader, name, at, channel_type, edit channel.problems))
+  channel.blocks.push(block.read(edit reader, tag, name, at, channel_type, edit channel.problems))
 }
 
 fn check_blocks(edit channel: Definition) {

@@ -52,6 +52,26 @@ pub fn placed(values: Str) -> Text {
     .join("")
 }
 
+// Attributes for a time like "0.5+2.0", in which either part may be left out.
+pub fn timed(start_attribute: Str, time: Str) -> Text {
+  (start, duration) = time.cut('+')
+  var attributes = if start.is_empty() { "" } else { "{start_attribute}='{start}'" }
+  if duration is some(text) and not text.is_empty() { attributes.add(" duration='{text}'") }
+  attributes
+}
+
+// A channel with a block for each word of `times`, each after the first on a new line.
+pub fn timed_channel(id: Str, times: Str) -> Text {
+  var blocks = List<Text>()
+  for time in times.words() {
+    identity = "audioBlockFormatID='AB_{id[3..]}_{(blocks.size + 1).zero_pad(8)}'"
+    inside = placed("azimuth=0 elevation=0")
+    blocks.push("<audioBlockFormat {identity} {timed("rtime", time)}>{inside}</audioBlockFormat>")
+  }
+
+  define(id, inside: blocks.join("\n"))
+}
+
 pub fn file_of(lines: [Text]) -> Text {
   "<audioFormatExtended>{lines.join("\n")}</audioFormatExtended>"
 }

@@ -3,6 +3,7 @@ import printf
 import ./assignment { Assignment }
 import ./catalog { Catalog }
 import ./chain
+import ./channel_timing { Schedule }
 import ./document
 import ./nesting { Nesting }
 import ./packs
@@ -33,6 +34,12 @@ fn check_files(mix: [u8], common: [u8]?) -> Report {
   problems.extend(nesting.problems)
   problems.append(chain.problems(catalog))
   problems.append(packs.problems(catalog, layouts))
+  for channel in catalog.definitions {
+    if channel.key.kind is :channel {
+      problems.append(channel_timing.problems(channel, Schedule(channel)))
+    }
+  }
+
   problems.sort_by(problem => (Int(problem.at.source), problem.at.line, problem.at.column))
   Report {
     tracks: assignment.assignments(catalog, nesting),

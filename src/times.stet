@@ -1,0 +1,55 @@
+// The time attributes of a programme, an object or a block.
+import ./problem { Location, Problem }
+import ./seconds { Seconds }
+import ./timecode
+import ./xml
+
+// An absent time may have a default, but an unreadable one never does.
+pub type Stated = absent | unreadable | given(Seconds)
+pub data Times { start: Stated = :absent, duration: Stated = :absent }
+
+fn Stated.is_same_as(self, other: Stated) -> Bool {
+  if self is :given(a) and other is :given(b) { a.compare(b) == 0 } else { self == other }
+}
+
+pub fn Times.means_the_same_as(self, other: Times) -> Bool {
+  @start.is_same_as(other.start) and @duration.is_same_as(other.duration)
+}
+
+pub fn Times.start_or_zero(self) -> Seconds? {
+  match @start {
+    :absent => Seconds.of(0)
+    :unreadable => none
+    :given(start) => start
+  }
+}
+
+fn read_one(
+  tag: xml.Tag,
+  attribute: Str,
+  id: Str,
+  at: Location,
+  edit problems: List<Problem>,
+) -> Stated {
+  text = tag.attribute(attribute) else return :absent
+  time = timecode.parse(text.trim()) catch e {
+    problems.push(at.error("the {attribute} of {id}, \"{text}\", isn't a time: {e.reason}"))
+    return :unreadable
+  }
+
+  :given(time)
+}
+
+// Reads `duration`, and a start from the attribute of the given name.
+pub fn read(
+  tag: xml.Tag,
+  start_attribute: Str,
+  id: Str,
+  at: Location,
+  edit problems: List<Problem>,
+) -> Times {
+  Times {
+    start: read_one(tag, start_attribute, id, at, edit problems),
+    duration: read_one(tag, "duration", id, at, edit problems),
+  }
+}
