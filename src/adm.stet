@@ -2,6 +2,7 @@
 import ./block { Block }
 import ./format_type { FormatType }
 import ./problem { Location, Problem }
+import ./times { Times }
 
 // In an ID's form, each x is a hexadecimal digit.
 pub table Kind | element: Str         | id_attribute: Str      | id_form: Str {
@@ -40,6 +41,7 @@ pub data Definition {
   at: Location,
   references: List<Reference> = [],
   silent_tracks: Int = 0,  // How often an object names ATU_00000000, which needs no definition.
+  times: Times = Times {},  // For a programme or an object.
   format_type: FormatType? = none,  // For a pack or a channel.
   blocks: List<Block> = [],  // For a channel of a type that's covered.
   problems: List<Problem> = [],  // What was wrong with the element itself, as it was read.
@@ -93,6 +95,7 @@ pub fn Definition.means_the_same_as(self, other: Definition) -> Bool {
   }
 
   @key == other.key
+    and @times.means_the_same_as(other.times)
     and @format_type == other.format_type
     and @silent_tracks == other.silent_tracks
     and @links() == other.links()

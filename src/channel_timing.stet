@@ -1,6 +1,7 @@
 // Checks that the blocks of a channel follow each other exactly.
-import ./adm { Definition }
+import ./adm { Definition, Key }
 import ./block { Block }
+import ./catalog { Catalog }
 import ./problem { Problem }
 import ./seconds { Seconds }
 import ./timecode { length_text, time_text }
@@ -35,6 +36,16 @@ pub fn Schedule.new(channel: Definition) -> Schedule {
   }
 
   schedule
+}
+
+// The schedule of each channel that isn't ambiguous.
+pub fn schedules(catalog: Catalog) -> Map<Key, Schedule> {
+  var found = Map<Key, Schedule>()
+  for Definition { key, .. } in catalog.definitions {
+    if key.kind is :channel and catalog.get(key) is some(channel) { found[key] = Schedule(channel) }
+  }
+
+  found
 }
 
 fn check_as_written(blocks: [Block], edit problems: List<Problem>) {

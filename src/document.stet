@@ -4,6 +4,7 @@ import ./block { Block }
 import ./encoding
 import ./format_type
 import ./problem { Location, Problem, Source }
+import ./times
 import ./xml
 
 // `problems` has those that belong to no definition.
@@ -101,9 +102,14 @@ fn definition_of(tag: xml.Tag, key: Key, at: Location) -> Definition {
   }
 
   var definition = Definition { key, name: name else "", at, problems }
-  if key.kind is :pack | :channel {
-    (label, title) = (tag.attribute("typeLabel"), tag.attribute("typeDefinition"))
-    definition.format_type = format_type.read(key.id, label, title, at, edit definition.problems)
+  match key.kind {
+    :programme => definition.times = times.read_programme(tag, key.id, at, edit definition.problems)
+    :object => definition.times = times.read(tag, "start", key.id, at, edit definition.problems)
+    :pack | :channel => {
+      (label, title) = (tag.attribute("typeLabel"), tag.attribute("typeDefinition"))
+      definition.format_type = format_type.read(key.id, label, title, at, edit definition.problems)
+    }
+    :content | :stream | :track_format | :track => {}
   }
 
   definition

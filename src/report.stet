@@ -3,9 +3,10 @@ import printf
 import ./assignment { Assignment }
 import ./catalog { Catalog }
 import ./chain
-import ./channel_timing { Schedule }
+import ./channel_timing
 import ./document
 import ./nesting { Nesting }
+import ./object_timing
 import ./packs
 import ./problem { Problem }
 import ./references
@@ -27,6 +28,7 @@ fn check_files(mix: [u8], common: [u8]?) -> Report {
   catalog = Catalog(definitions, standard)
   nesting = Nesting(catalog)
   layouts = packs.layouts(catalog, nesting)
+  schedules = channel_timing.schedules(catalog)
 
   var problems = loose_problems + catalog.definitions.flat_map(definition => definition.problems)
   problems.extend(catalog.conflicts)
@@ -34,10 +36,10 @@ fn check_files(mix: [u8], common: [u8]?) -> Report {
   problems.extend(nesting.problems)
   problems.append(chain.problems(catalog))
   problems.append(packs.problems(catalog, layouts))
-  for channel in catalog.definitions {
-    if channel.key.kind is :channel {
-      problems.append(channel_timing.problems(channel, Schedule(channel)))
-    }
+  problems.append(object_timing.problems(catalog, nesting, layouts, schedules))
+  for key, schedule in schedules {
+    channel = catalog.get(key) else panic("an ambiguous channel has no schedule")
+    problems.append(channel_timing.problems(channel, schedule))
   }
 
   problems.sort_by(problem => (Int(problem.at.source), problem.at.line, problem.at.column))

@@ -68,6 +68,16 @@ pub fn seams(spans: [Span]) -> List<Seam> {
   found
 }
 
+pub fn last_to_end(spans: [Span]) -> Size? {
+  if spans.is_empty() { return none }
+  var last: Size = 0
+  for at, span in spans {
+    if span.end.compare(spans[last].end) >= 0 { last = at }
+  }
+
+  last
+}
+
 spec fn touch_until(spans: [Span], count: Int) -> Bool {
   count <= spans.size and every i in 1..count { is_same(spans[i - 1].end, spans[i].start) }
 }

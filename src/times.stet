@@ -53,3 +53,21 @@ pub fn read(
     duration: read_one(tag, "duration", id, at, edit problems),
   }
 }
+
+// A programme has an end in place of a duration.
+pub fn read_programme(tag: xml.Tag, id: Str, at: Location, edit problems: List<Problem>) -> Times {
+  var found = Times { start: read_one(tag, "start", id, at, edit problems), duration: :unreadable }
+  match read_one(tag, "end", id, at, edit problems) {
+    :absent => found.duration = :absent
+    :unreadable => {}
+    :given(end) => if found.start_or_zero() is some(start) {
+      if end.since(start) is some(length) {
+        found.duration = :given(length)
+      } else {
+        problems.push(at.error("{id} ends before it starts"))
+      }
+    }
+  }
+
+  found
+}

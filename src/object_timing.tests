@@ -1,0 +1,75 @@
+import ./fixtures { catalog_of, define, listed, timed, timed_channel }
+
+fn object(ids: Str, time: Str) -> Text { define(ids, timed("start", time)) }
+
+fn problems_in(lines: [Text]) -> List<Text> {
+  catalog = catalog_of(lines)
+  nesting = Nesting(catalog)
+  found = catalog.definitions.flat_map(definition => definition.problems)
+    + problems(catalog, nesting, packs.layouts(catalog, nesting), channel_timing.schedules(catalog))
+  listed(found).map(line => line.replace("AB_00031001_0000000", "B"))
+}
+
+// The channel comes first, so that block B1 is on line 1.
+fn fit(object_time: Str, block_times: Str) -> Text {
+  problems_in([
+    timed_channel("AC_00031001", block_times),
+    define("AP_00031001 AP_00031002"),
+    define("AP_00031002 AC_00031001"),
+    object("AO_1001 AP_00031001", object_time),
+  ]).join("; ")
+}
+
+test fit {
+  "5.0+2.0", "0.0+1.0 1.0+48000S48000" => ""
+  "5.0+2.0", "+"                       => ""
+  "5.0+", "0.0+99.0"                   => ""
+  "5.0+2.0", "0.0+1.0 1.0+48001S48000" => "2 error: overrun of 1/48000 s: B2 ends at 00:00:02.00001S48000, but AO_1001 lasts 2 s"
+  "+1.5", "0.0+2.0 2.0+1.0"            => "1 error: overrun of 0.5 s: B1 ends at 00:00:02.00000, but AO_1001 lasts 1.5 s (2 blocks overrun it)"
+  "+2.0", "3.0+"                       => "1 error: overrun of 1 s: B1 starts at 00:00:03.00000, but AO_1001 lasts 2 s"
+  "+2.0", "0.0+1.0 1.0+0.99999"        => "2 warning: gap of 0.00001 s from the end of B2 to the end of AO_1001"
+}
+
+test "a shared channel is checked against each of its objects" {
+  expect problems_in([
+    timed_channel("AC_00031001", "0.0+2.0"),
+    define("ATU_00000001 AC_00031001"),
+    object("AO_1001 ATU_00000001", "+2.0"),
+    object("AO_1002 ATU_00000001", "+1.0"),
+  ]) == ["1 error: overrun of 1 s: B1 ends at 00:00:02.00000, but AO_1002 lasts 1 s"]
+}
+
+test "an object with no duration ends with its programme" {
+  expect problems_in([
+    timed_channel("AC_00031001", "0.0+7.1"),
+    define("ATU_00000001 AC_00031001"),
+    object("AO_1002 ATU_00000001", "3.0+"),
+    object("AO_1001 AO_1002", "1.0+"),
+    define("ACO_1001 AO_1001"),
+    define("APR_1001 ACO_1001", "start='01:00:00.0' end='01:00:10.0'"),
+  ]) == ["1 error: overrun of 0.1 s: B1 ends at 00:00:07.10000, but AO_1002 lasts 7 s"]
+}
+
+test "an object lies within what contains it" {
+  expect problems_in([
+    object("AO_1001 AO_1002 AO_1003 AO_1004", "1.0+2.0"),
+    object("AO_1002", "1.0+96000S48000"),
+    object("AO_1003", "0.5+3.0"),
+    object("AO_1004", "4.0+"),
+    define("ACO_1001 AO_1001"),
+    define("APR_1001 ACO_1001", "end='2.9'"),
+    define("APR_1002 ACO_1001", "start='2.0' end='1.0'"),
+  ]).sorted()
+    == [
+      "1 error: AO_1001 ends 0.1 s after the end of APR_1001, which contains it",
+      "3 error: AO_1003 ends 0.5 s after the end of AO_1001, which contains it",
+      "3 error: AO_1003 starts 0.5 s before AO_1001, which contains it",
+      "4 error: AO_1004 starts 1 s after the end of AO_1001, which contains it",
+      "7 error: APR_1002 ends before it starts",
+    ]
+}
+
+test "no times are inherited around a circle" {
+  expect problems_in([object("AO_1001 AO_1002", "+1.0"), object("AO_1002 AO_1001", "2.0+")])
+    .is_empty()
+}
