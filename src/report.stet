@@ -5,6 +5,7 @@ import ./catalog { Catalog }
 import ./chain
 import ./channel_timing
 import ./document
+import ./loose_ends
 import ./nesting { Nesting }
 import ./object_timing
 import ./packs
@@ -34,6 +35,7 @@ fn check_files(mix: [u8], common: [u8]?) -> Report {
   problems.extend(catalog.conflicts)
   problems.append(references.missing(catalog))
   problems.extend(nesting.problems)
+  problems.append(loose_ends.problems(catalog))
   problems.append(chain.problems(catalog))
   problems.append(packs.problems(catalog, layouts))
   problems.append(object_timing.problems(catalog, nesting, layouts, schedules))
