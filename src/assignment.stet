@@ -27,8 +27,9 @@ fn labels(catalog: Catalog, nesting: Nesting, keys: [Key]) -> List<Text> {
   Set.of(keys).keys().sorted_by(key => key.id[..]).map(key => label(catalog, nesting, key))
 }
 
+// The way up stops at an ambiguous ID, since only one of its definitions may hold the track.
 fn referrers_of(catalog: Catalog, keys: [Key], kind: Kind) -> List<Key> {
-  keys.flat_map(key => catalog.referrers(key, kind))
+  keys.filter(key => catalog.get(key) is not none).flat_map(key => catalog.referrers(key, kind))
 }
 
 fn sound_of(catalog: Catalog, track: Key) -> Text? {
@@ -39,7 +40,7 @@ fn sound_of(catalog: Catalog, track: Key) -> Text? {
 fn assignment_of(catalog: Catalog, nesting: Nesting, track: Key) -> Assignment {
   objects = catalog.referrers(track, :object)
   parents = referrers_of(catalog, objects, :object)
-  enclosing = graph.reachable(parents, object => catalog.referrers(object, :object)).keys()
+  enclosing = graph.reachable(parents, object => referrers_of(catalog, [object], :object)).keys()
   contents = referrers_of(catalog, objects + enclosing, :content)
   channel = label(catalog, nesting, chain.channel_of(catalog, track)) catch cause {
     "unresolved: {cause.describe()}"

@@ -45,3 +45,9 @@ test "what's missing or circular is shown as that" {
   expect found[1].packs == ["unresolved: AP_00010002 isn't defined"]
   expect found[1].objects == [`AO_1001 "ao_1001" (circular)`]
 }
+
+test "a track isn't traced through an object with two meanings" {
+  found = assignments_in(["ACO_1001 AO_1001", "AO_1001 ATU_00000001", "AO_1001"])
+  expect found[0].objects == ["unresolved: AO_1001 has conflicting definitions"]
+  expect found[0].contents.is_empty()
+}
