@@ -8,7 +8,7 @@ pub type Break =
   | missing(Key)
   | ambiguous(Key)
   | dead_end(Key)
-  | fork(Key, first: Key, second: Key)
+  | fork(Key, branches: List<Key>)
   | coded(Key)  // A stream that holds a whole pack, as Dolby E does.
 
 pub fn Break.describe(self) -> Text {
@@ -22,7 +22,11 @@ pub fn Break.describe(self) -> Text {
     :dead_end(key) => {
       "{key.id} leads to no {if key.kind is :track_format { "stream format" } else { "channel" }}"
     }
-    :fork(key, first, second) => "{key.id} leads to both {first.id} and {second.id}"
+    :fork(key, branches) => {
+      // Sorted, so that the words don't depend on which file each branch is in.
+      ids = Set.of(branches.map(branch => branch.id)).keys().sorted()
+      "{key.id} leads to {if ids.size == 2 { "both " } else { "" }}{ids.join(" and ")}"
+    }
     :coded(key) => "{key.id} is a coded stream, whose channels aren't checked"
   }
 }
@@ -42,7 +46,7 @@ fn only(owner: Key, keys: [Key]) -> Key {
   claim every key: Key { is_only(keys, key) == (succeeds and result == key) }
 
   first = keys.first() else fail Break.dead_end(owner)
-  if keys.first_where(key => key != first) is some(second) { fail Break.fork(owner, first, second) }
+  if keys.any(key => key != first) { fail Break.fork(owner, keys) }
   first
 }
 
@@ -126,7 +130,7 @@ fn break_from(catalog: Catalog, key: Key) -> Break? {
 fn break_problem(catalog: Catalog, owner: Definition) -> Problem? {
   cause = try break_from(catalog, owner.key)
   match cause {
-    :dead_end(key) | :fork(key, _, _) if key == owner.key => owner.at.error(cause.describe())
+    :dead_end(key) | :fork(key, _) if key == owner.key => owner.at.error(cause.describe())
     :coded(key) if key == owner.key => owner.at.warning(cause.describe())
     else => none
   }

@@ -41,9 +41,14 @@ test "a dead end or a fork is an error where it is" {
     == broken(2, "AT_00010001_01 leads to no stream format")
   expect follow([track, format, "AS_00010001"]) == broken(3, "AS_00010001 leads to no channel")
   expect follow(["{track} AC_00010002", format, stream])
-    == broken(1, "ATU_00000001 leads to both AC_00010002 and AC_00010001")
+    == broken(1, "ATU_00000001 leads to both AC_00010001 and AC_00010002")
   expect follow([track, format, stream, "AS_00010002 AC_00010002 AT_00010001_01"])
     == broken(2, "AT_00010001_01 leads to both AS_00010001 and AS_00010002")
+}
+
+test "a fork reads the same whichever branch comes first" {
+  (one, two) = ("{stream} AT_00010001_01", "AS_00010002 AC_00010002 AT_00010001_01")
+  expect follow([track, "AT_00010001_01", one, two]) == follow([track, "AT_00010001_01", two, one])
 }
 
 test "a stream that names a pack gets a warning" {
