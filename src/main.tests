@@ -2,7 +2,20 @@
 import server/scenarios { CommandResult, run_command, start_command, write_file }
 import ./fixtures { define, file_of }
 
+const example_mix: [u8] = embed "../examples/mix.xml"
+const example_common: [u8] = embed "../examples/common.xml"
+const example_report: [u8] = embed "../examples/mix.txt"
+
 fn with_tool(scene: fn()) { scenarios.run(main, autostart: false, scene) }
+
+test "the example passes" with scenarios {
+  with_tool(() => {
+    write_file("mix.xml", example_mix)
+    write_file("common.xml", example_common)
+    expect run_command("mix.xml --common common.xml")
+      == CommandResult { stdout: example_report.utf8_lossy() }
+  })
+}
 
 test "problems are listed in order, and an error gives exit code 1" with scenarios {
   with_tool(() => {

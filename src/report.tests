@@ -1,0 +1,166 @@
+// Generated mixes, run through every check.
+import tasks
+import ./fixtures { define, file_of, timed, timed_channel }
+
+// The IDs are few, so that definitions often meet, clash and form circles.
+type Number = Int where 1 <= it <= 2
+type Numbers = List<Number> where it.size <= 2
+type Home = mix | common | both
+
+fn ids(pattern: Str, numbers: [Number]) -> Text {
+  numbers.map(number => pattern.replace("#", "{number}")).join(" ")
+}
+
+type Format =
+  | channel(Number, has_block: Bool)
+  | pack(Number, channels: Numbers, packs: Numbers)
+  | stream(Number, channels: Numbers, track_formats: Numbers)
+  | track_format(Number, streams: Numbers)
+
+fn Format.xml(self) -> Text {
+  match self {
+    :channel(n, has_block) => timed_channel("AC_0001000{n}", if has_block { "+" } else { "" })
+    :pack(n, channels, inner) =>
+      define("AP_0001000{n} {ids("AC_0001000#", channels)} {ids("AP_0001000#", inner)}")
+    :stream(n, channels, formats) =>
+      define("AS_0001000{n} {ids("AC_0001000#", channels)} {ids("AT_0001000#_01", formats)}")
+    :track_format(n, streams) => define("AT_0001000{n}_01 {ids("AS_0001000#", streams)}")
+  }
+}
+
+// A correct stereo pack. Its second track format is linked only from the stream's end.
+const stereo: List<Format> = [
+  :pack(1, [1], [2]),
+  :pack(2, [2], []),
+  :channel(1, true),
+  :channel(2, true),
+  :stream(1, [1], []),
+  :stream(2, [2], [2]),
+  :track_format(1, [1]),
+  :track_format(2, []),
+]
+
+const stereo_users: List<Text> = [
+  "APR_1001 ACO_1001",
+  "ACO_1001 AO_1001",
+  "AO_1001 AP_00010001 ATU_00000001 ATU_00000002",
+  "ATU_00000001 AT_00010001_01 AP_00010001",
+  "ATU_00000002 AT_00010002_01 AP_00010002",
+]
+
+// Validates the formats where they're placed, and then with all of them in the mix.
+fn split_and_local(formats: [(Format, Home)]) -> (Report, Report) {
+  users = stereo_users.map(line => define(line))
+  mix = formats.filter(((_, home)) => home is not :common).map(((format, _)) => format.xml())
+  common = formats.filter(((_, home)) => home is not :mix).map(((format, _)) => format.xml())
+  all = formats.map(((format, _)) => format.xml())
+  (validate(file_of(users + mix), file_of(common).bytes), validate(file_of(all + users), none))
+}
+
+test "a correct mix passes wherever its formats are" (homes: [Home; 8]) {
+  (split, local) = split_and_local(List.filled_by(8, at => (stereo[at], homes[at])))
+  expect split == local and split.problems.is_empty()
+  expect split.tracks.map(track => track.channel)
+    == [`AC_00010001 "ac_00010001"`, `AC_00010002 "ac_00010002"`]
+}
+
+test "tracks carry the same wherever their formats are, even broken ones" (
+  homes: [Home?; 8],
+  extra: List<(Format, Home)>,
+) {
+  var formats = copy extra
+  for at, home in homes {
+    if home is some(kept) { formats.push((stereo[at], kept)) }
+  }
+
+  (split, local) = split_and_local(formats)
+  expect split.tracks == local.tracks
+  if split.tracks.any(track => track.channel.starts_with("unresolved")) {
+    expect split.exit_code() == 1
+  }
+}
+
+// The model counts time in whole twelfths of a second.
+type Twelfths = Int where 0 <= it <= 8
+type Notation = decimal_if_exact | samples | short
+data ModelBlock { shift: Int?, length: Twelfths, notation: Notation } where (shift else 0) is -2..=2
+type ModelBlocks = List<ModelBlock> where 1 <= it.size <= 9
+
+fn written(twelfths: Int, notation: Notation) -> Text {
+  whole = "00:00:{(twelfths / 12).zero_pad(2)}"
+  match notation {
+    :decimal_if_exact if twelfths % 3 == 0 => "{whole}.{(twelfths % 12 / 3 * 25).zero_pad(2)}000"
+    :decimal_if_exact | :samples => "{whole}.{twelfths % 12 * 4000}S48000"
+    :short => "{twelfths * 3675}S44100"
+  }
+}
+
+// A size such as "0.25" or "4000/48000".
+fn in_twelfths(size: Str) -> Int? {
+  (count, rate) = size.cut('/')
+  value = (try count.to_float()) * 12.0 / (try (rate else "1").to_float())
+  if value == value.round() { value.to_int() } else { none }
+}
+
+test "timing errors match a model in whole numbers" (blocks: ModelBlocks, slack: Twelfths) {
+  var times = List<Text>(), ends = List<Int>(), expected = List<(Int, Text, Int)>(), start = 0
+  for block in blocks {
+    start = max(start, (ends.last() else 0) + (block.shift else 0))
+    if ends.max() is some(latest) and latest != start {
+      expected.push(
+        (ends.size + 1, if start > latest { "gap" } else { "overlap" }, (start - latest).abs())
+      )
+    }
+
+    times.push("{written(start, block.notation)}+{written(block.length, :samples)}")
+    ends.push(start + block.length)
+  }
+
+  length = max(ends[ends.size - 1] + slack - 4, 0)
+  if ends.find_where(end => end > length) is some(at) {
+    expected.push((at + 1, "overrun", ends[at] - length))
+  }
+
+  report = validate(
+    file_of([
+      timed_channel("AC_00031001", times.join(" ")),
+      define("AP_00031001 AC_00031001"),
+      define("AO_1001 AP_00031001 ATU_00000000", timed("start", "7.0+{written(length, :short)}")),
+    ]),
+    none,
+  )
+  var found = List<(Int, Text, Int)>()
+  for problem in report.problems.filter(each_one => each_one.severity is :error) {
+    words = problem.message.words().list()
+    found.push((problem.at.line, words[0], try in_twelfths(words[2])))
+  }
+
+  expect found.sorted() == expected.sorted()
+  expect report.exit_code() == if expected.is_empty() { 0 } else { 1 }
+}
+
+const example_mix: [u8] = embed "../examples/mix.xml"
+const example_common: [u8] = embed "../examples/common.xml"
+
+test "whichever reference is misspelled, there's an error at its place" {
+  var lines = example_mix.utf8_lossy().lines().map(line => "{line}")
+  at = each(0..60)
+  if at >= lines.size or not lines[at].contains("Ref>") { return }
+
+  lines[at] = lines[at].replace("</", "9</")
+  expect validate(lines.join("\n"), example_common).problems.any(problem => {
+    (problem.at.line, problem.at.column) == (at + 1, 5)
+      and problem.severity is :error
+      and problem.message.ends_with("9, which isn't defined")
+  })
+}
+
+test "damaged input doesn't crash or hang the program" (position: u16, new_byte: u8?) {
+  var input = copy example_mix
+  index = Int(position) % input.size
+  if new_byte is some(byte) { input[index] = byte } else { input.truncate(index) }
+  _ = tasks.isolated(
+    limits: tasks.Limits { cpu: :total(5s), memory: 1 << 28 },
+    () => validate(input, example_common).text("mix", "common").size,
+  )
+}
