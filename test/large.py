@@ -1,0 +1,86 @@
+#!/usr/bin/env python3
+"""Runs the built program, $PROGRAM, on large and deep files. An argument scales the film."""
+import os
+import subprocess
+import sys
+import time
+
+BLOCKS_PER_OBJECT = int(sys.argv[1]) if len(sys.argv) > 1 else 2000
+DEPTH = 50_000
+
+
+def run(title, parts, code, *expected):
+    with open("mix.xml", "w") as file:
+        file.write("<audioFormatExtended>")
+        file.writelines(parts)
+        file.write("</audioFormatExtended>")
+    began = time.time()
+    done = subprocess.run([os.environ["PROGRAM"], "mix.xml"], capture_output=True, text=True)
+    print(f"{title}: {os.path.getsize('mix.xml') / 1e6:.1f} MB in {time.time() - began:.1f} s")
+    assert done.returncode == code, (done.returncode, done.stderr, done.stdout[-500:])
+    for text in expected:
+        assert text in done.stdout, (text[:200], done.stdout[-500:])
+
+
+def define(element, id, inside, attributes=""):
+    return f'<{element} {element}ID="{id}" {element}Name="n" {attributes}>{inside}</{element}>'
+
+
+def ref(element, id):
+    return f"<{element}IDRef>{id}</{element}IDRef>"
+
+
+def block(digits, number, start, duration):
+    return (
+        f'<audioBlockFormat audioBlockFormatID="AB_{digits}_{number + 1:08x}" rtime="{start}" '
+        f'duration="{duration}"><position coordinate="azimuth">{number % 180}</position>'
+        '<position coordinate="elevation">0</position></audioBlockFormat>'
+    )
+
+
+def film():
+    """128 objects on one line, with blocks of 40 ms. The very last is one sample too long."""
+    objects = 'typeDefinition="Objects"'
+    for track in range(1, 129):
+        digits, uid = f"0003{0x1000 + track:04x}", f"ATU_{track:08x}"
+        pack, channel = ref("audioPackFormat", f"AP_{digits}"), ref("audioChannelFormat", f"AC_{digits}")
+        blocks = []
+        for n in range(BLOCKS_PER_OBJECT):
+            start = f"{n // 90000:02}:{n // 1500 % 60:02}:{n // 25 % 60:02}.{n % 25 * 4000:05}"
+            samples = 1921 if (track, n) == (128, BLOCKS_PER_OBJECT - 1) else 1920
+            blocks.append(block(digits, n, start, f"00:00:00.{samples:05}S48000"))
+        inside = f"{pack}<audioTrackUIDRef>{uid}</audioTrackUIDRef>"
+        yield define("audioObject", f"AO_{digits[4:]}", inside, f'duration="{BLOCKS_PER_OBJECT}S25"')
+        yield define("audioPackFormat", f"AP_{digits}", channel, objects)
+        yield define("audioChannelFormat", f"AC_{digits}", "".join(blocks), objects)
+        yield f'<audioTrackUID UID="{uid}">{channel}{pack}</audioTrackUID>'
+
+
+def circle():
+    for n in range(DEPTH):
+        yield define("audioObject", f"AO_{n:04X}", ref("audioObject", f"AO_{(n + 1) % DEPTH:04X}"))
+
+
+def diamonds():
+    """Packs with 2^200 paths from the top to their one channel."""
+    speakers = 'typeLabel="0001"'
+    for n in range(400):
+        below = [ref("audioPackFormat", f"AP_00011{n // 2 * 2 + k:03}") for k in (2, 3)]
+        inside = "".join(below) if n < 398 else ref("audioChannelFormat", "AC_00011001")
+        yield define("audioPackFormat", f"AP_00011{n:03}", inside, speakers)
+    yield define("audioChannelFormat", "AC_00011001", block("00011001", 0, "0.0", "1.0"), speakers)
+    yield define("audioObject", "AO_1001", ref("audioPackFormat", "AP_00011000"))
+
+
+def long_times():
+    zeros = "0" * 20_000
+    blocks = block("00031001", 0, "0.0", "1.0") + block("00031001", 1, f"1.{zeros}1", "1.0")
+    blocks += block("00031001", 2, f"3{zeros}1S1{zeros}7", "1.0")
+    yield define("audioChannelFormat", "AC_00031001", blocks, 'typeLabel="0003"')
+
+
+run("film", film(), 1, "overrun of 1/48000 s", "128 tracks, 1 error, 0 warnings")
+run("circle", circle(), 1, "circular nesting: AO_0000 -> AO_0001", "0 tracks, 1 error, 0 warnings")
+run("diamonds", diamonds(), 1, "AO_1001 has no track for AC_00011001\n0 tracks, 1 error")
+run("long times", long_times(), 1, "gap of 0." + "0" * 20_000 + "1 s", "2 errors, 0 warnings")
+run("deep XML", ["<a>" * 1_000_000, "</a>" * 1_000_000], 0, "0 tracks, 0 errors, 1 warning")
