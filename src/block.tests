@@ -26,8 +26,10 @@ test "a loudspeaker has a label and a position" {
 }
 
 test "an object is still or moving" {
-  (left, right) =
-    (placed("X=-1 Y=1") + "<cartesian>1</cartesian>", placed("azimuth=-30 elevation=0"))
+  (left, right) = (
+    placed("X=-1 Y=1") + "<cartesian>1</cartesian><gain>1</gain>",
+    placed("azimuth=-30 elevation=0"),
+  )
   expect outcome("00031001", [left, left]) == ["object, in 2 blocks: X -1, Y 1, Z 0"]
   expect outcome("00031001", [left, right])
     == ["moving object, in 2 blocks: from X -1, Y 1, Z 0 to azimuth -30, elevation 0, distance 1"]

@@ -1,4 +1,4 @@
-import ./fixtures { catalog_of, define, listed }
+import ./fixtures { catalog_of, define, listed, timed_channel }
 
 fn pack_key() -> Key { Key { kind: :pack, id: "AP_00011001" } }
 
@@ -45,4 +45,17 @@ test "only the common definitions that the mix uses are kept" {
   )
   expect catalog.definitions.map(definition => definition.key.id)
     == ["ATU_00000001", "AC_00010001", "AS_00010001", "AT_00010001_01"]
+}
+
+test "two channels agree if their times and positions have the same values" {
+  standard = timed_channel("AC_00031001", "0.0+0.5")
+  respelled = timed_channel("AC_00031001", "0S1+24000S48000").replace(">0<", ">0.00<")
+  expect catalog_of([respelled], [standard]).conflicts.is_empty()
+
+  changed = each(
+    timed_channel("AC_00031001", "0.0+24001S48000"),
+    timed_channel("AC_00031001", "0.0+"),
+    standard.replace(">0<", ">1<"),
+  )
+  expect catalog_of([changed], [standard]).get(Key { kind: :channel, id: "AC_00031001" }) is none
 }

@@ -69,6 +69,16 @@ test "an object lies within what contains it" {
     ]
 }
 
+test "a shared object has to fit the shortest of its programmes" {
+  expect problems_in([
+    object("AO_1001", "+3.0"),
+    define("ACO_1001 AO_1001"),
+    define("APR_1001 ACO_1001", "end='4.0'"),
+    define("APR_1002 ACO_1001", "end='2.0'"),
+    define("APR_1003 ACO_1001"),
+  ]) == ["1 error: AO_1001 ends 1 s after the end of APR_1002, which contains it"]
+}
+
 test "no times are inherited around a circle" {
   expect problems_in([object("AO_1001 AO_1002", "+1.0"), object("AO_1002 AO_1001", "2.0+")])
     .is_empty()

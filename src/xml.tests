@@ -19,6 +19,7 @@ fn list_tags(text: Str) -> Text {
 }
 
 test outline {
+  "<a><t>&gt;&apos;&quot;</t></a>"                                        => "a t@1:4 (>'\")"
   "<?xml version='1.0'?><!DOCTYPE a SYSTEM 'a.dtd'><!-- c --><a/><?p?>\n" => "a"
   "<x:a xmlns:x='u'>\r\n<x:b/>\r<c></c >\né<d/></x:a>"                    => "a b@2:1 c@3:1 d@4:2"
   "<a><b x = '1>\"' y=\"&lt;&#65;&#xe9;\r\n\t&#10;\"/></a>"               => "a b@1:4 x=(1>\") y=(<Aé  \n)"

@@ -22,6 +22,10 @@ echo '<audioFormatExtended><audioObject/></audioFormatExtended>' > bad.xml
 expect_exit 1 "$PROGRAM" bad.xml
 expect_text out 'bad.xml:1:22: error: this audioObject has no audioObjectID'
 
+code=0
+"$PROGRAM" bad.xml > /dev/full 2> err || code=$?
+[ "$code" = 3 ] || { echo "a lost report gave exit code $code"; exit 1; }
+
 expect_exit 2 "$PROGRAM" missing
 expect_text err 'no such file or folder'
 
