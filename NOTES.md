@@ -15,3 +15,44 @@
 4. Every missing reference and every circular nesting is reported, with its file, line and column.
 5. I'm never told that a track carries a channel unless its references lead there, and only there.
 6. A mix with an error never exits with 0, and no file makes the command crash or loop forever.
+
+## Other rules
+**Severity**
+- Warnings: a channel's blocks start after their object starts or stop before it ends; a content,
+  object or track that nothing uses; an empty object; a track with no pack; a missing name; an
+  unknown top-level element; a channel type or coded stream that isn't covered; a stream that names
+  both a channel and a pack; a block numbered after another channel; a loudspeaker with a label but
+  no position; X, Y or Z beyond 1; a wrong `cartesian` flag; a common definition that's renamed.
+- Every other problem is an error. Broken XML in either file is the only problem reported.
+
+**Times**
+- A time is `hh:mm:ss`, `hh:mm:ss.z`, `hh:mm:ss.zSf`, `s.z` or `zSf`, with any number of digits in
+  all but `mm` and `ss`. Samples after a point have to be fewer than the rate.
+- A time is printed as a decimal if that's exact, or else at a usual sample rate or in lowest terms.
+- A block's `rtime` counts from its object's start. An object's `start` counts from the programme's
+  start, even when it's nested, and is 0 if it's absent.
+- An object has to lie within every object and programme that contains it. With no `duration`, it
+  ends when the first of those does, and its blocks are held to that.
+- Only a channel's sole block may leave out `rtime` or `duration`.
+- Blocks have to be written in order of their starts. Gaps and overlaps are judged in that order.
+- An overrun is reported once for each object and channel, at the first block, with a count.
+- No gap is reported just after a block whose times are missing or unreadable.
+
+**References**
+- The case of an ID's hexadecimal digits doesn't matter, and they're printed in capitals. A
+  malformed ID is an error, but references to it are followed.
+- A track names a channel, a track format, or both if they agree. The link between a track format
+  and its stream may be written at either end.
+- A WAV file's `chna` chunk isn't read, so a track that's defined only there is a missing reference.
+- An object's tracks have to fill its packs exactly. `ATU_00000000` fills a place with silence.
+- A complementary object has to exist, but isn't nested, so it can't make a circle.
+- Objects or packs that all contain each other get one error, which shows one circle and names the rest.
+- A mix may repeat a common definition if it has the same references, type, times, speaker labels
+  and positions. Common definitions that the mix doesn't use aren't checked.
+
+**XML**
+- A file has one `audioFormatExtended`, at any depth. Serial ADM's frame times aren't understood.
+- It may be UTF-8, UTF-16 with a byte-order mark, or ISO-8859-1. Namespace prefixes are ignored. A
+  DOCTYPE with declarations is refused, and nothing external is loaded.
+- Elements outside the core, such as gain, jumpPosition, loudness and alternative values, only have
+  to be well-formed.
