@@ -53,6 +53,8 @@ pub fn seams(spans: [Span]) -> List<Seam> {
   if spans.is_empty() { return found }
   for later in 1..spans.size {
     invariant found.size == later - 1 and ends_last(spans, later, last)
+
+    // A seam depends only on the spans up to its own, so those that were found stay right.
     invariant every i in 0..found.size { is_seam_of(found[i], spans, i + 1) }
 
     found.push(Seam { earlier: last, fit: fit_between(spans[last].end, spans[later].start) })
@@ -89,7 +91,6 @@ proof fn touching_spans_end_in_order(spans: [Span], first: Int, second: Int) {
 
   if first < second {
     touching_spans_end_in_order(spans, first, second - 1)
-    order_is_transitive(spans[first].end, spans[second - 1].end, spans[second].start)
     order_is_transitive(spans[first].end, spans[second].start, spans[second].end)
   }
 }
