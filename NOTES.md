@@ -35,6 +35,7 @@
   ends when the first of those does, and its blocks are held to that.
 - Only a channel's sole block may leave out `rtime` or `duration`.
 - Blocks have to be written in order of their starts. Gaps and overlaps are judged in that order.
+- A gap's or an overlap's size is the distance from a block's start to the latest end before it.
 - An overrun is reported once for each object and channel, at the first block, with a count.
 - No gap is reported just after a block whose times are missing or unreadable.
 
