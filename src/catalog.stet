@@ -10,7 +10,7 @@ pub type Catalog {
   pub readonly definitions: List<Definition> = [],
   pub readonly conflicts: List<Problem> = [],
   entries: Map<Key, Entry> = Map(),
-  referrers_by_key: Map<Key, Set<Key>> = Map(),
+  referrers_by_key: Map<(Key, Kind), Set<Key>> = Map(),
 }
 
 // Holds the mix's definitions and the common ones that it uses, which are then treated alike. The
@@ -58,7 +58,7 @@ fn Catalog.add(edit self, take definition: Definition) {
 
   for link in definition.references {
     if not link.is_complement {
-      @referrers_by_key.get_or_insert(link.target, Set()).add(definition.key)
+      @referrers_by_key.get_or_insert((link.target, definition.key.kind), Set()).add(definition.key)
     }
   }
 
@@ -94,6 +94,5 @@ pub fn Catalog.get(self, key: Key) -> read Definition? {
 
 // The definitions of one kind that refer to `key`, each once.
 pub fn Catalog.referrers(self, key: Key, kind: Kind) -> List<Key> {
-  all = @referrers_by_key.get(key) else return []
-  all.keys().filter(referrer => referrer.kind == kind)
+  @referrers_by_key.get((key, kind))?.keys() else []
 }

@@ -72,6 +72,14 @@ def diamonds():
     yield define("audioObject", "AO_1001", ref("audioPackFormat", "AP_00011000"))
 
 
+def crowd():
+    """Tracks that all share one track format."""
+    format, stream = ref("audioTrackFormat", "AT_00011001_01"), ref("audioStreamFormat", "AS_00011001")
+    yield define("audioTrackFormat", "AT_00011001_01", stream)
+    for n in range(1, 20_001):
+        yield f'<audioTrackUID UID="ATU_{n:08x}">{format}</audioTrackUID>'
+
+
 def long_times():
     zeros = "0" * 20_000
     blocks = block("00031001", 0, "0.0", "1.0") + block("00031001", 1, f"1.{zeros}1", "1.0")
@@ -82,5 +90,6 @@ def long_times():
 run("film", film(), 1, "overrun of 1/48000 s", "128 tracks, 1 error, 0 warnings")
 run("circle", circle(), 1, "circular nesting: AO_0000 -> AO_0001", "0 tracks, 1 error, 0 warnings")
 run("diamonds", diamonds(), 1, "AO_1001 has no track for AC_00011001\n0 tracks, 1 error")
+run("crowd", crowd(), 1, "20,000 tracks, 1 error, 20,000 warnings")
 run("long times", long_times(), 1, "gap of 0." + "0" * 20_000 + "1 s", "2 errors, 0 warnings")
 run("deep XML", ["<a>" * 1_000_000, "</a>" * 1_000_000], 0, "0 tracks, 0 errors, 1 warning")
