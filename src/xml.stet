@@ -94,10 +94,24 @@ fn Reader.section(edit self, opener: Str, closer: Str) -> Str? {
   inside
 }
 
+fn Reader.skip_instruction(edit self) -> Bool {
+  start = @input.offset()
+  target = (@section("<?", "?>") else return false).cut_in(spaces).0
+  if not (target.chars.first() is some(c) and is_name_start(c) and target.chars.all(is_name_part)) {
+    fail @error_at(start, "expected a name after <?")
+  }
+
+  if target.equals_no_case_ascii("xml") and start > 0 {
+    fail @error_at(start, "<?xml has to be at the very start of the file")
+  }
+
+  true
+}
+
 // Skips one comment or processing instruction, and returns whether there was one.
 fn Reader.skip_remark(edit self) -> Bool {
   start = @input.offset()
-  comment = @section("<!--", "-->") else return @section("<?", "?>") is not none
+  comment = @section("<!--", "-->") else return @skip_instruction()
   if comment.contains("--") or comment.ends_with("-") {
     fail @error_at(start, "a comment can't contain --")
   }

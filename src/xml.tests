@@ -45,6 +45,8 @@ test outline {
   "<a>]]></a>"                         => "1:4 ]]> has to be written ]]&gt;"
   "<a><!-- b</a>"                      => "1:4 this <!-- has no -->"
   "<a><!-- b -- c --></a>"             => "1:4 a comment can't contain --"
+  "<a><??></a>"                        => "1:4 expected a name after <?"
+  "\n<?xml version='1.0'?><a/>"        => "2:1 <?xml has to be at the very start of the file"
   "<a><1/></a>"                        => "1:5 expected a name"
   "<a><t>b<c/></t></a>"                => "1:8 expected only text in this element"
   "<a>\u{1b}</a>"                      => "1:4 the character U+001B isn't allowed in XML"
