@@ -1,6 +1,6 @@
 // Generated mixes, run through every check.
 import tasks
-import ./fixtures { define, file_of, timed, timed_channel }
+import ./fixtures { define, file_of, listed, timed, timed_channel }
 
 // The IDs are few, so that definitions often meet, clash and form circles.
 type Number = Int where 1 <= it <= 2
@@ -78,6 +78,54 @@ test "tracks carry the same wherever their formats are, even broken ones" (
   if split.tracks.any(track => track.channel.starts_with("unresolved")) {
     expect split.exit_code() == 1
   }
+}
+
+// A correct mix, with one definition on each line and a second block on line 7.
+fn moving_object() -> Text {
+  file_of([
+    define("APR_1001 ACO_1001", "end='9.0'"),
+    define("ACO_1001 AO_1001"),
+    define("AO_1001 AP_00031001 ATU_00000001", "duration='00:00:01.5'"),
+    define("AP_00031001 AC_00031001"),
+    define("ATU_00000001 AC_00031001 AP_00031001"),
+    timed_channel("AC_00031001", "0.0+1.0 1.0+0.5"),
+  ])
+}
+
+fn with_line(line: Str) -> Text {
+  moving_object().replace("</audioFormatExtended>", "\n{line}</audioFormatExtended>")
+}
+
+// Each mix has one fault, which only one of the checks finds.
+test "every check's error reaches the report and the exit code" {
+  expect validate(moving_object(), none).problems.is_empty()
+
+  (mix, error) = each(
+    (with_line("<audioObject/>"), "8 error: this audioObject has no audioObjectID"),
+    (moving_object().replace("01.5'", "01.5x'"), "3 error: the duration of AO_1001"),
+    (with_line(define("ACO_1001 AO_1001")), "8 error: ACO_1001 is already defined"),
+    (with_line(define("APR_1002 ACO_1002")), "8 error: APR_1002 refers to audioContent"),
+    (with_line(define("AO_1002 AO_1002")), "8 error: circular nesting"),
+    (with_line(define("APR_1002")), "8 error: APR_1002 has no contents"),
+    (with_line(define("AS_00031001")), "8 error: AS_00031001 leads to no channel"),
+    (with_line(define("AP_00011001 AC_00031001")), "8 error: AP_00011001 is of type"),
+    (moving_object().replace("9.0", "1.0"), "3 error: AO_1001 ends 0.5 s after"),
+    (moving_object().replace("'0.5'", "'0.6'"), "7 error: overrun of 0.1 s"),
+    (moving_object().replace("duration='1.0'", "duration='0.9'"), "7 error: gap of 0.1 s"),
+  )
+  report = validate(mix, none)
+  expect listed(report.problems).map(line => line.first_bytes(error.size)) == [error]
+  expect report.exit_code() == 1
+  expect report.text("mix", "").ends_with("\n1 track, 1 error, 0 warnings\n")
+}
+
+test "a common definition's own error counts only if the mix uses it" {
+  common = file_of([timed_channel("AC_00031002", "+1.5x")])
+  expect validate(moving_object(), common.bytes).problems.is_empty()
+
+  report = validate(with_line(define("AP_00031002 AC_00031002")), common.bytes)
+  expect report.problems.map(problem => (problem.at.source, problem.severity))
+    == [(:common, :error)]
 }
 
 // The model counts time in whole twelfths of a second.
