@@ -28,6 +28,8 @@ test fit {
   "+1.5", "0.0+2.0 2.0+1.0"            => "1 error: overrun of 0.5 s: B1 ends at 00:00:02.00000, but AO_1001 lasts 1.5 s (2 blocks overrun it)"
   "+2.0", "3.0+"                       => "1 error: overrun of 1 s: B1 starts at 00:00:03.00000, but AO_1001 lasts 2 s"
   "+2.0", "0.0+1.0 1.0+0.99999"        => "2 warning: gap of 0.00001 s from the end of B2 to the end of AO_1001"
+  "+9.0", "0.0+9.0 1.0+1.0"            => ""
+  "+9.0", "0.0+8.0 1.0+1.0"            => "1 warning: gap of 1 s from the end of B1 to the end of AO_1001"
 }
 
 test "a shared channel is checked against each of its objects" {

@@ -71,10 +71,21 @@ pub fn seams(spans: [Span]) -> List<Seam> {
 }
 
 pub fn last_to_end(spans: [Span]) -> Size? {
+  claim (result is none) == spans.is_empty()
+  claim if result is some(last) { ends_last(spans, spans.size, last) }
+
   if spans.is_empty() { return none }
   var last: Size = 0
   for at, span in spans {
-    if span.end.compare(spans[last].end) >= 0 { last = at }
+    invariant ends_last(spans, max(at, 1), last)
+
+    if span.end.compare(spans[last].end) >= 0 {
+      prove every i in 0..at { not is_before(span.end, spans[i].end) } by {
+        order_is_transitive(spans[i].end, spans[last].end, span.end)
+      }
+
+      last = at
+    }
   }
 
   last
@@ -133,6 +144,7 @@ pub fn overrun(spans: [Span], length: Seconds) -> Overrun? {
       and is_before(length, spans[found.first].end)
       and is_sum(length, found.excess, spans[found.first].end)
       and every i in 0..found.first { not is_before(length, spans[i].end) }
+      and found.count == spans.count(span => is_before(length, span.end))
   }
 
   for first, span in spans {

@@ -32,6 +32,11 @@ test "there's no gap while a long block lasts" {
     == "8 s into 0, touches 0"
 }
 
+test "the last to end needn't be the last to start" {
+  expect last_to_end([span("0.0", "1.0"), span("1.0", "9.0"), span("2.0", "1.0")]) == 1
+  expect last_to_end([]) is none
+}
+
 test "no blocks, or one, have no seams" {
   expect describe([]) == "" and describe([span("1.0", "1.0")]) == ""
 }
