@@ -3,7 +3,7 @@ import ./adm { Definition, Key }
 import ./block { Block }
 import ./catalog { Catalog }
 import ./problem { Problem }
-import ./seconds { Seconds }
+import ./seconds { Seconds, is_before, is_same, is_sum }
 import ./timecode { length_text, time_text }
 import ./timeline { Seam, Span }
 
@@ -11,9 +11,55 @@ import ./timeline { Seam, Span }
 // span's block in its channel.
 pub data Schedule { spans: List<Span>, blocks: List<Size> }
 
+spec fn has_known_times(block: Block, is_alone: Bool) -> Bool {
+  if is_alone { block.times.is_readable() } else { block.times.is_complete() }
+}
+
+pub spec fn is_span_of(span: Span, block: Block) -> Bool {
+  block.times.start.means(span.start) and match block.times.duration {
+    :given(duration) => is_sum(span.start, duration, span.end)
+    :absent => is_same(span.start, span.end)
+    :unreadable => false
+  }
+}
+
+spec fn is_in_order(blocks: [Block]) -> Bool {
+  (every block in blocks { block.times.is_complete() })
+    and every i in 1..blocks.size { not starts_before(blocks[i], blocks[i - 1]) }
+}
+
+spec fn starts_before(a: Block, b: Block) -> Bool {
+  a.times.start is :given(first) and b.times.start is :given(second) and is_before(first, second)
+}
+
+pub spec fn is_entry_of(span: Span, number: Int, blocks: [Block]) -> Bool {
+  0 <= number < blocks.size
+    and has_known_times(blocks[number], blocks.size == 1)
+    and is_span_of(span, blocks[number])
+}
+
+// The schedule has each block whose times are known, with those times, and nothing else. Blocks
+// that are in order stay as they are, even those that start together.
+pub spec fn is_schedule_of(schedule: Schedule, blocks: [Block]) -> Bool {
+  Schedule { spans, blocks: numbers } = schedule
+  spans.size == numbers.size
+    and (every i, number in numbers { is_entry_of(spans[i], number, blocks) })
+    and (every number, block in blocks {
+      if has_known_times(block, blocks.size == 1) {
+        any kept in numbers { kept == number }
+      }
+    })
+    and if is_in_order(blocks) {
+      numbers.size == blocks.size and every i, number in numbers { number == i }
+    }
+}
+
 // A channel's only block may leave out its times, and then lasts as long as its object. It gets a
 // span of no length, which overruns only if it starts too late.
 fn span_of(block: Block, is_alone: Bool) -> Span? {
+  claim (result is not none) == has_known_times(block, is_alone)
+  claim if result is some(span) { is_span_of(span, block) }
+
   match (block.times.start, block.times.duration) {
     (:given(start), :given(duration)) => Span(start, duration)
     (:absent, :given(duration)) if is_alone => Span(Seconds.of(0), duration)
@@ -22,15 +68,62 @@ fn span_of(block: Block, is_alone: Bool) -> Span? {
   }
 }
 
-pub fn Schedule.new(channel: Definition) -> Schedule {
-  var timed = List<(Span, Size)>()
-  for number, block in channel.blocks {
-    if span_of(block, channel.blocks.size == 1) is some(span) { timed.push((span, number)) }
+fn starts_rise(timed: [(Span, Size)]) -> Bool {
+  claim result == every i in 1..timed.size { not is_before(timed[i].0.start, timed[i - 1].0.start) }
+
+  for i in 1..timed.size {
+    if timed[i].0.start.compare(timed[i - 1].0.start) < 0 { return false }
   }
 
-  timed.sort_with((a, b) => a.0.start.compare(b.0.start) < 0)
+  true
+}
+
+// Each block whose times are known, as its span and its position, in the order of the file.
+fn timed_blocks(blocks: [Block]) -> List<(Span, Size)> {
+  claim every entry in result { is_entry_of(entry.0, entry.1, blocks) }
+  claim every number, block in blocks {
+    if has_known_times(block, blocks.size == 1) {
+      any entry in result { entry.1 == number }
+    }
+  }
+
+  claim if every block in blocks { block.times.is_complete() } {
+    result.size == blocks.size and every i, entry in result { entry.1 == i }
+  }
+
+  var timed = List<(Span, Size)>()
+  for number, block in blocks {
+    invariant every entry in timed { is_entry_of(entry.0, entry.1, blocks) }
+    invariant every done in 0..number {
+      if has_known_times(blocks[done], blocks.size == 1) {
+        any entry in timed { entry.1 == done }
+      }
+    }
+
+    invariant if every other in blocks { other.times.is_complete() } {
+      timed.size == number and every i, entry in timed { entry.1 == i }
+    }
+
+    if span_of(block, blocks.size == 1) is some(span) { timed.push((span, number)) }
+  }
+
+  timed
+}
+
+pub fn Schedule.new(channel: Definition) -> Schedule {
+  claim is_schedule_of(result, channel.blocks)
+
+  var timed = timed_blocks(channel.blocks)
+
+  // No proof covers the order that the sort gives, so only a channel with an error depends on it.
+  if not starts_rise(timed) { timed.sort_with((a, b) => a.0.start.compare(b.0.start) < 0) }
+
+  spec sorted = timed
   var schedule = Schedule { spans: [], blocks: [] }
-  for (span, number) in take timed {
+  for at, (span, number) in take timed {
+    invariant schedule.spans == sorted[..at].map(entry => entry.0)
+    invariant schedule.blocks == sorted[..at].map(entry => entry.1)
+
     schedule.spans.push(span)
     schedule.blocks.push(number)
   }

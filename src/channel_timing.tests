@@ -31,6 +31,13 @@ test "blocks that are only out of order have no gap or overlap" {
     == ["3 error: B3 is out of order: it starts before B2"]
 }
 
+test "blocks are judged in order of their starts, and as written if they start together" {
+  expect problems_in("3.0+1.0 0.0+1.0 1.0+0.0 1.0+1.0") == [
+    "2 error: B2 is out of order: it starts before B1",
+    "1 error: gap of 1 s: B4 ends at 00:00:02.00000, and B1 starts at 00:00:03.00000",
+  ]
+}
+
 test "a block with unknown times isn't taken for a gap, and hides no other" {
   expect problems_in("0.0+1.0 1.0+00:00:61.0 2.0+1.0 4.0+1.0") == [
     `2 error: the duration of B2, "00:00:61.0", isn't a time: minutes and seconds go up to 59`,

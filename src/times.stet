@@ -16,7 +16,25 @@ pub fn Times.means_the_same_as(self, other: Times) -> Bool {
   @start.is_same_as(other.start) and @duration.is_same_as(other.duration)
 }
 
+pub spec fn Times.is_readable(self) -> Bool {
+  @start is not :unreadable and @duration is not :unreadable
+}
+
+pub spec fn Times.is_complete(self) -> Bool { @start is :given(_) and @duration is :given(_) }
+
+// Whether this is the stated time, where an absent one counts as 0.
+pub spec fn Stated.means(self, time: Seconds) -> Bool {
+  match self {
+    :absent => time.count.value() == 0 and time.rate.value() == 1
+    :unreadable => false
+    :given(stated) => time == stated
+  }
+}
+
 pub fn Times.start_or_zero(self) -> Seconds? {
+  claim (result is none) == (@start is :unreadable)
+  claim if result is some(start) { @start.means(start) }
+
   match @start {
     :absent => Seconds.of(0)
     :unreadable => none
