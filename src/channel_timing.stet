@@ -2,10 +2,10 @@
 import ./adm { Definition, Key }
 import ./block { Block }
 import ./catalog { Catalog }
-import ./problem { Problem }
-import ./seconds { Seconds, is_before, is_same, is_sum }
+import ./problem { Problem, has_error, has_error_at }
+import ./seconds { Seconds, is_before, is_same, is_sum, order_is_transitive, sums_agree }
 import ./timecode { length_text, time_text }
-import ./timeline { Seam, Span }
+import ./timeline { Seam, Span, are_seams_of, seams_touch_just_if_spans_do, touch_until }
 
 // The blocks whose times are known, in order of their starts. `blocks` has the position of each
 // span's block in its channel.
@@ -42,7 +42,7 @@ pub spec fn is_entry_of(span: Span, number: Int, blocks: [Block]) -> Bool {
 // that are in order stay as they are, even those that start together.
 pub spec fn is_schedule_of(schedule: Schedule, blocks: [Block]) -> Bool {
   Schedule { spans, blocks: numbers } = schedule
-  spans.size == numbers.size
+  spans.size == numbers.size <= blocks.size
     and (every i, number in numbers { is_entry_of(spans[i], number, blocks) })
     and (every number, block in blocks {
       if has_known_times(block, blocks.size == 1) {
@@ -80,6 +80,7 @@ fn starts_rise(timed: [(Span, Size)]) -> Bool {
 
 // Each block whose times are known, as its span and its position, in the order of the file.
 fn timed_blocks(blocks: [Block]) -> List<(Span, Size)> {
+  claim result.size <= blocks.size
   claim every entry in result { is_entry_of(entry.0, entry.1, blocks) }
   claim every number, block in blocks {
     if has_known_times(block, blocks.size == 1) {
@@ -133,6 +134,10 @@ pub fn Schedule.new(channel: Definition) -> Schedule {
 
 // The schedule of each channel that isn't ambiguous.
 pub fn schedules(catalog: Catalog) -> Map<Key, Schedule> {
+  claim every key, schedule in result {
+    catalog.get(key) is some(channel) and is_schedule_of(schedule, channel.blocks)
+  }
+
   var found = Map<Key, Schedule>()
   for Definition { key, .. } in catalog.definitions {
     if key.kind is :channel and catalog.get(key) is some(channel) { found[key] = Schedule(channel) }
@@ -141,7 +146,30 @@ pub fn schedules(catalog: Catalog) -> Map<Key, Schedule> {
   found
 }
 
+pub spec fn are_readable(blocks: [Block]) -> Bool {
+  every block in blocks { block.times.is_readable() }
+}
+
+// Whether `later` starts exactly where `earlier` ends.
+spec fn touches(earlier: Block, later: Block) -> Bool {
+  earlier.times.start is :given(start)
+    and earlier.times.duration is :given(duration)
+    and later.times.start is :given(next)
+    and later.times.duration is :given(_)
+    and is_sum(start, duration, next)
+}
+
+pub spec fn all_touch(blocks: [Block]) -> Bool {
+  every i in 1..blocks.size { touches(blocks[i - 1], blocks[i]) }
+}
+
 fn check_as_written(blocks: [Block], edit problems: List<Problem>) {
+  claim if blocks.size > 1 and are_readable(blocks) {
+    has_error(problems) == (has_error(old problems) or not is_in_order(blocks))
+  }
+
+  claim if blocks.size <= 1 { problems == old problems }
+
   for number, block in blocks {
     if blocks.size > 1 and (block.times.start is :absent or block.times.duration is :absent) {
       problems.push(
@@ -167,7 +195,30 @@ fn follows_untimed(blocks: [Block], number: Size) -> Bool {
   number > 0 and span_of(blocks[number - 1], false) is none
 }
 
+// Every overlap is an error, and so is every gap that no untimed block could fill.
+spec fn is_misfit(blocks: [Block], number: Int, seam: Seam) -> Bool {
+  match seam.fit {
+    :touch => false
+    :gap(_) => not (0 < number <= blocks.size) or blocks[number - 1].times.is_complete()
+    :overlap(_) => true
+  }
+}
+
 fn seam_problem(blocks: [Block], schedule: Schedule, later: Size, seam: Seam) -> Problem? {
+  proved require later < schedule.blocks.size and schedule.blocks[later] < blocks.size
+  claim (result is not none) == is_misfit(blocks, schedule.blocks[later], seam)
+  claim if result is some(problem) {
+    problem.at == blocks[schedule.blocks[later]].at and problem.severity is :error
+  }
+
+  claim if result is some(problem) and seam.fit is :gap(size) {
+    problem.message.starts_with("gap of {length_text(size)}: ")
+  }
+
+  claim if result is some(problem) and seam.fit is :overlap(size) {
+    problem.message.starts_with("overlap of {length_text(size)}: ")
+  }
+
   (what, size) = match seam.fit {
     :touch => return none
     :gap(_) if follows_untimed(blocks, schedule.blocks[later]) => return none
@@ -191,14 +242,68 @@ fn late_start_problem(blocks: [Block], schedule: Schedule) -> Problem? {
 }
 
 pub fn problems(channel: Definition, schedule: Schedule) -> List<Problem> {
+  proved require is_schedule_of(schedule, channel.blocks)
+
+  // A channel passes just if each block starts exactly where the one before it ends. An unreadable
+  // time got its error as it was read.
+  claim if are_readable(channel.blocks) { has_error(result) == not all_touch(channel.blocks) }
+
+  // One misfit doesn't hide another.
+  claim every i, seam in timeline.seams(schedule.spans) {
+    if is_misfit(channel.blocks, schedule.blocks[i + 1], seam) {
+      has_error_at(result, channel.blocks[schedule.blocks[i + 1]].at)
+    }
+  }
+
   var found = List<Problem>()
   check_as_written(channel.blocks, edit found)
   if late_start_problem(channel.blocks, schedule) is some(problem) { found.push(problem) }
-  for index, seam in timeline.seams(schedule.spans) {
+  seams = timeline.seams(schedule.spans)
+  spec had_error = has_error(found)
+  for index, seam in seams {
+    invariant has_error(found)
+      == (had_error
+        or any i in 0..index { is_misfit(channel.blocks, schedule.blocks[i + 1], seams[i]) })
+    invariant every i in 0..index {
+      if is_misfit(channel.blocks, schedule.blocks[i + 1], seams[i]) {
+        has_error_at(found, channel.blocks[schedule.blocks[i + 1]].at)
+      }
+    }
+
     if seam_problem(channel.blocks, schedule, index + 1, seam) is some(problem) {
       found.push(problem)
     }
   }
 
+  proof touching_blocks_are_in_order(channel.blocks)
+  proof spans_touch_as_blocks_do(schedule, channel.blocks)
+  proof seams_touch_just_if_spans_do(seams, schedule.spans, schedule.spans.size)
   found
+}
+
+proof fn touching_blocks_are_in_order(blocks: [Block]) {
+  claim if blocks.size > 1 and all_touch(blocks) { is_in_order(blocks) }
+}
+
+proof fn spans_touch_as_blocks_do(schedule: Schedule, blocks: [Block]) {
+  require is_schedule_of(schedule, blocks)
+  claim if is_in_order(blocks) {
+    touch_until(schedule.spans, blocks.size) == all_touch(blocks)
+  }
+
+  if is_in_order(blocks) {
+    prove every i in 1..blocks.size {
+      touches(blocks[i - 1], blocks[i])
+        == is_same(schedule.spans[i - 1].end, schedule.spans[i].start)
+    } by {
+      if blocks[i - 1].times.duration is :given(duration) {
+        sums_agree(
+          schedule.spans[i - 1].start,
+          duration,
+          schedule.spans[i - 1].end,
+          schedule.spans[i].start,
+        )
+      }
+    }
+  }
 }

@@ -8,6 +8,14 @@ pub data Location { source: Source, line: Int, column: Int }
 pub type Severity = error | warning
 pub data Problem { at: Location, severity: Severity, message: Text }
 
+pub spec fn has_error(problems: [Problem]) -> Bool {
+  any problem in problems { problem.severity is :error }
+}
+
+pub spec fn has_error_at(problems: [Problem], at: Location) -> Bool {
+  any problem in problems { problem.at == at and problem.severity is :error }
+}
+
 pub fn Location.of(source: Source, position: xml.Position) -> Location {
   Location { source, line: position.line, column: position.column }
 }

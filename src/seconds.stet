@@ -69,3 +69,29 @@ pub proof fn order_is_transitive(a: Seconds, b: Seconds, c: Seconds) {
   claim not is_before(c, a)
   claim if is_before(a, b) or is_before(b, c) { is_before(a, c) }
 }
+
+// A sum has one value, however it's written.
+pub proof fn sums_agree(a: Seconds, b: Seconds, total: Seconds, other: Seconds) {
+  require is_sum(a, b, total)
+  claim is_sum(a, b, other) == is_same(total, other)
+
+  // a + b is top / bottom.
+  top = a.count.value() * b.rate.value() + b.count.value() * a.rate.value()
+  bottom = a.rate.value() * b.rate.value()
+  prove bottom > 0
+  equal_fractions_agree(
+    top,
+    bottom,
+    total.count.value(),
+    total.rate.value(),
+    other.count.value(),
+    other.rate.value(),
+  )
+}
+
+proof fn equal_fractions_agree(a: Int, a_rate: Int, b: Int, b_rate: Int, c: Int, c_rate: Int) {
+  require a_rate > 0, b_rate > 0, c_rate > 0, a * b_rate == b * a_rate
+  claim (a * c_rate == c * a_rate) == (b * c_rate == c * b_rate)
+
+  prove (a * c_rate - c * a_rate) * b_rate == (b * c_rate - c * b_rate) * a_rate
+}

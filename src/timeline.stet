@@ -38,7 +38,7 @@ spec fn ends_last(spans: [Span], count: Int, last: Int) -> Bool {
     and every i in 0..count { not is_before(spans[last].end, spans[i].end) }
 }
 
-spec fn is_seam_of(seam: Seam, spans: [Span], later: Int) -> Bool {
+pub spec fn is_seam_of(seam: Seam, spans: [Span], later: Int) -> Bool {
   later < spans.size
     and ends_last(spans, later, seam.earlier)
     and is_exact(seam.fit, spans[seam.earlier].end, spans[later].start)
@@ -91,7 +91,7 @@ pub fn last_to_end(spans: [Span]) -> Size? {
   last
 }
 
-spec fn touch_until(spans: [Span], count: Int) -> Bool {
+pub spec fn touch_until(spans: [Span], count: Int) -> Bool {
   count <= spans.size and every i in 1..count { is_same(spans[i - 1].end, spans[i].start) }
 }
 
@@ -115,6 +115,36 @@ pub proof fn touching_spans_pass(spans: [Span], later: Int) {
   touching_spans_end_in_order(spans, last, later - 1)
   order_is_transitive(spans[last].end, spans[later - 1].end, spans[later].start)
   order_is_transitive(spans[later].start, spans[later - 1].end, spans[last].end)
+}
+
+// Whether these are the seams of the spans, as `seams` finds them.
+pub spec fn are_seams_of(found: [Seam], spans: [Span]) -> Bool {
+  found.size == max(spans.size - 1, 0)
+    and every i in 0..found.size { is_seam_of(found[i], spans, i + 1) }
+}
+
+// Up to the first seam that doesn't touch, each span is judged against its neighbor.
+pub proof fn first_misfit_is_found(found: [Seam], spans: [Span], later: Int) {
+  require are_seams_of(found, spans), 1 <= later < spans.size, touch_until(spans, later)
+  claim (found[later - 1].fit is :touch) == is_same(spans[later - 1].end, spans[later].start)
+
+  last = found[later - 1].earlier
+  touching_spans_end_in_order(spans, last, later - 1)
+  order_is_transitive(spans[last].end, spans[later - 1].end, spans[later].start)
+  order_is_transitive(spans[later].start, spans[later - 1].end, spans[last].end)
+  order_is_transitive(spans[later - 1].end, spans[last].end, spans[later].start)
+  order_is_transitive(spans[later].start, spans[last].end, spans[later - 1].end)
+}
+
+pub proof fn seams_touch_just_if_spans_do(found: [Seam], spans: [Span], count: Int) {
+  require are_seams_of(found, spans), 0 <= count <= spans.size
+  claim touch_until(spans, count) == every i in 0..count - 1 { found[i].fit is :touch }
+  decreases count
+
+  if count > 1 {
+    seams_touch_just_if_spans_do(found, spans, count - 1)
+    if touch_until(spans, count - 1) { first_misfit_is_found(found, spans, count - 1) }
+  }
 }
 
 // Two blocks never sound at once unnoticed, even if they aren't neighbors.
