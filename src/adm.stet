@@ -74,11 +74,7 @@ pub fn Key.is_common(self) -> Bool {
 
 // What the definition refers to of one kind, in order and with any repeats.
 pub fn Definition.targets(self, kind: Kind) -> List<Key> {
-  claim every key: Key {
-    result.has(key)
-      == (key.kind == kind
-        and any link in @references { link.target == key and not link.is_complement })
-  }
+  claim every key: Key { result.has(key) == (key.kind == kind and @names(key)) }
 
   @references
     .filter(link => link.target.kind == kind and not link.is_complement)
@@ -87,8 +83,52 @@ pub fn Definition.targets(self, kind: Kind) -> List<Key> {
 
 pub fn Definition.refers_to(self, kind: Kind) -> Bool { not @targets(kind).is_empty() }
 
+// Whether the definition holds or leads to `key`, which an alternative object doesn't.
+pub spec fn Definition.names(self, key: Key) -> Bool {
+  any link in @references { link.target == key and not link.is_complement }
+}
+
+spec fn Definition.link_list(self) -> List<(Int, Text, Bool)> {
+  @references.map(link => (Int(link.target.kind), link.target.id, link.is_complement))
+}
+
 // Whether two definitions differ at most in their names and where they're written.
+pub spec fn Definition.is_like(self, other: Definition) -> Bool {
+  opaque
+
+  @key == other.key
+    and @times.is_like(other.times)
+    and @format_type == other.format_type
+    and @silent_tracks == other.silent_tracks
+    and is_permutation(@link_list(), other.link_list())
+    and @blocks.size == other.blocks.size
+    and every at, block in @blocks { block.is_like(other.blocks[at]) }
+}
+
+pub proof fn is_like_itself(a: Definition) { claim a.is_like(a) }
+
+pub proof fn likeness_is_mutual(a: Definition, b: Definition) { claim a.is_like(b) == b.is_like(a) }
+
+pub proof fn likeness_is_transitive(a: Definition, b: Definition, c: Definition) {
+  claim if a.is_like(b) and b.is_like(c) { a.is_like(c) }
+
+  if a.is_like(b) and b.is_like(c) {
+    times.likeness_is_transitive(a.times, b.times, c.times)
+    prove every at, block in a.blocks { block.is_like(c.blocks[at]) } by {
+      times.likeness_is_transitive(block.times, b.blocks[at].times, c.blocks[at].times)
+    }
+  }
+}
+
+pub proof fn like_definitions_name_the_same(a: Definition, b: Definition) {
+  claim if a.is_like(b) {
+    a.key == b.key and every key: Key { a.names(key) == b.names(key) }
+  }
+}
+
 pub fn Definition.means_the_same_as(self, other: Definition) -> Bool {
+  claim result == @is_like(other)
+
   if @blocks.size != other.blocks.size { return false }
   for at, block in @blocks {
     if not block.means_the_same_as(other.blocks[at]) { return false }
@@ -98,9 +138,17 @@ pub fn Definition.means_the_same_as(self, other: Definition) -> Bool {
     and @times.means_the_same_as(other.times)
     and @format_type == other.format_type
     and @silent_tracks == other.silent_tracks
-    and @links() == other.links()
+    and @has_the_links_of(other)
+}
+
+fn Definition.has_the_links_of(self, other: Definition) -> Bool {
+  claim result == is_permutation(@link_list(), other.link_list())
+
+  @links() == other.links()
 }
 
 fn Definition.links(self) -> List<(Int, Text, Bool)> {
+  claim is_permutation(result, @link_list()) and result.is_sorted()
+
   @references.map(link => (Int(link.target.kind), link.target.id, link.is_complement)).sorted()
 }

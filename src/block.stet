@@ -13,7 +13,13 @@ pub data Block {
   position: Position? = none,  // None if it's absent or unusable.
 }
 
+pub spec fn Block.is_like(self, other: Block) -> Bool {
+  @speakers == other.speakers and @position == other.position and @times.is_like(other.times)
+}
+
 pub fn Block.means_the_same_as(self, other: Block) -> Bool {
+  claim result == @is_like(other)
+
   @speakers == other.speakers
     and @position == other.position
     and @times.means_the_same_as(other.times)

@@ -59,3 +59,19 @@ test "two channels agree if their times and positions have the same values" {
   )
   expect catalog_of([changed], [standard]).get(Key { kind: :channel, id: "AC_00031001" }) is none
 }
+
+test "any difference in meaning makes an ID ambiguous" {
+  channel = timed_channel("AC_00011001", "0.0+1.0")
+  alternative = "<audioComplementaryObjectIDRef>AO_1002</audioComplementaryObjectIDRef>"
+  (one, other) = each(
+    (define("AO_1001", "start='1.0'"), define("AO_1001", "start='2.0'")),
+    (define("AO_1001 ATU_00000000"), define("AO_1001")),
+    (define("AO_1001 AO_1002"), define("AO_1001", inside: alternative)),
+    (define("AO_1001 AP_00011001"), define("AO_1001 AP_00011001 AP_00011001")),
+    (define("AP_00011001"), define("AP_00011001").replace("'0001'", "'0003'")),
+    (channel, timed_channel("AC_00011001", "0.0+1.0 1.0+1.0")),
+    (channel, channel.replace("</audioBlockF", "<speakerLabel>M+000</speakerLabel></audioBlockF")),
+  )
+  catalog = catalog_of([one], [other])
+  expect catalog.get(catalog.definitions[0].key) is none
+}

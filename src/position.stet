@@ -13,8 +13,9 @@ pub table Axis | title: Str  | is_polar: Bool | default: F64? {
 // One position element, as it's written. With a `bound`, it's a limit on a loudspeaker's place.
 pub data Coordinate { axis: Text, value: Text, is_bound: Bool, at: Location }
 
-// A value for each of the three polar axes, or each of the three Cartesian ones.
-pub data Position { values: List<(Axis, F64)> }
+// A value for each of the three polar axes, or each of the three Cartesian ones. A NaN would make a
+// channel differ from its own copy.
+pub data Position { values: List<(Axis, F64)> } where values.all(((_, value)) => not value.is_nan())
 
 pub fn Position.is_polar(self) -> Bool { @values.any(((axis, _)) => axis.is_polar) }
 

@@ -95,3 +95,7 @@ proof fn equal_fractions_agree(a: Int, a_rate: Int, b: Int, b_rate: Int, c: Int,
 
   prove (a * c_rate - c * a_rate) * b_rate == (b * c_rate - c * b_rate) * a_rate
 }
+
+pub proof fn sameness_is_transitive(a: Seconds, b: Seconds, c: Seconds) {
+  claim if is_same(a, b) and is_same(b, c) { is_same(a, c) }
+}

@@ -1,6 +1,6 @@
 // The time attributes of a programme, an object or a block.
 import ./problem { Location, Problem }
-import ./seconds { Seconds }
+import ./seconds { Seconds, is_same, sameness_is_transitive }
 import ./timecode
 import ./xml
 
@@ -8,11 +8,37 @@ import ./xml
 pub type Stated = absent | unreadable | given(Seconds)
 pub data Times { start: Stated = :absent, duration: Stated = :absent }
 
+spec fn Stated.is_like(self, other: Stated) -> Bool {
+  match self {
+    :absent => other is :absent
+    :unreadable => other is :unreadable
+    :given(a) => other is :given(b) and is_same(a, b)
+  }
+}
+
+pub spec fn Times.is_like(self, other: Times) -> Bool {
+  @start.is_like(other.start) and @duration.is_like(other.duration)
+}
+
+pub proof fn likeness_is_transitive(a: Times, b: Times, c: Times) {
+  claim if a.is_like(b) and b.is_like(c) { a.is_like(c) }
+
+  if (a.start, b.start, c.start) is (:given(x), :given(y), :given(z)) {
+    sameness_is_transitive(x, y, z)
+  }
+
+  if (a.duration, b.duration, c.duration) is (:given(x), :given(y), :given(z)) {
+    sameness_is_transitive(x, y, z)
+  }
+}
+
 fn Stated.is_same_as(self, other: Stated) -> Bool {
   if self is :given(a) and other is :given(b) { a.compare(b) == 0 } else { self == other }
 }
 
 pub fn Times.means_the_same_as(self, other: Times) -> Bool {
+  claim result == @is_like(other)
+
   @start.is_same_as(other.start) and @duration.is_same_as(other.duration)
 }
 
