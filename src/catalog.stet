@@ -1,7 +1,7 @@
 // All the definitions that a mix can refer to, found by their IDs.
 import graph
 import ./adm { Definition, Key, Kind }
-import ./problem { Problem }
+import ./problem { Problem, has_error }
 
 // If an ID is defined twice in different ways, neither is preferred.
 data Entry { first: Size, is_ambiguous: Bool = false }
@@ -11,6 +11,40 @@ pub type Catalog {
   pub readonly conflicts: List<Problem> = [],
   entries: Map<Key, Entry> = Map(),
   referrers_by_key: Map<(Key, Kind), Set<Key>> = Map(),
+}
+  claim every definition in @definitions { @entries.has(definition.key) }
+  claim every key, entry in @entries {
+    entry.first < @definitions.size
+      and @definitions[entry.first].key == key
+      and entry.is_ambiguous != all_are_like(@definitions, @definitions[entry.first])
+      and if entry.is_ambiguous { has_error(@conflicts) }
+  }
+  claim is_index_of(@referrers_by_key, @definitions)
+
+// Whether each of the definitions that has the same ID as `model` means the same too.
+pub spec fn all_are_like(definitions: [Definition], model: Definition) -> Bool {
+  every other in definitions {
+    if other.key == model.key { model.is_like(other) }
+  }
+}
+
+pub spec fn is_referrer(definitions: [Definition], owner: Key, target: Key) -> Bool {
+  any definition in definitions { definition.key == owner and definition.names(target) }
+}
+
+spec fn is_listed(index: Map<(Key, Kind), Set<Key>>, owner: Key, target: Key, kind: Kind) -> Bool {
+  index.get((target, kind)) is some(owners) and owners.has(owner)
+}
+
+spec fn is_index_of(index: Map<(Key, Kind), Set<Key>>, definitions: [Definition]) -> Bool {
+  every owner: Key {
+    every target: Key {
+      every kind: Kind {
+        is_listed(index, owner, target, kind)
+          == (owner.kind == kind and is_referrer(definitions, owner, target))
+      }
+    }
+  }
 }
 
 // Holds the mix's definitions and the common ones that it uses, which are then treated alike. The
@@ -44,6 +78,7 @@ fn keys_in_use(mix: [Definition], common: [Definition]) -> Set<Key> {
 }
 
 fn Catalog.add(edit self, take definition: Definition) {
+  proof adm.is_like_itself(definition)
   if edit @entries.get(definition.key) is some(entry) {
     first = @definitions[entry.first]
     agrees = first.means_the_same_as(definition)
@@ -56,17 +91,46 @@ fn Catalog.add(edit self, take definition: Definition) {
     @entries[definition.key] = Entry { first: @definitions.size }
   }
 
-  for link in definition.references {
-    if not link.is_complement {
-      @referrers_by_key.get_or_insert((link.target, definition.key.kind), Set()).add(definition.key)
+  list_as_referrer(edit @referrers_by_key, definition)
+  @definitions.push(definition)
+}
+
+fn list_as_referrer(edit index: Map<(Key, Kind), Set<Key>>, definition: Definition) {
+  claim every owner: Key {
+    every target: Key {
+      every kind: Kind {
+        is_listed(index, owner, target, kind)
+          == (is_listed(old index, owner, target, kind)
+            or owner == definition.key and owner.kind == kind and definition.names(target))
+      }
     }
   }
 
-  @definitions.push(definition)
+  for at, link in definition.references {
+    invariant every owner: Key {
+      every target: Key {
+        every kind: Kind {
+          is_listed(index, owner, target, kind)
+            == (is_listed(old index, owner, target, kind)
+              or owner == definition.key
+                and owner.kind == kind
+                and any done in definition.references[..at] {
+                  done.target == target and not done.is_complement
+                })
+        }
+      }
+    }
+
+    if not link.is_complement {
+      index.get_or_insert((link.target, definition.key.kind), Set()).add(definition.key)
+    }
+  }
 }
 
 // A mix may repeat a common definition. Its own comes first, and is the one to mend.
 fn conflict(first: Definition, second: Definition, agrees: Bool) -> Problem? {
+  claim if not agrees { result is some(problem) and problem.severity is :error }
+
   id = first.key.id
   if first.at.source == second.at.source {
     how = if agrees { "already" } else { "differently" }
@@ -82,17 +146,63 @@ fn conflict(first: Definition, second: Definition, agrees: Bool) -> Problem? {
   none
 }
 
-pub fn Catalog.defines(self, key: Key) -> Bool { @entries.has(key) }
+pub fn Catalog.defines(self, key: Key) -> Bool {
+  claim result == any definition in @definitions { definition.key == key }
+
+  @entries.has(key)
+}
 
 // Returns none if the ID isn't defined, or is ambiguous.
 pub fn Catalog.get(self, key: Key) -> read Definition? {
   from self
+  claim if result is some(found) {
+    found.key == key
+      and (any definition in @definitions { identical(definition, found) })
+      and all_are_like(@definitions, found)
+  }
+
+  claim if result is none {
+    every definition in @definitions {
+      if definition.key == key {
+        not all_are_like(@definitions, definition) and has_error(@conflicts)
+      }
+    }
+  }
 
   entry = try @entries.get(key)
+  spec first = @definitions[entry.first]
+  prove every definition in @definitions {
+    if definition.key == key and all_are_like(@definitions, definition) {
+      all_are_like(@definitions, first)
+    }
+  } by {
+    any_copy_is_a_model(@definitions, definition, first)
+  }
+
   if entry.is_ambiguous { none } else { @definitions[entry.first] }
+}
+
+pub proof fn any_copy_is_a_model(definitions: [Definition], model: Definition, twin: Definition) {
+  claim if all_are_like(definitions, model) and model.is_like(twin) {
+    all_are_like(definitions, twin)
+  }
+
+  if all_are_like(definitions, model) and model.is_like(twin) {
+    adm.likeness_is_mutual(model, twin)
+    adm.like_definitions_name_the_same(model, twin)
+    prove every other in definitions {
+      if other.key == twin.key { twin.is_like(other) }
+    } by {
+      adm.likeness_is_transitive(twin, model, other)
+    }
+  }
 }
 
 // The definitions of one kind that refer to `key`, each once.
 pub fn Catalog.referrers(self, key: Key, kind: Kind) -> List<Key> {
+  claim every owner: Key {
+    result.has(owner) == (owner.kind == kind and is_referrer(@definitions, owner, key))
+  }
+
   @referrers_by_key.get((key, kind))?.keys() else []
 }
