@@ -1,7 +1,7 @@
 // The part of the Audio Definition Model (ITU-R BS.2076) that this program understands.
 import ./block { Block }
 import ./format_type { FormatType }
-import ./problem { Location, Problem }
+import ./problem { Location, Problem, Source }
 import ./times { Times }
 
 // In an ID's form, each x is a hexadecimal digit.
@@ -45,6 +45,10 @@ pub data Definition {
   format_type: FormatType? = none,  // For a pack or a channel.
   blocks: List<Block> = [],  // For a channel of a type that's covered.
   problems: List<Problem> = [],  // What was wrong with the element itself, as it was read.
+}
+
+pub spec fn are_from(definitions: [Definition], source: Source) -> Bool {
+  every definition in definitions { definition.at.source == source }
 }
 
 pub const silent_track_id = "ATU_00000000"

@@ -1,6 +1,6 @@
 // All the definitions that a mix can refer to, found by their IDs.
 import graph
-import ./adm { Definition, Key, Kind }
+import ./adm { Definition, Key, Kind, are_from }
 import ./problem { Problem, has_error }
 
 // If an ID is defined twice in different ways, neither is preferred.
@@ -47,30 +47,123 @@ spec fn is_index_of(index: Map<(Key, Kind), Set<Key>>, definitions: [Definition]
   }
 }
 
+pub spec fn is_among(definitions: [Definition], wanted: Definition) -> Bool {
+  any definition in definitions { identical(definition, wanted) }
+}
+
+pub spec fn has_one_like(definitions: [Definition], wanted: Definition) -> Bool {
+  any definition in definitions { definition.is_like(wanted) }
+}
+
+// Whether `user` can't be understood without `other`.
+pub spec fn depends_on(user: Definition, other: Definition) -> Bool {
+  user.key == other.key
+    or (any link in user.references { link.target == other.key })
+    or user.key.kind is :track_format and other.key.kind is :stream and other.names(user.key)
+}
+
+// All of the mix is kept, nothing is made up, and nothing that's kept depends on what's left out.
+pub spec fn is_drawn_from(kept: [Definition], mix: [Definition], common: [Definition]) -> Bool {
+  (every definition in mix { is_among(kept, definition) })
+    and (every definition in kept { is_among(mix, definition) or is_among(common, definition) })
+    and every user in kept {
+      every other in common {
+        if depends_on(user, other) { has_one_like(kept, other) }
+      }
+    }
+}
+
 // Holds the mix's definitions and the common ones that it uses, which are then treated alike. The
 // other common ones are left out, so that they can't add to the report.
 pub fn Catalog.new(take mix: List<Definition>, take common: List<Definition>) -> Catalog {
+  proved require are_from(mix, :mix)
+  claim is_drawn_from(result.definitions, old mix, old common)
+
   used = keys_in_use(mix, common)
   var catalog = Catalog {}
-  for definition in take mix { catalog.add(definition) }
-  for definition in take common {
+  for at, definition in take mix {
+    invariant identical(catalog.definitions, (old mix)[..at])
+
+    catalog.add(definition)
+  }
+
+  for at, definition in take common {
+    invariant every own in old mix { is_among(catalog.definitions, own) }
+    invariant every kept in catalog.definitions {
+      is_among(old mix, kept) or is_among(old common, kept) and used.has(kept.key)
+    }
+
+    invariant every done in (old common)[..at] {
+      if used.has(done.key) { has_one_like(catalog.definitions, done) }
+    }
+
     if used.has(definition.key) { catalog.add(definition) }
   }
 
   catalog
 }
 
-fn keys_in_use(mix: [Definition], common: [Definition]) -> Set<Key> {
-  var needs = Map<Key, List<Key>>()
-  for definition in common {
-    needs.get_or_insert(definition.key, []).append(definition.references.map(link => link.target))
+spec fn is_need(needs: Map<Key, List<Key>>, user: Key, needed: Key) -> Bool {
+  needs.get(user) is some(keys) and keys.has(needed)
+}
 
-    // A track format needs its stream even if only the stream names the other.
-    if definition.key.kind is :stream {
-      for format in definition.targets(:track_format) {
-        needs.get_or_insert(format, []).push(definition.key)
+spec fn has_needs_of(needs: Map<Key, List<Key>>, definition: Definition) -> Bool {
+  (every link in definition.references { is_need(needs, definition.key, link.target) })
+    and every format: Key {
+      if definition.key.kind is :stream
+          and format.kind is :track_format
+          and definition.names(format) {
+        is_need(needs, format, definition.key)
       }
     }
+}
+
+fn add_needs(edit needs: Map<Key, List<Key>>, definition: Definition) {
+  claim has_needs_of(needs, definition)
+  claim every user: Key {
+    every needed: Key {
+      if is_need(old needs, user, needed) { is_need(needs, user, needed) }
+    }
+  }
+
+  needs.get_or_insert(definition.key, []).append(definition.references.map(link => link.target))
+
+  // A track format needs its stream even if only the stream names the other.
+  if definition.key.kind is :stream {
+    spec before = needs
+    formats = definition.targets(:track_format)
+    for at, format in formats {
+      invariant every user: Key {
+        every needed: Key {
+          if is_need(before, user, needed) { is_need(needs, user, needed) }
+        }
+      }
+
+      invariant every done in formats[..at] { is_need(needs, done, definition.key) }
+
+      needs.get_or_insert(format, []).push(definition.key)
+    }
+  }
+}
+
+fn keys_in_use(mix: [Definition], common: [Definition]) -> Set<Key> {
+  claim every user in mix {
+    every other in common {
+      if depends_on(user, other) { result.has(other.key) }
+    }
+  }
+
+  claim every user in common {
+    every other in common {
+      if result.has(user.key) and depends_on(user, other) { result.has(other.key) }
+    }
+  }
+
+  var needs = Map<Key, List<Key>>()
+  for at, definition in common {
+    invariant every done in common[..at] { has_needs_of(needs, done) }
+
+    add_needs(edit needs, definition)
   }
 
   named = mix.flat_map(definition => definition.references.map(link => link.target))
@@ -78,6 +171,11 @@ fn keys_in_use(mix: [Definition], common: [Definition]) -> Set<Key> {
 }
 
 fn Catalog.add(edit self, take definition: Definition) {
+  claim identical(@definitions, old @definitions + [definition])
+    or identical(@definitions, old @definitions)
+      and not are_from(@definitions, definition.at.source)
+  claim has_one_like(@definitions, definition)
+
   proof adm.is_like_itself(definition)
   if edit @entries.get(definition.key) is some(entry) {
     first = @definitions[entry.first]
@@ -156,9 +254,7 @@ pub fn Catalog.defines(self, key: Key) -> Bool {
 pub fn Catalog.get(self, key: Key) -> read Definition? {
   from self
   claim if result is some(found) {
-    found.key == key
-      and (any definition in @definitions { identical(definition, found) })
-      and all_are_like(@definitions, found)
+    found.key == key and is_among(@definitions, found) and all_are_like(@definitions, found)
   }
 
   claim if result is none {

@@ -1,5 +1,5 @@
 // Reads the definitions in an ADM file. Their references aren't followed here.
-import ./adm { Definition, Key, Kind, Reference }
+import ./adm { Definition, Key, Kind, Reference, are_from }
 import ./block { Block }
 import ./encoding
 import ./format_type
@@ -116,6 +116,8 @@ fn definition_of(tag: xml.Tag, key: Key, at: Location) -> Definition {
 }
 
 fn Document.read_element(edit self, edit reader: xml.Reader, tag: xml.Tag, at: Location) {
+  claim if are_from(old @definitions, at.source) { are_from(@definitions, at.source) }
+
   kind = Kind.all.first_where(candidate => candidate.element == tag.name) else {
     if not other_top_elements.any(name => name == tag.name) {
       @problems.push(at.warning("{tag.name} isn't an ADM element, and is ignored"))
@@ -138,6 +140,8 @@ fn Document.read_element(edit self, edit reader: xml.Reader, tag: xml.Tag, at: L
 
 // The definitions are in audioFormatExtended, which may be the root or have any wrapper around it.
 fn read_text(text: Str, source: Source) -> Document {
+  claim if succeeds { are_from(result.definitions, source) }
+
   var reader = xml.Reader(text), document = Document {}, is_found = false
   var next: xml.Tag? = reader.root()
   loop {
@@ -167,6 +171,8 @@ fn read_text(text: Str, source: Source) -> Document {
 
 // Fails with a Problem if the file isn't well-formed XML, or doesn't hold one ADM description.
 pub fn read(bytes: [u8], source: Source) -> Document {
+  claim if succeeds { are_from(result.definitions, source) }
+
   read_text(encoding.decode(bytes), source) catch xml.XmlError(e) {
     fail Location.of(source, e.at).error(e.message)
   }
