@@ -1,10 +1,11 @@
 // What each track carries, in words. Nothing here depends on where a definition was written.
 import graph
-import ./adm { Key, Kind }
+import ./adm { Definition, Key, Kind }
 import ./block
 import ./catalog { Catalog }
 import ./chain
 import ./nesting { Nesting }
+import ./routes { carries, is_settled }
 
 pub data Assignment {
   track: Text,
@@ -18,6 +19,8 @@ pub data Assignment {
 }
 
 fn label(catalog: Catalog, nesting: Nesting, key: Key) -> Text {
+  claim if is_settled(catalog.definitions, key) { result.starts_with("{key.id} \"") }
+
   definition = chain.look_up(catalog, key) catch cause { return "unresolved: {cause.describe()}" }
   circular = if nesting.circular.has(key) { " (circular)" } else { "" }
   "{key.id} \"{definition.name}\"{circular}"
@@ -32,12 +35,28 @@ fn referrers_of(catalog: Catalog, keys: [Key], kind: Kind) -> List<Key> {
   keys.filter(key => catalog.get(key) is not none).flat_map(key => catalog.referrers(key, kind))
 }
 
+// Whether the rows name the channel that the track carries, or else say that it's unresolved.
+spec fn tells_the_truth(rows: Assignment, catalog: Catalog, track: Key) -> Bool {
+  opaque
+
+  rows.track == track.id
+    and (every channel: Key {
+      if carries(catalog.definitions, track, channel) {
+        rows.channel.starts_with("{channel.id} \"")
+      }
+    })
+    and ((any channel: Key { carries(catalog.definitions, track, channel) })
+      or rows.channel.starts_with("unresolved: ") and rows.sound is none)
+}
+
 fn sound_of(catalog: Catalog, track: Key) -> Text? {
   channel = try catalog.get(chain.channel_of(catalog, track) catch _ { return none })
   block.describe(channel.blocks, try channel.format_type)
 }
 
 fn assignment_of(catalog: Catalog, nesting: Nesting, track: Key) -> Assignment {
+  claim tells_the_truth(result, catalog, track)
+
   objects = catalog.referrers(track, :object)
   parents = referrers_of(catalog, objects, :object)
   enclosing = graph.reachable(parents, object => referrers_of(catalog, [object], :object)).keys()
@@ -58,13 +77,50 @@ fn assignment_of(catalog: Catalog, nesting: Nesting, track: Key) -> Assignment {
   }
 }
 
-// One for each track that's defined or referred to, in the order of their IDs.
-pub fn assignments(catalog: Catalog, nesting: Nesting) -> List<Assignment> {
+spec fn mentions_track(owner: Definition, track: Key) -> Bool {
+  track.kind is :track and (owner.key == track or owner.names(track) and track.id.size > 0)
+}
+
+spec fn is_track_of(catalog: Catalog, track: Key) -> Bool {
+  any owner in catalog.definitions { mentions_track(owner, track) }
+}
+
+fn tracks_of(catalog: Catalog) -> Set<Key> {
+  claim every track: Key { result.has(track) == is_track_of(catalog, track) }
+
   var tracks = Set<Key>()
-  for definition in catalog.definitions {
+  for at, definition in catalog.definitions {
+    invariant every track: Key {
+      tracks.has(track) == any owner in catalog.definitions[..at] { mentions_track(owner, track) }
+    }
+
     if definition.key.kind is :track { tracks.add(definition.key) }
     tracks.extend(definition.targets(:track).filter(track => not track.id.is_empty()))
   }
 
-  tracks.keys().sorted_by(key => key.id[..]).map(track => assignment_of(catalog, nesting, track))
+  tracks
+}
+
+pub spec fn lists_the_tracks(listed: [Assignment], catalog: Catalog) -> Bool {
+  (every track: Key {
+    if is_track_of(catalog, track) {
+      any rows in listed { tells_the_truth(rows, catalog, track) }
+    }
+  })
+    and every rows in listed {
+      any track: Key {
+        is_track_of(catalog, track) and tells_the_truth(rows, catalog, track)
+      }
+    }
+}
+
+// One for each track that's defined or referred to, in the order of their IDs.
+pub fn assignments(catalog: Catalog, nesting: Nesting) -> List<Assignment> {
+  claim lists_the_tracks(result, catalog)
+
+  tracks = tracks_of(catalog).keys().sorted_by(key => key.id[..])
+  prove every track: Key { tracks.has(track) == is_track_of(catalog, track) }
+  listed = tracks.map(track => assignment_of(catalog, nesting, track))
+  prove every at, track in tracks { tells_the_truth(listed[at], catalog, track) }
+  listed
 }

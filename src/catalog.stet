@@ -294,6 +294,21 @@ pub proof fn any_copy_is_a_model(definitions: [Definition], model: Definition, t
   }
 }
 
+pub proof fn model_speaks_for_all(definitions: [Definition], model: Definition) {
+  require is_among(definitions, model), all_are_like(definitions, model)
+  claim every target: Key {
+    model.names(target) == is_referrer(definitions, model.key, target)
+  }
+
+  prove every other in definitions {
+    if other.key == model.key {
+      every target: Key { model.names(target) == other.names(target) }
+    }
+  } by {
+    adm.like_definitions_name_the_same(model, other)
+  }
+}
+
 // The definitions of one kind that refer to `key`, each once.
 pub fn Catalog.referrers(self, key: Key, kind: Kind) -> List<Key> {
   claim every owner: Key {

@@ -1,7 +1,8 @@
 // Follows a track to its channel, either directly or through a track format and a stream format.
 import ./adm { Definition, Key }
-import ./catalog { Catalog }
+import ./catalog { Catalog, is_referrer, model_speaks_for_all }
 import ./problem { Problem }
+import ./routes { carries, format_carries, is_only_stream_of, is_settled, is_stream_of, names_only }
 
 // Why a chain can't be followed, and at which ID.
 pub type Break =
@@ -33,13 +34,23 @@ pub fn Break.describe(self) -> Text {
 
 pub fn look_up(catalog: Catalog, key: Key) -> read Definition {
   from catalog
+  claim succeeds == is_settled(catalog.definitions, key)
+  claim if succeeds {
+    result.key == key and every target: Key {
+      result.names(target) == is_referrer(catalog.definitions, key, target)
+    }
+  }
 
-  catalog.get(key)
+  found = catalog.get(key)
     else fail if catalog.defines(key) { Break.ambiguous(key) } else { Break.missing(key) }
+  proof model_speaks_for_all(catalog.definitions, found)
+  found
 }
 
 spec fn is_only(keys: [Key], key: Key) -> Bool {
-  keys.size > 0 and every other in keys { other == key }
+  keys.has(key) and every other: Key {
+    if keys.has(other) { other == key }
+  }
 }
 
 fn only(owner: Key, keys: [Key]) -> Key {
@@ -51,33 +62,22 @@ fn only(owner: Key, keys: [Key]) -> Key {
 }
 
 // The standard lets the link between a track format and its stream be written at either end.
-fn streams_of(catalog: Catalog, format: Definition) -> List<Key> {
-  format.targets(:stream) + catalog.referrers(format.key, :stream)
-}
+fn stream_of(catalog: Catalog, format: Key) -> Key {
+  claim every stream: Key {
+    is_only_stream_of(catalog.definitions, format, stream) == (succeeds and result == stream)
+  }
 
-spec fn stream_carries(catalog: Catalog, key: Key, channel: Key) -> Bool {
-  catalog.get(key) is some(stream) and is_only(stream.targets(:channel), channel)
-}
+  streams = look_up(catalog, format).targets(:stream) + catalog.referrers(format, :stream)
+  prove every stream: Key {
+    streams.has(stream) == is_stream_of(catalog.definitions, format, stream)
+  }
 
-spec fn format_carries(catalog: Catalog, key: Key, channel: Key) -> Bool {
-  format = catalog.get(key) else return false
-  streams = streams_of(catalog, format)
-  streams.size > 0 and is_only(streams, streams[0]) and stream_carries(catalog, streams[0], channel)
-}
-
-// Whether the track has a route to this channel, and all of its routes end there.
-spec fn track_carries(catalog: Catalog, track: Definition, channel: Key) -> Bool {
-  formats = track.targets(:track_format)
-  direct = track.targets(:channel)
-  if formats.size == 0 { return is_only(direct, channel) }
-  is_only(formats, formats[0])
-    and format_carries(catalog, formats[0], channel)
-    and every other in direct { other == channel }
+  only(format, streams)
 }
 
 fn stream_channel(catalog: Catalog, key: Key) -> Key {
   claim every channel: Key {
-    stream_carries(catalog, key, channel) == (succeeds and result == channel)
+    names_only(catalog.definitions, key, :channel, channel) == (succeeds and result == channel)
   }
 
   stream = look_up(catalog, key)
@@ -88,19 +88,16 @@ fn stream_channel(catalog: Catalog, key: Key) -> Key {
 
 fn format_channel(catalog: Catalog, key: Key) -> Key {
   claim every channel: Key {
-    format_carries(catalog, key, channel) == (succeeds and result == channel)
+    format_carries(catalog.definitions, key, channel) == (succeeds and result == channel)
   }
 
-  stream_channel(catalog, only(key, streams_of(catalog, look_up(catalog, key))))
+  stream_channel(catalog, stream_of(catalog, key))
 }
 
 // Returns the channel that a track carries, or fails with a Break.
 pub fn channel_of(catalog: Catalog, key: Key) -> Key {
   claim every channel: Key {
-    (succeeds and result == channel)
-      == (catalog.get(key) is some(track)
-        and track_carries(catalog, track, channel)
-        and catalog.get(channel) is not none)
+    carries(catalog.definitions, key, channel) == (succeeds and result == channel)
   }
 
   track = look_up(catalog, key)
