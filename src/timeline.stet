@@ -1,5 +1,7 @@
 // How the blocks of a channel fit each other and their object.
-import ./seconds { Seconds, is_before, is_same, is_sum, order_is_transitive }
+import ./seconds {
+  Seconds, is_before, is_same, is_sum, order_is_transitive, sameness_is_transitive,
+}
 
 pub type Span { pub readonly start: Seconds, pub readonly end: Seconds }
   claim not is_before(@end, @start)
@@ -130,10 +132,8 @@ pub proof fn first_misfit_is_found(found: [Seam], spans: [Span], later: Int) {
 
   last = found[later - 1].earlier
   touching_spans_end_in_order(spans, last, later - 1)
-  order_is_transitive(spans[last].end, spans[later - 1].end, spans[later].start)
-  order_is_transitive(spans[later].start, spans[later - 1].end, spans[last].end)
-  order_is_transitive(spans[later - 1].end, spans[last].end, spans[later].start)
-  order_is_transitive(spans[later].start, spans[last].end, spans[later - 1].end)
+  sameness_is_transitive(spans[last].end, spans[later - 1].end, spans[later].start)
+  sameness_is_transitive(spans[later - 1].end, spans[last].end, spans[later].start)
 }
 
 pub proof fn seams_touch_just_if_spans_do(found: [Seam], spans: [Span], count: Int) {
