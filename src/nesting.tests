@@ -1,6 +1,8 @@
 import ./fixtures { catalog_of, define, listed }
 
-fn circles_in(lines: [Text]) -> List<Text> { listed(Nesting(catalog_of(lines)).problems).sorted() }
+fn circles_in(lines: [Text]) -> List<Text> {
+  listed(Nesting(catalog_of(lines)).problems()).sorted()
+}
 
 test "a circle is reported once, at the reference that closes it" {
   expect circles_in([
@@ -47,7 +49,7 @@ test "just the objects that can reach themselves are circular" (edges: List<(Nod
   for a in 0..5 {
     id = "AO_100{a}"
     expect nesting.circular.has(Key { kind: :object, id }) == reaches[a][a]
-    expect nesting.problems.count(problem => problem.message.contains(id))
+    expect nesting.problems().count(problem => problem.message.contains(id))
       == if reaches[a][a] { 1 } else { 0 }
     for b in 0..5 {
       if reaches[a][b] and not reaches[b][a] {
@@ -55,4 +57,22 @@ test "just the objects that can reach themselves are circular" (edges: List<(Nod
       }
     }
   }
+}
+
+test "a circle may run through both files, or through one meaning of an ambiguous ID" {
+  outer = define("AP_00010001 AP_00010002")
+  inner = define("AP_00010002 AP_00010001")
+  [problem] = Nesting(catalog_of([outer], ["", inner])).problems() else panic("there's one")
+  column = (try inner.find_bytes("<audioPackFormatIDRef")) + 1
+  expect problem.at == Location { source: :common, line: 2, column }
+  expect circles_in([outer, define("AP_00010002"), inner])
+    == ["3 error: circular nesting: AP_00010001 -> AP_00010002 -> AP_00010001"]
+}
+
+test "groups that split a circle, or leave something out, are refused" {
+  links = nested_links(catalog_of([define("AO_1001 AO_1002"), define("AO_1002 AO_1001")]))
+  [one, two] = links.keys() else panic("there are two")
+  expect checked_ranks([[one, two]], links) is not none
+  expect checked_ranks([[one], [two]], links) is none
+  expect checked_ranks([[one]], links) is none
 }

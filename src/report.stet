@@ -34,7 +34,7 @@ fn check_files(mix: [u8], common: [u8]?) -> Report {
   var problems = loose_problems + catalog.definitions.flat_map(definition => definition.problems)
   problems.extend(catalog.conflicts)
   problems.append(references.missing(catalog))
-  problems.extend(nesting.problems)
+  problems.append(nesting.problems())
   problems.append(loose_ends.problems(catalog))
   problems.append(chain.problems(catalog))
   problems.append(packs.problems(catalog, layouts))
