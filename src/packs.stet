@@ -1,25 +1,107 @@
 // Checks that tracks, packs and objects agree about which channels there are.
 import graph
-import ./adm { Definition, Key, Reference }
-import ./catalog { Catalog }
+import ./adm { Definition, Key, Kind, Reference }
+import ./catalog { Catalog, is_referrer }
 import ./chain
 import ./nesting { Nesting }
 import ./problem { Problem }
+import ./routes { is_settled }
 
 // All that's in a pack at any depth, including the pack itself. If some of it is missing, ambiguous
 // or circular, it isn't whole, and nothing is concluded from what it lacks.
 pub data Layout { packs: Set<Key>, channels: Set<Key>, is_whole: Bool }
 
+// Whether the path leads down through packs, none of them ambiguous, to the channel at its end.
+pub spec fn is_way_down(all: [Definition], path: [Key]) -> Bool {
+  path.size >= 2 and path[path.size - 1].kind is :channel and every i in 1..path.size {
+    path[i - 1].kind is :pack
+      and is_settled(all, path[i - 1])
+      and is_referrer(all, path[i - 1], path[i])
+  }
+}
+
+spec fn is_closed(layout: Layout, all: [Definition]) -> Bool {
+  every outer in layout.packs {
+    every inner: Key {
+      if is_settled(all, outer) and is_referrer(all, outer, inner) {
+        (inner.kind is not :pack or layout.packs.has(inner))
+          and (inner.kind is not :channel or layout.channels.has(inner))
+      }
+    }
+  }
+}
+
+pub spec fn has_the_channels_of(layout: Layout, all: [Definition], pack: Key) -> Bool {
+  opaque
+
+  every path: List<Key> {
+    if is_way_down(all, path) and path[0] == pack { layout.channels.has(path[path.size - 1]) }
+  }
+}
+
+proof fn way_down_stays_inside(layout: Layout, all: [Definition], path: [Key], step: Int) {
+  require is_closed(layout, all), is_way_down(all, path), layout.packs.has(path[0])
+  require 0 <= step < path.size
+  claim if step < path.size - 1 {
+    layout.packs.has(path[step])
+  } else {
+    layout.channels.has(path[step])
+  }
+
+  decreases step
+
+  if step > 0 { way_down_stays_inside(layout, all, path, step - 1) }
+}
+
+fn contents_of(catalog: Catalog, pack: Key, kind: Kind) -> List<Key> {
+  claim every inner: Key {
+    result.has(inner)
+      == (inner.kind == kind
+        and is_settled(catalog.definitions, pack)
+        and is_referrer(catalog.definitions, pack, inner))
+  }
+
+  chain.look_up(catalog, pack).targets(kind) catch _ { [] }  // That has its own error.
+}
+
 fn layout_of(catalog: Catalog, nesting: Nesting, pack: Key) -> Layout {
-  packs = graph.reachable([pack], key => catalog.get(key)?.targets(:pack) else [])
-  channels = Set.of(packs.keys().flat_map(key => catalog.get(key)?.targets(:channel) else []))
+  claim has_the_channels_of(result, catalog.definitions, pack)
+
+  packs = graph.reachable([pack], key => contents_of(catalog, key, :pack))
+  channels = Set.of(packs.keys().flat_map(key => contents_of(catalog, key, :channel)))
   is_whole = packs.all(key => catalog.get(key) is not none and not nesting.circular.has(key))
     and channels.all(key => catalog.get(key) is not none)
-  Layout { packs, channels, is_whole }
+  prove every outer in packs { contents_of(catalog, outer, :channel) returns _ }
+  prove every outer in packs {
+    every inner in contents_of(catalog, outer, :channel) { channels.has(inner) }
+  }
+
+  prove every outer in packs { contents_of(catalog, outer, :pack) returns _ }
+  prove every outer in packs {
+    every inner in contents_of(catalog, outer, :pack) { packs.has(inner) }
+  }
+
+  layout = Layout { packs, channels, is_whole }
+  prove is_closed(layout, catalog.definitions)
+  prove every path: List<Key> {
+    if is_way_down(catalog.definitions, path) and path[0] == pack {
+      layout.channels.has(path[path.size - 1])
+    }
+  } by {
+    way_down_stays_inside(layout, catalog.definitions, path, path.size - 1)
+  }
+
+  layout
+}
+
+pub spec fn are_layouts_of(found: Map<Key, Layout>, all: [Definition]) -> Bool {
+  every pack, layout in found { has_the_channels_of(layout, all, pack) }
 }
 
 // The layout of each pack that an object or a track names.
 pub fn layouts(catalog: Catalog, nesting: Nesting) -> Map<Key, Layout> {
+  claim are_layouts_of(result, catalog.definitions)
+
   var found = Map<Key, Layout>()
   for owner in catalog.definitions {
     if owner.key.kind is not :object | :track { continue }
