@@ -11,7 +11,7 @@ import ./timeline { Seam, Span, are_seams_of, seams_touch_just_if_spans_do, touc
 // span's block in its channel.
 pub data Schedule { spans: List<Span>, blocks: List<Size> }
 
-spec fn has_known_times(block: Block, is_alone: Bool) -> Bool {
+pub spec fn has_known_times(block: Block, is_alone: Bool) -> Bool {
   if is_alone { block.times.is_readable() } else { block.times.is_complete() }
 }
 
@@ -132,11 +132,18 @@ pub fn Schedule.new(channel: Definition) -> Schedule {
   schedule
 }
 
+pub spec fn are_schedules_of(found: Map<Key, Schedule>, catalog: Catalog) -> Bool {
+  (every key, schedule in found {
+    catalog.get(key) is some(channel) and is_schedule_of(schedule, channel.blocks)
+  })
+    and every owner in catalog.definitions {
+      if owner.key.kind is :channel and catalog.get(owner.key) is not none { found.has(owner.key) }
+    }
+}
+
 // The schedule of each channel that isn't ambiguous.
 pub fn schedules(catalog: Catalog) -> Map<Key, Schedule> {
-  claim every key, schedule in result {
-    catalog.get(key) is some(channel) and is_schedule_of(schedule, channel.blocks)
-  }
+  claim are_schedules_of(result, catalog)
 
   var found = Map<Key, Schedule>()
   for Definition { key, .. } in catalog.definitions {

@@ -1,15 +1,17 @@
 // Checks that an object lies within what contains it, and that its blocks lie within it. Every
 // object's start is measured from the start of the programme, even if it's nested.
 import ./adm { Definition, Key }
-import ./catalog { Catalog }
+import ./block { Block }
+import ./catalog { Catalog, is_referrer }
 import ./chain
-import ./channel_timing { Schedule }
-import ./nesting { Nesting }
-import ./packs { Layout }
-import ./problem { Problem }
-import ./seconds { Seconds }
+import ./channel_timing { Schedule, are_schedules_of, has_known_times, is_schedule_of, is_span_of }
+import ./nesting { Nesting, is_nesting_of }
+import ./packs { Layout, are_layouts_of, is_way_down }
+import ./problem { Problem, has_error_at }
+import ./routes { carries }
+import ./seconds { Seconds, is_before, is_sum }
 import ./timecode { length_text, time_text }
-import ./timeline
+import ./timeline { Span }
 
 // When something has to be over, and the programme or object whose times say so.
 data End { time: Seconds, owner: Key }
@@ -90,15 +92,70 @@ fn length_of(object: Definition, ends: Map<Key, End>) -> Seconds? {
   (try ends.get(object.key)).time.since(try object.times.start_or_zero())
 }
 
-// The channels in the object's packs, and any others that its tracks carry.
+spec fn is_in_pack(all: [Definition], pack: Key, channel: Key) -> Bool {
+  any path: List<Key> {
+    is_way_down(all, path) and path[0] == pack and path[path.size - 1] == channel
+  }
+}
+
+// Whether the channel is in one of the object's packs, or one of its tracks carries it.
+pub spec fn plays(all: [Definition], object: Definition, channel: Key) -> Bool {
+  any inner: Key {
+    object.names(inner)
+      and (inner.kind is :pack and is_in_pack(all, inner, channel)
+        or inner.kind is :track and carries(all, inner, channel))
+  }
+}
+
 fn channels_of(catalog: Catalog, layouts: Map<Key, Layout>, object: Definition) -> Set<Key> {
+  proved require are_layouts_of(layouts, catalog.definitions)
+  claim every channel: Key {
+    if plays(catalog.definitions, object, channel) { result.has(channel) }
+  }
+
   var channels = Set<Key>()
-  for pack in object.targets(:pack) { channels.add_all(layouts[pack].channels) }
-  for track in object.targets(:track) {
+  own_packs = object.targets(:pack)
+  for at, pack in own_packs {
+    invariant every done in own_packs[..at] {
+      every channel: Key {
+        if is_in_pack(catalog.definitions, done, channel) { channels.has(channel) }
+      }
+    }
+
+    channels.add_all(layouts[pack].channels)
+  }
+
+  spec from_packs = channels
+  tracks = object.targets(:track)
+  for at, track in tracks {
+    invariant every channel in from_packs { channels.has(channel) }
+    invariant every done in tracks[..at] {
+      every channel: Key {
+        if carries(catalog.definitions, done, channel) { channels.has(channel) }
+      }
+    }
+
     channels.add(chain.channel_of(catalog, track) catch _ { continue })  // That has its own error.
   }
 
   channels
+}
+
+// Whether the block's own times put its end after `length`.
+spec fn overruns(block: Block, is_alone: Bool, length: Seconds) -> Bool {
+  has_known_times(block, is_alone) and every span: Span {
+    if is_span_of(span, block) { is_before(length, span.end) }
+  }
+}
+
+// If any of the blocks overruns `length`, there's an error at one that does.
+pub spec fn reports_overrun(problems: [Problem], blocks: [Block], length: Seconds) -> Bool {
+  if any block in blocks { overruns(block, blocks.size == 1, length) } {
+    any block in blocks {
+      has_error_at(problems, block.at)
+        and any span: Span { is_span_of(span, block) and is_before(length, span.end) }
+    }
+  }
 }
 
 fn overrun_problem(
@@ -107,6 +164,19 @@ fn overrun_problem(
   channel: Definition,
   schedule: Schedule,
 ) -> Problem? {
+  proved require is_schedule_of(schedule, channel.blocks)
+  claim (result is not none) == any span in schedule.spans { is_before(length, span.end) }
+  claim if result is some(problem) {
+    problem.severity is :error and any i, span in schedule.spans {
+      problem.at == channel.blocks[schedule.blocks[i]].at
+        and is_before(length, span.end)
+        and any excess: Seconds {
+          is_sum(length, excess, span.end)
+            and problem.message.starts_with("overrun of {length_text(excess)}: ")
+        }
+    }
+  }
+
   found = try timeline.overrun(schedule.spans, length)
   block = channel.blocks[schedule.blocks[found.first]]
   verb = if block.times.duration is :absent { "starts" } else { "ends" }
@@ -135,26 +205,93 @@ fn early_end_problem(
   )
 }
 
+fn channel_problem(
+  catalog: Catalog,
+  schedules: Map<Key, Schedule>,
+  object: Key,
+  length: Seconds,
+  channel_key: Key,
+) -> Problem? {
+  proved require are_schedules_of(schedules, catalog)
+  claim if catalog.get(channel_key) is some(channel) {
+    reports_overrun(if result is some(problem) { [problem] } else { [] }, channel.blocks, length)
+  }
+
+  channel = try catalog.get(channel_key)
+  schedule = schedules[channel_key]
+  overrun_problem(object, length, channel, schedule)
+    else early_end_problem(object, length, channel, schedule)
+}
+
+pub spec fn reports_overruns(
+  problems: [Problem],
+  catalog: Catalog,
+  object: Definition,
+  length: Seconds,
+) -> Bool {
+  every key: Key {
+    if plays(catalog.definitions, object, key) and catalog.get(key) is some(channel) {
+      reports_overrun(problems, channel.blocks, length)
+    }
+  }
+}
+
+fn block_problems(
+  catalog: Catalog,
+  layouts: Map<Key, Layout>,
+  schedules: Map<Key, Schedule>,
+  object: Definition,
+  length: Seconds,
+) -> List<Problem> {
+  proved require are_layouts_of(layouts, catalog.definitions), are_schedules_of(schedules, catalog)
+  claim reports_overruns(result, catalog, object, length)
+
+  var found = List<Problem>()
+  keys = channels_of(catalog, layouts, object).keys()
+  for at, key in keys {
+    invariant every done in keys[..at] {
+      if catalog.get(done) is some(channel) { reports_overrun(found, channel.blocks, length) }
+    }
+
+    if channel_problem(catalog, schedules, object.key, length, key) is some(problem) {
+      found.push(problem)
+    }
+  }
+
+  found
+}
+
 pub fn problems(
   catalog: Catalog,
   nesting: Nesting,
   layouts: Map<Key, Layout>,
   schedules: Map<Key, Schedule>,
 ) -> List<Problem> {
+  proved require is_nesting_of(nesting, catalog.definitions)
+  proved require are_layouts_of(layouts, catalog.definitions), are_schedules_of(schedules, catalog)
+  claim every key: Key {
+    if key.kind is :object
+        and catalog.get(key) is some(object)
+        and object.times.duration is :given(length) {
+      reports_overruns(result, catalog, object, length)
+    }
+  }
+
   var found = List<Problem>()
   ends = check_nesting(catalog, nesting, edit found)
-  for key in nesting.outermost_first {
+  for at, key in nesting.outermost_first {
+    invariant every done in nesting.outermost_first[..at] {
+      if done.kind is :object
+          and catalog.get(done) is some(checked)
+          and checked.times.duration is :given(stated) {
+        reports_overruns(found, catalog, checked, stated)
+      }
+    }
+
     if key.kind is not :object { continue }
     object = catalog.get(key) else continue
     length = length_of(object, ends) else continue
-    for channel_key in channels_of(catalog, layouts, object) {
-      channel = catalog.get(channel_key) else continue
-      schedule = schedules[channel_key]
-      problem = overrun_problem(key, length, channel, schedule)
-        else early_end_problem(key, length, channel, schedule)
-        else continue
-      found.push(problem)
-    }
+    found.append(block_problems(catalog, layouts, schedules, object, length))
   }
 
   found

@@ -85,3 +85,8 @@ test "no times are inherited around a circle" {
   expect problems_in([object("AO_1001 AO_1002", "+1.0"), object("AO_1002 AO_1001", "2.0+")])
     .is_empty()
 }
+
+test "no overrun is too small to report" {
+  zeros = "0".repeat(each(5, 6, 9, 40))
+  expect fit("+1.0", "0.0+1.{zeros}1").starts_with("1 error: overrun of 0.{zeros}1 s: ")
+}
