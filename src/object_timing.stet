@@ -9,7 +9,7 @@ import ./nesting { Nesting, is_nesting_of }
 import ./packs { Layout, are_layouts_of, is_way_down }
 import ./problem { Problem, has_error_at }
 import ./routes { carries }
-import ./seconds { Seconds, is_before, is_sum }
+import ./seconds { Seconds, is_before, is_sum, order_is_transitive }
 import ./timecode { length_text, time_text }
 import ./timeline { Span }
 
@@ -17,6 +17,13 @@ import ./timeline { Span }
 data End { time: Seconds, owner: Key }
 
 fn stated_end(object: Definition) -> End? {
+  claim (result is not none) == (object.times.duration is :given(_) and object.times.is_readable())
+  claim if result is some(end) and object.times.duration is :given(length) {
+    any start: Seconds {
+      object.times.start.means(start) and is_sum(start, length, end.time)
+    }
+  }
+
   :given(duration) = object.times.duration else return none
   End { time: (try object.times.start_or_zero()).plus(duration), owner: object.key }
 }
@@ -31,16 +38,36 @@ fn programme_ends(catalog: Catalog, object: Key) -> List<End> {
 }
 
 fn earliest(ends: [End]) -> End? {
+  claim (result is none) == ends.is_empty()
+  claim if result is some(found) {
+    ends.has(found) and every end in ends { not is_before(end.time, found.time) }
+  }
+
   var first = try ends.first()
-  for end in ends {
+  for at, end in ends {
+    invariant ends.has(first) and every done in ends[..at] { not is_before(done.time, first.time) }
+
     order = end.time.compare(first.time)
-    if order < 0 or order == 0 and end.owner.id < first.owner.id { first = end }
+    if order < 0 or order == 0 and end.owner.id < first.owner.id {
+      prove every done in ends[..at] { not is_before(done.time, end.time) } by {
+        order_is_transitive(end.time, first.time, done.time)
+      }
+
+      first = end
+    }
   }
 
   first
 }
 
 fn check_start(object: Definition, parent: Definition) -> Problem? {
+  claim if object.times.start_or_zero() is some(start)
+      and parent.times.start_or_zero() is some(limit) {
+    (result is not none) == is_before(start, limit)
+  }
+
+  claim if result is some(problem) { problem.at == object.at and problem.severity is :error }
+
   early = try (try parent.times.start_or_zero()).excess_over(try object.times.start_or_zero())
   object.at.error(
     "{object.key.id} starts {length_text(early)} before {parent.key.id}, which contains it"
@@ -48,6 +75,16 @@ fn check_start(object: Definition, parent: Definition) -> Problem? {
 }
 
 fn check_end(object: Definition, limit: End) -> Problem? {
+  claim if stated_end(object) is some(end) {
+    (result is not none) == is_before(limit.time, end.time)
+  }
+
+  claim if object.times.duration is :absent and object.times.start_or_zero() is some(start) {
+    (result is not none) == is_before(limit.time, start)
+  }
+
+  claim if result is some(problem) { problem.at == object.at and problem.severity is :error }
+
   (verb, time) = if stated_end(object) is some(end) {
     ("ends", end.time)
   } else {

@@ -187,6 +187,97 @@ test "timing errors match a model in whole numbers" (blocks: ModelBlocks, slack:
   expect report.exit_code() == if expected.is_empty() { 0 } else { 1 }
 }
 
+// Four objects, each with one block. An object may be in any earlier one, and in either programme.
+data ModelObject {
+  start: Twelfths?,
+  duration: Twelfths?,
+  block_end: Twelfths,
+  is_in_object: [Bool; 3],
+  is_in_programme: [Bool; 2],
+}
+
+// A tick is 10^-places seconds.
+fn in_ticks(ticks: Int?, places: Size) -> Text { "{(ticks else return "") }S1{"0".repeat(places)}" }
+
+fn nested_mix(objects: [ModelObject], programmes: [Twelfths?], places: Size) -> Text {
+  var lines = List<Text>()
+  for n, object in objects {
+    inner = List
+      .filled_by(objects.size, other => other)
+      .filter(other => other > n and objects[other].is_in_object[n])
+    time = "{in_ticks(object.start, places)}+{in_ticks(object.duration, places)}"
+    lines.push(
+      define(
+        "AO_100{n} AP_0003100{n} ATU_00000000 {inner.map(other => "AO_100{other}").join(" ")}",
+        timed("start", time),
+      )
+    )
+    lines.push(timed_channel("AC_0003100{n}", "0.0+{in_ticks(object.block_end, places)}"))
+    lines.push(define("AP_0003100{n} AC_0003100{n}"))
+  }
+
+  for n, length in programmes {
+    held = List
+      .filled_by(objects.size, other => other)
+      .filter(other => objects[other].is_in_programme[n])
+    if held.is_empty() { continue }
+    lines.push(define("ACO_100{n} {held.map(other => "AO_100{other}").join(" ")}"))
+    end = if length is some(ticks) { "end='{in_ticks(ticks + 3, places)}'" } else { "" }
+    lines.push(define("APR_100{n} ACO_100{n}", "start='{in_ticks(3, places)}' {end}"))
+  }
+
+  file_of(lines)
+}
+
+// Each finding as its line, its severity, its kind and its size in ticks.
+fn nested_model(objects: [ModelObject], programmes: [Twelfths?]) -> List<Text> {
+  var found = List<Text>(), ends = List<Int?>()
+  for n, object in objects {
+    (line, start) = (3 * n + 1, object.start else 0)
+    var limits = List<Int>()
+    for outer in 0..n {
+      if not object.is_in_object[outer] { continue }
+      early = (objects[outer].start else 0) - start
+      if early > 0 { found.push("{line} error starts {early}") }
+      if ends[outer] is some(end) { limits.push(end) }
+    }
+
+    for outer, length in programmes {
+      if object.is_in_programme[outer] and length is some(end) { limits.push(end) }
+    }
+
+    late = start + (object.duration else 0) - (limits.min() else 99)
+    verb = if object.duration is none { "starts" } else { "ends" }
+    if late > 0 { found.push("{line} error {verb} {late}") }
+
+    ends.push(if object.duration is some(duration) { start + duration } else { limits.min() })
+    length = (ends[n] else continue) - start
+    excess = object.block_end - length
+    if length >= 0 and excess > 0 { found.push("{line + 1} error overrun {excess}") }
+    if excess < 0 { found.push("{line + 1} warning gap {-excess}") }
+  }
+
+  found
+}
+
+test "nested objects match a model, however small the times are" (
+  objects: [ModelObject; 4],
+  programmes: [Twelfths?; 2],
+  is_tiny: Bool,
+) {
+  places = if is_tiny { 30 } else { 2 }
+  var found = List<Text>()
+  for problem in validate(nested_mix(objects, programmes, places), none).problems {
+    if problem.message.contains("isn't in any") { continue }
+    words = problem.message.words().list()
+    kind = if words[0].starts_with("AO_") { words[1] } else { words[0] }
+    ticks = try (try words[2].strip_prefix("0.")).pad_end(places, '0').to_int()
+    found.push("{problem.at.line} {problem.severity.name} {kind} {ticks}")
+  }
+
+  expect found.sorted() == nested_model(objects, programmes).sorted()
+}
+
 const example_mix: [u8] = embed "../examples/mix.xml"
 const example_common: [u8] = embed "../examples/common.xml"
 
