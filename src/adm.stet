@@ -1,7 +1,7 @@
 // The part of the Audio Definition Model (ITU-R BS.2076) that this program understands.
 import ./block { Block }
 import ./format_type { FormatType }
-import ./problem { Location, Problem, Source }
+import ./problem { Location, Problem, Source, has_error }
 import ./times { Times }
 
 // In an ID's form, each x is a hexadecimal digit.
@@ -49,6 +49,12 @@ pub data Definition {
 
 pub spec fn are_from(definitions: [Definition], source: Source) -> Bool {
   every definition in definitions { definition.at.source == source }
+}
+
+// A time that can't be read is left out of the timing checks, so it needs an error of its own.
+pub spec fn Definition.hides_no_time(self) -> Bool {
+  has_error(@problems)
+    or @times.is_readable() and every block in @blocks { block.times.is_readable() }
 }
 
 pub const silent_track_id = "ATU_00000000"

@@ -1,7 +1,7 @@
 // Reads an audioBlockFormat of a loudspeaker channel or an object channel.
 import ./format_type { FormatType }
 import ./position { Coordinate, Position }
-import ./problem { Location, Problem }
+import ./problem { Location, Problem, has_error }
 import ./times { Times }
 import ./xml
 
@@ -60,6 +60,9 @@ pub fn read(
   channel_type: FormatType,
   edit problems: List<Problem>,
 ) -> Block {
+  claim if has_error(old problems) { has_error(problems) }
+  claim if succeeds { result.times.is_readable() or has_error(problems) }
+
   children = read_children(edit reader, at)
   var block = Block {
     id,

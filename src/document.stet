@@ -10,6 +10,10 @@ import ./xml
 // `problems` has those that belong to no definition.
 pub data Document { definitions: List<Definition> = [], problems: List<Problem> = [] }
 
+pub spec fn are_read_from(definitions: [Definition], source: Source) -> Bool {
+  are_from(definitions, source) and every definition in definitions { definition.hides_no_time() }
+}
+
 const block_id_form = "AB_xxxxxxxx_xxxxxxxx"
 
 // Valid elements that are outside the core, and so are passed over without a warning.
@@ -26,6 +30,8 @@ fn looks_like_reference(element: Str) -> Bool {
 }
 
 fn read_block(edit reader: xml.Reader, tag: xml.Tag, at: Location, edit channel: Definition) {
+  claim if succeeds and (old channel).hides_no_time() { channel.hides_no_time() }
+
   channel_type = channel.format_type else return reader.skip()
   if not channel_type.is_covered { return reader.skip() }
 
@@ -45,6 +51,8 @@ fn read_block(edit reader: xml.Reader, tag: xml.Tag, at: Location, edit channel:
 }
 
 fn check_blocks(edit channel: Definition) {
+  claim if (old channel).hides_no_time() { channel.hides_no_time() }
+
   if channel.format_type?.is_covered == true and channel.blocks.is_empty() {
     channel.problems.push(channel.at.error("{channel.key.id} has no audioBlockFormat"))
   }
@@ -60,6 +68,8 @@ fn check_blocks(edit channel: Definition) {
 }
 
 fn read_child(edit reader: xml.Reader, tag: xml.Tag, edit owner: Definition) {
+  claim if succeeds and (old owner).hides_no_time() { owner.hides_no_time() }
+
   at = Location.of(owner.at.source, tag.at)
   if owner.key.kind is :channel and tag.name == "audioBlockFormat" {
     return read_block(edit reader, tag, at, edit owner)
@@ -86,6 +96,8 @@ fn read_child(edit reader: xml.Reader, tag: xml.Tag, edit owner: Definition) {
 
 // Starts a definition from its element's attributes.
 fn definition_of(tag: xml.Tag, key: Key, at: Location) -> Definition {
+  claim result.at == at and result.hides_no_time()
+
   name_attribute = "{key.kind.element}Name"
   name = tag.attribute(name_attribute)
   var problems = List<Problem>()
@@ -116,7 +128,7 @@ fn definition_of(tag: xml.Tag, key: Key, at: Location) -> Definition {
 }
 
 fn Document.read_element(edit self, edit reader: xml.Reader, tag: xml.Tag, at: Location) {
-  claim if are_from(old @definitions, at.source) { are_from(@definitions, at.source) }
+  claim if are_read_from(old @definitions, at.source) { are_read_from(@definitions, at.source) }
 
   kind = Kind.all.first_where(candidate => candidate.element == tag.name) else {
     if not other_top_elements.any(name => name == tag.name) {
@@ -140,7 +152,7 @@ fn Document.read_element(edit self, edit reader: xml.Reader, tag: xml.Tag, at: L
 
 // The definitions are in audioFormatExtended, which may be the root or have any wrapper around it.
 fn read_text(text: Str, source: Source) -> Document {
-  claim if succeeds { are_from(result.definitions, source) }
+  claim if succeeds { are_read_from(result.definitions, source) }
 
   var reader = xml.Reader(text), document = Document {}, is_found = false
   var next: xml.Tag? = reader.root()
@@ -171,7 +183,8 @@ fn read_text(text: Str, source: Source) -> Document {
 
 // Fails with a Problem if the file isn't well-formed XML, or doesn't hold one ADM description.
 pub fn read(bytes: [u8], source: Source) -> Document {
-  claim if succeeds { are_from(result.definitions, source) }
+  claim if fails problem { problem.severity is :error }
+  claim if succeeds { are_read_from(result.definitions, source) }
 
   read_text(encoding.decode(bytes), source) catch xml.XmlError(e) {
     fail Location.of(source, e.at).error(e.message)

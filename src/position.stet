@@ -1,5 +1,5 @@
 // Where a block places its sound.
-import ./problem { Location, Problem }
+import ./problem { Location, Problem, has_error }
 
 pub table Axis | title: Str  | is_polar: Bool | default: F64? {
   azimuth      | "azimuth"   | true           | none
@@ -41,6 +41,8 @@ pub fn of(
   coordinates: [Coordinate],
   edit problems: List<Problem>,
 ) -> Position {
+  claim if has_error(old problems) { has_error(problems) }
+
   var given = Map<Axis, F64>()
   for written in coordinates {
     axis = Axis.all.first_where(candidate => candidate.title == written.axis)

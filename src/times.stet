@@ -1,5 +1,5 @@
 // The time attributes of a programme, an object or a block.
-import ./problem { Location, Problem }
+import ./problem { Location, Problem, has_error }
 import ./seconds { Seconds, is_same, sameness_is_transitive }
 import ./timecode
 import ./xml
@@ -75,6 +75,8 @@ fn read_one(
   at: Location,
   edit problems: List<Problem>,
 ) -> Stated {
+  claim has_error(problems) == (has_error(old problems) or result is :unreadable)
+
   text = tag.attribute(attribute) else return :absent
   time = timecode.parse(text.trim()) catch e {
     problems.push(at.error("the {attribute} of {id}, \"{text}\", isn't a time: {e.reason}"))
@@ -92,6 +94,8 @@ pub fn read(
   at: Location,
   edit problems: List<Problem>,
 ) -> Times {
+  claim has_error(problems) == (has_error(old problems) or not result.is_readable())
+
   Times {
     start: read_one(tag, start_attribute, id, at, edit problems),
     duration: read_one(tag, "duration", id, at, edit problems),
@@ -100,6 +104,8 @@ pub fn read(
 
 // A programme has an end in place of a duration.
 pub fn read_programme(tag: xml.Tag, id: Str, at: Location, edit problems: List<Problem>) -> Times {
+  claim result.is_readable() or has_error(problems)
+
   var found = Times { start: read_one(tag, "start", id, at, edit problems), duration: :unreadable }
   match read_one(tag, "end", id, at, edit problems) {
     :absent => found.duration = :absent
