@@ -21,6 +21,10 @@ pub type Catalog {
   }
   claim is_index_of(@referrers_by_key, @definitions)
 
+pub spec fn is_defined(definitions: [Definition], key: Key) -> Bool {
+  any definition in definitions { definition.key == key }
+}
+
 // Whether each of the definitions that has the same ID as `model` means the same too.
 pub spec fn all_are_like(definitions: [Definition], model: Definition) -> Bool {
   every other in definitions {
@@ -245,7 +249,7 @@ fn conflict(first: Definition, second: Definition, agrees: Bool) -> Problem? {
 }
 
 pub fn Catalog.defines(self, key: Key) -> Bool {
-  claim result == any definition in @definitions { definition.key == key }
+  claim result == is_defined(@definitions, key)
 
   @entries.has(key)
 }

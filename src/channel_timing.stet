@@ -248,19 +248,28 @@ fn late_start_problem(blocks: [Block], schedule: Schedule) -> Problem? {
   )
 }
 
-pub fn problems(channel: Definition, schedule: Schedule) -> List<Problem> {
+// There's an error at each block that misfits, so one misfit doesn't hide another. And there's some
+// error unless the blocks all touch.
+pub spec fn reports_misfits(found: [Problem], blocks: [Block]) -> Bool {
+  (has_error(found) or all_touch(blocks) or not are_readable(blocks)) and any schedule: Schedule {
+    is_schedule_of(schedule, blocks) and any seams: List<Seam> {
+      are_seams_of(seams, schedule.spans) and every i, seam in seams {
+        if is_misfit(blocks, schedule.blocks[i + 1], seam) {
+          has_error_at(found, blocks[schedule.blocks[i + 1]].at)
+        }
+      }
+    }
+  }
+}
+
+fn problems(channel: Definition, schedule: Schedule) -> List<Problem> {
   proved require is_schedule_of(schedule, channel.blocks)
 
   // A channel passes just if each block starts exactly where the one before it ends. An unreadable
   // time got its error as it was read.
   claim if are_readable(channel.blocks) { has_error(result) == not all_touch(channel.blocks) }
 
-  // One misfit doesn't hide another.
-  claim every i, seam in timeline.seams(schedule.spans) {
-    if is_misfit(channel.blocks, schedule.blocks[i + 1], seam) {
-      has_error_at(result, channel.blocks[schedule.blocks[i + 1]].at)
-    }
-  }
+  claim reports_misfits(result, channel.blocks)
 
   var found = List<Problem>()
   check_as_written(channel.blocks, edit found)
@@ -285,6 +294,34 @@ pub fn problems(channel: Definition, schedule: Schedule) -> List<Problem> {
   proof touching_blocks_are_in_order(channel.blocks)
   proof spans_touch_as_blocks_do(schedule, channel.blocks)
   proof seams_touch_just_if_spans_do(seams, schedule.spans, schedule.spans.size)
+  found
+}
+
+// Whether `found` has all the problems of each channel that isn't ambiguous.
+pub spec fn reports_channels(found: [Problem], catalog: Catalog) -> Bool {
+  every key: Key {
+    if key.kind is :channel and catalog.get(key) is some(channel) {
+      reports_misfits(found, channel.blocks)
+    }
+  }
+}
+
+pub fn all_problems(catalog: Catalog, schedules: Map<Key, Schedule>) -> List<Problem> {
+  proved require are_schedules_of(schedules, catalog)
+  claim reports_channels(result, catalog)
+
+  var found = List<Problem>()
+  for key, schedule in schedules {
+    invariant every done, _ in schedules {
+      if not _rest.has(done) and catalog.get(done) is some(checked) {
+        reports_misfits(found, checked.blocks)
+      }
+    }
+
+    channel = catalog.get(key) else panic("an ambiguous channel has no schedule")
+    found.append(problems(channel, schedule))
+  }
+
   found
 }
 

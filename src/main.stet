@@ -1,6 +1,7 @@
 // admcheck MIX [--common FILE]
 import cli
 import io
+import ./problem { has_error }
 import ./report
 
 // Checks an ITU-R BS.2076 ADM XML file, and prints what each track carries. Exits with 1 if it has
@@ -19,6 +20,10 @@ fn validate_files(options: Options) -> report.Report {
 }
 
 fn main() -> u8 {
+  claim every report.validate(_, _) returned checked {
+    if has_error(checked.problems) { result != 0 }
+  }
+
   options = cli.read<Options>("admcheck") catch e { return cli.report(e) }
   found = validate_files(options) catch e { return io.report(2, "admcheck: {e}") }
   text = found.text(options.mix.text(), options.common?.text() else "")

@@ -1,8 +1,8 @@
 // Finds objects and packs that contain themselves.
 import graph
 import ./adm { Definition, Key, Reference }
-import ./catalog { Catalog, is_referrer }
-import ./problem { Location, Problem }
+import ./catalog { Catalog, is_defined, is_referrer }
+import ./problem { Location, Problem, has_error_at }
 
 // A group whose members all contain each other. `circle` is the shortest way from the first of them
 // back to itself, and `at` is the reference that closes it.
@@ -56,6 +56,12 @@ pub spec fn is_nesting_of(nesting: Nesting, all: [Definition]) -> Bool {
     }
 }
 
+// For each circle there's an error, at a reference that closes a circle in the same tangle.
+pub spec fn reports_circles(problems: [Problem], nesting: Nesting, all: [Definition]) -> Bool {
+  is_nesting_of(nesting, all)
+    and every tangle in nesting.tangles { has_error_at(problems, tangle.at) }
+}
+
 spec fn is_linked(links: Links, outer: Key, inner: Key) -> Bool {
   links.get(outer) is some(list) and any link in list { link.target == inner }
 }
@@ -65,7 +71,7 @@ spec fn has_links_of(links: Links, owner: Definition, all: [Definition]) -> Bool
     links.has(owner.key) and every link in owner.references {
       if link.target.kind == owner.key.kind
           and not link.is_complement
-          and any inner in all { inner.key == link.target } {
+          and is_defined(all, link.target) {
         is_linked(links, owner.key, link.target)
       }
     }

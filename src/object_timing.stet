@@ -298,6 +298,16 @@ fn block_problems(
   found
 }
 
+pub spec fn reports_stated_overruns(problems: [Problem], catalog: Catalog) -> Bool {
+  every key: Key {
+    if key.kind is :object
+        and catalog.get(key) is some(object)
+        and object.times.duration is :given(length) {
+      reports_overruns(problems, catalog, object, length)
+    }
+  }
+}
+
 pub fn problems(
   catalog: Catalog,
   nesting: Nesting,
@@ -306,13 +316,7 @@ pub fn problems(
 ) -> List<Problem> {
   proved require is_nesting_of(nesting, catalog.definitions)
   proved require are_layouts_of(layouts, catalog.definitions), are_schedules_of(schedules, catalog)
-  claim every key: Key {
-    if key.kind is :object
-        and catalog.get(key) is some(object)
-        and object.times.duration is :given(length) {
-      reports_overruns(result, catalog, object, length)
-    }
-  }
+  claim reports_stated_overruns(result, catalog)
 
   var found = List<Problem>()
   ends = check_nesting(catalog, nesting, edit found)

@@ -16,6 +16,10 @@ pub spec fn has_error_at(problems: [Problem], at: Location) -> Bool {
   any problem in problems { problem.at == at and problem.severity is :error }
 }
 
+pub spec fn has_all(problems: [Problem], wanted: [Problem]) -> Bool {
+  every problem in wanted { problems.has(problem) }
+}
+
 pub fn Location.of(source: Source, position: xml.Position) -> Location {
   Location { source, line: position.line, column: position.column }
 }

@@ -1,7 +1,7 @@
 // Checks that every reference leads somewhere.
 import ./adm { Definition, Key, Kind, Reference }
-import ./catalog { Catalog }
-import ./problem { Problem }
+import ./catalog { Catalog, is_defined }
+import ./problem { Problem, has_error_at }
 
 fn missing_reference(catalog: Catalog, owner: Key, link: Reference) -> Problem {
   claim result.at == link.at and result.severity is :error
@@ -22,18 +22,22 @@ fn missing_from(catalog: Catalog, owner: Definition) -> List<Problem> {
     .map(link => missing_reference(catalog, owner.key, link))
 }
 
-pub fn missing(catalog: Catalog) -> List<Problem> {
-  // Each reference that leads nowhere has an error at its own place, and no other does.
-  claim every owner in catalog.definitions {
+pub spec fn reports_missing(problems: [Problem], all: [Definition]) -> Bool {
+  every owner in all {
     every link in owner.references {
-      catalog.defines(link.target)
-        or any problem in result { problem.at == link.at and problem.severity is :error }
+      is_defined(all, link.target) or has_error_at(problems, link.at)
     }
   }
+}
 
+pub fn missing(catalog: Catalog) -> List<Problem> {
+  // Each reference that leads nowhere has an error at its own place, and no other does.
+  claim reports_missing(result, catalog.definitions)
   claim every problem in result {
     any owner in catalog.definitions {
-      any link in owner.references { problem.at == link.at and not catalog.defines(link.target) }
+      any link in owner.references {
+        problem.at == link.at and not is_defined(catalog.definitions, link.target)
+      }
     }
   }
 

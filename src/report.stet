@@ -1,16 +1,17 @@
 // Runs every check on a mix, and lays out what was found.
 import printf
-import ./assignment { Assignment }
-import ./catalog { Catalog }
+import ./adm { Definition }
+import ./assignment { Assignment, lists_the_tracks }
+import ./catalog { Catalog, is_drawn_from }
 import ./chain
-import ./channel_timing
-import ./document
+import ./channel_timing { reports_channels }
+import ./document { Document, are_read_from }
 import ./loose_ends
-import ./nesting { Nesting }
-import ./object_timing
+import ./nesting { Nesting, is_nesting_of, reports_circles }
+import ./object_timing { reports_stated_overruns }
 import ./packs
-import ./problem { Problem }
-import ./references
+import ./problem { Problem, has_all, has_error }
+import ./references { reports_missing }
 
 pub data Report {
   tracks: List<Assignment> = [],
@@ -18,42 +19,109 @@ pub data Report {
   needs_common_file: Bool = false,
 }
 
-// A file that can't be read as ADM gets a report with just that problem.
-pub fn validate(mix: [u8], common: [u8]?) -> Report {
-  check_files(mix, common) catch problem { Report { problems: [problem] } }
+pub spec fn misses_nothing(problems: [Problem], catalog: Catalog) -> Bool {
+  (every definition in catalog.definitions { has_all(problems, definition.problems) })
+    and has_all(problems, catalog.conflicts)
+    and reports_missing(problems, catalog.definitions)
+    and (any nesting: Nesting { reports_circles(problems, nesting, catalog.definitions) })
+    and reports_channels(problems, catalog)
+    and reports_stated_overruns(problems, catalog)
 }
 
-fn check_files(mix: [u8], common: [u8]?) -> Report {
-  document.Document { definitions, problems: loose_problems } = document.read(mix, :mix)
-  standard = if common is some(bytes) { document.read(bytes, :common).definitions } else { [] }
-  catalog = Catalog(definitions, standard)
-  nesting = Nesting(catalog)
-  layouts = packs.layouts(catalog, nesting)
-  schedules = channel_timing.schedules(catalog)
+pub spec fn is_report_on(report: Report, mix: Document, common: [Definition]) -> Bool {
+  has_all(report.problems, mix.problems) and any catalog: Catalog {
+    is_drawn_from(catalog.definitions, mix.definitions, common)
+      and misses_nothing(report.problems, catalog)
+      and lists_the_tracks(report.tracks, catalog)
+  }
+}
 
-  var problems = loose_problems + catalog.definitions.flat_map(definition => definition.problems)
-  problems.extend(catalog.conflicts)
-  problems.append(references.missing(catalog))
-  problems.append(nesting.problems())
-  problems.append(loose_ends.problems(catalog))
-  problems.append(chain.problems(catalog))
-  problems.append(packs.problems(catalog, layouts))
-  problems.append(object_timing.problems(catalog, nesting, layouts, schedules))
-  for key, schedule in schedules {
-    channel = catalog.get(key) else panic("an ambiguous channel has no schedule")
-    problems.append(channel_timing.problems(channel, schedule))
+// A file that can't be read as ADM gets a report with just that problem.
+pub fn validate(mix: [u8], common: [u8]?) -> Report {
+  claim if document.read(mix, :mix) returns own and standard_of(common) returns standard {
+    is_report_on(result, own, standard)
   }
 
+  claim if document.read(mix, :mix) fails _ or standard_of(common) fails _ {
+    has_error(result.problems)
+  }
+
+  check_files(document.read(mix, :mix), standard_of(common), common is not none) catch problem {
+    Report { problems: [problem] }
+  }
+}
+
+fn standard_of(common: [u8]?) -> List<Definition> {
+  if common is some(bytes) { document.read(bytes, :common).definitions } else { [] }
+}
+
+fn check_files(
+  take mix: Document,
+  take standard: List<Definition>,
+  has_common_file: Bool,
+) -> Report {
+  proved require are_read_from(mix.definitions, :mix)
+  claim is_report_on(result, old mix, old standard)
+
+  Document { definitions, problems: loose_problems } = take mix
+  catalog = Catalog(definitions, standard)
+  nesting = Nesting(catalog)
+  var problems = loose_problems + run_checks(catalog, nesting)
+  spec unsorted = problems
   problems.sort_by(problem => (Int(problem.at.source), problem.at.line, problem.at.column))
+  prove misses_nothing(unsorted, catalog)
+  prove has_all(problems, unsorted)
+  prove misses_nothing(problems, catalog)
   Report {
     tracks: assignment.assignments(catalog, nesting),
     problems,
-    needs_common_file: common is none and references.lacks_common_definitions(catalog),
+    needs_common_file: not has_common_file and references.lacks_common_definitions(catalog),
   }
 }
 
+fn run_checks(catalog: Catalog, nesting: Nesting) -> List<Problem> {
+  proved require is_nesting_of(nesting, catalog.definitions)
+  claim misses_nothing(result, catalog)
+  claim has_all(result, loose_ends.problems(catalog)) and has_all(result, chain.problems(catalog))
+  claim has_all(result, packs.problems(catalog, packs.layouts(catalog, nesting)))
+
+  layouts = packs.layouts(catalog, nesting)
+  schedules = channel_timing.schedules(catalog)
+
+  as_read = catalog.definitions.flat_map(definition => definition.problems)
+  missing = references.missing(catalog)
+  circles = nesting.problems()
+  overruns = object_timing.problems(catalog, nesting, layouts, schedules)
+  misfits = channel_timing.all_problems(catalog, schedules)
+
+  var problems = List<Problem>()
+  problems.extend(as_read)
+  problems.extend(catalog.conflicts)
+  problems.extend(missing)
+  problems.extend(circles)
+  problems.append(loose_ends.problems(catalog))
+  problems.append(chain.problems(catalog))
+  problems.append(packs.problems(catalog, layouts))
+  problems.extend(overruns)
+  problems.extend(misfits)
+
+  prove every definition in catalog.definitions { has_all(as_read, definition.problems) }
+  prove has_all(problems, as_read)
+  prove has_all(problems, catalog.conflicts)
+  prove has_all(problems, missing)
+  prove has_all(problems, circles)
+  prove has_all(problems, overruns)
+  prove has_all(problems, misfits)
+  prove every definition in catalog.definitions { has_all(problems, definition.problems) }
+  prove reports_missing(problems, catalog.definitions)
+  prove reports_circles(problems, nesting, catalog.definitions)
+  prove reports_channels(problems, catalog)
+  prove reports_stated_overruns(problems, catalog)
+  problems
+}
+
 pub fn Report.exit_code(self) -> u8 {
-  claim result == if any problem in @problems { problem.severity is :error } { 1 } else { 0 }
+  claim result == if has_error(@problems) { 1 } else { 0 }
 
   if @problems.any(problem => problem.severity is :error) { 1 } else { 0 }
 }
