@@ -73,7 +73,7 @@ pub spec fn mentions(definitions: [Definition], key: Key) -> Bool {
 }
 
 // Whether `kept` says all that `all` does about the IDs that it mentions.
-spec fn stands_for(kept: [Definition], all: [Definition]) -> Bool {
+pub spec fn stands_for(kept: [Definition], all: [Definition]) -> Bool {
   (every key: Key {
     if mentions(kept, key) { read_alike(kept, all, key) }
   })
@@ -127,7 +127,7 @@ proof fn streams_are_kept(
   like_definitions_name_the_same(twin, other)
 }
 
-proof fn kept_stands_for_both(kept: [Definition], mix: [Definition], common: [Definition]) {
+pub proof fn kept_stands_for_both(kept: [Definition], mix: [Definition], common: [Definition]) {
   require is_drawn_from(kept, mix, common)
   claim stands_for(kept, mix + common)
 
