@@ -33,8 +33,12 @@ data Children {
 }
 
 fn read_children(edit reader: xml.Reader, block_at: Location) -> Children {
+  claim if succeeds { reader.work_left() <= (old reader).work_left() }
+
   var children = Children {}
   while reader.next_child() is some(tag) {
+    decreases reader.work_left()
+
     match tag.name {
       "speakerLabel" => children.speakers.push(reader.text())
       "cartesian" => children.cartesian = reader.text()
@@ -60,6 +64,7 @@ pub fn read(
   channel_type: FormatType,
   edit problems: List<Problem>,
 ) -> Block {
+  claim if succeeds { reader.work_left() <= (old reader).work_left() }
   claim if has_error(old problems) { has_error(problems) }
   claim if succeeds { result.times.is_readable() or has_error(problems) }
 

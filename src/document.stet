@@ -30,6 +30,7 @@ fn looks_like_reference(element: Str) -> Bool {
 }
 
 fn read_block(edit reader: xml.Reader, tag: xml.Tag, at: Location, edit channel: Definition) {
+  claim if succeeds { reader.work_left() <= (old reader).work_left() }
   claim if succeeds and (old channel).hides_no_time() { channel.hides_no_time() }
 
   channel_type = channel.format_type else return reader.skip()
@@ -68,6 +69,7 @@ fn check_blocks(edit channel: Definition) {
 }
 
 fn read_child(edit reader: xml.Reader, tag: xml.Tag, edit owner: Definition) {
+  claim if succeeds { reader.work_left() <= (old reader).work_left() }
   claim if succeeds and (old owner).hides_no_time() { owner.hides_no_time() }
 
   at = Location.of(owner.at.source, tag.at)
@@ -128,6 +130,7 @@ fn definition_of(tag: xml.Tag, key: Key, at: Location) -> Definition {
 }
 
 fn Document.read_element(edit self, edit reader: xml.Reader, tag: xml.Tag, at: Location) {
+  claim if succeeds { reader.work_left() <= (old reader).work_left() }
   claim if are_read_from(old @definitions, at.source) { are_read_from(@definitions, at.source) }
 
   kind = Kind.all.first_where(candidate => candidate.element == tag.name) else {
@@ -145,7 +148,12 @@ fn Document.read_element(edit self, edit reader: xml.Reader, tag: xml.Tag, at: L
   }
 
   var definition = definition_of(tag, Key { kind, id: adm.canonical_id(id) }, at)
-  while reader.next_child() is some(child) { read_child(edit reader, child, edit definition) }
+  while reader.next_child() is some(child) {
+    decreases reader.work_left()
+
+    read_child(edit reader, child, edit definition)
+  }
+
   if kind is :channel { check_blocks(edit definition) }
   @definitions.push(definition)
 }
@@ -157,6 +165,8 @@ fn read_text(text: Str, source: Source) -> Document {
   var reader = xml.Reader(text), document = Document {}, is_found = false
   var next: xml.Tag? = reader.root()
   loop {
+    decreases reader.work_left()
+
     if next is some(tag) and tag.name == "audioFormatExtended" {
       if is_found {
         fail Location.of(source, tag.at).error("a file can have only one {tag.name}")
@@ -164,6 +174,8 @@ fn read_text(text: Str, source: Source) -> Document {
 
       is_found = true
       while reader.next_child() is some(child) {
+        decreases reader.work_left()
+
         document.read_element(edit reader, child, Location.of(source, child.at))
       }
     }
@@ -183,6 +195,7 @@ fn read_text(text: Str, source: Source) -> Document {
 
 // Fails with a Problem if the file isn't well-formed XML, or doesn't hold one ADM description.
 pub fn read(bytes: [u8], source: Source) -> Document {
+  claim terminates
   claim if fails problem { problem.severity is :error }
   claim if succeeds { are_read_from(result.definitions, source) }
 

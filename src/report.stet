@@ -150,6 +150,8 @@ fn add_track(edit out: Text, track: Assignment) {
 
 // The problems come after the tracks, so that they're still on the screen at the end.
 pub fn Report.text(self, mix_name: Str, common_name: Str) -> Text {
+  claim terminates
+
   var out = ""
   for track in @tracks { add_track(edit out, track) }
   for Problem { at, severity, message } in @problems {

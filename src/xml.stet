@@ -20,6 +20,9 @@ pub type Reader {
   position: Position = Position {},
 }
 
+// Every step reads a byte or closes an element, so this shows that each loop over a file ends.
+pub spec fn Reader.work_left(self) -> Int { 2 * @input.remaining() + @open.size }
+
 const spaces = ascii_set(" \t\r\n")
 const markup_start = ascii_set("<&")
 const reference_letters = ascii_set_where(c => c is 'a'..='z' | 'A'..='Z' | '0'..='9' | '#')
@@ -110,6 +113,10 @@ fn Reader.skip_instruction(edit self) -> Bool {
 
 // Skips one comment or processing instruction, and returns whether there was one.
 fn Reader.skip_remark(edit self) -> Bool {
+  claim if succeeds {
+    @work_left() <= old @work_left() - if result { 1 } else { 0 }
+  }
+
   start = @input.offset()
   comment = @section("<!--", "-->") else return @skip_instruction()
   if comment.contains("--") or comment.ends_with("-") {
@@ -155,6 +162,8 @@ fn Reader.reference(edit self) -> Char {
 }
 
 fn Reader.quoted_value(edit self) -> Text {
+  claim @work_left() <= old @work_left()
+
   start = @input.offset()
   quote = if @input.eat("\"") {
     "\""
@@ -181,11 +190,15 @@ fn Reader.quoted_value(edit self) -> Text {
 }
 
 fn Reader.start_tag(edit self) -> Tag {
+  claim if succeeds { @work_left() < old @work_left() }
+
   at = @locate(@input.offset())
   @require_next("<")
   name = @name()
   var attributes = List<Attribute>(), seen = Set<Str>()
   loop {
+    decreases @input.remaining()
+
     has_space = not @input.eat_while(spaces).is_empty()
     @is_self_closed = @input.eat("/>")
     if @is_self_closed or @input.eat(">") { break }
@@ -208,8 +221,14 @@ fn Reader.start_tag(edit self) -> Tag {
 // Reads the innermost open element's text up to its next child or through its end tag, and
 // returns whether a child comes next.
 fn Reader.content(edit self, add: fn(Str)) -> Bool {
+  claim if succeeds {
+    @work_left() <= old @work_left() - if result { 0 } else { 1 }
+  }
+
   element = @open.last() else panic("an element is open")
   while not @is_self_closed {
+    decreases @input.remaining()
+
     start = @input.offset()
     plain = @input.eat_until_one_of(markup_start)
     if plain.find_bytes("]]>") is some(at) {
@@ -261,11 +280,15 @@ pub fn Reader.root(edit self) -> Tag {
 
 // Opens the next child of the innermost open element. If it has no more, this closes it.
 pub fn Reader.next_child(edit self) -> Tag? {
+  claim if succeeds { @work_left() < old @work_left() }
+
   if @content(_ => {}) { @start_tag() } else { none }
 }
 
 // Closes the innermost open element, and returns its text without the spaces around it.
 pub fn Reader.text(edit self) -> Text {
+  claim if succeeds { @work_left() < old @work_left() }
+
   var text = ""
   if @content(piece => text.add(piece)) { fail @error("expected only text in this element") }
   text.trim()
@@ -273,8 +296,14 @@ pub fn Reader.text(edit self) -> Text {
 
 // Closes the innermost open element, and checks but ignores what's left in it.
 pub fn Reader.skip(edit self) {
+  claim if succeeds { @work_left() <= old @work_left() }
+
   depth = @open.size
-  while @open.size >= depth { _ = @next_child() }
+  while @open.size >= depth {
+    decreases @work_left()
+
+    _ = @next_child()
+  }
 }
 
 // Whether the root element has been closed.
