@@ -199,6 +199,8 @@ fn check_as_written(blocks: [Block], edit problems: List<Problem>) {
 
 // Whether the block just before this one in the file has unknown times, and so may fill a gap.
 fn follows_untimed(blocks: [Block], number: Size) -> Bool {
+  proved require number < blocks.size
+
   number > 0 and span_of(blocks[number - 1], false) is none
 }
 
@@ -212,7 +214,7 @@ spec fn is_misfit(blocks: [Block], number: Int, seam: Seam) -> Bool {
 }
 
 fn seam_problem(blocks: [Block], schedule: Schedule, later: Size, seam: Seam) -> Problem? {
-  proved require later < schedule.blocks.size and schedule.blocks[later] < blocks.size
+  proved require is_schedule_of(schedule, blocks), seam.earlier < later < schedule.blocks.size
   claim (result is not none) == is_misfit(blocks, schedule.blocks[later], seam)
   claim if result is some(problem) {
     problem.at == blocks[schedule.blocks[later]].at and problem.severity is :error
@@ -240,6 +242,8 @@ fn seam_problem(blocks: [Block], schedule: Schedule, later: Size, seam: Seam) ->
 }
 
 fn late_start_problem(blocks: [Block], schedule: Schedule) -> Problem? {
+  proved require is_schedule_of(schedule, blocks)
+
   number = try schedule.blocks.first()
   if follows_untimed(blocks, number) { return none }
   size = try schedule.spans[0].start.excess_over(Seconds.of(0))

@@ -29,7 +29,7 @@ fn from_utf16(bytes: [u8], unit_at: fn(Int) -> u16?) -> Text {
   // Decoding replaces half of a surrogate pair, which shows when the text is encoded again.
   text = Text.from_utf16(units)
   for at, unit in text.to_utf16() {
-    if unit != units[at] {
+    if unit != (units.get(at) else panic("a replacement is one unit long")) {
       fail error_after(Text.from_utf16(units[..at]), "this isn't valid UTF-16")
     }
   }

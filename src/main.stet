@@ -1,4 +1,6 @@
 // admcheck MIX [--common FILE]
+must only panic explicitly
+
 import cli
 import io
 import ./problem { has_error }

@@ -135,14 +135,21 @@ fn checked_ranks(groups: [List<Key>], links: Links) -> Map<Key, Size>? {
   if is_ordered { ranks } else { none }
 }
 
+fn links_from(links: Links, key: Key) -> [Reference] {
+  from links
+
+  links.get(key) else panic("a group has only objects and packs that are defined")
+}
+
 fn shortest_circle(group: [Key], links: Links) -> List<Key> {
+  if group.is_empty() { panic("no group is empty") }
   numbers = Map.of_pairs(List.filled_by(group.size, number => (group[number], number)))
   inside = graph.Graph.of(group, (edges, key) => {
-    edges.add_all(links[key].filter_map(link => numbers.get(link.target)))
+    edges.add_all(links_from(links, key).filter_map(link => numbers.get(link.target)))
   })
 
   path = inside.shortest_path(0, number => number == 0) else panic("the group is circular")
-  path.map(number => group[number])
+  path.map(number => group.get(number) else panic("the path stays in the group"))
 }
 
 spec fn Tangle.follows(self, links: Links) -> Bool {
@@ -170,7 +177,8 @@ fn tangle_of(take members: List<Key>, links: Links) -> Tangle {
 
   circle = shortest_circle(members, links)
   for step in 1..circle.size {
-    link = links[circle[step - 1]].first_where(link => link.target == circle[step]) else break
+    link = links_from(links, circle[step - 1]).first_where(link => link.target == circle[step])
+      else break
     if step == circle.size - 1 and link.target == circle[0] {
       return Tangle { members, circle, at: link.at }
     }
@@ -208,7 +216,8 @@ pub fn Nesting.new(catalog: Catalog) -> Nesting {
     invariant nesting.circular.is_empty() or not nesting.tangles.is_empty()
 
     nesting.outermost_first.extend(group)
-    if group.size > 1 or links[group[0]].any(link => link.target == group[0]) {
+    if group.size > 1
+        or group is [only] and links_from(links, only).any(link => link.target == only) {
       nesting.circular.extend(group)
       tangle = tangle_of(group.sorted_by(key => key.id[..]), links)
       proof linked_circle_is_real(tangle, links, catalog.definitions)

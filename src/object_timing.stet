@@ -159,7 +159,7 @@ fn channels_of(catalog: Catalog, layouts: Map<Key, Layout>, object: Definition) 
       }
     }
 
-    channels.add_all(layouts[pack].channels)
+    channels.add_all(packs.layout_in(layouts, pack).channels)
   }
 
   spec from_packs = channels
@@ -231,6 +231,8 @@ fn early_end_problem(
   channel: Definition,
   schedule: Schedule,
 ) -> Problem? {
+  proved require is_schedule_of(schedule, channel.blocks)
+
   if channel.blocks.any(block => block.times.duration is :absent) { return none }
   if schedule.spans.size < channel.blocks.size { return none }
 
@@ -255,7 +257,7 @@ fn channel_problem(
   }
 
   channel = try catalog.get(channel_key)
-  schedule = schedules[channel_key]
+  schedule = schedules.get(channel_key) else panic("each channel has a schedule")
   overrun_problem(object, length, channel, schedule)
     else early_end_problem(object, length, channel, schedule)
 }

@@ -113,6 +113,12 @@ pub fn layouts(catalog: Catalog, nesting: Nesting) -> Map<Key, Layout> {
   found
 }
 
+pub fn layout_in(layouts: Map<Key, Layout>, pack: Key) -> read Layout {
+  from layouts
+
+  layouts.get(pack) else panic("each pack that an object or a track names has a layout")
+}
+
 fn check_pack(catalog: Catalog, pack: Definition, edit problems: List<Problem>) {
   var seen = Set<Key>()
   for Reference { target, at, .. } in pack.references {
@@ -143,7 +149,7 @@ fn check_track(
     [] => problems.push(track.at.warning("{id} names no pack"))
     [pack] => {
       channel = chain.channel_of(catalog, track.key) catch _ { return }  // That has its own error.
-      if layouts[pack].is_whole and not layouts[pack].channels.has(channel) {
+      if layout_in(layouts, pack).is_whole and not layout_in(layouts, pack).channels.has(channel) {
         problems.push(
           track.at.error("{id} carries {channel.id}, which isn't in its pack {pack.id}")
         )
@@ -157,8 +163,8 @@ fn check_track(
 fn room_in(layouts: Map<Key, Layout>, packs: [Key]) -> Map<Key, Int> {
   var room = Map<Key, Int>()
   for pack in packs {
-    for inner in layouts[pack].packs { room.increment(inner) }
-    for channel in layouts[pack].channels { room.increment(channel) }
+    for inner in layout_in(layouts, pack).packs { room.increment(inner) }
+    for channel in layout_in(layouts, pack).channels { room.increment(channel) }
   }
 
   room
@@ -173,7 +179,7 @@ fn check_object(
 ) {
   id = object.key.id
   packs = object.targets(:pack)
-  if not packs.all(pack => layouts[pack].is_whole) { return }
+  if not packs.all(pack => layout_in(layouts, pack).is_whole) { return }
 
   room = room_in(layouts, packs)
   var filled = Map<Key, Int>(), filled_in_pack = Map<(Key, Key), Int>(), seen = Set<Key>()
@@ -196,7 +202,8 @@ fn check_object(
       problems.push(
         at.error("{track.id} carries {channel.id}, for which the packs of {id} have no place")
       )
-    } else if catalog.get(track)?.targets(:pack) is some([pack]) and layouts[pack].is_whole {
+    } else if catalog.get(track)?.targets(:pack) is some([pack])
+        and layout_in(layouts, pack).is_whole {
       filled_in_pack.increment((pack, channel))
       if filled_in_pack[(pack, channel)] > (room.get(pack) else 0) {
         problems.push(at.error("{track.id} belongs to {pack.id}, for which {id} has no place"))

@@ -1,7 +1,7 @@
 // Where a block places its sound.
 import ./problem { Location, Problem, has_error }
 
-pub table Axis | title: Str  | is_polar: Bool | default: F64? {
+pub table Axis | title: Str  | is_polar: Bool | default: Number? {
   azimuth      | "azimuth"   | true           | none
   elevation    | "elevation" | true           | none
   distance     | "distance"  | true           | 1.0
@@ -13,15 +13,19 @@ pub table Axis | title: Str  | is_polar: Bool | default: F64? {
 // One position element, as it's written. With a `bound`, it's a limit on a loudspeaker's place.
 pub data Coordinate { axis: Text, value: Text, is_bound: Bool, at: Location }
 
-// A value for each of the three polar axes, or each of the three Cartesian ones. A NaN would make a
-// channel differ from its own copy.
-pub data Position { values: List<(Axis, F64)> } where values.all(((_, value)) => not value.is_nan())
+// A NaN would make a channel differ from its own copy.
+pub type Number = F64 where not it.is_nan()
+
+// A value for each of the three polar axes, or each of the three Cartesian ones.
+pub data Position { values: List<(Axis, Number)> }
 
 pub fn Position.is_polar(self) -> Bool { @values.any(((axis, _)) => axis.is_polar) }
 
 pub fn Position.describe(self) -> Text {
   @values.map(((axis, value)) => "{axis.title} {value}").join(", ")
 }
+
+fn number_in(text: Str) -> Number? { Number.of(try text.to_float()) }
 
 fn range_problem(block: Str, axis: Axis, value: F64, at: Location) -> Problem? {
   has = "{block} has {axis.title} {value}"
@@ -43,11 +47,11 @@ pub fn of(
 ) -> Position {
   claim if has_error(old problems) { has_error(problems) }
 
-  var given = Map<Axis, F64>()
+  var given = Map<Axis, Number>()
   for written in coordinates {
     axis = Axis.all.first_where(candidate => candidate.title == written.axis)
       else fail written.at.error("{block} has the unknown coordinate \"{written.axis}\"")
-    value = written.value.to_float()
+    value = number_in(written.value)
       else fail written.at.error("the {axis.title} of {block}, \"{written.value}\", isn't a number")
     if range_problem(block, axis, value, written.at) is some(problem) { problems.push(problem) }
     if written.is_bound { continue }
@@ -63,7 +67,7 @@ pub fn of(
     fail at.error("{block} mixes polar and Cartesian coordinates")
   }
 
-  var values = List<(Axis, F64)>()
+  var values = List<(Axis, Number)>()
   for axis in Axis.all {
     if axis.is_polar != is_polar { continue }
     value = given.get(axis) else axis.default else fail at.error("{block} has no {axis.title}")

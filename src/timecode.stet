@@ -70,6 +70,8 @@ fn divide(a: Nat, b: Nat) -> big.NatDivision { a.div_rem(b) else panic("a rate i
 
 // Returns the same time at another rate, if it falls on one of that rate's ticks.
 fn at_rate(time: Seconds, rate: Nat) -> Seconds? {
+  require not rate.is_zero()
+
   division = divide(time.count.mul(rate), time.rate)
   if division.remainder.is_zero() { Seconds { count: division.quotient, rate } } else { none }
 }
@@ -86,12 +88,14 @@ fn as_decimal(time: Seconds) -> (Nat, Text)? {
 
 // Returns the same time at a usual sample rate if it fits one, and otherwise in its lowest terms.
 fn as_samples(time: Seconds) -> Seconds {
-  for rate in usual_rates {
-    if at_rate(time, Nat.from_u64(u64(rate))) is some(fitted) { return fitted }
+  for usual in usual_rates {
+    if at_rate(time, Nat.from_u64(u64(usual))) is some(fitted) { return fitted }
   }
 
   common = time.count.gcd(time.rate)
-  Seconds { count: divide(time.count, common).quotient, rate: divide(time.rate, common).quotient }
+  rate = divide(time.rate, common).quotient
+  if rate.is_zero() { panic("a common divisor is no larger than the rate") }
+  Seconds { count: divide(time.count, common).quotient, rate }
 }
 
 fn clock_text(whole: Nat) -> Text {

@@ -19,6 +19,7 @@ pub type Reader {
   located: Size = 0,
   position: Position = Position {},
 }
+  claim @located + @input.rest.size <= @input.text.size
 
 // Every step reads a byte or closes an element, so this shows that each loop over a file ends.
 pub spec fn Reader.work_left(self) -> Int { 2 * @input.remaining() + @open.size }
@@ -32,9 +33,9 @@ pub fn Tag.attribute(self, name: Str) -> Str? {
 }
 
 // Returns where reading `text` from here leads. A line ends with LF, CR or both.
-pub fn Position.after(self, text: Str) -> Position {
+pub fn Position.after(self, text: [u8]) -> Position {
   var line = @line, column = @column, previous: u8 = 0
-  for byte in text.bytes {
+  for byte in text {
     if byte is '\r' | '\n' {
       if byte == '\r' or previous != '\r' { line += 1 }
       column = 1
@@ -64,15 +65,17 @@ pub fn Reader.new(text: Str) -> Reader {
   Reader { input: scan.new(text) }
 }
 
-// Offsets have to be asked for in order.
-fn Reader.locate(edit self, offset: Size) -> Position {
-  @position = @position.after(@input.text[@located..offset])
+fn Reader.locate(edit self) -> Position {
+  offset = @input.offset()
+  @position = @position.after(@input.text.bytes[@located..offset])
   @located = offset
   @position
 }
 
 fn Reader.error_at(self, offset: Size, message: Str) -> XmlError {
-  XmlError { at: Position {}.after(@input.text[..offset]), message }
+  require offset <= @input.text.size
+
+  XmlError { at: Position {}.after(@input.text.bytes[..offset]), message }
 }
 
 fn Reader.error(self, message: Str) -> XmlError { @error_at(@input.offset(), message) }
@@ -192,7 +195,7 @@ fn Reader.quoted_value(edit self) -> Text {
 fn Reader.start_tag(edit self) -> Tag {
   claim if succeeds { @work_left() < old @work_left() }
 
-  at = @locate(@input.offset())
+  at = @locate()
   @require_next("<")
   name = @name()
   var attributes = List<Attribute>(), seen = Set<Str>()
