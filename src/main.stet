@@ -22,8 +22,10 @@ fn validate_files(options: Options) -> report.Report {
 }
 
 fn main() -> u8 {
-  claim every report.validate(_, _) returned checked {
-    if has_error(checked.problems) { result != 0 }
+  // Only --help exits with 0 without a report that's free of errors.
+  claim if result == 0 {
+    cli.report called
+      or any report.validate(_, _) returned checked { not has_error(checked.problems) }
   }
 
   options = cli.read<Options>("admcheck") catch e { return cli.report(e) }

@@ -80,6 +80,67 @@ test "tracks carry the same wherever their formats are, even broken ones" (
   }
 }
 
+// Any definition, with any references, even those that its kind can't have.
+table Level    | id_pattern: Str {
+  programme    | "APR_100#"
+  content      | "ACO_100#"
+  object       | "AO_100#"
+  pack         | "AP_0001000#"
+  channel      | "AC_0001000#"
+  stream       | "AS_0001000#"
+  track_format | "AT_0001000#_01"
+  track        | "ATU_0000000#"
+}
+
+type Time = none_given | short | long | unreadable
+data AnyDefinition { id: (Level, Number), targets: List<(Level, Number)>, time: Time, home: Home }
+
+fn AnyDefinition.xml(self) -> Text {
+  words = ([@id] + @targets).map(((level, number)) => ids(level.id_pattern, [number]))
+  time = match @time {
+    :none_given => "+"
+    :short => "0.0+1.0"
+    :long => "1.0+2.0"
+    :unreadable => "x+1.0"
+  }
+
+  if @id.0 is :channel {
+    timed_channel(words[0], time)
+  } else {
+    define(words.join(" "), timed("start", time))
+  }
+}
+
+// The definitions are added to a correct mix, from which some may be missing.
+test "no definitions cause a panic, or leave a track unresolved without an error" (
+  extra: List<AnyDefinition>,
+  homes: [Home?; 8],
+) {
+  var placed = extra.map(definition => (definition.xml(), definition.home))
+  for at, home in homes {
+    if home is some(kept) { placed.push((stereo[at].xml(), kept)) }
+  }
+
+  mix = placed.filter(((_, home)) => home is not :common).map(((xml, _)) => xml)
+  common = placed.filter(((_, home)) => home is not :mix).map(((xml, _)) => xml)
+  report = validate(file_of(stereo_users.map(line => define(line)) + mix), file_of(common).bytes)
+  for track in report.tracks {
+    if track.channel.starts_with("unresolved") and not track.channel.contains("coded stream") {
+      expect report.exit_code() == 1
+    }
+  }
+}
+
+test "each problem is printed on a line of its own, with its place" (problems: List<Problem>) {
+  text = Report { problems }.text("mix", "common")
+  lines = text.lines()
+  expect lines.size == problems.size + 1
+  for number, Problem { at, severity, message } in problems {
+    place = "{at.source.name}:{at.line}:{at.column}"
+    expect lines[number] == "{place}: {severity.name}: {printf.replace_control_chars(message)}"
+  }
+}
+
 // A correct mix, with one definition on each line and a second block on line 7.
 fn moving_object() -> Text {
   file_of([
