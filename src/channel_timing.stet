@@ -23,7 +23,7 @@ pub spec fn is_span_of(span: Span, block: Block) -> Bool {
   }
 }
 
-spec fn is_in_order(blocks: [Block]) -> Bool {
+pub spec fn is_in_order(blocks: [Block]) -> Bool {
   (every block in blocks { block.times.is_complete() })
     and every i in 1..blocks.size { not starts_before(blocks[i], blocks[i - 1]) }
 }
@@ -243,6 +243,9 @@ fn seam_problem(blocks: [Block], schedule: Schedule, later: Size, seam: Seam) ->
 
 fn late_start_problem(blocks: [Block], schedule: Schedule) -> Problem? {
   proved require is_schedule_of(schedule, blocks)
+  claim if blocks.size > 0 and is_in_order(blocks) and blocks[0].times.start is :given(start) {
+    (result is not none) == (start.count.value() > 0)
+  }
 
   number = try schedule.blocks.first()
   if follows_untimed(blocks, number) { return none }

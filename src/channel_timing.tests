@@ -24,6 +24,8 @@ test "the smallest gap or overlap is an error" {
 
 test "a late first block gets a warning" {
   expect problems_in("1S48000+1.0") == ["1 warning: gap of 1/48000 s before the first block, B1"]
+  expect problems_in("0.000000000001+1.0")
+    == ["1 warning: gap of 0.000000000001 s before the first block, B1"]
 }
 
 test "blocks that are only out of order have no gap or overlap" {

@@ -4,7 +4,9 @@ import ./adm { Definition, Key }
 import ./block { Block }
 import ./catalog { Catalog, is_referrer }
 import ./chain
-import ./channel_timing { Schedule, are_schedules_of, has_known_times, is_schedule_of, is_span_of }
+import ./channel_timing {
+  Schedule, are_schedules_of, has_known_times, is_in_order, is_schedule_of, is_span_of,
+}
 import ./nesting { Nesting, is_nesting_of }
 import ./packs { Layout, are_layouts_of, is_way_down }
 import ./problem { Problem, has_error_at }
@@ -232,12 +234,25 @@ fn early_end_problem(
   schedule: Schedule,
 ) -> Problem? {
   proved require is_schedule_of(schedule, channel.blocks)
+  claim if result is not none {
+    every span in schedule.spans { is_before(span.end, length) }
+  }
+
+  claim if channel.blocks.size > 0
+      and is_in_order(channel.blocks)
+      and every span in schedule.spans { is_before(span.end, length) } {
+    result is not none
+  }
 
   if channel.blocks.any(block => block.times.duration is :absent) { return none }
   if schedule.spans.size < channel.blocks.size { return none }
 
   last = try timeline.last_to_end(schedule.spans)
   size = try length.excess_over(schedule.spans[last].end)
+  prove every span in schedule.spans { is_before(span.end, length) } by {
+    order_is_transitive(span.end, schedule.spans[last].end, length)
+  }
+
   block = channel.blocks[schedule.blocks[last]]
   block.at.warning(
     "gap of {length_text(size)} from the end of {block.id} to the end of {object.id}"

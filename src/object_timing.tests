@@ -90,3 +90,17 @@ test "no overrun is too small to report" {
   zeros = "0".repeat(each(5, 6, 9, 40))
   expect fit("+1.0", "0.0+1.{zeros}1").starts_with("1 error: overrun of 0.{zeros}1 s: ")
 }
+
+test "a block with unknown times may fill the rest of its object" {
+  expect not fit("+9.0", "0.0+1.0 x+8.0").contains("gap")
+}
+
+test "of two that end together, the same one is named whichever comes first" {
+  (one, two) = each(("APR_1001", "APR_1002"), ("APR_1002", "APR_1001"))
+  expect problems_in([
+    object("AO_1001", "+3.0"),
+    define("ACO_1001 AO_1001"),
+    define("{one} ACO_1001", "end='2.0'"),
+    define("{two} ACO_1001", "end='2.0'"),
+  ]) == ["1 error: AO_1001 ends 1 s after the end of APR_1001, which contains it"]
+}
