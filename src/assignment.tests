@@ -51,3 +51,8 @@ test "a track isn't traced through an object with two meanings" {
   expect found[0].objects == ["unresolved: AO_1001 has conflicting definitions"]
   expect found[0].contents.is_empty()
 }
+
+test "a track that names two packs is shown with both" {
+  found = assignments_in(["ATU_00000001 AP_00010002 AP_00010001", "AP_00010001", "AP_00010002"])
+  expect found[0].packs == [`AP_00010001 "ap_00010001"`, `AP_00010002 "ap_00010002"`]
+}

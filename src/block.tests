@@ -35,6 +35,20 @@ test "an object is still or moving" {
     == ["moving object, in 2 blocks: from X -1, Y 1, Z 0 to azimuth -30, elevation 0, distance 1"]
 }
 
+test "a loudspeaker whose label changes is shown with both" {
+  blocks = ["M+000", "M+030"].map(label => {
+    "<speakerLabel>{label}</speakerLabel>{placed("azimuth=0 elevation=0")}"
+  })
+
+  [summary] = outcome("00010001", blocks) else panic("there are no problems")
+  expect summary.contains("from M+000 at") and summary.contains("to M+030 at")
+}
+
+test "the room ends at -1 too, and the cartesian flag may be a word" {
+  expect outcome("00031001", [placed("X=-2 Y=0") + "<cartesian>true</cartesian>"])[1..]
+    == ["1 warning: AB_00031001_00000001 has X -2, outside the room's -1 to 1"]
+}
+
 test "the blocks of other types are left out" {
   expect outcome("00040001", ["<order>0</order>"]) == [
     "HOA audio, which isn't checked",
@@ -49,6 +63,7 @@ fn problem_with(values: Str) -> Text {
 test problem_with {
   "azimuth=-180 elevation=90 distance=0" => ""
   "azimuth=180.1 elevation=0"            => "1 error: B has azimuth 180.1, outside -180 to 180"
+  "azimuth=-181 elevation=0"             => "1 error: B has azimuth -181, outside -180 to 180"
   "azimuth=0 elevation=-91"              => "1 error: B has elevation -91, outside -90 to 90"
   "azimuth=0 elevation=0 distance=-1"    => "1 error: B has distance -1, which is negative"
   "azimuth=NaN elevation=0"              => `1 error: the azimuth of B, "NaN", isn't a number`

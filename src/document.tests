@@ -1,4 +1,4 @@
-import ./fixtures { define, file_of, listed }
+import ./fixtures { define, file_of, listed, timed_channel }
 
 fn problems_in(lines: [Text]) -> List<Text> {
   document = read(file_of(lines), :mix)
@@ -50,4 +50,22 @@ test "what's wrong with an element is reported, and reading goes on" {
       "6 error: audioPackFormatIDRef isn't a reference that audioContent can have",
       "6 error: audioObjectIdRef isn't a reference that audioContent can have",
     ]
+}
+
+test "an ID or a time may have spaces around it" {
+  expect problems_in([define("AO_1001", "start=' 1.0 '").replace("'AO_1001'", "' AO_1001 '")])
+    .is_empty()
+}
+
+test "silence can only stand for a track" {
+  line = define("AO_1001", inside: "<audioPackFormatIDRef>ATU_00000000</audioPackFormatIDRef>")
+  object = read(file_of([line]), :mix).definitions[0]
+  expect (object.silent_tracks, object.references.size) == (0, 1)
+}
+
+test "reading goes on after a channel of no known type" {
+  channel = timed_channel("AC_00031001", "0.0+1.0 1.0+1.0").replace("'0003'", "'0001'")
+  document = read(file_of([channel, define("AO_1001")]), :mix)
+  expect document.definitions.map(definition => definition.key.id) == ["AC_00031001", "AO_1001"]
+  expect document.problems.is_empty()
 }

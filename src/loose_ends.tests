@@ -24,3 +24,11 @@ test "a nested object is in use, and a file needn't have programmes" {
     "ATU_00000001",
   ]).is_empty()
 }
+
+test "silence fills an object, but an alternative doesn't" {
+  expect problems_in(["AO_1001 ATU_00000000"]).is_empty()
+
+  alternative = "<audioComplementaryObjectIDRef>AO_1002</audioComplementaryObjectIDRef>"
+  expect listed(problems(catalog_of([define("AO_1001", inside: alternative)])))
+    == ["1 warning: AO_1001 has no packs, tracks or objects"]
+}

@@ -70,4 +70,5 @@ test "nothing is concluded from what's missing or circular" {
   expect object_problem(each("AP_00010002 ATU_00000001 ATU_00000099", "AP_00011009 ATU_00000001"))
     == ""
   expect problems_in(["AO_1001 AP_00011001 ATU_00000001", "AP_00011001 AP_00011001"]).is_empty()
+  expect problems_in(["AO_1001 AP_00011001", "AP_00011001 AC_00011009"]).is_empty()
 }

@@ -180,6 +180,18 @@ test "every check's error reaches the report and the exit code" {
   expect report.text("mix", "").ends_with("\n1 track, 1 error, 0 warnings\n")
 }
 
+test "problems are in order of file, line and column" {
+  common = file_of([define("AP_00010001 AC_00010001")])
+  mix = file_of(["", define("AO_1001 AP_00010001 AP_00010002") + "<note/>"])
+  expect validate(mix, common.bytes).problems.map(problem => problem.message.words().first())
+    == ["AO_1001", "note", "AP_00010001"]
+}
+
+test "only a missing common ID suggests the common file" {
+  expect validate(file_of([define("AO_1001 AP_00010002")]), none).needs_common_file
+  expect not validate(file_of([define("AO_1001 AP_00011002")]), none).needs_common_file
+}
+
 test "a common definition's own error counts only if the mix uses it" {
   common = file_of([timed_channel("AC_00031002", "+1.5x")])
   expect validate(moving_object(), common.bytes).problems.is_empty()
