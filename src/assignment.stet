@@ -120,7 +120,5 @@ pub fn assignments(catalog: Catalog, nesting: Nesting) -> List<Assignment> {
 
   tracks = tracks_of(catalog).keys().sorted_by(key => key.id[..])
   prove every track: Key { tracks.has(track) == is_track_of(catalog, track) }
-  listed = tracks.map(track => assignment_of(catalog, nesting, track))
-  prove every at, track in tracks { tells_the_truth(listed[at], catalog, track) }
-  listed
+  tracks.map(track => assignment_of(catalog, nesting, track))
 }

@@ -92,7 +92,6 @@ pub fn Catalog.new(take mix: List<Definition>, take common: List<Definition>) ->
   }
 
   for at, definition in take common {
-    invariant every own in old mix { is_among(catalog.definitions, own) }
     invariant every kept in catalog.definitions {
       is_among(old mix, kept) or is_among(old common, kept) and used.has(kept.key)
     }
@@ -289,7 +288,6 @@ pub proof fn any_copy_is_a_model(definitions: [Definition], model: Definition, t
 
   if all_are_like(definitions, model) and model.is_like(twin) {
     adm.likeness_is_mutual(model, twin)
-    adm.like_definitions_name_the_same(model, twin)
     prove every other in definitions {
       if other.key == twin.key { twin.is_like(other) }
     } by {
@@ -302,14 +300,6 @@ pub proof fn model_speaks_for_all(definitions: [Definition], model: Definition) 
   require is_among(definitions, model), all_are_like(definitions, model)
   claim every target: Key {
     model.names(target) == is_referrer(definitions, model.key, target)
-  }
-
-  prove every other in definitions {
-    if other.key == model.key {
-      every target: Key { model.names(target) == other.names(target) }
-    }
-  } by {
-    adm.like_definitions_name_the_same(model, other)
   }
 }
 

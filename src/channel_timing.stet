@@ -3,7 +3,7 @@ import ./adm { Definition, Key }
 import ./block { Block }
 import ./catalog { Catalog }
 import ./problem { Problem, has_error, has_error_at }
-import ./seconds { Seconds, is_before, is_same, is_sum, order_is_transitive, sums_agree }
+import ./seconds { Seconds, is_before, is_same, is_sum, sums_agree }
 import ./timecode { length_text, time_text }
 import ./timeline { Seam, Span, are_seams_of, seams_touch_just_if_spans_do, touch_until }
 
@@ -94,17 +94,6 @@ fn timed_blocks(blocks: [Block]) -> List<(Span, Size)> {
 
   var timed = List<(Span, Size)>()
   for number, block in blocks {
-    invariant every entry in timed { is_entry_of(entry.0, entry.1, blocks) }
-    invariant every done in 0..number {
-      if has_known_times(blocks[done], blocks.size == 1) {
-        any entry in timed { entry.1 == done }
-      }
-    }
-
-    invariant if every other in blocks { other.times.is_complete() } {
-      timed.size == number and every i, entry in timed { entry.1 == i }
-    }
-
     if span_of(block, blocks.size == 1) is some(span) { timed.push((span, number)) }
   }
 

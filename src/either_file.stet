@@ -1,11 +1,10 @@
 // Proves that a track carries the same whether its definitions are in the mix or in the common
 // file.
 import ./adm {
-  Definition, Key, is_like_itself, like_definitions_name_the_same, likeness_is_mutual,
-  likeness_is_transitive,
+  Definition, Key, is_like_itself, like_definitions_name_the_same, likeness_is_transitive,
 }
-import ./catalog { Catalog, all_are_like, depends_on, has_one_like, is_drawn_from, is_referrer }
-import ./routes { carries, format_carries, is_only_stream_of, is_settled, is_stream_of, names_only }
+import ./catalog { Catalog, all_are_like, has_one_like, is_drawn_from, is_referrer }
+import ./routes { carries, format_carries, is_settled }
 
 // Whether each definition of `key` in one list has its like in the other.
 spec fn agree_on(one: [Definition], two: [Definition], key: Key) -> Bool {
@@ -32,14 +31,12 @@ proof fn settled_carries_over(one: [Definition], two: [Definition], key: Key) {
 
   model = one.first_where(found => found.key == key and all_are_like(one, found)) else return
   twin = two.first_where(found => found.is_like(model)) else return
-  like_definitions_name_the_same(twin, model)
   prove every other in two {
     if other.key == key { twin.is_like(other) }
   } by {
     if one.first_where(found => found.is_like(other)) is some(copied) {
-      like_definitions_name_the_same(copied, other)
       likeness_is_transitive(model, copied, other)
-      likeness_is_transitive(twin, model, other)
+      likeness_is_transitive(twin, model, other)  // So the twin is a model for the second list.
     }
   }
 }
@@ -57,13 +54,13 @@ proof fn agreeing_lists_read_alike(one: [Definition], two: [Definition], key: Ke
   require agree_on(one, two, key)
   claim read_alike(one, two, key)
 
-  settled_carries_over(one, two, key)
+  settled_carries_over(one, two, key)  // Each fact is shown in one direction, and then the other.
   settled_carries_over(two, one, key)
   prove every target: Key {
     is_referrer(one, key, target) == is_referrer(two, key, target)
   } by {
     references_carry_over(one, two, key, target)
-    references_carry_over(two, one, key, target)
+    references_carry_over(two, one, key, target)  // The other direction.
   }
 }
 
@@ -95,36 +92,7 @@ proof fn kept_definitions_agree(
   require is_drawn_from(kept, mix, common), mentions(kept, key)
   claim agree_on(kept, mix + common, key)
 
-  prove every definition in kept { has_one_like(mix + common, definition) } by {
-    is_like_itself(definition)
-  }
-
   prove every definition in mix { has_one_like(kept, definition) } by { is_like_itself(definition) }
-
-  user = kept.first_where(found => found.key == key or found.names(key)) else return
-  prove every other in common {
-    if other.key == key { depends_on(user, other) }
-  }
-}
-
-proof fn streams_are_kept(
-  kept: [Definition],
-  mix: [Definition],
-  common: [Definition],
-  format: Key,
-  stream: Key,
-) {
-  require is_drawn_from(kept, mix, common)
-  claim if format.kind is :track_format and stream.kind is :stream and is_settled(kept, format) {
-    is_referrer(kept, stream, format) == is_referrer(mix + common, stream, format)
-  }
-
-  if format.kind is not :track_format or stream.kind is not :stream { return }
-  user = kept.first_where(found => found.key == format) else return
-  other = common.first_where(found => found.key == stream and found.names(format)) else return
-  prove depends_on(user, other)
-  twin = kept.first_where(found => found.is_like(other)) else return
-  like_definitions_name_the_same(twin, other)
 }
 
 pub proof fn kept_stands_for_both(kept: [Definition], mix: [Definition], common: [Definition]) {
@@ -136,33 +104,6 @@ pub proof fn kept_stands_for_both(kept: [Definition], mix: [Definition], common:
   } by {
     kept_definitions_agree(kept, mix, common, key)
     agreeing_lists_read_alike(kept, mix + common, key)
-  }
-
-  prove every format: Key {
-    every stream: Key {
-      if format.kind is :track_format and stream.kind is :stream and is_settled(kept, format) {
-        is_referrer(kept, stream, format) == is_referrer(mix + common, stream, format)
-      }
-    }
-  } by {
-    streams_are_kept(kept, mix, common, format, stream)
-  }
-}
-
-proof fn format_routes_agree(kept: [Definition], all: [Definition], format: Key, channel: Key) {
-  require stands_for(kept, all), mentions(kept, format), format.kind is :track_format
-  claim format_carries(kept, format, channel) == format_carries(all, format, channel)
-  claim if format_carries(kept, format, channel) { mentions(kept, channel) }
-
-  prove read_alike(kept, all, format)
-  prove every stream: Key {
-    is_only_stream_of(kept, format, stream) == is_only_stream_of(all, format, stream)
-  }
-
-  prove every stream: Key {
-    if is_only_stream_of(kept, format, stream) {
-      mentions(kept, stream) and read_alike(kept, all, stream)
-    }
   }
 }
 
@@ -177,8 +118,6 @@ proof fn routes_agree(kept: [Definition], all: [Definition], track: Key, channel
       format_carries(kept, format, channel) == format_carries(all, format, channel)
         and if format_carries(kept, format, channel) { mentions(kept, channel) }
     }
-  } by {
-    format_routes_agree(kept, all, format, channel)
   }
 }
 
@@ -227,9 +166,7 @@ proof fn kept_definition_has_a_twin(
   claim if mentions(kept, own.key) { has_one_like(kept, own) }
 
   if not mentions(kept, own.key) { return }
-  kept_definitions_agree(kept, mix, common, own.key)
   written = (mix + common).first_where(found => found.is_like(own)) else return
-  like_definitions_name_the_same(written, own)
   twin = kept.first_where(found => found.is_like(written)) else return
   likeness_is_transitive(twin, written, own)
 }
@@ -239,7 +176,6 @@ proof fn model_is_like_its_twins(kept: [Definition], model: Definition, own: Def
   claim model.is_like(own)
 
   twin = kept.first_where(found => found.is_like(own)) else return
-  like_definitions_name_the_same(twin, own)
   likeness_is_transitive(model, twin, own)
 }
 

@@ -268,19 +268,15 @@ proof fn circle_stays_in_its_group(
   }
 
   prove every i in 1..path.size { is_linked(links, path[i - 1], path[i]) }
-  prove every i in 0..path.size { ranks.has(path[i]) } by {
-    prove i > 0 or is_linked(links, path[0], path[1])
-  }
+  prove every i in 0..path.size { ranks.has(path[i]) }
 
   prove every i in 0..path.size { ranks[path[i]] == ranks[path[0]] } by {
-    ranks_never_rise(ranks, path, 0, i)
+    ranks_never_rise(ranks, path, 0, i)  // It's between the two ends, which have the same rank.
     ranks_never_rise(ranks, path, i, path.size - 1)
   }
 
   group = groups[ranks[path[0]]]
   prove every key in path { group.has(key) }
-  prove is_linked(links, path[0], path[1])
-  prove is_tangled(group, links)
 }
 
 fn Tangle.error(self) -> Problem {

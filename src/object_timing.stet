@@ -2,7 +2,7 @@
 // object's start is measured from the start of the programme, even if it's nested.
 import ./adm { Definition, Key }
 import ./block { Block }
-import ./catalog { Catalog, is_referrer }
+import ./catalog { Catalog }
 import ./chain
 import ./channel_timing {
   Schedule, are_schedules_of, has_known_times, is_in_order, is_schedule_of, is_span_of,
@@ -47,8 +47,6 @@ fn earliest(ends: [End]) -> End? {
 
   var first = try ends.first()
   for at, end in ends {
-    invariant ends.has(first) and every done in ends[..at] { not is_before(done.time, first.time) }
-
     order = end.time.compare(first.time)
     if order < 0 or order == 0 and end.owner.id < first.owner.id {
       prove every done in ends[..at] { not is_before(done.time, end.time) } by {
@@ -161,7 +159,14 @@ fn channels_of(catalog: Catalog, layouts: Map<Key, Layout>, object: Definition) 
       }
     }
 
-    channels.add_all(packs.layout_in(layouts, pack).channels)
+    layout = packs.layout_in(layouts, pack)
+
+    // Without this step, the proof needs the longer search.
+    prove every channel: Key {
+      if is_in_pack(catalog.definitions, pack, channel) { layout.channels.has(channel) }
+    }
+
+    channels.add_all(layout.channels)
   }
 
   spec from_packs = channels
@@ -249,9 +254,6 @@ fn early_end_problem(
 
   last = try timeline.last_to_end(schedule.spans)
   size = try length.excess_over(schedule.spans[last].end)
-  prove every span in schedule.spans { is_before(span.end, length) } by {
-    order_is_transitive(span.end, schedule.spans[last].end, length)
-  }
 
   block = channel.blocks[schedule.blocks[last]]
   block.at.warning(

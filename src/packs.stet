@@ -76,7 +76,6 @@ fn layout_of(catalog: Catalog, nesting: Nesting, pack: Key) -> Layout {
     every inner in contents_of(catalog, outer, :channel) { channels.has(inner) }
   }
 
-  prove every outer in packs { contents_of(catalog, outer, :pack) returns _ }
   prove every outer in packs {
     every inner in contents_of(catalog, outer, :pack) { packs.has(inner) }
   }

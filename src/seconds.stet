@@ -78,7 +78,6 @@ pub proof fn sums_agree(a: Seconds, b: Seconds, total: Seconds, other: Seconds) 
   // a + b is top / bottom.
   top = a.count.value() * b.rate.value() + b.count.value() * a.rate.value()
   bottom = a.rate.value() * b.rate.value()
-  prove bottom > 0
   equal_fractions_agree(
     top,
     bottom,
@@ -92,8 +91,6 @@ pub proof fn sums_agree(a: Seconds, b: Seconds, total: Seconds, other: Seconds) 
 proof fn equal_fractions_agree(a: Int, a_rate: Int, b: Int, b_rate: Int, c: Int, c_rate: Int) {
   require a_rate > 0, b_rate > 0, c_rate > 0, a * b_rate == b * a_rate
   claim (a * c_rate == c * a_rate) == (b * c_rate == c * b_rate)
-
-  prove (a * c_rate - c * a_rate) * b_rate == (b * c_rate - c * b_rate) * a_rate
 }
 
 pub proof fn sameness_is_transitive(a: Seconds, b: Seconds, c: Seconds) {

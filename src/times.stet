@@ -1,6 +1,6 @@
 // The time attributes of a programme, an object or a block.
 import ./problem { Location, Problem, has_error }
-import ./seconds { Seconds, is_same, sameness_is_transitive }
+import ./seconds { Seconds, is_same }
 import ./timecode
 import ./xml
 
@@ -22,14 +22,6 @@ pub spec fn Times.is_like(self, other: Times) -> Bool {
 
 pub proof fn likeness_is_transitive(a: Times, b: Times, c: Times) {
   claim if a.is_like(b) and b.is_like(c) { a.is_like(c) }
-
-  if (a.start, b.start, c.start) is (:given(x), :given(y), :given(z)) {
-    sameness_is_transitive(x, y, z)
-  }
-
-  if (a.duration, b.duration, c.duration) is (:given(x), :given(y), :given(z)) {
-    sameness_is_transitive(x, y, z)
-  }
 }
 
 fn Stated.is_same_as(self, other: Stated) -> Bool {
