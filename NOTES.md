@@ -50,6 +50,7 @@
 - Objects or packs that all contain each other get one error, which shows one circle and names the rest.
 - A mix may repeat a common definition if it has the same references, type, times, speaker labels
   and positions. Common definitions that the mix doesn't use aren't checked.
+- An object, content or programme in the common file is shown for a track only if the mix leads to it.
 
 **XML**
 - A file has one `audioFormatExtended`, at any depth. Serial ADM's frame times aren't understood.

@@ -19,6 +19,7 @@ pub data Report {
   needs_common_file: Bool = false,
 }
 
+// What the checks promise, each in its own module's words.
 pub spec fn misses_nothing(problems: [Problem], catalog: Catalog) -> Bool {
   (every definition in catalog.definitions { has_all(problems, definition.problems) })
     and has_all(problems, catalog.conflicts)
@@ -28,6 +29,7 @@ pub spec fn misses_nothing(problems: [Problem], catalog: Catalog) -> Bool {
     and reports_stated_overruns(problems, catalog)
 }
 
+// Ties the report to the definitions as they were read, so that no step in between can lose one.
 pub spec fn is_report_on(report: Report, mix: Document, common: [Definition]) -> Bool {
   has_all(report.problems, mix.problems) and any catalog: Catalog {
     is_drawn_from(catalog.definitions, mix.definitions, common)
