@@ -376,3 +376,17 @@ test "damaged input doesn't crash or hang the program" (position: u16, new_byte:
     () => validate(input, example_common).text("mix", "common").size,
   )
 }
+
+test "a PCM stream that names only a pack is an error, and isn't taken for a coded one" {
+  report = validate(
+    file_of([
+      define("ATU_00000001 AT_00031001_01 AP_00031001"),
+      define("AT_00031001_01 AS_00031001"),
+      define("AS_00031001 AP_00031001", "formatLabel='0001' formatDefinition='PCM'"),
+      define("AP_00031001 AC_00031001"),
+      timed_channel("AC_00031001", "+"),
+    ]),
+    none,
+  )
+  expect listed(report.problems) == ["3 error: AS_00031001 leads to no channel"]
+}
