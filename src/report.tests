@@ -390,3 +390,28 @@ test "a PCM stream that names only a pack is an error, and isn't taken for a cod
   )
   expect listed(report.problems) == ["3 error: AS_00031001 leads to no channel"]
 }
+
+// One PCM track, with every reference that a writer may put on the way to its channel.
+const pcm_route: List<(Text, Text)> = [
+  ("ATU_00000001", "AT_00031001_01"),
+  ("ATU_00000001", "AC_00031001"),
+  ("ATU_00000001", "AP_00031001"),
+  ("AT_00031001_01", "AS_00031001"),
+  ("AS_00031001", "AT_00031001_01"),
+  ("AS_00031001", "AC_00031001"),
+  ("AS_00031001", "AP_00031001"),
+]
+
+test "whichever references a PCM track loses, it passes only if its channel is shown" {
+  format = each("formatLabel='0001'", "formatDefinition='PCM'")
+  kept = pcm_route.filter(_ => each(true, false))
+  lines = ["ATU_00000001", "AT_00031001_01", "AS_00031001"].map(id => {
+    targets = kept.filter(((owner, _)) => owner == id).map(((_, target)) => target)
+    define("{id} {targets.join(" ")}", if id.starts_with("AS_") { format } else { "" })
+  })
+
+  rest = [define("AP_00031001 AC_00031001"), timed_channel("AC_00031001", "+")]
+  report = validate(file_of([lines.join("\n"), rest.join("\n")]), none)
+  expect report.exit_code() == 1 or report.tracks[0].channel == `AC_00031001 "ac_00031001"`
+  if kept.size == pcm_route.size { expect report.exit_code() == 0 }
+}
