@@ -44,6 +44,8 @@
   malformed ID is an error, but references to it are followed.
 - A track names a channel, a track format, or both if they agree. The link between a track format
   and its stream may be written at either end.
+- A stream is coded if it names a pack and no channel, and doesn't say that it's PCM. Its tracks are
+  shown as unresolved. Any other stream with no channel is an error.
 - A WAV file's `chna` chunk isn't read, so a track that's defined only there is a missing reference.
 - An object's tracks have to fill its packs exactly. `ATU_00000000` fills a place with silence.
 - A complementary object has to exist, but isn't nested, so it can't make a circle.

@@ -44,6 +44,7 @@ pub data Definition {
   times: Times = Times {},  // For a programme or an object.
   format_type: FormatType? = none,  // For a pack or a channel.
   blocks: List<Block> = [],  // For a channel of a type that's covered.
+  is_coded: Bool = false,  // For a stream that holds a whole pack, as Dolby E does.
   problems: List<Problem> = [],  // What was wrong with the element itself, as it was read.
 }
 
@@ -109,6 +110,7 @@ pub spec fn Definition.is_like(self, other: Definition) -> Bool {
   @key == other.key
     and @times.is_like(other.times)
     and @format_type == other.format_type
+    and @is_coded == other.is_coded
     and @silent_tracks == other.silent_tracks
     and is_permutation(@link_list(), other.link_list())
     and @blocks.size == other.blocks.size
@@ -147,6 +149,7 @@ pub fn Definition.means_the_same_as(self, other: Definition) -> Bool {
   @key == other.key
     and @times.means_the_same_as(other.times)
     and @format_type == other.format_type
+    and @is_coded == other.is_coded
     and @silent_tracks == other.silent_tracks
     and @has_the_links_of(other)
 }

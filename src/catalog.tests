@@ -69,6 +69,7 @@ test "any difference in meaning makes an ID ambiguous" {
     (define("AO_1001 AO_1002"), define("AO_1001", inside: alternative)),
     (define("AO_1001 AP_00011001"), define("AO_1001 AP_00011001 AP_00011001")),
     (define("AP_00011001"), define("AP_00011001").replace("'0001'", "'0003'")),
+    (define("AS_00011001 AP_00011001"), define("AS_00011001 AP_00011001", "formatLabel='0001'")),
     (channel, timed_channel("AC_00011001", "0.0+1.0 1.0+1.0")),
     (channel, channel.replace("</audioBlockF", "<speakerLabel>M+000</speakerLabel></audioBlockF")),
   )

@@ -10,7 +10,7 @@ pub type Break =
   | ambiguous(Key)
   | dead_end(Key)
   | fork(Key, branches: List<Key>)
-  | coded(Key)  // A stream that holds a whole pack, as Dolby E does.
+  | coded(Key)
 
 pub fn Break.describe(self) -> Text {
   match self {
@@ -82,7 +82,7 @@ fn stream_channel(catalog: Catalog, key: Key) -> Key {
 
   stream = look_up(catalog, key)
   channels = stream.targets(:channel)
-  if channels.is_empty() and stream.refers_to(:pack) { fail Break.coded(key) }
+  if channels.is_empty() and stream.is_coded { fail Break.coded(key) }
   only(key, channels)
 }
 

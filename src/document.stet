@@ -129,6 +129,12 @@ fn definition_of(tag: xml.Tag, key: Key, at: Location) -> Definition {
   definition
 }
 
+// PCM holds one channel, so a PCM stream that names only a pack has lost a reference.
+fn is_coded(tag: xml.Tag, stream: Definition) -> Bool {
+  is_pcm = tag.attribute("formatLabel") == "0001" or tag.attribute("formatDefinition") == "PCM"
+  not is_pcm and stream.refers_to(:pack) and not stream.refers_to(:channel)
+}
+
 fn Document.read_element(edit self, edit reader: xml.Reader, tag: xml.Tag, at: Location) {
   claim if succeeds { reader.work_left() <= (old reader).work_left() }
   claim if are_read_from(old @definitions, at.source) { are_read_from(@definitions, at.source) }
@@ -155,6 +161,7 @@ fn Document.read_element(edit self, edit reader: xml.Reader, tag: xml.Tag, at: L
   }
 
   if kind is :channel { check_blocks(edit definition) }
+  if kind is :stream { definition.is_coded = is_coded(tag, definition) }
   @definitions.push(definition)
 }
 
