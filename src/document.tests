@@ -69,3 +69,15 @@ test "reading goes on after a channel of no known type" {
   expect document.definitions.map(definition => definition.key.id) == ["AC_00031001", "AO_1001"]
   expect document.problems.is_empty()
 }
+
+test "an object that's written inside another, or a block inside a block, is an error" {
+  inner_block = "\n<audioBlockFormat rtime='5.0' duration='1.0'/></audioBlockFormat>"
+  expect problems_in([
+    define("AO_1001", inside: "\n{define("AO_1002 AO_1002 ATU_00000009")}"),
+    timed_channel("AC_00031001", "0.0+1.0").replace("</audioBlockFormat>", inner_block),
+  ])
+    == [
+      "2 error: this audioObject isn't read, since it has to be directly in audioFormatExtended",
+      "4 error: this audioBlockFormat isn't read, since it has to be directly in audioChannelFormat",
+    ]
+}
