@@ -415,3 +415,46 @@ test "whichever references a PCM track loses, it passes only if its channel is s
   expect report.exit_code() == 1 or report.tracks[0].channel == `AC_00031001 "ac_00031001"`
   if kept.size == pcm_route.size { expect report.exit_code() == 0 }
 }
+
+// A mix on one line that passes, and has each kind of element that the reader passes over.
+fn mix_with_extras() -> Text {
+  hoa_block = "<audioBlockFormat><order></order></audioBlockFormat>"
+  lines = [
+    define(
+      "AO_1001 AP_00031001 ATU_00000000",
+      inside: "<audioObjectInteraction><a></a></audioObjectInteraction>",
+    ),
+    define("AP_00031001 AC_00031001"),
+    timed_channel("AC_00031001", "+").replace("</audioBlockF", "<gain>1</gain></audioBlockF"),
+    define("AC_00041001", inside: hoa_block),
+    "<tagList><tagGroup></tagGroup></tagList><note></note>",
+  ]
+  "<a><b></b>{file_of([lines.join("")])}<c></c></a>"
+}
+
+// The element has no ID, so it's an error wherever it's read, too.
+test "wherever a definition or a block is put, it isn't passed over in silence" {
+  mix = mix_with_extras()
+  expect validate(mix, none).exit_code() == 0
+
+  tag_starts = List.filled_by(mix.size, at => at).filter(at => at > 0 and mix[at] == '<')
+  at = each(tag_starts)
+  element = each(
+    "audioProgramme",
+    "audioContent",
+    "audioObject",
+    "audioPackFormat",
+    "audioChannelFormat",
+    "audioStreamFormat",
+    "audioTrackFormat",
+    "audioTrackUID",
+    "audioBlockFormat",
+  )
+
+  // The blocks of a type that isn't covered aren't read, and its channel has a warning for that.
+  in_hoa = mix[..at].ends_with("'0004' >") or mix[..at].ends_with("</order></audioBlockFormat>")
+  if element == "audioBlockFormat" and in_hoa { return }
+
+  expect validate("{mix[..at]}<{element}/>{mix[at..]}", none).problems
+    .any(problem => { problem.severity is :error and problem.at.column == at + 1 })
+}
