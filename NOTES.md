@@ -56,6 +56,8 @@
 
 **XML**
 - A file has one `audioFormatExtended`, at any depth. Serial ADM's frame times aren't understood.
+- A definition that isn't directly in that, or a block that isn't directly in a channel, is an error,
+  and isn't read.
 - It may be UTF-8, UTF-16 with a byte-order mark, or ISO-8859-1. Namespace prefixes are ignored. A
   DOCTYPE with declarations is refused, and nothing external is loaded.
 - Elements outside the core, such as gain, jumpPosition, loudness and alternative values, only have

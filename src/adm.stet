@@ -92,6 +92,12 @@ pub fn Definition.targets(self, kind: Kind) -> List<Key> {
     .map(link => link.target)
 }
 
+// Returns none if the type is unknown, or is one whose blocks aren't read.
+pub fn Definition.covered_type(self) -> FormatType? {
+  stated = try @format_type
+  if stated.is_covered { stated } else { none }
+}
+
 pub fn Definition.refers_to(self, kind: Kind) -> Bool { not @targets(kind).is_empty() }
 
 // Whether the definition holds or leads to `key`, which an alternative object doesn't.

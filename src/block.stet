@@ -3,6 +3,7 @@ import ./format_type { FormatType }
 import ./position { Coordinate, Position }
 import ./problem { Location, Problem, has_error }
 import ./times { Times }
+import ./unread
 import ./xml
 
 pub data Block {
@@ -32,8 +33,13 @@ data Children {
   cartesian: Text = "0",
 }
 
-fn read_children(edit reader: xml.Reader, block_at: Location) -> Children {
+fn read_children(
+  edit reader: xml.Reader,
+  block_at: Location,
+  edit problems: List<Problem>,
+) -> Children {
   claim if succeeds { reader.work_left() <= (old reader).work_left() }
+  claim if has_error(old problems) { has_error(problems) }
 
   var children = Children {}
   while reader.next_child() is some(tag) {
@@ -48,7 +54,7 @@ fn read_children(edit reader: xml.Reader, block_at: Location) -> Children {
         is_bound: tag.attribute("bound") is not none,
         at: Location.of(block_at.source, tag.at),
       })
-      else => reader.skip()
+      else => unread.skip(edit reader, tag, block_at.source, edit problems)
     }
   }
 
@@ -68,7 +74,7 @@ pub fn read(
   claim if has_error(old problems) { has_error(problems) }
   claim if succeeds { result.times.is_readable() or has_error(problems) }
 
-  children = read_children(edit reader, at)
+  children = read_children(edit reader, at, edit problems)
   var block = Block {
     id,
     at,

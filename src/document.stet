@@ -5,6 +5,7 @@ import ./encoding
 import ./format_type
 import ./problem { Location, Problem, Source }
 import ./times
+import ./unread
 import ./xml
 
 // `problems` has those that belong to no definition.
@@ -33,8 +34,8 @@ fn read_block(edit reader: xml.Reader, tag: xml.Tag, at: Location, edit channel:
   claim if succeeds { reader.work_left() <= (old reader).work_left() }
   claim if succeeds and (old channel).hides_no_time() { channel.hides_no_time() }
 
-  channel_type = channel.format_type else return reader.skip()
-  if not channel_type.is_covered { return reader.skip() }
+  channel_type = channel.covered_type()
+    else return unread.skip_children(edit reader, at.source, edit channel.problems)
 
   id = adm.canonical_id(tag.attribute("audioBlockFormatID")?.trim() else "")
   name = if id.is_empty() { "a block of {channel.key.id}" } else { id }
@@ -54,7 +55,7 @@ fn read_block(edit reader: xml.Reader, tag: xml.Tag, at: Location, edit channel:
 fn check_blocks(edit channel: Definition) {
   claim if (old channel).hides_no_time() { channel.hides_no_time() }
 
-  if channel.format_type?.is_covered == true and channel.blocks.is_empty() {
+  if channel.covered_type() is not none and channel.blocks.is_empty() {
     channel.problems.push(channel.at.error("{channel.key.id} has no audioBlockFormat"))
   }
 
@@ -84,7 +85,7 @@ fn read_child(edit reader: xml.Reader, tag: xml.Tag, edit owner: Definition) {
       )
     }
 
-    return reader.skip()
+    return unread.skip(edit reader, tag, at.source, edit owner.problems)
   }
 
   target = Key { kind, id: adm.canonical_id(reader.text()) }
@@ -140,17 +141,22 @@ fn Document.read_element(edit self, edit reader: xml.Reader, tag: xml.Tag, at: L
   claim if are_read_from(old @definitions, at.source) { are_read_from(@definitions, at.source) }
 
   kind = Kind.all.first_where(candidate => candidate.element == tag.name) else {
+    if unread.reject_misplaced(edit reader, tag, at.source, edit @problems) { return }
     if not other_top_elements.any(name => name == tag.name) {
       @problems.push(at.warning("{tag.name} isn't an ADM element, and is ignored"))
     }
 
-    return reader.skip()
+    return unread.skip_children(edit reader, at.source, edit @problems)
   }
 
   id = tag.attribute(kind.id_attribute)?.trim() else ""
   if id.is_empty() {
-    @problems.push(at.error("this {kind.element} has no {kind.id_attribute}"))
-    return reader.skip()
+    return unread.reject(
+      edit reader,
+      at,
+      "this {kind.element} has no {kind.id_attribute}",
+      edit @problems,
+    )
   }
 
   var definition = definition_of(tag, Key { kind, id: adm.canonical_id(id) }, at)
@@ -185,6 +191,8 @@ fn read_text(text: Str, source: Source) -> Document {
 
         document.read_element(edit reader, child, Location.of(source, child.at))
       }
+    } else if next is some(tag) {
+      _ = unread.reject_misplaced(edit reader, tag, source, edit document.problems)
     }
 
     if reader.is_done() { break }

@@ -309,6 +309,9 @@ pub fn Reader.skip(edit self) {
   }
 }
 
+// How many elements are open.
+pub fn Reader.depth(self) -> Size { @open.size }
+
 // Whether the root element has been closed.
 pub fn Reader.is_done(self) -> Bool { @open.is_empty() }
 
