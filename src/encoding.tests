@@ -28,3 +28,7 @@ test "bad bytes are located" {
   expect decoded([0xff, 0xfe, 'a', 0, 0x00, 0xd8, 'b', 0]) == "1:2 this isn't valid UTF-16"
   expect decoded([0xfe, 0xff, 0, 'a', 0]) == "1:2 this isn't valid UTF-16"
 }
+
+test "only the declaration names an encoding" {
+  expect decoded("<?xml-stylesheet href='encoding.xsl' type='text/xsl'?>é").ends_with("?>é")
+}

@@ -62,3 +62,16 @@ test "a document that's cut short is refused" {
   text = "<a x='&amp;'><!-- c --><t><![CDATA[d]]></t><b/></a>"
   expect list_tags(text[..each(0..text.size)]) fails XmlError { .. }
 }
+
+test "the declaration and the DOCTYPE are checked" {
+  expect outline("<?xml version=“1.0”?><a/>") == "1:15 expected a value in quotes"
+  expect outline("<?xml encoding='UTF-8'?><a/>") == "1:7 expected version"
+  expect outline("<?xml version='1.0' standalone='y'?><a/>") == "1:32 standalone can't be \"y\""
+  expect outline("<?XML version='1.0'?><a/>") == "1:1 expected <?xml"
+  expect outline("<!DOCTYPE a SYSTEM><a/>") == "1:19 expected a space"
+  expect outline("<!DOCTYPE a SYSTEM 'a[1]>.dtd'><a/>") == "a"
+}
+
+test "an invisible space isn't part of a name" {
+  expect outline("<a \u{200b}duration='1.0'/>") == "1:4 expected a name"
+}
