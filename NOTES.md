@@ -58,7 +58,9 @@
 - A file has one `audioFormatExtended`, at any depth. Serial ADM's frame times aren't understood.
 - A definition that isn't directly in that, or a block that isn't directly in a channel, is an error,
   and isn't read.
-- It may be UTF-8, UTF-16 with a byte-order mark, or ISO-8859-1. Namespace prefixes are ignored. A
-  DOCTYPE with declarations is refused, and nothing external is loaded.
+- It may be UTF-8, UTF-16 with a byte-order mark, or ISO-8859-1. A byte-order mark overrides the
+  declared encoding, and a file that's all ASCII may declare any.
+- An element's namespace prefix is ignored. An attribute that has one isn't ADM's, and isn't read.
+- A DOCTYPE with declarations is refused, and nothing external is loaded.
 - Elements outside the core, such as gain, jumpPosition, loudness and alternative values, only have
   to be well-formed.

@@ -5,6 +5,7 @@ const quotes = ascii_set("\"'")
 
 fn declared_encoding(bytes: [u8]) -> Text? {
   declaration = (try bytes.strip_prefix("<?xml")).cut('>').0.utf8_lossy()
+  if not (try declaration.get(0)).is_space() { return none }  // As in <?xml-stylesheet.
   after_key = try declaration.cut_text("encoding").1
   (try after_key.split_in(quotes).get(1)).upper_ascii()
 }

@@ -26,6 +26,11 @@ pub spec fn Reader.work_left(self) -> Int { 2 * @input.remaining() + @open.size 
 
 const spaces = ascii_set(" \t\r\n")
 const markup_start = ascii_set("<&")
+
+const encoding_letters =
+  ascii_set_where(c => c is 'a'..='z' | 'A'..='Z' | '0'..='9' | '.' | '_' | '-')
+
+const public_id_marks = ascii_set(" \r\n-'()+,./:=?;!*#@$_%")
 const reference_letters = ascii_set_where(c => c is 'a'..='z' | 'A'..='Z' | '0'..='9' | '#')
 
 pub fn Tag.attribute(self, name: Str) -> Str? {
@@ -51,8 +56,17 @@ pub fn Position.after(self, text: [u8]) -> Position {
 
 fn is_allowed(c: Char) -> Bool { Int(c) is 9 | 10 | 13 | 0x20..=0xfffd | 0x10000..=0x10ffff }
 
-fn is_name_start(c: Char) -> Bool { c is 'a'..='z' | 'A'..='Z' | '_' | ':' or Int(c) >= 0xc0 }
-fn is_name_part(c: Char) -> Bool { is_name_start(c) or c is '0'..='9' | '-' | '.' | '·' }
+// These leave out the spaces and punctuation beyond ASCII, such as curly quotes.
+fn is_name_start(c: Char) -> Bool {
+  c is 'a'..='z' | 'A'..='Z' | '_' | ':'
+    or Int(c) is 0xc0..=0xd6 | 0xd8..=0xf6 | 0xf8..=0x2ff | 0x370..=0x37d | 0x37f..=0x1fff
+    or Int(c) is 0x200c..=0x200d | 0x2070..=0x218f | 0x2c00..=0x2fef | 0x3001..=0xd7ff
+    or Int(c) is 0xf900..=0xfdcf | 0xfdf0..=0xfffd | 0x10000..=0xeffff
+}
+
+fn is_name_part(c: Char) -> Bool {
+  is_name_start(c) or c is '0'..='9' | '-' | '.' | '·' or Int(c) is 0x300..=0x36f | 0x203f..=0x2040
+}
 
 pub fn Reader.new(text: Str) -> Reader {
   var input = scan.new(text)
@@ -107,7 +121,7 @@ fn Reader.skip_instruction(edit self) -> Bool {
     fail @error_at(start, "expected a name after <?")
   }
 
-  if target.equals_no_case_ascii("xml") and start > 0 {
+  if target.equals_no_case_ascii("xml") {
     fail @error_at(start, "<?xml has to be at the very start of the file")
   }
 
@@ -268,14 +282,87 @@ fn Reader.content(edit self, add: fn(Str)) -> Bool {
   false
 }
 
-// Opens the document's root element. Call this first.
-pub fn Reader.root(edit self) -> Tag {
-  @skip_remarks()
+fn Reader.require_space(edit self) {
+  if @input.eat_while(spaces).is_empty() { fail @error("expected a space") }
+}
+
+// Skips a value in quotes, in which & and < mean nothing. `what` names it in an error.
+fn Reader.skip_literal(edit self, what: Str, is_valid: fn(Str) -> Bool) {
   start = @input.offset()
-  if @section("<!DOCTYPE", ">") is some(doctype) and doctype.has('[') {
+  value =
+    @section("\"", "\"") else @section("'", "'") else fail @error("expected a value in quotes")
+  if not is_valid(value) { fail @error_at(start, "{what} can't be \"{value}\"") }
+}
+
+// Skips one part of the declaration and the spaces after it, and returns whether it was there.
+fn Reader.skip_setting(edit self, name: Str, is_valid: fn(Str) -> Bool) -> Bool {
+  if not @input.eat(name) { return false }
+  @input.skip_while(spaces)
+  @require_next("=")
+  @input.skip_while(spaces)
+  @skip_literal(name, is_valid)
+  has_space = not @input.eat_while(spaces).is_empty()
+  if not has_space and @input.peek_byte() != '?' { fail @error("expected ?> or a space") }
+  true
+}
+
+fn is_version(text: Str) -> Bool {
+  text.strip_prefix("1.") is some(minor) and minor.size > 0 and minor.bytes.all(c => c.is_digit())
+}
+
+fn is_encoding_name(text: Str) -> Bool {
+  text.get(0) is some(first) and first.is_letter() and text.bytes.all(c => encoding_letters.has(c))
+}
+
+fn is_public_id(text: Str) -> Bool {
+  text.bytes.all(c => c.is_letter() or c.is_digit() or public_id_marks.has(c))
+}
+
+fn Reader.skip_declaration(edit self) {
+  var ahead = scan.new(@input.rest)
+  if not (ahead.eat("<?") and ahead.eat_chars_while(is_name_part).equals_no_case_ascii("xml")) {
+    return
+  }
+
+  @require_next("<?xml")
+  @require_space()
+  if not @skip_setting("version", is_version) { fail @error("expected version") }
+  _ = @skip_setting("encoding", is_encoding_name)
+  _ = @skip_setting("standalone", text => text is "yes" | "no")
+  @require_next("?>")
+}
+
+fn Reader.skip_doctype(edit self) {
+  start = @input.offset()
+  if not @input.eat("<!DOCTYPE") { return }
+  @require_space()
+  _ = @name()
+  @input.skip_while(spaces)
+
+  is_public = @input.eat("PUBLIC")
+  if is_public {
+    @require_space()
+    @skip_literal("a public ID", is_public_id)
+  }
+
+  if is_public or @input.eat("SYSTEM") {
+    @require_space()
+    @skip_literal("an address", _ => true)
+    @input.skip_while(spaces)
+  }
+
+  if @input.peek_byte() == '[' {
     fail @error_at(start, "a DOCTYPE with declarations of its own isn't supported")
   }
 
+  @require_next(">")
+}
+
+// Opens the document's root element. Call this first.
+pub fn Reader.root(edit self) -> Tag {
+  @skip_declaration()
+  @skip_remarks()
+  @skip_doctype()
   @skip_remarks()
   if @input.peek_byte() != '<' { fail @error("expected an XML element") }
   @start_tag()
