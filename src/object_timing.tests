@@ -104,3 +104,12 @@ test "of two that end together, the same one is named whichever comes first" {
     define("{two} ACO_1001", "end='2.0'"),
   ]) == ["1 error: AO_1001 ends 1 s after the end of APR_1001, which contains it"]
 }
+
+test "an object isn't held to a programme through a content with two meanings" {
+  expect problems_in([
+    object("AO_1001", "+3.0"),
+    define("ACO_1001 AO_1001"),
+    define("ACO_1001 AO_1002"),
+    define("APR_1001 ACO_1001", "end='2.0'"),
+  ]).is_empty()
+}
