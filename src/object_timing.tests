@@ -113,3 +113,28 @@ test "an object isn't held to a programme through a content with two meanings" {
     define("APR_1001 ACO_1001", "end='2.0'"),
   ]).is_empty()
 }
+
+test "a timing error holds whichever meaning an ambiguous ID turns out to have" {
+  lines: List<Text> = [
+    define("APR_1001 ACO_1001", each("", "end='2.0'")),
+    define("ACO_1001 AO_1001"),
+    object("AO_1001 AO_1002", each("+", "1.0+2.0")),
+    object("AO_1002 {each("AP_00031001", "ATU_00000001")}", each("+", "+3.0")),
+    define("AP_00031001 AC_00031001"),
+    define("ATU_00000001 AC_00031001"),
+    timed_channel("AC_00031001", "0.0+4.0"),
+  ]
+  at = each(0..lines.size)
+
+  // The second meaning holds nothing and has no times.
+  id = [
+    "APR_1001", "ACO_1001", "AO_1001", "AO_1002", "AP_00031001", "ATU_00000001", "AC_00031001",
+  ][at]
+  second = if id.starts_with("AC_") { timed_channel(id, "+") } else { define(id) }
+  var swapped = copy lines
+  swapped[at] = second
+
+  for problem in problems_in(lines + [second]) {
+    expect problems_in(lines).has(problem) and problems_in(swapped).has(problem)
+  }
+}
