@@ -1,6 +1,6 @@
 // What each track carries, in words. Nothing here depends on where a definition was written.
 import graph
-import ./adm { Definition, Key, Kind }
+import ./adm { Definition, Key }
 import ./block
 import ./catalog { Catalog }
 import ./chain
@@ -30,11 +30,6 @@ fn labels(catalog: Catalog, nesting: Nesting, keys: [Key]) -> List<Text> {
   Set.of(keys).keys().sorted_by(key => key.id[..]).map(key => label(catalog, nesting, key))
 }
 
-// The way up stops at an ambiguous ID, since only one of its definitions may hold the track.
-fn referrers_of(catalog: Catalog, keys: [Key], kind: Kind) -> List<Key> {
-  keys.filter(key => catalog.get(key) is not none).flat_map(key => catalog.referrers(key, kind))
-}
-
 // Whether the rows name the channel that the track carries, or else say that it's unresolved.
 spec fn tells_the_truth(rows: Assignment, catalog: Catalog, track: Key) -> Bool {
   opaque
@@ -58,9 +53,9 @@ fn assignment_of(catalog: Catalog, nesting: Nesting, track: Key) -> Assignment {
   claim tells_the_truth(result, catalog, track)
 
   objects = catalog.referrers(track, :object)
-  parents = referrers_of(catalog, objects, :object)
-  enclosing = graph.reachable(parents, object => referrers_of(catalog, [object], :object)).keys()
-  contents = referrers_of(catalog, objects + enclosing, :content)
+  parents = catalog.holders_of(objects, :object)
+  enclosing = graph.reachable(parents, object => catalog.holders_of([object], :object)).keys()
+  contents = catalog.holders_of(objects + enclosing, :content)
   channel = label(catalog, nesting, chain.channel_of(catalog, track)) catch cause {
     "unresolved: {cause.describe()}"
   }
@@ -73,7 +68,7 @@ fn assignment_of(catalog: Catalog, nesting: Nesting, track: Key) -> Assignment {
     objects: labels(catalog, nesting, objects),
     enclosing: labels(catalog, nesting, enclosing),
     contents: labels(catalog, nesting, contents),
-    programmes: labels(catalog, nesting, referrers_of(catalog, contents, :programme)),
+    programmes: labels(catalog, nesting, catalog.holders_of(contents, :programme)),
   }
 }
 

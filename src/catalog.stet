@@ -311,3 +311,9 @@ pub fn Catalog.referrers(self, key: Key, kind: Kind) -> List<Key> {
 
   @referrers_by_key.get((key, kind))?.keys() else []
 }
+
+// Takes a step up from `keys`. The way stops at an ambiguous ID, since only one of its definitions
+// may hold what led to it.
+pub fn Catalog.holders_of(self, keys: [Key], kind: Kind) -> List<Key> {
+  keys.filter(key => @get(key) is not none).flat_map(key => @referrers(key, kind))
+}

@@ -31,8 +31,7 @@ fn stated_end(object: Definition) -> End? {
 }
 
 fn programme_ends(catalog: Catalog, object: Key) -> List<End> {
-  programmes =
-    catalog.referrers(object, :content).flat_map(content => catalog.referrers(content, :programme))
+  programmes = catalog.holders_of(catalog.referrers(object, :content), :programme)
   programmes.filter_map(key => {
     :given(length) = (try catalog.get(key)).times.duration else return none
     End { time: length, owner: key }
