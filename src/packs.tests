@@ -72,3 +72,14 @@ test "nothing is concluded from what's missing or circular" {
   expect problems_in(["AO_1001 AP_00011001 ATU_00000001", "AP_00011001 AP_00011001"]).is_empty()
   expect problems_in(["AO_1001 AP_00011001", "AP_00011001 AC_00011009"]).is_empty()
 }
+
+test "two tracks can't fill one place by naming a pack and one that's nested in it" {
+  expect problems_in([
+    "AO_1001 AP_00031001 AP_00031003 ATU_00000011 ATU_00000012",
+    "AP_00031001 AP_00031002",
+    "AP_00031002 AC_00031001",
+    "AP_00031003 AC_00031001",
+    "ATU_00000011 AC_00031001 AP_00031001",
+    "ATU_00000012 AC_00031001 AP_00031002",
+  ]) == ["1 error: ATU_00000012 belongs to AP_00031002, for which AO_1001 has no place"]
+}
