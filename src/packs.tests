@@ -83,3 +83,46 @@ test "two tracks can't fill one place by naming a pack and one that's nested in 
     "ATU_00000012 AC_00031001 AP_00031002",
   ]) == ["1 error: ATU_00000012 belongs to AP_00031002, for which AO_1001 has no place"]
 }
+
+// Four packs that each hold the same channel, and may hold any later pack.
+type Pack = Int where 0 <= it < 4
+
+// For each place, the pack that the object names, and the one that some track names, if any.
+type Places = List<(Pack, Pack?)> where 2 <= it.size <= 4
+
+fn holds(nested: [(Pack, Pack)], outer: Int, inner: Int) -> Bool {
+  outer == inner or nested.any(((a, b)) => a == outer and a < b and holds(nested, b, inner))
+}
+
+// Tries every way to give each track a place of its own.
+fn can_place(nested: [(Pack, Pack)], tracks: [Pack?], free: [Pack]) -> Bool {
+  if tracks.is_empty() { return true }
+  for at, place in free {
+    var rest = copy free
+    _ = rest.remove(at)
+    if holds(nested, place, tracks[0] else place) and can_place(nested, tracks[1..], rest) {
+      return true
+    }
+  }
+
+  false
+}
+
+test "an object passes just if each track can have a place of its own" (
+  nested: List<(Pack, Pack)>,
+  places: Places,
+) {
+  var lines = List.filled_by(4, pack => "AP_0003100{pack} AC_00031001"), object = "AO_1001"
+  for (outer, inner) in Set.of(nested) {
+    if outer < inner { lines[outer].add(" AP_0003100{inner}") }
+  }
+
+  for n, (named, own) in places {
+    object.add(" AP_0003100{named} ATU_0000001{n}")
+    lines.push("ATU_0000001{n} AC_00031001 {own.map(pack => "AP_0003100{pack}") else ""}")
+  }
+
+  lines.push(object)
+  passes = problems_in(lines.map(line => line[..])).all(problem => problem.contains("warning"))
+  expect passes == can_place(nested, places.map(place => place.1), places.map(place => place.0))
+}
