@@ -162,11 +162,76 @@ fn check_track(
 fn room_in(layouts: Map<Key, Layout>, packs: [Key]) -> Map<Key, Int> {
   var room = Map<Key, Int>()
   for pack in packs {
-    for inner in layout_in(layouts, pack).packs { room.increment(inner) }
     for channel in layout_in(layouts, pack).channels { room.increment(channel) }
   }
 
   room
+}
+
+// A channel of a pack.
+data Place { pack: Key, channel: Key }
+
+// An object's references to tracks, by the place that each track says it has.
+type Members = Map<Place, List<Reference>>
+
+data Edge { from: Int, to: Int, room: Int }
+
+// Returns how many of each group of members find a place in `packs`, when as many as can be do.
+// Counting isn't enough, since a member of a nested pack may go in any pack that holds that one.
+fn placed_counts(layouts: Map<Key, Layout>, packs: [Key], members: Members) -> List<u32> {
+  var copies = Map<Key, Int>(), holders = Map<Key, List<Key>>()
+  for pack in packs { copies.increment(pack) }
+  for pack, _ in copies {
+    for channel in layout_in(layouts, pack).channels {
+      holders.get_or_insert(channel, []).push(pack)
+    }
+  }
+
+  // Tracks flow from the source to their group, then to a place, and on to the sink.
+  sizes = members.map((_, links) => links.size)
+  (source, sink) = (sizes.size, sizes.size + 1)
+  var edges =
+    List.filled_by(sizes.size, group => Edge { from: source, to: group, room: sizes[group] })
+  var nodes = Map<Place, Int>()
+  for group, wanted in members.keys() {
+    for pack in holders.get(wanted.channel) else panic("a member's channel is in a pack") {
+      if not layout_in(layouts, pack).packs.has(wanted.pack) { continue }
+      place = Place { pack, channel: wanted.channel }
+      room = copies.get(pack) else panic("each holder was counted")
+      node = nodes.get(place) else (sink + 1 + nodes.size)
+      if not nodes.has(place) {
+        nodes[place] = node
+        edges.push(Edge { from: node, to: sink, room })
+      }
+
+      edges.push(Edge { from: group, to: node, room })
+    }
+  }
+
+  network = graph.Network.from_edges(sink + 1 + nodes.size, edges.map(edge => (edge.from, edge.to)))
+    else panic("an object has under 2^30 pairs of a track and a place")
+  capacities =
+    edges.map(edge => u32.of(edge.room) else panic("an object has under 2^32 references"))
+  network.max_flow(source, sink, capacities).edge_flows[..members.size]
+}
+
+fn unplaced_errors(
+  layouts: Map<Key, Layout>,
+  object: Definition,
+  members: Members,
+) -> List<Problem> {
+  counts = placed_counts(layouts, object.targets(:pack), members)
+  var found = List<Problem>()
+  for group, place in members.keys() {
+    for number, Reference { target, at, .. } in members[place] {
+      if number < counts[group] { continue }
+      found.push(
+        at.error("{target.id} belongs to {place.pack.id}, for which {object.key.id} has no place")
+      )
+    }
+  }
+
+  found
 }
 
 // Each track has to fill one place in the object's packs, and silent tracks have to fill the rest.
@@ -181,9 +246,10 @@ fn check_object(
   if not packs.all(pack => layout_in(layouts, pack).is_whole) { return }
 
   room = room_in(layouts, packs)
-  var filled = Map<Key, Int>(), filled_in_pack = Map<(Key, Key), Int>(), seen = Set<Key>()
+  var filled = Map<Key, Int>(), members = Members(), seen = Set<Key>()
   var knows_all_tracks = true
-  for Reference { target: track, at, .. } in object.references {
+  for link in object.references {
+    Reference { target: track, at, .. } = link
     if track.kind is not :track { continue }
     if seen.has(track) {
       problems.push(at.error("{id} lists {track.id} twice"))
@@ -203,12 +269,11 @@ fn check_object(
       )
     } else if catalog.get(track)?.targets(:pack) is some([pack])
         and layout_in(layouts, pack).is_whole {
-      filled_in_pack.increment((pack, channel))
-      if filled_in_pack[(pack, channel)] > (room.get(pack) else 0) {
-        problems.push(at.error("{track.id} belongs to {pack.id}, for which {id} has no place"))
-      }
+      members.get_or_insert(Place { pack, channel }, []).push(link)
     }
   }
+
+  problems.append(unplaced_errors(layouts, object, members))
 
   if knows_all_tracks and unfilled_error(object, room, filled) is some(problem) {
     problems.push(problem)
@@ -218,7 +283,6 @@ fn check_object(
 fn unfilled_error(object: Definition, room: Map<Key, Int>, filled: Map<Key, Int>) -> Problem? {
   var unfilled = List<Str>()
   for key, places in room {
-    if key.kind is not :channel { continue }
     for _ in (filled.get(key) else 0)..places { unfilled.push(key.id) }
   }
 
