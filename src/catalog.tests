@@ -33,6 +33,11 @@ test "a mix may repeat a common definition, but not change it" {
   expect changed.get(pack_key()) is none
 }
 
+test "a repeated stream that names its channel needn't say again that it's PCM" {
+  ids = "AS_00010001 AC_00010001 AP_00010001"
+  expect catalog_of([define(ids)], [define(ids, "formatLabel='0001'")]).conflicts.is_empty()
+}
+
 test "only the common definitions that the mix uses are kept" {
   catalog = catalog_of(
     [define("ATU_00000001 AT_00010001_01")],
