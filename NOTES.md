@@ -7,6 +7,23 @@
   meanings. Neither does: it's an error, and a track that depends on that ID is unresolved.
 - The text of BS.2076 wasn't at hand. Element names, ID forms, defaults and ranges are from memory
   of BS.2076-2, and should be checked against it.
+- Should an unknown name inside a definition get a warning? It gets none, so `Duration=` or
+  `<audioBlockformat>` is ignored, and a mix can pass with an overrun. Warning of them takes the
+  standard's full list of names, and would also flag a vendor's extensions.
+- Should a mix with no tracks fail? It passes, and so does a common file that's given as the mix.
+- Should a track that's unresolved because its stream is coded fail the mix? It gets a warning.
+- Should references outside the core be followed, such as those in `authoringInformation` and
+  `tagList`? They aren't, so a missing one there isn't reported.
+- Should every reference that closes a circle get an error? Objects or packs that all contain each
+  other get one, so a second circle among them may only show once the first is mended.
+- May the common file hold objects, contents and programmes? The spec names packs and channels, so
+  these are neither shown nor checked unless the mix leads to them, even if they name its tracks.
+- When a block lies wholly inside an earlier one, is the overlap its own length? The size that's
+  given is the distance to the earlier block's end.
+- Should a nested object with no `start` begin with the object around it? It begins at 0, which is
+  an error if the outer one starts later.
+- Should nesting have a limit? The spec gives none, so a file of 10 MB with packs or objects nested
+  tens of thousands deep can use up the memory, against rule 6. README.md has the measurements.
 
 ## Rules that must always hold
 1. Blocks that touch pass, however their times are written.
