@@ -86,3 +86,116 @@ test "a reader that goes away ends the tool with 141" with scenarios {
     expect process.wait_for_exit(1m) == 141
   })
 }
+
+// A correct mix with one track. Its object is on line 4, and its block on line 8.
+const bee = """
+  <audioFormatExtended>
+  <audioProgramme audioProgrammeID="APR_1001" audioProgrammeName="Film" start="00:00:00.00000" end="00:00:04.00000"><audioContentIDRef>ACO_1001</audioContentIDRef></audioProgramme>
+  <audioContent audioContentID="ACO_1001" audioContentName="Effects"><audioObjectIDRef>AO_1001</audioObjectIDRef></audioContent>
+  <audioObject audioObjectID="AO_1001" audioObjectName="Bee" start="00:00:00.00000" duration="00:00:04.00000"><audioPackFormatIDRef>AP_00031001</audioPackFormatIDRef><audioTrackUIDRef>ATU_00000001</audioTrackUIDRef></audioObject>
+  <audioTrackUID UID="ATU_00000001"><audioChannelFormatIDRef>AC_00031001</audioChannelFormatIDRef><audioPackFormatIDRef>AP_00031001</audioPackFormatIDRef></audioTrackUID>
+  <audioPackFormat audioPackFormatID="AP_00031001" audioPackFormatName="Bee" typeDefinition="Objects"><audioChannelFormatIDRef>AC_00031001</audioChannelFormatIDRef></audioPackFormat>
+  <audioChannelFormat audioChannelFormatID="AC_00031001" audioChannelFormatName="Bee" typeDefinition="Objects">
+  <audioBlockFormat audioBlockFormatID="AB_00031001_00000001" rtime="00:00:00.00000" duration="00:00:04.00000"><position coordinate="azimuth">30</position><position coordinate="elevation">0</position></audioBlockFormat>
+  </audioChannelFormat>
+  </audioFormatExtended>
+  """
+
+const bee_track = """
+  ATU_00000001
+    channel    AC_00031001 "Bee"
+    carries    object: azimuth 30, elevation 0, distance 1
+    pack       AP_00031001 "Bee"
+    object     AO_1001 "Bee"
+    content    ACO_1001 "Effects"
+    programme  APR_1001 "Film"
+  """
+
+const programme_times = `start="00:00:00.00000" end="00:00:04.00000"`
+const object_times = `start="00:00:00.00000" duration="00:00:04.00000"`
+const block_times = `rtime="00:00:00.00000" duration="00:00:04.00000"`
+
+// A file with lines `first` to `last` of the bee.
+fn part_of_bee(first: Int, last: Int) -> Text {
+  "<audioFormatExtended>\n{bee.lines()[first - 1..last].join("\n")}\n</audioFormatExtended>"
+}
+
+fn bee_report(exit_code: u8, lines: [Str]) -> CommandResult {
+  CommandResult { exit_code, stdout: "{bee_track}\n\n{lines.join("\n")}\n" }
+}
+
+fn run_on(mix: Str) -> CommandResult {
+  write_file("mix.xml", mix)
+  run_command("mix.xml")
+}
+
+test "a misspelled duration can't hide an overrun" with scenarios {
+  with_tool(() => {
+    expect run_on(bee.replace(object_times, `start="00:00:00.00000" Duration="00:00:03.00000"`))
+      == bee_report(1, [
+        "mix.xml:4:1: error: AO_1001 has the unknown attribute Duration",
+        "1 track, 1 error, 0 warnings",
+      ])
+  })
+}
+
+test "a misspelled block can't hide an overrun" with scenarios {
+  block = bee.lines()[7]
+    .replace("_00000001", "_00000002")
+    .replace(block_times, `rtime="00:00:04.00000" duration="00:00:01.00000"`)
+    .replace("audioBlockFormat ", "audioBlockformat ")
+    .replace("audioBlockFormat>", "audioBlockformat>")
+  with_tool(() => {
+    expect run_on(bee.replace("</audioChannelFormat>", "{block}\n</audioChannelFormat>"))
+      == bee_report(1, [
+        "mix.xml:9:1: error: AC_00031001 has the unknown element audioBlockformat",
+        "1 track, 1 error, 0 warnings",
+      ])
+  })
+}
+
+test "a time that belongs to another element is an error" with scenarios {
+  mix = bee
+    .replace(programme_times, `take="3" duration="00:00:03.00000"`)
+    .replace(object_times, `end="00:00:02.00000"`)
+    .replace(block_times, `START="00:00:01.00000"`)
+  with_tool(() => {
+    expect run_on(mix) == bee_report(1, [
+      "mix.xml:2:1: warning: APR_1001 has the unknown attribute take",
+      "mix.xml:2:1: error: APR_1001 has the unknown attribute duration",
+      "mix.xml:4:1: error: AO_1001 has the unknown attribute end",
+      "mix.xml:8:1: error: AB_00031001_00000001 has the unknown attribute START",
+      "1 track, 3 errors, 1 warning",
+    ])
+  })
+}
+
+test "other unknown names only warn, and listed or prefixed ones don't" with scenarios {
+  foreign = `xmlns="urn:metadata-schema:adm" xmlns:v="urn:vendor" v:Duration="1"`
+  flags = `dialogue="0" importance="10" interact="0" disableDucking="0"`
+  children = `<frequency typeDefinition="lowPass">120</frequency>` + "\n<note>keep</note>"
+  mix = bee
+    .replace(programme_times, "audioProgrammeLanguage='en' {programme_times} maxDuckingDepth='-6'")
+    .replace(object_times, "{foreign} duraton='00:00:03.00000' {flags}")
+    .replace(block_times, "{block_times} initializeBlock='0'")
+    .replace("</audioChannelFormat>", "{children}\n</audioChannelFormat>")
+  with_tool(() => {
+    expect run_on(mix) == bee_report(0, [
+      "mix.xml:4:1: warning: AO_1001 has the unknown attribute duraton",
+      "mix.xml:10:1: warning: AC_00031001 has the unknown element note",
+      "1 track, 0 errors, 2 warnings",
+    ])
+  })
+}
+
+test "names are checked in the common definitions that the mix uses" with scenarios {
+  used = bee.lines()[5..9].join("\n").replace(`rtime="00:00:00`, `rTime="00:00:01`)
+  with_tool(() => {
+    write_file("mix.xml", part_of_bee(2, 5))
+    write_file("common.xml", file_of(["", used, used.replace("00031001", "00031002")]))
+    expect run_command("mix.xml --common common.xml") == bee_report(1, [
+      "common.xml:4:1: error: AB_00031001_00000001 has the unknown attribute rTime",
+      "1 track, 1 error, 0 warnings",
+    ])
+  })
+}
