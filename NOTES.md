@@ -1,9 +1,6 @@
 # Notes
 
 ## Open questions about the spec
-- Should an unknown name inside a definition get a warning? It gets none, so `Duration=` or
-  `<audioBlockformat>` is ignored, and a mix can pass with an overrun. Warning of them takes the
-  standard's full list of names, and would also flag a vendor's extensions.
 - Should a mix with no tracks fail? It passes, and so does a common file that's given as the mix.
 
 ## Rules that must always hold
@@ -14,6 +11,8 @@
 5. I'm never told that a track carries a channel unless its references lead there, and only there.
 6. A mix with an error never exits with 0, and no file makes the command crash or loop forever,
    so long as the memory lasts. Nesting has no limit but that.
+7. A time or a block that's skipped for its name, in one of the four places that README.md lists, is
+   always reported.
 
 ## Other rules
 **Severity**
@@ -21,7 +20,8 @@
   object or track that nothing uses; an empty object; a track with no pack; a missing name; an
   unknown top-level element; a channel type or coded stream that isn't covered; a stream that names
   both a channel and a pack; a block numbered after another channel; a loudspeaker with a label but
-  no position; X, Y or Z beyond 1; a wrong `cartesian` flag; a common definition that's renamed.
+  no position; X, Y or Z beyond 1; a wrong `cartesian` flag; a common definition that's renamed;
+  an unknown name that isn't one of the five in README.md.
 - Every other problem is an error. Broken XML in either file is the only problem reported.
 
 **Times**
@@ -60,6 +60,11 @@
 - An object, content or programme in the common file is shown and checked only if the mix leads to
   it, even if it names the mix's tracks.
 
+**Unknown names**
+- An unknown attribute is reported at its element, several in the order written. An unknown element
+  is reported at itself, unless it already gets an error as misplaced or as a wrong reference.
+- A common definition that the mix repeats counts as used, so each copy's unknown names are reported.
+
 **XML**
 - Names, ID forms, defaults and ranges haven't been checked against the text of BS.2076.
 - A file has one `audioFormatExtended`, at any depth. Serial ADM's frame times aren't understood.
@@ -70,4 +75,4 @@
 - An element's namespace prefix is ignored. An attribute that has one isn't ADM's, and isn't read.
 - A DOCTYPE with declarations is refused, and nothing external is loaded.
 - Elements outside the core, such as gain, jumpPosition, loudness and alternative values, only have
-  to be well-formed.
+  to be well-formed, unless they're directly in a loudspeaker or object channel.

@@ -46,6 +46,7 @@ pub data Definition {
   blocks: List<Block> = [],  // For a channel of a type that's covered.
   is_coded: Bool = false,  // For a stream that holds a whole pack, as Dolby E does.
   problems: List<Problem> = [],  // What was wrong with the element itself, as it was read.
+  unknown_names: List<Problem> = [],  // Unlike `problems`, these count even in a faithful copy.
 }
 
 pub spec fn are_from(definitions: [Definition], source: Source) -> Bool {

@@ -1,7 +1,7 @@
 // All the definitions that a mix can refer to, found by their IDs.
 import graph
 import ./adm { Definition, Key, Kind, are_from }
-import ./problem { Problem, has_error }
+import ./problem { Problem, has_all, has_error }
 
 // If an ID is defined twice in different ways, neither is preferred.
 data Entry { first: Size, is_ambiguous: Bool = false }
@@ -9,6 +9,7 @@ data Entry { first: Size, is_ambiguous: Bool = false }
 pub type Catalog {
   pub readonly definitions: List<Definition> = [],
   pub readonly conflicts: List<Problem> = [],
+  pub readonly unknown_names: List<Problem> = [],
   entries: Map<Key, Entry> = Map(),
   referrers_by_key: Map<(Key, Kind), Set<Key>> = Map(),
 }
@@ -77,16 +78,30 @@ pub spec fn is_drawn_from(kept: [Definition], mix: [Definition], common: [Defini
     }
 }
 
+// Covers each definition of an ID that's in use, even a copy that isn't kept.
+pub spec fn reports_unknown_names(
+  problems: [Problem],
+  kept: [Definition],
+  all: [Definition],
+) -> Bool {
+  every definition in all {
+    if is_defined(kept, definition.key) { has_all(problems, definition.unknown_names) }
+  }
+}
+
 // Holds the mix's definitions and the common ones that it uses, which are then treated alike. The
 // other common ones are left out, so that they can't add to the report.
 pub fn Catalog.new(take mix: List<Definition>, take common: List<Definition>) -> Catalog {
   proved require are_from(mix, :mix)
   claim is_drawn_from(result.definitions, old mix, old common)
+  claim reports_unknown_names(result.unknown_names, result.definitions, old mix)
+  claim reports_unknown_names(result.unknown_names, result.definitions, old common)
 
   used = keys_in_use(mix, common)
   var catalog = Catalog {}
   for at, definition in take mix {
     invariant identical(catalog.definitions, (old mix)[..at])
+    invariant every done in (old mix)[..at] { has_all(catalog.unknown_names, done.unknown_names) }
 
     catalog.add(definition)
   }
@@ -98,6 +113,11 @@ pub fn Catalog.new(take mix: List<Definition>, take common: List<Definition>) ->
 
     invariant every done in (old common)[..at] {
       if used.has(done.key) { has_one_like(catalog.definitions, done) }
+    }
+
+    invariant every done in old mix { has_all(catalog.unknown_names, done.unknown_names) }
+    invariant every done in (old common)[..at] {
+      if used.has(done.key) { has_all(catalog.unknown_names, done.unknown_names) }
     }
 
     if used.has(definition.key) { catalog.add(definition) }
@@ -178,6 +198,10 @@ fn Catalog.add(edit self, take definition: Definition) {
     or identical(@definitions, old @definitions)
       and not are_from(@definitions, definition.at.source)
   claim has_one_like(@definitions, definition)
+  claim @unknown_names == old @unknown_names + definition.unknown_names
+
+  // A copy may only seem faithful because a time or a block in it wasn't read.
+  @unknown_names.extend(definition.unknown_names)
 
   proof adm.is_like_itself(definition)
   if edit @entries.get(definition.key) is some(entry) {

@@ -4,6 +4,7 @@ import ./block { Block }
 import ./encoding
 import ./format_type
 import ./problem { Location, Problem, Source }
+import ./spelling
 import ./times
 import ./unread
 import ./xml
@@ -49,6 +50,9 @@ fn read_block(edit reader: xml.Reader, tag: xml.Tag, at: Location, edit channel:
     channel.problems.push(at.warning("{id} isn't numbered after its channel {channel.key.id}"))
   }
 
+  channel.unknown_names.append(
+    spelling.unknown_attributes(tag, spelling.block_attributes, name, at)
+  )
   channel.blocks.push(block.read(edit reader, tag, name, at, channel_type, edit channel.problems))
 }
 
@@ -79,13 +83,18 @@ fn read_child(edit reader: xml.Reader, tag: xml.Tag, edit owner: Definition) {
   }
 
   kind = adm.referenced_kind(owner.key.kind, tag.name) else {
+    if unread.reject_misplaced(edit reader, tag, at.source, edit owner.problems) { return }
     if looks_like_reference(tag.name) and not other_references.any(name => name == tag.name) {
       owner.problems.push(
         at.error("{tag.name} isn't a reference that {owner.key.kind.element} can have")
       )
+    } else if owner.key.kind is :channel
+        and owner.covered_type() is not none
+        and spelling.unknown_element(tag, owner.key.id, at) is some(problem) {
+      owner.unknown_names.push(problem)
     }
 
-    return unread.skip(edit reader, tag, at.source, edit owner.problems)
+    return unread.skip_children(edit reader, at.source, edit owner.problems)
   }
 
   target = Key { kind, id: adm.canonical_id(reader.text()) }
@@ -118,8 +127,16 @@ fn definition_of(tag: xml.Tag, key: Key, at: Location) -> Definition {
 
   var definition = Definition { key, name: name else "", at, problems }
   match key.kind {
-    :programme => definition.times = times.read_programme(tag, key.id, at, edit definition.problems)
-    :object => definition.times = times.read(tag, "start", key.id, at, edit definition.problems)
+    :programme => {
+      definition.times = times.read_programme(tag, key.id, at, edit definition.problems)
+      definition.unknown_names =
+        spelling.unknown_attributes(tag, spelling.programme_attributes, key.id, at)
+    }
+    :object => {
+      definition.times = times.read(tag, "start", key.id, at, edit definition.problems)
+      definition.unknown_names =
+        spelling.unknown_attributes(tag, spelling.object_attributes, key.id, at)
+    }
     :pack | :channel => {
       (label, title) = (tag.attribute("typeLabel"), tag.attribute("typeDefinition"))
       definition.format_type = format_type.read(key.id, label, title, at, edit definition.problems)

@@ -2,7 +2,7 @@
 import printf
 import ./adm { Definition }
 import ./assignment { Assignment, lists_the_tracks }
-import ./catalog { Catalog, is_drawn_from }
+import ./catalog { Catalog, is_drawn_from, reports_unknown_names }
 import ./chain
 import ./channel_timing { reports_channels }
 import ./document { Document, are_read_from }
@@ -22,6 +22,7 @@ pub data Report {
 // What the checks promise, each in its own module's words.
 pub spec fn misses_nothing(problems: [Problem], catalog: Catalog) -> Bool {
   (every definition in catalog.definitions { has_all(problems, definition.problems) })
+    and has_all(problems, catalog.unknown_names)
     and has_all(problems, catalog.conflicts)
     and reports_missing(problems, catalog.definitions)
     and (any nesting: Nesting { reports_circles(problems, nesting, catalog.definitions) })
@@ -34,6 +35,8 @@ pub spec fn is_report_on(report: Report, mix: Document, common: [Definition]) ->
   has_all(report.problems, mix.problems) and any catalog: Catalog {
     is_drawn_from(catalog.definitions, mix.definitions, common)
       and misses_nothing(report.problems, catalog)
+      and reports_unknown_names(report.problems, catalog.definitions, mix.definitions)
+      and reports_unknown_names(report.problems, catalog.definitions, common)
       and lists_the_tracks(report.tracks, catalog)
   }
 }
@@ -98,6 +101,7 @@ fn run_checks(catalog: Catalog, nesting: Nesting) -> List<Problem> {
 
   var problems = List<Problem>()
   problems.extend(as_read)
+  problems.extend(catalog.unknown_names)
   problems.extend(catalog.conflicts)
   problems.extend(missing)
   problems.extend(circles)

@@ -48,7 +48,7 @@ fn report_on(text: Str, home: Home) -> Report {
 // Nothing in a mix can refer to a programme.
 fn is_used(place: Place, home: Home) -> Bool { (place, home) != (:programme, :common) }
 
-const timing_names: List<(Place, Text)> = [
+const read_names: List<(Place, Text)> = [
   (:programme, "start"),
   (:programme, "end"),
   (:object, "start"),
@@ -59,7 +59,7 @@ const timing_names: List<(Place, Text)> = [
 ]
 
 test "whichever letter of a time or a block is mistyped, it isn't skipped in silence" {
-  (place, name) = each(timing_names)
+  (place, name) = each(read_names)
   (at, home) = (each(0..name.size), each(Home.all))
   if not is_used(place, home) { return }
 
