@@ -199,3 +199,39 @@ test "names are checked in the common definitions that the mix uses" with scenar
     ])
   })
 }
+
+test "swapping the two files is an error" with scenarios {
+  with_tool(() => {
+    write_file("mix.xml", part_of_bee(2, 5))
+    write_file("common.xml", "<ituADM>\n  {part_of_bee(6, 9)}\n</ituADM>")
+    expect run_command("mix.xml --common common.xml").exit_code == 0
+    expect run_command("common.xml --common mix.xml") == CommandResult {
+      exit_code: 1,
+      stdout: "common.xml:2:3: error: the mix has no tracks\n0 tracks, 1 error, 0 warnings\n",
+    }
+  })
+}
+
+test "a mix with no tracks is an error, along with its others" with scenarios {
+  with_tool(() => {
+    expect run_on("<audioFormatExtended/>") == CommandResult {
+      exit_code: 1,
+      stdout: "mix.xml:1:1: error: the mix has no tracks\n0 tracks, 1 error, 0 warnings\n",
+    }
+
+    expect run_on(part_of_bee(2, 2)) == CommandResult {
+      exit_code: 1,
+      stdout: """
+        mix.xml:1:1: error: the mix has no tracks
+        mix.xml:2:115: error: APR_1001 refers to audioContent ACO_1001, which isn't defined
+        0 tracks, 2 errors, 0 warnings
+
+        """,
+    }
+
+    expect run_on("<a/>").stdout.lines() == [
+      "mix.xml:1:1: error: this isn't ADM, since it has no audioFormatExtended",
+      "0 tracks, 1 error, 0 warnings",
+    ]
+  })
+}
