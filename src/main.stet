@@ -22,10 +22,11 @@ fn validate_files(options: Options) -> report.Report {
 }
 
 fn main() -> u8 {
-  // Only --help exits with 0 without a report that's free of errors.
+  // Only --help exits with 0 without a report that lists a track and is free of errors.
   claim if result == 0 {
-    cli.report called
-      or any report.validate(_, _) returned checked { not has_error(checked.problems) }
+    cli.report called or any report.validate(_, _) returned checked {
+      not checked.tracks.is_empty() and not has_error(checked.problems)
+    }
   }
 
   options = cli.read<Options>("admcheck") catch e { return cli.report(e) }

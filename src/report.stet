@@ -51,6 +51,9 @@ pub fn validate(mix: [u8], common: [u8]?) -> Report {
     has_error(result.problems)
   }
 
+  // Whatever the files hold, a report can't pass without showing a track.
+  claim if result.tracks.is_empty() { has_error(result.problems) }
+
   check_files(document.read(mix, :mix), standard_of(common), common is not none) catch problem {
     Report { problems: [problem] }
   }
