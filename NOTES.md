@@ -1,8 +1,5 @@
 # Notes
 
-## Open questions about the spec
-- Should a mix with no tracks fail? It passes, and so does a common file that's given as the mix.
-
 ## Rules that must always hold
 1. Blocks that touch pass, however their times are written.
 2. No gap, overlap or overrun is too small to be reported, and its size is given exactly.
@@ -13,6 +10,7 @@
    so long as the memory lasts. Nesting has no limit but that.
 7. A time or a block that's skipped for its name, in one of the four places that README.md lists, is
    always reported.
+8. A mix with no tracks never exits with 0.
 
 ## Other rules
 **Severity**
@@ -53,6 +51,8 @@
   shown as unresolved, which gets a warning. Any other stream with no channel is an error.
 - A WAV file's `chna` chunk isn't read, so a track that's defined only there is a missing reference.
 - An object's tracks have to fill its packs exactly. `ATU_00000000` fills a place with silence.
+- If the report lists no track, there's an error at the mix's `audioFormatExtended`, along with any
+  other problems. Silence isn't a track.
 - A complementary object has to exist, but isn't nested, so it can't make a circle.
 - Objects or packs that all contain each other get one error, which shows one circle and names the rest.
 - A mix may repeat a common definition if it has the same references, type, times, speaker labels

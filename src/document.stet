@@ -9,8 +9,11 @@ import ./times
 import ./unread
 import ./xml
 
-// `problems` has those that belong to no definition.
-pub data Document { definitions: List<Definition> = [], problems: List<Problem> = [] }
+pub data Document {
+  at: Location,  // That of its audioFormatExtended.
+  definitions: List<Definition> = [],
+  problems: List<Problem> = [],  // Those that belong to no definition.
+}
 
 pub spec fn are_read_from(definitions: [Definition], source: Source) -> Bool {
   are_from(definitions, source) and every definition in definitions { definition.hides_no_time() }
@@ -192,14 +195,16 @@ fn Document.read_element(edit self, edit reader: xml.Reader, tag: xml.Tag, at: L
 fn read_text(text: Str, source: Source) -> Document {
   claim if succeeds { are_read_from(result.definitions, source) }
 
-  var reader = xml.Reader(text), document = Document {}, is_found = false
+  file_start = Location.of(source, xml.Position {})
+  var reader = xml.Reader(text), document = Document { at: file_start }, is_found = false
   var next: xml.Tag? = reader.root()
   loop {
     decreases reader.work_left()
 
     if next is some(tag) and tag.name == "audioFormatExtended" {
+      document.at = Location.of(source, tag.at)
       if is_found {
-        fail Location.of(source, tag.at).error("a file can have only one {tag.name}")
+        fail document.at.error("a file can have only one {tag.name}")
       }
 
       is_found = true
@@ -218,8 +223,7 @@ fn read_text(text: Str, source: Source) -> Document {
 
   reader.finish()
   if not is_found {
-    fail Location.of(source, xml.Position {})
-      .error("this isn't ADM, since it has no audioFormatExtended")
+    fail file_start.error("this isn't ADM, since it has no audioFormatExtended")
   }
 
   document

@@ -72,6 +72,13 @@ pub fn timed_channel(id: Str, times: Str) -> Text {
   define(id, inside: blocks.join("\n"))
 }
 
+// A mix needs a track to pass. This one has formats of its own, and is in no object.
+pub fn spare_track() -> Text {
+  define("ATU_000000FF AC_000110FF AP_000110FF")
+    + define("AP_000110FF AC_000110FF")
+    + timed_channel("AC_000110FF", "+")
+}
+
 pub fn file_of(lines: [Text]) -> Text {
   "<audioFormatExtended>{lines.join("\n")}</audioFormatExtended>"
 }

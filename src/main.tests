@@ -1,6 +1,6 @@
 // These tests run the real main on a simulated machine.
 import server/scenarios { CommandResult, run_command, start_command, write_file }
-import ./fixtures { define, file_of }
+import ./fixtures { define, file_of, spare_track }
 
 const example_mix: [u8] = embed "../examples/mix.xml"
 const example_common: [u8] = embed "../examples/common.xml"
@@ -19,13 +19,18 @@ test "the example passes" with scenarios {
 
 test "problems are listed in order, and an error gives exit code 1" with scenarios {
   with_tool(() => {
-    write_file("mix.xml", file_of([define("APR_1001 ACO_1001"), "<note/>"]))
+    write_file("mix.xml", file_of([define("APR_1001 ACO_1001"), "<note/>", spare_track()]))
     expect run_command("mix.xml") == CommandResult {
       exit_code: 1,
       stdout: """
+        ATU_000000FF
+          channel    AC_000110FF "ac_000110ff"
+          carries    loudspeaker: azimuth 0, elevation 0, distance 1
+          pack       AP_000110FF "ap_000110ff"
+
         mix.xml:1:97: error: APR_1001 refers to audioContent ACO_1001, which isn't defined
         mix.xml:2:1: warning: note isn't an ADM element, and is ignored
-        0 tracks, 1 error, 1 warning
+        1 track, 1 error, 1 warning
 
         """,
     }
@@ -34,7 +39,7 @@ test "problems are listed in order, and an error gives exit code 1" with scenari
 
 test "warnings alone give exit code 0" with scenarios {
   with_tool(() => {
-    expect run_command("-", input: file_of(["<note/>"])).exit_code == 0
+    expect run_command("-", input: file_of(["<note/>", spare_track()])).exit_code == 0
   })
 }
 

@@ -30,6 +30,11 @@ pub spec fn misses_nothing(problems: [Problem], catalog: Catalog) -> Bool {
     and reports_stated_overruns(problems, catalog)
 }
 
+proof fn a_longer_list_misses_nothing(longer: [Problem], problems: [Problem], catalog: Catalog) {
+  require misses_nothing(problems, catalog), has_all(longer, problems)
+  claim misses_nothing(longer, catalog)
+}
+
 // Ties the report to the definitions as they were read, so that no step in between can lose one.
 pub spec fn is_report_on(report: Report, mix: Document, common: [Definition]) -> Bool {
   has_all(report.problems, mix.problems) and any catalog: Catalog {
@@ -70,18 +75,20 @@ fn check_files(
 ) -> Report {
   proved require are_read_from(mix.definitions, :mix)
   claim is_report_on(result, old mix, old standard)
+  claim if result.tracks.is_empty() { has_error(result.problems) }
 
-  Document { definitions, problems: loose_problems } = take mix
+  Document { at, definitions, problems: loose_problems } = take mix
   catalog = Catalog(definitions, standard)
   nesting = Nesting(catalog)
-  var problems = loose_problems + run_checks(catalog, nesting)
-  spec unsorted = problems
+  tracks = assignment.assignments(catalog, nesting)
+  found = run_checks(catalog, nesting)
+  spec checked = found
+  var problems = loose_problems + found
+  if tracks.is_empty() { problems.push(at.error("the mix has no tracks")) }
   problems.sort_by(problem => (Int(problem.at.source), problem.at.line, problem.at.column))
-  prove misses_nothing(unsorted, catalog)
-  prove has_all(problems, unsorted)
-  prove misses_nothing(problems, catalog)
+  proof a_longer_list_misses_nothing(problems, checked, catalog)
   Report {
-    tracks: assignment.assignments(catalog, nesting),
+    tracks,
     problems,
     needs_common_file: not has_common_file and references.lacks_common_definitions(catalog),
   }

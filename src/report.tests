@@ -1,6 +1,6 @@
 // Generated mixes, run through every check.
 import tasks
-import ./fixtures { define, file_of, listed, timed, timed_channel }
+import ./fixtures { define, file_of, listed, spare_track, timed, timed_channel }
 
 // The IDs are few, so that definitions often meet, clash and form circles.
 type Number = Int where 1 <= it <= 2
@@ -184,7 +184,7 @@ test "problems are in order of file, line and column" {
   common = file_of([define("AP_00010001 AC_00010001")])
   mix = file_of(["", define("AO_1001 AP_00010001 AP_00010002") + "<note/>"])
   expect validate(mix, common.bytes).problems.map(problem => problem.message.words().first())
-    == ["AO_1001", "note", "AP_00010001"]
+    == ["the", "AO_1001", "note", "AP_00010001"]
 }
 
 test "only a missing common ID suggests the common file" {
@@ -247,6 +247,7 @@ test "timing errors match a model in whole numbers" (blocks: ModelBlocks, slack:
       timed_channel("AC_00031001", times.join(" ")),
       define("AP_00031001 AC_00031001"),
       define("AO_1001 AP_00031001 ATU_00000000", timed("start", "7.0+{written(length, :short)}")),
+      spare_track(),
     ]),
     none,
   )
@@ -299,7 +300,7 @@ fn nested_mix(objects: [ModelObject], programmes: [Twelfths?], places: Size) -> 
     lines.push(define("APR_100{n} ACO_100{n}", "start='{in_ticks(3, places)}' {end}"))
   }
 
-  file_of(lines)
+  file_of(lines + [spare_track()])
 }
 
 // Each finding as its line, its severity, its kind and its size in ticks.
@@ -428,6 +429,7 @@ fn mix_with_extras() -> Text {
     timed_channel("AC_00031001", "+").replace("</audioBlockF", "<gain>1</gain></audioBlockF"),
     define("AC_00041001", inside: hoa_block),
     "<tagList><tagGroup></tagGroup></tagList><note></note>",
+    spare_track(),
   ]
   "<a><b></b>{file_of([lines.join("")])}<c></c></a>"
 }

@@ -7,6 +7,7 @@ import time
 
 BLOCKS_PER_OBJECT = int(sys.argv[1]) if len(sys.argv) > 1 else 2000
 DEPTH = 50_000
+NO_TRACKS = "mix.xml:1:1: error: the mix has no tracks\n"
 
 
 def run(title, parts, code, *expected):
@@ -88,8 +89,8 @@ def long_times():
 
 
 run("film", film(), 1, "overrun of 1/48000 s", "128 tracks, 1 error, 0 warnings")
-run("circle", circle(), 1, "circular nesting: AO_0000 -> AO_0001", "0 tracks, 1 error, 0 warnings")
-run("diamonds", diamonds(), 1, "AO_1001 has no track for AC_00011001\n0 tracks, 1 error")
+run("circle", circle(), 1, "circular nesting: AO_0000 -> AO_0001", NO_TRACKS, "0 tracks, 2 errors, 0 warnings")
+run("diamonds", diamonds(), 1, "AO_1001 has no track for AC_00011001\n0 tracks, 2 errors", NO_TRACKS)
 run("crowd", crowd(), 1, "20,000 tracks, 1 error, 20,000 warnings")
-run("long times", long_times(), 1, "gap of 0." + "0" * 20_000 + "1 s", "2 errors, 0 warnings")
-run("deep XML", ["<a>" * 1_000_000, "</a>" * 1_000_000], 0, "0 tracks, 0 errors, 1 warning")
+run("long times", long_times(), 1, "gap of 0." + "0" * 20_000 + "1 s", NO_TRACKS, "3 errors, 0 warnings")
+run("deep XML", ["<a>" * 1_000_000, "</a>" * 1_000_000], 1, NO_TRACKS, "0 tracks, 1 error, 1 warning")
