@@ -11,6 +11,7 @@
 7. A time or a block that's skipped for its name, in one of the four places that README.md lists, is
    always reported.
 8. A mix with no tracks never exits with 0.
+9. A correct mix passes, however many tracks it has.
 
 ## Other rules
 **Severity**

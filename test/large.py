@@ -57,6 +57,20 @@ def film():
         yield f'<audioTrackUID UID="{uid}">{channel}{pack}</audioTrackUID>'
 
 
+def wide_bed():
+    """A correct mix, with far more tracks than any real one."""
+    speakers, pack = 'typeLabel="0001"', ref("audioPackFormat", "AP_00011001")
+    channels, tracks = [], []
+    for n in range(1, 20_001):
+        digits, uid = f"0001{0x1000 + n:04x}", f"ATU_{n:08x}"
+        channels.append(ref("audioChannelFormat", f"AC_{digits}"))
+        tracks.append(f"<audioTrackUIDRef>{uid}</audioTrackUIDRef>")
+        yield define("audioChannelFormat", f"AC_{digits}", block(digits, 0, "0.0", "1.0"), speakers)
+        yield f'<audioTrackUID UID="{uid}">{channels[-1]}{pack}</audioTrackUID>'
+    yield define("audioPackFormat", "AP_00011001", "".join(channels), speakers)
+    yield define("audioObject", "AO_1001", pack + "".join(tracks))
+
+
 def circle():
     for n in range(DEPTH):
         yield define("audioObject", f"AO_{n:04X}", ref("audioObject", f"AO_{(n + 1) % DEPTH:04X}"))
@@ -89,6 +103,7 @@ def long_times():
 
 
 run("film", film(), 1, "overrun of 1/48000 s", "128 tracks, 1 error, 0 warnings")
+run("wide bed", wide_bed(), 0, "20,000 tracks, 0 errors, 0 warnings")
 run("circle", circle(), 1, "circular nesting: AO_0000 -> AO_0001", NO_TRACKS, "0 tracks, 2 errors, 0 warnings")
 run("diamonds", diamonds(), 1, "AO_1001 has no track for AC_00011001\n0 tracks, 2 errors", NO_TRACKS)
 run("crowd", crowd(), 1, "20,000 tracks, 1 error, 20,000 warnings")

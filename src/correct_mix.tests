@@ -1,0 +1,153 @@
+// A mix with no fault has to pass. No claim says so, so these try correct mixes of every size.
+import ./fixtures { define, file_of, placed, timed }
+import ./report { validate }
+
+data Style {
+  has_programme: Bool = false,
+  has_streams: Bool = false,   // Each track reaches its channel by a track format and a stream.
+  cites_common: Bool = false,  // The formats are in the common file.
+}
+
+// A mix as it's written, with the channel that each of its tracks should be shown to carry.
+data Mix {
+  style: Style,
+  objects: List<Text> = [],
+  users: List<Text> = [],
+  formats: List<Text> = [],
+  channels: List<Text> = [],
+}
+
+fn hex(number: Int, width: Size) -> Text { number.hex(width).upper_ascii() }
+
+fn block(digits: Str, number: Int, time: Str, inside: Str) -> Text {
+  identity = "audioBlockFormatID='AB_{digits}_{hex(number, 8)}'"
+  "<audioBlockFormat {identity} {timed("rtime", time)}>{inside}</audioBlockFormat>"
+}
+
+fn blocks(digits: Str, is_bed: Bool) -> Text {
+  (left, right) = (placed("azimuth=30 elevation=0"), placed("azimuth=-30 elevation=45"))
+  if is_bed {
+    return block(digits, 1, "+", "<speakerLabel>M+030</speakerLabel>{left}")
+  }
+
+  block(digits, 1, "0.0+1.5", left) + block(digits, 2, "72000S48000+00:00:02.5", right)
+}
+
+// Adds a bed, or else a moving object, with a pack of `size` channels and a track for each.
+fn Mix.add_object(edit self, is_bed: Bool, size: Int) {
+  (label, number) = (if is_bed { "0001" } else { "0003" }, hex(0x1001 + @objects.size, 4))
+  (object, pack) = ("AO_{number}", "AP_{label}{number}")
+  var tracks = List<Text>()
+  for _ in 0..size {
+    digits = "{label}{hex(0x1001 + @channels.size, 4)}"
+    (track, channel) = ("ATU_{hex(@channels.size + 1, 8)}", "AC_{digits}")
+    @formats.push(define(channel, inside: blocks(digits, is_bed)))
+    if @style.has_streams {
+      @formats.push(define("AS_{digits} {channel} AT_{digits}_01", "formatLabel='0001'"))
+      @formats.push(define("AT_{digits}_01 AS_{digits}"))
+      @users.push(define("{track} AT_{digits}_01 {pack}"))
+    } else {
+      @users.push(define("{track} {channel} {pack}"))
+    }
+
+    tracks.push(track)
+    @channels.push(channel)
+  }
+
+  @formats.push(define("{pack} {@channels.last_items(size).join(" ")}"))
+  times = timed("start", if is_bed { "+" } else { "2.0+4.0" })
+  @users.push(define("{object} {pack} {tracks.join(" ")}", times))
+  @objects.push(object)
+}
+
+fn expect_pass(bed_sizes: [Int], moving_objects: Int, style: Style) {
+  var mix = Mix { style }
+  for size in bed_sizes { mix.add_object(true, size) }
+  for _ in 0..moving_objects { mix.add_object(false, 1) }
+  if style.has_programme {
+    mix.users.push(define("ACO_1001 {mix.objects.join(" ")}"))
+    mix.users.push(define("APR_1001 ACO_1001", "start='01:00:00.0' end='01:00:10.0'"))
+  }
+
+  found = if style.cites_common {
+    validate(file_of(mix.users), file_of(mix.formats).bytes)
+  } else {
+    validate(file_of(mix.users + mix.formats), none)
+  }
+
+  expect found.problems == [] and found.exit_code() == 0
+  expect found.tracks.map(track => "{track.channel.cut(' ').0}") == mix.channels
+}
+
+// These are loops, and not drawn, so that no run can leave a size out.
+fn expect_each_size_to_pass(style: Style) {
+  for tracks in 1..=128 {
+    expect_pass([tracks], 0, style)
+    expect_pass([], tracks, style)
+    bed = min(tracks - 1, 10)
+    if bed > 0 { expect_pass([bed], tracks - bed, style) }
+  }
+}
+
+test "a bed, moving objects or both pass with any number of tracks up to 128" {
+  expect_each_size_to_pass(Style {})
+}
+
+test "so they do in a programme, with streams and common definitions" {
+  expect_each_size_to_pass(Style { has_programme: true, has_streams: true, cites_common: true })
+}
+
+type BedSize = Int where 1 <= it <= 24
+type BedSizes = List<BedSize> where it.size <= 3
+type ObjectCount = Int where 1 <= it <= 56
+
+test "any mixture of beds and moving objects passes" (
+  beds: BedSizes,
+  moving: ObjectCount,
+  style: Style,
+) {
+  expect_pass(beds.map(size => Int(size)), moving, style)
+}
+
+// Each loudspeaker's label, azimuth and elevation.
+const speakers_of_7_1_4: List<(Text, Int, Int)> = [
+  ("M+030", 30, 0),
+  ("M-030", -30, 0),
+  ("M+000", 0, 0),
+  ("LFE1", 45, -30),
+  ("M+090", 90, 0),
+  ("M-090", -90, 0),
+  ("M+135", 135, 0),
+  ("M-135", -135, 0),
+  ("U+045", 45, 30),
+  ("U-045", -45, 30),
+  ("U+135", 135, 30),
+  ("U-135", -135, 30),
+]
+
+test "a 7.1.4 bed passes" {
+  var lines = List<Text>(), tracks = "", channels = "", expected = ""
+  for at, (label, azimuth, elevation) in speakers_of_7_1_4 {
+    (track, digits) = ("ATU_{hex(at + 1, 8)}", hex(0x11001 + at, 8))
+    inside =
+      "<speakerLabel>{label}</speakerLabel>{placed("azimuth={azimuth} elevation={elevation}")}"
+    lines.push(define("AC_{digits}", inside: block(digits, 1, "+", inside)))
+    lines.push(define("{track} AC_{digits} AP_00011001"))
+    tracks.add(" {track}")
+    channels.add(" AC_{digits}")
+    expected.add("""
+      {track}
+        channel    AC_{digits} "ac_{digits.lower_ascii()}"
+        carries    loudspeaker: {label} at azimuth {azimuth}, elevation {elevation}, distance 1
+        pack       AP_00011001 "ap_00011001"
+        object     AO_1001 "ao_1001"
+
+
+      """)
+  }
+
+  holders = [define("AO_1001 AP_00011001{tracks}"), define("AP_00011001{channels}")]
+  found = validate(file_of(holders + lines), none)
+  expect found.text("mix.xml", "") == "{expected}12 tracks, 0 errors, 0 warnings\n"
+  expect found.exit_code() == 0
+}
