@@ -115,7 +115,6 @@ pub fn Catalog.new(take mix: List<Definition>, take common: List<Definition>) ->
       if used.has(done.key) { has_one_like(catalog.definitions, done) }
     }
 
-    invariant every done in old mix { has_all(catalog.unknown_names, done.unknown_names) }
     invariant every done in (old common)[..at] {
       if used.has(done.key) { has_all(catalog.unknown_names, done.unknown_names) }
     }
