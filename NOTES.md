@@ -1,5 +1,10 @@
 # Notes
 
+## Open questions
+- Should an object with no duration, in two programmes of different lengths, keep its track until the
+  longer one ends? Ends are inherited as before, so it frees the track when the shorter one does, and
+  another UID of the longer one may take the track from then on.
+
 ## Rules that must always hold
 1. Blocks that touch pass, however their times are written.
 2. No gap, overlap or overrun is too small to be reported, and its size is given exactly.
@@ -12,6 +17,9 @@
    always reported.
 8. A mix with no tracks never exits with 0.
 9. A correct mix passes, however many tracks it has.
+10. A mix never passes if two UIDs of one programme are in use on one track at once, however briefly.
+    Those that only touch pass.
+11. A UID carries the same thing whether its references are in the XML or in its row.
 
 ## Other rules
 **Severity**
@@ -21,7 +29,8 @@
   both a channel and a pack; a block numbered after another channel; a loudspeaker with a label but
   no position; X, Y or Z beyond 1; a wrong `cartesian` flag; a common definition that's renamed;
   an unknown name that isn't one of the five in README.md.
-- Every other problem is an error. Broken XML in either file is the only problem reported.
+- Every other problem is an error. Broken XML in either file is the only problem reported, even
+  if the track table has some too.
 
 **Times**
 - A time is `hh:mm:ss`, `hh:mm:ss.z`, `hh:mm:ss.zSf`, `s.z` or `zSf`, with any number of digits in
@@ -50,7 +59,8 @@
   and its stream may be written at either end.
 - A stream is coded if it names a pack and no channel, and doesn't say that it's PCM. Its tracks are
   shown as unresolved, which gets a warning. Any other stream with no channel is an error.
-- A WAV file's `chna` chunk isn't read, so a track that's defined only there is a missing reference.
+- A WAV file's `chna` chunk is read only as text, by `--tracks`. Without that, a track that's defined
+  only there is a missing reference.
 - An object's tracks have to fill its packs exactly. `ATU_00000000` fills a place with silence.
 - If the report lists no track, there's an error at the mix's `audioFormatExtended`, along with any
   other problems. Silence isn't a track.
@@ -60,6 +70,19 @@
   and positions. Common definitions that the mix doesn't use aren't checked.
 - An object, content or programme in the common file is shown and checked only if the mix leads to
   it, even if it names the mix's tracks.
+
+**The track table**
+- A row may have spaces or tabs around it, and zeros before its number. A comment's `#` has to be in
+  column 1, and the rest of its line may be in any encoding.
+- A row's references are added to each definition of its UID, in either file, before those are
+  compared. So a bare UID with a row may repeat a full one in the common file.
+- A row counts as a use of a UID that only the common file defines, so that UID is listed and checked.
+- A missing reference that's both in the XML and in a row is reported at each.
+- A UID that's defined twice and has no row gets one error for that, at its first definition.
+- An object's times can't be worked out if they're unreadable, or if it has two meanings. Nor can they
+  if it has no duration and its end would come from such an object, content or programme, or from
+  around a circle. Each of those is an error already, and no overlap is guessed from it.
+- A UID's programmes are those in its listing, whichever of its objects they hold.
 
 **Unknown names**
 - An unknown attribute is reported at its element, several in the order written. An unknown element
