@@ -1,7 +1,7 @@
 // What's wrong with a mix, and where.
 import ./xml
 
-pub type Source = mix | common
+pub type Source = mix | common | tracks
 pub data Location { source: Source, line: Int, column: Int }
 
 // An error makes the mix unfit to deliver. A warning is about something that may be intended.

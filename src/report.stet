@@ -165,7 +165,7 @@ fn add_track(edit out: Text, track: Assignment) {
 }
 
 // The problems come after the tracks, so that they're still on the screen at the end.
-pub fn Report.text(self, mix_name: Str, common_name: Str) -> Text {
+pub fn Report.text(self, mix_name: Str, common_name: Str, tracks_name: Str = "") -> Text {
   claim terminates
 
   var out = ""
@@ -174,6 +174,7 @@ pub fn Report.text(self, mix_name: Str, common_name: Str) -> Text {
     file = match at.source {
       :mix => mix_name
       :common => common_name
+      :tracks => tracks_name
     }
 
     add_line(edit out, "{file}:{at.line}:{at.column}: {severity.name}: {message}")

@@ -132,7 +132,7 @@ test "no definitions cause a panic, or leave a track unresolved without an error
 }
 
 test "each problem is printed on a line of its own, with its place" (problems: List<Problem>) {
-  text = Report { problems }.text("mix", "common")
+  text = Report { problems }.text("mix", "common", "tracks")
   lines = text.lines()
   expect lines.size == problems.size + 1
   for number, Problem { at, severity, message } in problems {

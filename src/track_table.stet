@@ -1,0 +1,92 @@
+// Reads a WAV file's track table (its chna chunk), written as text. Its references aren't followed
+// here.
+import ./adm { Key, Kind, Reference }
+import ./problem { Location, Problem }
+
+pub type TrackNumber = Int where 1 <= it <= 65535
+
+pub data Row { at: Location, number: TrackNumber, references: List<Reference> }
+
+// All the rows of one UID. Only the first is allowed.
+pub type Rows = List<Row> where it.size > 0
+
+pub data TrackTable {
+  rows: Map<Key, Rows> = Map(),  // By UID, in the order of their first rows.
+  problems: List<Problem> = [],
+}
+
+const blanks = ascii_set(" \t")
+
+// A word of a line. Its column counts bytes, since a row is all ASCII.
+data Field { text: Str, at: Location }
+
+fn fields_of(line: Str, line_start: Location) -> List<Field> {
+  from line
+
+  var fields = List<Field>(), column = 1
+  for text in line.split_in(blanks) {
+    if not text.is_empty() {
+      fields.push(Field { text, at: Location { ..line_start, column } })
+    }
+
+    column += text.size + 1
+  }
+
+  fields
+}
+
+fn key_of(kind: Kind, written: Str) -> Key? {
+  id = adm.canonical_id(written)
+  if adm.has_form(id, kind.id_form) { Key { kind, id } } else { none }
+}
+
+// The chunk pads a channel's ID to the length of a track format's.
+fn format_of(written: Str) -> Key? {
+  key_of(:track_format, written) else key_of(:channel, written.trim_suffix("_00"))
+}
+
+// Returns the row and its UID, or none if the line isn't a row.
+fn read_row(line: Str, at: Location) -> (Key, Row)? {
+  fields = fields_of(line, at)
+  if fields.size is not 3 | 4 { return none }
+
+  number = try TrackNumber.of(try fields[0].text.parse_digits(10))
+  track = try key_of(:track, fields[1].text)
+  if track.id == adm.silent_track_id { return none }
+
+  var references = List<Reference>()
+  references.push(Reference { target: try format_of(fields[2].text), at: fields[2].at })
+  if fields.get(3) is some(pack) {
+    references.push(Reference { target: try key_of(:pack, pack.text), at: pack.at })
+  }
+
+  (track, Row { at, number, references })
+}
+
+fn TrackTable.add(edit self, track: Key, take row: Row) {
+  if edit @rows.get(track) is some(rows) {
+    @problems.push(row.at.error("{track.id} already has a row on line {rows[0].at.line}"))
+    rows.push(row)
+  } else {
+    @rows[track] = [row]
+  }
+}
+
+pub fn read(bytes: [u8]) -> TrackTable {
+  claim terminates
+
+  var found = TrackTable {}
+  text = bytes.utf8_lossy()
+  for index, line in text.lines() {
+    if line.starts_with("#") or line.skip(0, blanks) == line.size { continue }
+
+    at = Location { source: :tracks, line: index + 1, column: 1 }
+    if read_row(line, at) is some((track, row)) {
+      found.add(track, row)
+    } else {
+      found.problems.push(at.error("a row should be NUMBER UID FORMAT [PACK]"))
+    }
+  }
+
+  found
+}
