@@ -90,14 +90,19 @@ pub spec fn reports_unknown_names(
 }
 
 // Holds the mix's definitions and the common ones that it uses, which are then treated alike. The
-// other common ones are left out, so that they can't add to the report.
-pub fn Catalog.new(take mix: List<Definition>, take common: List<Definition>) -> Catalog {
+// other common ones are left out, so that they can't add to the report. The UIDs in `with_rows`
+// count as used.
+pub fn Catalog.new(
+  take mix: List<Definition>,
+  take common: List<Definition>,
+  with_rows: List<Key> = [],
+) -> Catalog {
   proved require are_from(mix, :mix)
   claim is_drawn_from(result.definitions, old mix, old common)
   claim reports_unknown_names(result.unknown_names, result.definitions, old mix)
   claim reports_unknown_names(result.unknown_names, result.definitions, old common)
 
-  used = keys_in_use(mix, common)
+  used = keys_in_use(mix, common, with_rows)
   var catalog = Catalog {}
   for at, definition in take mix {
     invariant identical(catalog.definitions, (old mix)[..at])
@@ -168,7 +173,7 @@ fn add_needs(edit needs: Map<Key, List<Key>>, definition: Definition) {
   }
 }
 
-fn keys_in_use(mix: [Definition], common: [Definition]) -> Set<Key> {
+fn keys_in_use(mix: [Definition], common: [Definition], with_rows: [Key]) -> Set<Key> {
   claim every user in mix {
     every other in common {
       if depends_on(user, other) { result.has(other.key) }
@@ -189,7 +194,10 @@ fn keys_in_use(mix: [Definition], common: [Definition]) -> Set<Key> {
   }
 
   named = mix.flat_map(definition => definition.references.map(link => link.target))
-  graph.reachable(mix.map(definition => definition.key) + named, key => needs.get(key) else [])
+  graph.reachable(
+    mix.map(definition => definition.key) + named + with_rows,
+    key => needs.get(key) else [],
+  )
 }
 
 fn Catalog.add(edit self, take definition: Definition) {

@@ -1,4 +1,4 @@
-// admcheck MIX [--common FILE]
+// admcheck MIX [--common FILE] [--tracks FILE]
 must only panic explicitly
 
 import cli
@@ -11,27 +11,32 @@ import ./report
 data Options {
   mix: cli.FileOrDash,  // the mix's XML, or - for standard input
   common: cli.File?,    // the XML of the common definitions that the mix cites
+  tracks: cli.File?,    // the WAV file's track table, with rows of NUMBER UID FORMAT [PACK]
 }
 
-Options is cli.Cli { mix as "MIX", common as "-c --common FILE" }
+Options is cli.Cli {
+  mix as "MIX", common as "-c --common FILE", tracks as "-t --tracks FILE"
+}
+
+fn read_if_given(file: cli.File?) -> List<u8>? { io.read((try file).path()) }
 
 fn validate_files(options: Options) -> report.Report {
   mix = io.reader_or_stdin(options.mix.path()).read_all()
-  common = options.common else return report.validate(mix, none)
-  report.validate(mix, io.read(common.path()))
+  report.validate(mix, read_if_given(options.common), read_if_given(options.tracks))
 }
 
 fn main() -> u8 {
   // Only --help exits with 0 without a report that lists a track and is free of errors.
   claim if result == 0 {
-    cli.report called or any report.validate(_, _) returned checked {
+    cli.report called or any report.validate(_, _, _) returned checked {
       not checked.tracks.is_empty() and not has_error(checked.problems)
     }
   }
 
   options = cli.read<Options>("admcheck") catch e { return cli.report(e) }
   found = validate_files(options) catch e { return io.report(2, "admcheck: {e}") }
-  text = found.text(options.mix.text(), options.common?.text() else "")
+  text =
+    found.text(options.mix.text(), options.common?.text() else "", options.tracks?.text() else "")
   io.with_stdout(add => add(text)) catch e {
     return io.report(3, "admcheck: the report is incomplete: {e}")
   }

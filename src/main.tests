@@ -240,3 +240,30 @@ test "a mix with no tracks is an error, along with its others" with scenarios {
     ]
   })
 }
+
+test "a track table comes from a third file, whose problems come last" with scenarios {
+  with_tool(() => {
+    write_file("mix.xml", file_of(["", "", "<note/>"]))
+    write_file("common.xml", file_of(["", define("AT_00010001_01")]))
+    write_file("chna.txt", "x\n1 ATU_00000001 AT_00010001_01")
+    result = run_command("mix.xml -c common.xml {each("-t", "--tracks")} chna.txt")
+    expect result.exit_code == 1
+      and result.stdout.lines().last_items(5) == [
+        "mix.xml:3:1: warning: note isn't an ADM element, and is ignored",
+        "common.xml:2:1: error: AT_00010001_01 leads to no stream format",
+        "chna.txt:1:1: error: a row should be NUMBER UID FORMAT [PACK]",
+        "chna.txt:2:1: warning: ATU_00000001 names no pack",
+        "1 track, 2 errors, 2 warnings",
+      ]
+  })
+}
+
+test "a track table that can't be opened gives exit code 2" with scenarios {
+  with_tool(() => {
+    write_file("mix.xml", bee)
+    expect run_command("mix.xml --tracks absent.txt") == CommandResult {
+      exit_code: 2,
+      stderr: "admcheck: \"absent.txt\": no such file or folder\n",
+    }
+  })
+}

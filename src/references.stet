@@ -2,6 +2,7 @@
 import ./adm { Definition, Key, Kind, Reference }
 import ./catalog { Catalog, is_defined }
 import ./problem { Problem, has_error_at }
+import ./track_table { TrackTable }
 
 fn missing_reference(catalog: Catalog, owner: Key, link: Reference) -> Problem {
   claim result.at == link.at and result.severity is :error
@@ -16,10 +17,10 @@ fn missing_reference(catalog: Catalog, owner: Key, link: Reference) -> Problem {
   link.at.error("{owner.id} refers to {kind.element} {id}, {why}")
 }
 
-fn missing_from(catalog: Catalog, owner: Definition) -> List<Problem> {
-  owner.references
+fn missing_from(catalog: Catalog, owner: Key, links: [Reference]) -> List<Problem> {
+  links
     .filter(link => not catalog.defines(link.target))
-    .map(link => missing_reference(catalog, owner.key, link))
+    .map(link => missing_reference(catalog, owner, link))
 }
 
 pub spec fn reports_missing(problems: [Problem], all: [Definition]) -> Bool {
@@ -30,7 +31,7 @@ pub spec fn reports_missing(problems: [Problem], all: [Definition]) -> Bool {
   }
 }
 
-pub fn missing(catalog: Catalog) -> List<Problem> {
+pub fn missing(catalog: Catalog, table: TrackTable? = none) -> List<Problem> {
   // Each reference that leads nowhere has an error at its own place, and no other does.
   claim reports_missing(result, catalog.definitions)
   claim every problem in result {
@@ -41,7 +42,16 @@ pub fn missing(catalog: Catalog) -> List<Problem> {
     }
   }
 
-  catalog.definitions.flat_map(owner => missing_from(catalog, owner))
+  found = catalog.definitions.flat_map(owner => missing_from(catalog, owner.key, owner.references))
+  given = table else return found
+
+  // A row's reference is in each copy of its UID, or in none if it only repeats another.
+  var distinct = Set.of(found)
+  for track, rows in given.rows {
+    distinct.extend(rows.flat_map(row => missing_from(catalog, track, row.references)))
+  }
+
+  distinct.keys()
 }
 
 pub fn lacks_common_definitions(catalog: Catalog) -> Bool {

@@ -5,6 +5,7 @@ import ./assignment { Assignment, lists_the_tracks }
 import ./catalog { Catalog, is_drawn_from, reports_unknown_names }
 import ./chain
 import ./channel_timing { reports_channels }
+import ./completion
 import ./document { Document, are_read_from }
 import ./loose_ends
 import ./nesting { Nesting, is_nesting_of, reports_circles }
@@ -12,6 +13,7 @@ import ./object_timing { reports_stated_overruns }
 import ./packs
 import ./problem { Problem, has_all, has_error }
 import ./references { reports_missing }
+import ./track_table { TrackTable }
 
 pub data Report {
   tracks: List<Assignment> = [],
@@ -47,7 +49,7 @@ pub spec fn is_report_on(report: Report, mix: Document, common: [Definition]) ->
 }
 
 // A file that can't be read as ADM gets a report with just that problem.
-pub fn validate(mix: [u8], common: [u8]?) -> Report {
+pub fn validate(mix: [u8], common: [u8]?, tracks: [u8]? = none) -> Report {
   claim if document.read(mix, :mix) returns own and standard_of(common) returns standard {
     is_report_on(result, own, standard)
   }
@@ -59,7 +61,13 @@ pub fn validate(mix: [u8], common: [u8]?) -> Report {
   // Whatever the files hold, a report can't pass without showing a track.
   claim if result.tracks.is_empty() { has_error(result.problems) }
 
-  check_files(document.read(mix, :mix), standard_of(common), common is not none) catch problem {
+  table = tracks.map(bytes => track_table.read(bytes))
+  check_files(
+    document.read(mix, :mix),
+    standard_of(common),
+    table,
+    common is not none,
+  ) catch problem {
     Report { problems: [problem] }
   }
 }
@@ -71,17 +79,22 @@ fn standard_of(common: [u8]?) -> List<Definition> {
 fn check_files(
   take mix: Document,
   take standard: List<Definition>,
+  table: TrackTable?,
   has_common_file: Bool,
 ) -> Report {
   proved require are_read_from(mix.definitions, :mix)
   claim is_report_on(result, old mix, old standard)
   claim if result.tracks.is_empty() { has_error(result.problems) }
 
+  if table is some(given) {
+    completion.complete(edit mix.definitions, edit standard, given)
+  }
+
   Document { at, definitions, problems: loose_problems } = take mix
-  catalog = Catalog(definitions, standard)
+  catalog = Catalog(definitions, standard, table?.rows.keys() else [])
   nesting = Nesting(catalog)
   tracks = assignment.assignments(catalog, nesting)
-  found = run_checks(catalog, nesting)
+  found = run_checks(catalog, nesting, table)
   spec checked = found
   var problems = loose_problems + found
   if tracks.is_empty() { problems.push(at.error("the mix has no tracks")) }
@@ -94,7 +107,7 @@ fn check_files(
   }
 }
 
-fn run_checks(catalog: Catalog, nesting: Nesting) -> List<Problem> {
+fn run_checks(catalog: Catalog, nesting: Nesting, table: TrackTable?) -> List<Problem> {
   proved require is_nesting_of(nesting, catalog.definitions)
   claim misses_nothing(result, catalog)
   claim has_all(result, loose_ends.problems(catalog)) and has_all(result, chain.problems(catalog))
@@ -104,7 +117,7 @@ fn run_checks(catalog: Catalog, nesting: Nesting) -> List<Problem> {
   schedules = channel_timing.schedules(catalog)
 
   as_read = catalog.definitions.flat_map(definition => definition.problems)
-  missing = references.missing(catalog)
+  missing = references.missing(catalog, table)
   circles = nesting.problems()
   overruns = object_timing.problems(catalog, nesting, layouts, schedules)
   misfits = channel_timing.all_problems(catalog, schedules)
@@ -120,6 +133,7 @@ fn run_checks(catalog: Catalog, nesting: Nesting) -> List<Problem> {
   problems.append(packs.problems(catalog, layouts))
   problems.extend(overruns)
   problems.extend(misfits)
+  if table is some(given) { problems.extend(given.problems) }
 
   prove every definition in catalog.definitions { has_all(as_read, definition.problems) }
   prove has_all(problems, as_read)

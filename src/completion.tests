@@ -1,0 +1,114 @@
+// Tracks whose references are in a track table, run through every check.
+import ./fixtures { define, file_of, timed_channel }
+import ./report { Report, validate }
+
+// Two channels, each with a pack, a stream and a track format.
+fn formats() -> List<Text> {
+  ["00031001", "00031002"].flat_map(n => [
+    timed_channel("AC_{n}", "+"),
+    define("AP_{n} AC_{n}"),
+    define("AS_{n} AC_{n} AT_{n}_01"),
+    define("AT_{n}_01"),
+  ])
+}
+
+// The formats are in the common file, after the definitions in `common`.
+fn check(mix: [Text], rows: [Text], common: [Text] = []) -> Report {
+  validate(
+    file_of(mix.map(ids => define(ids))),
+    file_of(common.map(ids => define(ids)) + formats()).bytes,
+    rows.join("\n").bytes,
+  )
+}
+
+// Each problem as "FILE:LINE:COLUMN MESSAGE".
+fn placed(found: Report) -> List<Text> {
+  found.problems.map(problem => {
+    "{problem.at.source.name}:{problem.at.line}:{problem.at.column} {problem.message}"
+  })
+}
+
+const full_uid: Text = "ATU_00000001 AT_00031001_01 AP_00031001"
+const full_row: Text = "1 ATU_00000001 AT_00031001_01 AP_00031001"
+
+test "a row defines, completes or repeats a UID, in either file or both" {
+  versions: List<List<Text>> = [[], ["ATU_00000001"], ["ATU_00000001 AP_00031001"], [full_uid]]
+  users: List<Text> = if each(true, false) { ["AO_1001 AP_00031001 ATU_00000001"] } else { [] }
+  found = check(users + each(versions), [full_row], each(versions))
+  expect found.problems.is_empty()
+  expect found.tracks.map(track => track.channel) == [`AC_00031001 "ac_00031001"`]
+  expect found.tracks[0].packs == [`AP_00031001 "ap_00031001"`]
+}
+
+test "a row that disagrees with the XML is an error at the audioTrackUID" {
+  (row, message) = each(
+    ("AT_00031002_01", "ATU_00000001 leads to both AT_00031001_01 and AT_00031002_01"),
+    ("AC_00031002", "ATU_00000001 leads to both AC_00031001 and AC_00031002"),
+    ("AC_00031001 AP_00031002", "ATU_00000001 names more than one pack"),
+  )
+  expect placed(check([full_uid], ["1 ATU_00000001 {row}"])) == ["mix:1:22 {message}"]
+  expect placed(check([], ["1 ATU_00000001 {row}"], [full_uid])) == ["common:1:22 {message}"]
+}
+
+test "a UID that only rows define has its problems at the first, and the references of all" {
+  expect placed(check([], ["", "1 ATU_00000001 AC_00031001", "1 ATU_00000001 AC_00031002"])) == [
+    "tracks:2:1 ATU_00000001 leads to both AC_00031001 and AC_00031002",
+    "tracks:2:1 ATU_00000001 names no pack",
+    "tracks:3:1 ATU_00000001 already has a row on line 2",
+  ]
+}
+
+test "a row doesn't hide what's wrong in the XML" {
+  expect placed(check(["{full_uid} AP_00031001"], [full_row]))
+    == ["mix:1:22 ATU_00000001 names more than one pack"]
+
+  found = check([full_uid, "ATU_00000001 AC_00031002"], [full_row])
+  expect placed(found) == ["mix:2:1 ATU_00000001 is differently defined on line 1"]
+  expect found.tracks[0].channel == "unresolved: ATU_00000001 has conflicting definitions"
+}
+
+test "a missing reference is reported once at each place where it's written" {
+  row: Text = "1 ATU_00000001 AC_00031001 AP_00031009"
+  missing = "ATU_00000001 refers to audioPackFormat AP_00031009, which isn't defined"
+  expect placed(check(["ATU_00000001 AP_00031009"], [row, row])) == [
+    "mix:1:57 {missing}",
+    "tracks:1:28 {missing}",
+    "tracks:2:1 ATU_00000001 already has a row on line 1",
+    "tracks:2:28 {missing}",
+  ]
+
+  expect placed(check(["ATU_00000001", "ATU_00000001"], [row]))
+    == ["mix:2:1 ATU_00000001 is already defined on line 1", "tracks:1:28 {missing}"]
+}
+
+test "broken XML is still the only problem" {
+  expect validate("<a>", none, "no row".bytes).problems.map(problem => problem.at.source) == [:mix]
+}
+
+test "a UID carries the same, with the same problems, wherever its references are" {
+  format = "{each("AC_0003100#", "AT_0003100#_01").replace("#", each("1", "2", "9"))}"
+  pack = each("", "AP_00031001", "AP_00031009")
+  other = each("", "AC_00031001")  // A second route, which is only ever in the XML.
+  object: Text = "AO_1001 AP_00031001 ATU_00000001"
+  in_xml = validate(
+    file_of([define(object), define("ATU_00000001 {format} {pack} {other}")] + formats()),
+    none,
+  )
+
+  // The XML keeps some of the references, and the row always has the format.
+  (kept, row) =
+    each(("", "{format} {pack}"), (pack, format), ("{format} {pack}", "{format} {pack}"))
+  uid: List<Text> = if each(true, false) or kept + other != "" {
+    ["ATU_00000001 {kept} {other}"]
+  } else {
+    []
+  }
+
+  rows: List<Text> = ["1 ATU_00000001 {row}"]
+  in_row = if each(true, false) { check([object] + uid, rows) } else { check([object], rows, uid) }
+
+  (one, two) = (in_xml.tracks[0], in_row.tracks[0])
+  expect (one.channel, one.sound, one.packs) == (two.channel, two.sound, two.packs)
+  expect Set.of(in_xml.problems.map(problem => problem.message))
+    == Set.of(in_row.problems.map(problem => problem.message))
+}
