@@ -5,10 +5,13 @@ import ./block
 import ./catalog { Catalog }
 import ./chain
 import ./nesting { Nesting }
+import ./numbering { Number, number_of }
 import ./routes { carries, is_settled }
+import ./track_table { TrackTable }
 
 pub data Assignment {
   track: Text,
+  number: Number = :no_table,
   channel: Text,
   sound: Text?,  // None if the channel or its type is unknown.
   packs: List<Text>,
@@ -49,7 +52,7 @@ fn sound_of(catalog: Catalog, track: Key) -> Text? {
   block.describe(channel.blocks, try channel.format_type)
 }
 
-fn assignment_of(catalog: Catalog, nesting: Nesting, track: Key) -> Assignment {
+fn assignment_of(catalog: Catalog, nesting: Nesting, table: TrackTable?, track: Key) -> Assignment {
   claim tells_the_truth(result, catalog, track)
 
   objects = catalog.referrers(track, :object)
@@ -62,6 +65,7 @@ fn assignment_of(catalog: Catalog, nesting: Nesting, track: Key) -> Assignment {
 
   Assignment {
     track: track.id,
+    number: number_of(table, track),
     channel,
     sound: sound_of(catalog, track),
     packs: labels(catalog, nesting, catalog.get(track)?.targets(:pack) else []),
@@ -109,11 +113,15 @@ pub spec fn lists_the_tracks(listed: [Assignment], catalog: Catalog) -> Bool {
     }
 }
 
-// One for each track that's defined or referred to, in the order of their IDs.
-pub fn assignments(catalog: Catalog, nesting: Nesting) -> List<Assignment> {
+// One for each track that's defined or referred to, in order of their numbers and then their IDs.
+pub fn assignments(
+  catalog: Catalog,
+  nesting: Nesting,
+  table: TrackTable? = none,
+) -> List<Assignment> {
   claim lists_the_tracks(result, catalog)
 
-  tracks = tracks_of(catalog).keys().sorted_by(key => key.id[..])
+  tracks = tracks_of(catalog).keys().sorted_by(key => (number_of(table, key).place(), key.id[..]))
   prove every track: Key { tracks.has(track) == is_track_of(catalog, track) }
-  tracks.map(track => assignment_of(catalog, nesting, track))
+  tracks.map(track => assignment_of(catalog, nesting, table, track))
 }

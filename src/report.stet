@@ -9,6 +9,7 @@ import ./completion
 import ./document { Document, are_read_from }
 import ./loose_ends
 import ./nesting { Nesting, is_nesting_of, reports_circles }
+import ./numbering
 import ./object_timing { reports_stated_overruns }
 import ./packs
 import ./problem { Problem, has_all, has_error }
@@ -93,7 +94,7 @@ fn check_files(
   Document { at, definitions, problems: loose_problems } = take mix
   catalog = Catalog(definitions, standard, table?.rows.keys() else [])
   nesting = Nesting(catalog)
-  tracks = assignment.assignments(catalog, nesting)
+  tracks = assignment.assignments(catalog, nesting, table)
   found = run_checks(catalog, nesting, table)
   spec checked = found
   var problems = loose_problems + found
@@ -133,7 +134,10 @@ fn run_checks(catalog: Catalog, nesting: Nesting, table: TrackTable?) -> List<Pr
   problems.append(packs.problems(catalog, layouts))
   problems.extend(overruns)
   problems.extend(misfits)
-  if table is some(given) { problems.extend(given.problems) }
+  if table is some(given) {
+    problems.extend(given.problems)
+    problems.append(numbering.rowless_errors(catalog, given))
+  }
 
   prove every definition in catalog.definitions { has_all(as_read, definition.problems) }
   prove has_all(problems, as_read)
@@ -168,6 +172,12 @@ fn add_rows(edit out: Text, heading: Str, values: [Text]) {
 
 fn add_track(edit out: Text, track: Assignment) {
   add_line(edit out, track.track)
+  match track.number {
+    :no_table => {}
+    :unresolved => add_rows(edit out, "track", ["unresolved"])
+    :track(number) => add_rows(edit out, "track", ["{number}"])
+  }
+
   add_rows(edit out, "channel", [track.channel])
   if track.sound is some(sound) { add_rows(edit out, "carries", [sound]) }
   add_rows(edit out, "pack", track.packs)

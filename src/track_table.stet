@@ -90,3 +90,11 @@ pub fn read(bytes: [u8]) -> TrackTable {
 
   found
 }
+
+// Returns none if the UID has no row, or has several, since neither of those wins.
+pub fn TrackTable.row_of(self, track: Key) -> read Row? {
+  from self
+
+  rows = try @rows.get(track)
+  if rows.size == 1 { rows[0] } else { none }
+}

@@ -1,0 +1,208 @@
+// Whole reports on mixes that have a track table.
+import ./fixtures { define, file_of, placed, timed }
+import ./report { validate }
+
+fn named(ids: Str, name: Str, attributes: Str = "", inside: Str = "") -> Text {
+  define(ids, attributes, inside).replace(ids.cut(' ').0.lower_ascii(), name)
+}
+
+// A channel with one block, which has no times.
+fn channel(digits: Str, name: Str, azimuth: Int, label: Str = "") -> Text {
+  inside = "{label}{placed("azimuth={azimuth} elevation=0")}"
+  block = "<audioBlockFormat audioBlockFormatID='AB_{digits}_00000001'>{inside}</audioBlockFormat>"
+  named("AC_{digits}", name, inside: block)
+}
+
+fn stereo() -> Text {
+  file_of([
+    named("AP_00010002 AC_00010001 AC_00010002", "Stereo"),
+    channel("00010001", "FrontLeft", 30, "<speakerLabel>M+030</speakerLabel>"),
+    named("AS_00010001 AC_00010001 AT_00010001_01", "FrontLeft"),
+    named("AT_00010001_01 AS_00010001", "FrontLeft"),
+    channel("00010002", "FrontRight", -30, "<speakerLabel>M-030</speakerLabel>"),
+    named("AS_00010002 AC_00010002 AT_00010002_01", "FrontRight"),
+    named("AT_00010002_01 AS_00010002", "FrontRight"),
+  ])
+}
+
+table Sound | digits: Str | title: Str | azimuth: Int {
+  bee       | "00031001"  | "Bee"      | 30
+  car       | "00031002"  | "Car"      | -90
+  owl       | "00031003"  | "Owl"      | 110
+}
+
+// A pack and a channel for each sound.
+fn formats(sounds: [Sound]) -> List<Text> {
+  sounds.flat_map(sound => [
+    named("AP_{sound.digits} AC_{sound.digits}", sound.title),
+    channel(sound.digits, sound.title, sound.azimuth),
+  ])
+}
+
+fn object(ids: Str, name: Str, time: Str = "+") -> Text { named(ids, name, timed("start", time)) }
+
+// The exit code and the report. The mix's definitions begin on line 2.
+fn run(mix: List<Text>, rows: [Str], common: [u8]? = none) -> (u8, Text) {
+  found = validate(file_of([""] + mix), common, "{rows.join("\n")}\n".bytes)
+  (found.exit_code(), found.text("mix.xml", "common.xml", "chna.txt"))
+}
+
+test "UIDs that only the table defines are listed by number" {
+  mix: List<Text> = [
+    named("APR_1001 ACO_1001", "Film"),
+    named("ACO_1001 AO_1001 AO_1002", "All"),
+    object("AO_1001 AP_00010002 ATU_00000002 ATU_00000003", "Music"),
+    object("AO_1002 AP_00031001 ATU_0000000A", "Bee"),
+  ]
+  rows = [
+    "# track UID format pack\r",
+    "10\tATU_00000002\tAT_00010001_01\tAP_00010002\r",
+    "\r",
+    "11 ATU_00000003   AT_00010002_01 AP_00010002\r",
+    "2 ATU_0000000a AC_00031001_00 AP_00031001\r",
+  ]
+  expected = """
+    ATU_0000000A
+      track      2
+      channel    AC_00031001 "Bee"
+      carries    object: azimuth 30, elevation 0, distance 1
+      pack       AP_00031001 "Bee"
+      object     AO_1002 "Bee"
+      content    ACO_1001 "All"
+      programme  APR_1001 "Film"
+
+    ATU_00000002
+      track      10
+      channel    AC_00010001 "FrontLeft"
+      carries    loudspeaker: M+030 at azimuth 30, elevation 0, distance 1
+      pack       AP_00010002 "Stereo"
+      object     AO_1001 "Music"
+      content    ACO_1001 "All"
+      programme  APR_1001 "Film"
+
+    ATU_00000003
+      track      11
+      channel    AC_00010002 "FrontRight"
+      carries    loudspeaker: M-030 at azimuth -30, elevation 0, distance 1
+      pack       AP_00010002 "Stereo"
+      object     AO_1001 "Music"
+      content    ACO_1001 "All"
+      programme  APR_1001 "Film"
+
+    3 tracks, 0 errors, 0 warnings
+
+    """
+  expect run(mix + formats([:bee]), rows, stereo().bytes) == (0, expected)
+}
+
+test "a row may repeat or complete the XML, but not disagree with it" {
+  mix: List<Text> = [
+    object("AO_1001 AP_00010002 ATU_00000001 ATU_00000002", "Music"),
+    object("AO_1002 AP_00031001 ATU_00000003", "Bee"),
+    define("ATU_00000001 AC_00010001 AP_00010002"),
+    define("ATU_00000002 AT_00010002_01 AP_00010002"),
+    define("ATU_00000003"),
+  ]
+  rows = [
+    "1 ATU_00000001 AT_00010001_01 AP_00010002",
+    "2 ATU_00000002 AT_00010001_01 AP_00010002",
+    "3 ATU_00000003 AC_00031001 AP_00031001",
+  ]
+  expected = """
+    ATU_00000001
+      track      1
+      channel    AC_00010001 "FrontLeft"
+      carries    loudspeaker: M+030 at azimuth 30, elevation 0, distance 1
+      pack       AP_00010002 "Stereo"
+      object     AO_1001 "Music"
+
+    ATU_00000002
+      track      2
+      channel    unresolved: ATU_00000002 leads to both AT_00010001_01 and AT_00010002_01
+      pack       AP_00010002 "Stereo"
+      object     AO_1001 "Music"
+
+    ATU_00000003
+      track      3
+      channel    AC_00031001 "Bee"
+      carries    object: azimuth 30, elevation 0, distance 1
+      pack       AP_00031001 "Bee"
+      object     AO_1002 "Bee"
+
+    mix.xml:5:1: error: ATU_00000002 leads to both AT_00010001_01 and AT_00010002_01
+    3 tracks, 1 error, 0 warnings
+
+    """
+  expect run(mix + formats([:bee]), rows, stereo().bytes) == (1, expected)
+}
+
+test "a UID with no row or with two has no number" {
+  mix: List<Text> = [
+    object("AO_1001 AP_00031001 ATU_00000001", "Bee"),
+    object("AO_1002 AP_00031002 ATU_00000002", "Car"),
+    object("AO_1003 AP_00031003 ATU_00000003", "Owl"),
+    define("ATU_00000002 AC_00031002 AP_00031002"),
+  ]
+  rows = [
+    "1 ATU_00000001 AC_00031001 AP_00031001",
+    "0 ATU_00000002 AC_00031002 AP_00031002",
+    "65535 ATU_00000003 AC_00031003 AP_00031003",
+    "65535 ATU_00000001 AC_00031001 AP_00031001",
+    "4 ATU_00000000 AC_00031001 AP_00031001",
+    "5 ATU_00000005 AP_00031001",
+  ]
+  expected = """
+    ATU_00000003
+      track      65535
+      channel    AC_00031003 "Owl"
+      carries    object: azimuth 110, elevation 0, distance 1
+      pack       AP_00031003 "Owl"
+      object     AO_1003 "Owl"
+
+    ATU_00000001
+      track      unresolved
+      channel    AC_00031001 "Bee"
+      carries    object: azimuth 30, elevation 0, distance 1
+      pack       AP_00031001 "Bee"
+      object     AO_1001 "Bee"
+
+    ATU_00000002
+      track      unresolved
+      channel    AC_00031002 "Car"
+      carries    object: azimuth -90, elevation 0, distance 1
+      pack       AP_00031002 "Car"
+      object     AO_1002 "Car"
+
+    mix.xml:5:1: error: ATU_00000002 has no row in the track table
+    chna.txt:2:1: error: a row should be NUMBER UID FORMAT [PACK]
+    chna.txt:4:1: error: ATU_00000001 already has a row on line 1
+    chna.txt:5:1: error: a row should be NUMBER UID FORMAT [PACK]
+    chna.txt:6:1: error: a row should be NUMBER UID FORMAT [PACK]
+    3 tracks, 5 errors, 0 warnings
+
+    """
+  expect run(mix + formats([:bee, :car, :owl]), rows) == (1, expected)
+}
+
+test "a row's missing reference is at its ID, and its UID's warning at column 1" {
+  rows = ["1 ATU_00000001 AT_00010001_01 AP_00010002", "12  ATU_00000002  AC_00031001"]
+  expected = """
+    ATU_00000001
+      track      1
+      channel    unresolved: AT_00010001_01 isn't defined
+      pack       unresolved: AP_00010002 isn't defined
+
+    ATU_00000002
+      track      12
+      channel    AC_00031001 "Bee"
+      carries    object: azimuth 30, elevation 0, distance 1
+
+    chna.txt:1:16: error: ATU_00000001 refers to audioTrackFormat AT_00010001_01, which isn't defined
+    chna.txt:1:31: error: ATU_00000001 refers to audioPackFormat AP_00010002, which isn't defined
+    chna.txt:2:1: warning: ATU_00000002 names no pack
+    note: this mix cites common definitions, so give their file with --common
+    2 tracks, 2 errors, 1 warning
+
+    """
+  expect run(formats([:bee]), rows) == (1, expected)
+}
