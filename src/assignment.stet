@@ -12,6 +12,7 @@ import ./track_table { TrackTable }
 pub data Assignment {
   track: Text,
   number: Number = :no_table,
+  in_use: List<Text> = [],  // Only if the number is shared.
   channel: Text,
   sound: Text?,  // None if the channel or its type is unknown.
   packs: List<Text>,
@@ -52,7 +53,13 @@ fn sound_of(catalog: Catalog, track: Key) -> Text? {
   block.describe(channel.blocks, try channel.format_type)
 }
 
-fn assignment_of(catalog: Catalog, nesting: Nesting, table: TrackTable?, track: Key) -> Assignment {
+fn assignment_of(
+  catalog: Catalog,
+  nesting: Nesting,
+  table: TrackTable?,
+  in_use: Map<Key, List<Text>>,
+  track: Key,
+) -> Assignment {
   claim tells_the_truth(result, catalog, track)
 
   objects = catalog.referrers(track, :object)
@@ -66,6 +73,7 @@ fn assignment_of(catalog: Catalog, nesting: Nesting, table: TrackTable?, track: 
   Assignment {
     track: track.id,
     number: number_of(table, track),
+    in_use: in_use.get(track) else [],
     channel,
     sound: sound_of(catalog, track),
     packs: labels(catalog, nesting, catalog.get(track)?.targets(:pack) else []),
@@ -118,10 +126,11 @@ pub fn assignments(
   catalog: Catalog,
   nesting: Nesting,
   table: TrackTable? = none,
+  in_use: Map<Key, List<Text>> = Map(),
 ) -> List<Assignment> {
   claim lists_the_tracks(result, catalog)
 
   tracks = tracks_of(catalog).keys().sorted_by(key => (number_of(table, key).place(), key.id[..]))
   prove every track: Key { tracks.has(track) == is_track_of(catalog, track) }
-  tracks.map(track => assignment_of(catalog, nesting, table, track))
+  tracks.map(track => assignment_of(catalog, nesting, table, in_use, track))
 }

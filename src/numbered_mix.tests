@@ -206,3 +206,43 @@ test "a row's missing reference is at its ID, and its UID's warning at column 1"
     """
   expect run(formats([:bee]), rows) == (1, expected)
 }
+
+test "UIDs may take turns on a track" {
+  mix: List<Text> = [
+    named("APR_1001 ACO_1001", "Film", "start='01:00:00.00000' end='01:00:10.00000'"),
+    named("ACO_1001 AO_1001 AO_1002 AO_1003 AO_1004", "All"),
+    object("AO_1001 AP_00031001 ATU_00000001", "Bee in", "00:00:00.00000+00:00:01.00000"),
+    object("AO_1002 AP_00031001 ATU_00000001", "Bee out", "00:00:01.00000+00:00:01.50000"),
+    object("AO_1003 AP_00031002 ATU_00000002", "Car", "00:00:02.24000S48000+00:00:05.22050S44100"),
+    object("AO_1004 AP_00031001 ATU_00000001", "Bee again", "00:00:08.00000+"),
+  ]
+  rows = ["3 ATU_00000002 AC_00031002 AP_00031002", "3 ATU_00000001 AC_00031001 AP_00031001"]
+  expected = """
+    ATU_00000001
+      track      3
+      in use     00:00:00.00000 to 00:00:02.50000
+      in use     00:00:08.00000 to 00:00:10.00000
+      channel    AC_00031001 "Bee"
+      carries    object: azimuth 30, elevation 0, distance 1
+      pack       AP_00031001 "Bee"
+      object     AO_1001 "Bee in"
+      object     AO_1002 "Bee out"
+      object     AO_1004 "Bee again"
+      content    ACO_1001 "All"
+      programme  APR_1001 "Film"
+
+    ATU_00000002
+      track      3
+      in use     00:00:02.50000 to 00:00:08.00000
+      channel    AC_00031002 "Car"
+      carries    object: azimuth -90, elevation 0, distance 1
+      pack       AP_00031002 "Car"
+      object     AO_1003 "Car"
+      content    ACO_1001 "All"
+      programme  APR_1001 "Film"
+
+    2 tracks, 0 errors, 0 warnings
+
+    """
+  expect run(mix + formats([:bee, :car]), rows) == (0, expected)
+}

@@ -12,6 +12,7 @@ import ./packs { Layout, are_layouts_of, is_way_down }
 import ./problem { Problem, has_error_at }
 import ./routes { carries }
 import ./seconds { Seconds, is_before, is_sum, order_is_transitive }
+import ./stretches { Period }
 import ./timecode { length_text, time_text }
 import ./timeline { Span }
 
@@ -126,6 +127,39 @@ fn check_nesting(
 fn length_of(object: Definition, ends: Map<Key, End>) -> Seconds? {
   if object.times.duration is :given(duration) { return duration }
   (try ends.get(object.key)).time.since(try object.times.start_or_zero())
+}
+
+// An object with no duration takes its end from all that's around it, so all of that has to be
+// known. `unknown` holds the outer objects whose ends aren't.
+fn has_known_end(catalog: Catalog, nesting: Nesting, unknown: Set<Key>, key: Key) -> Bool {
+  object = catalog.get(key) else return false
+  if object.times.duration is not :absent { return stated_end(object) is not none }
+
+  contents = catalog.referrers(key, :content)
+  not nesting.circular.has(key)
+    and not catalog.referrers(key, :object).any(parent => unknown.has(parent))
+    and contents.all(content => catalog.get(content) is not none)
+    and catalog.holders_of(contents, :programme).all(programme => {
+      catalog.get(programme) is some(found) and found.times.duration is not :unreadable
+    })
+}
+
+// When each object starts and ends, if that can be worked out.
+pub fn periods(catalog: Catalog, nesting: Nesting) -> Map<Key, Period> {
+  var reported_elsewhere = List<Problem>()
+  ends = check_nesting(catalog, nesting, edit reported_elsewhere)
+
+  var found = Map<Key, Period>(), unknown = Set<Key>()
+  for key in nesting.outermost_first {
+    if key.kind is not :object { continue }
+    if not has_known_end(catalog, nesting, unknown, key) {
+      unknown.add(key)
+    } else if catalog.get(key)?.times.start_or_zero() is some(start) {
+      found[key] = Period { start, end: ends.get(key)?.time }
+    }
+  }
+
+  found
 }
 
 spec fn is_in_pack(all: [Definition], pack: Key, channel: Key) -> Bool {

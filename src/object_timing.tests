@@ -138,3 +138,48 @@ test "a timing error holds whichever meaning an ambiguous ID turns out to have" 
     expect problems_in(lines).has(problem) and problems_in(swapped).has(problem)
   }
 }
+
+// The period of AO_1001, as "START+END" in seconds.
+fn period_in(lines: [Text]) -> Text {
+  catalog = catalog_of(lines)
+  found = periods(catalog, Nesting(catalog))
+  period = found.get(Key { kind: :object, id: "AO_1001" }) else return "unknown"
+  "{length_text(period.start)}+{period.end.map(end => length_text(end)) else ""}".replace(" s", "")
+}
+
+// AO_1001 is nested in an object, which is in a programme.
+fn nested_period(own_time: Str, outer_time: Str, programme_times: Str, extra: Str) -> Text {
+  period_in([
+    object("AO_1001", own_time),
+    object("AO_1002 AO_1001", outer_time),
+    define("ACO_1001 AO_1002"),
+    define("APR_1001 ACO_1001", programme_times),
+    if extra.is_empty() { "" } else { define(extra) },
+  ])
+}
+
+test nested_period {
+  "1.0+2.0", "+", "", ""                   => "1+3"
+  "+", "+", "", ""                         => "0+"
+  "1.0+", "0.5+4.0", "end='9.0'", ""       => "1+4.5"
+  "1.0+", "+", "start='2.0' end='9.0'", "" => "1+7"
+  "1.0+", "x+", "end='9.0'", ""            => "1+9"
+  "1.0+2.0", "+x", "end='x'", ""           => "1+3"
+  "1.0+", "+4.0", "end='x'", ""            => "1+4"
+  "1.0+2.0", "+", "", "AO_1002"            => "1+3"
+  "x+2.0", "+", "", ""                     => "unknown"
+  "x+", "+", "", ""                        => "unknown"
+  "1.0+x", "+4.0", "", ""                  => "unknown"
+  "1.0+", "+x", "end='9.0'", ""            => "unknown"
+  "1.0+", "x+4.0", "", ""                  => "unknown"
+  "1.0+", "+", "end='x'", ""               => "unknown"
+  "1.0+2.0", "+", "", "AO_1001"            => "unknown"
+  "1.0+", "+4.0", "", "AO_1002"            => "unknown"
+  "1.0+", "+", "end='9.0'", "ACO_1001"     => "unknown"
+  "1.0+", "+", "end='9.0'", "APR_1001"     => "unknown"
+}
+
+test "an object on a circle has a period only if it states its duration" {
+  expect period_in([object("AO_1001 AO_1002", "+1.0"), object("AO_1002 AO_1001", "+")]) == "0+1"
+  expect period_in([object("AO_1001 AO_1002", "+"), object("AO_1002 AO_1001", "+1.0")]) == "unknown"
+}

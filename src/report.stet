@@ -14,6 +14,7 @@ import ./object_timing { reports_stated_overruns }
 import ./packs
 import ./problem { Problem, has_all, has_error }
 import ./references { reports_missing }
+import ./sharing { Sharing }
 import ./track_table { TrackTable }
 
 pub data Report {
@@ -94,7 +95,8 @@ fn check_files(
   Document { at, definitions, problems: loose_problems } = take mix
   catalog = Catalog(definitions, standard, table?.rows.keys() else [])
   nesting = Nesting(catalog)
-  tracks = assignment.assignments(catalog, nesting, table)
+  sharing = Sharing(catalog, nesting, table)
+  tracks = assignment.assignments(catalog, nesting, table, sharing.in_use)
   found = run_checks(catalog, nesting, table)
   spec checked = found
   var problems = loose_problems + found
@@ -178,6 +180,7 @@ fn add_track(edit out: Text, track: Assignment) {
     :track(number) => add_rows(edit out, "track", ["{number}"])
   }
 
+  add_rows(edit out, "in use", track.in_use)
   add_rows(edit out, "channel", [track.channel])
   if track.sound is some(sound) { add_rows(edit out, "carries", [sound]) }
   add_rows(edit out, "pack", track.packs)
