@@ -1,9 +1,9 @@
 // What each track carries, in words. Nothing here depends on where a definition was written.
-import graph
 import ./adm { Definition, Key }
 import ./block
 import ./catalog { Catalog }
 import ./chain
+import ./holders { Holders }
 import ./nesting { Nesting }
 import ./numbering { Number, number_of }
 import ./routes { carries, is_settled }
@@ -62,10 +62,7 @@ fn assignment_of(
 ) -> Assignment {
   claim tells_the_truth(result, catalog, track)
 
-  objects = catalog.referrers(track, :object)
-  parents = catalog.holders_of(objects, :object)
-  enclosing = graph.reachable(parents, object => catalog.holders_of([object], :object)).keys()
-  contents = catalog.holders_of(objects + enclosing, :content)
+  Holders { objects, enclosing, contents, programmes } = Holders(catalog, track)
   channel = label(catalog, nesting, chain.channel_of(catalog, track)) catch cause {
     "unresolved: {cause.describe()}"
   }
@@ -80,7 +77,7 @@ fn assignment_of(
     objects: labels(catalog, nesting, objects),
     enclosing: labels(catalog, nesting, enclosing),
     contents: labels(catalog, nesting, contents),
-    programmes: labels(catalog, nesting, catalog.holders_of(contents, :programme)),
+    programmes: labels(catalog, nesting, programmes),
   }
 }
 

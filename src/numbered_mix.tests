@@ -246,3 +246,109 @@ test "UIDs may take turns on a track" {
     """
   expect run(mix + formats([:bee, :car]), rows) == (0, expected)
 }
+
+test "a row that clashes gets one error, which names the first row that it clashes with" {
+  mix: List<Text> = [
+    object("AO_1001 AP_00031001 ATU_00000001", "Bee", "00:00:00.00000+00:00:02.50000"),
+    object("AO_1002 AP_00031002 ATU_00000002", "Car", "00:00:02.23999S48000+00:00:01.24001S48000"),
+    object("AO_1003 AP_00031003 ATU_00000003", "Owl", "00:00:01.00000+00:00:02.00000"),
+  ]
+  rows = [
+    "3 ATU_00000002 AC_00031002 AP_00031002",
+    "3 ATU_00000001 AC_00031001 AP_00031001",
+    "3 ATU_00000003 AC_00031003 AP_00031003",
+  ]
+  expected = """
+    ATU_00000001
+      track      3
+      in use     00:00:00.00000 to 00:00:02.50000
+      channel    AC_00031001 "Bee"
+      carries    object: azimuth 30, elevation 0, distance 1
+      pack       AP_00031001 "Bee"
+      object     AO_1001 "Bee"
+
+    ATU_00000002
+      track      3
+      in use     00:00:02.23999S48000 to 00:00:04.00000
+      channel    AC_00031002 "Car"
+      carries    object: azimuth -90, elevation 0, distance 1
+      pack       AP_00031002 "Car"
+      object     AO_1002 "Car"
+
+    ATU_00000003
+      track      3
+      in use     00:00:01.00000 to 00:00:03.00000
+      channel    AC_00031003 "Owl"
+      carries    object: azimuth 110, elevation 0, distance 1
+      pack       AP_00031003 "Owl"
+      object     AO_1003 "Owl"
+
+    chna.txt:2:1: error: overlap of 1/48000 s on track 3: ATU_00000002 and ATU_00000001 are both in use from 00:00:02.23999S48000
+    chna.txt:3:1: error: overlap of 24001/48000 s on track 3: ATU_00000002 and ATU_00000003 are both in use from 00:00:02.23999S48000
+    3 tracks, 2 errors, 0 warnings
+
+    """
+  expect run(mix + formats([:bee, :car, :owl]), rows) == (1, expected)
+}
+
+test "alternative mixes may overlap, but a UID in no object is always in use" {
+  mix: List<Text> = [
+    named("APR_1001 ACO_1001", "Film"),
+    named("APR_1002 ACO_1002", "Dub"),
+    named("ACO_1001 AO_1001 AO_1003", "All"),
+    named("ACO_1002 AO_1002", "Other"),
+    object("AO_1001 AP_00031001 ATU_00000001", "Bee"),
+    object("AO_1002 AP_00031002 ATU_00000002", "Car"),
+    object("AO_1003 AP_00031003 ATU_00000003", "Owl", "00:00:08.00000+"),
+  ]
+  rows = [
+    "1 ATU_00000001 AC_00031001 AP_00031001",
+    "1 ATU_00000002 AC_00031002 AP_00031002",
+    "2 ATU_00000003 AC_00031003 AP_00031003",
+    "2 ATU_00000004 AC_00031001 AP_00031001",
+  ]
+  expected = """
+    ATU_00000001
+      track      1
+      in use     00:00:00.00000 onward
+      channel    AC_00031001 "Bee"
+      carries    object: azimuth 30, elevation 0, distance 1
+      pack       AP_00031001 "Bee"
+      object     AO_1001 "Bee"
+      content    ACO_1001 "All"
+      programme  APR_1001 "Film"
+
+    ATU_00000002
+      track      1
+      in use     00:00:00.00000 onward
+      channel    AC_00031002 "Car"
+      carries    object: azimuth -90, elevation 0, distance 1
+      pack       AP_00031002 "Car"
+      object     AO_1002 "Car"
+      content    ACO_1002 "Other"
+      programme  APR_1002 "Dub"
+
+    ATU_00000003
+      track      2
+      in use     00:00:08.00000 onward
+      channel    AC_00031003 "Owl"
+      carries    object: azimuth 110, elevation 0, distance 1
+      pack       AP_00031003 "Owl"
+      object     AO_1003 "Owl"
+      content    ACO_1001 "All"
+      programme  APR_1001 "Film"
+
+    ATU_00000004
+      track      2
+      in use     00:00:00.00000 onward
+      channel    AC_00031001 "Bee"
+      carries    object: azimuth 30, elevation 0, distance 1
+      pack       AP_00031001 "Bee"
+
+    mix.xml:15:1: warning: ATU_00000004 isn't in any audioObject
+    chna.txt:4:1: error: endless overlap on track 2: ATU_00000003 and ATU_00000004 are both in use from 00:00:08.00000
+    4 tracks, 1 error, 1 warning
+
+    """
+  expect run(mix + formats([:bee, :car, :owl]) + [define("ATU_00000004")], rows) == (1, expected)
+}

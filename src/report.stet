@@ -99,7 +99,7 @@ fn check_files(
   tracks = assignment.assignments(catalog, nesting, table, sharing.in_use)
   found = run_checks(catalog, nesting, table)
   spec checked = found
-  var problems = loose_problems + found
+  var problems = loose_problems + found + sharing.problems
   if tracks.is_empty() { problems.push(at.error("the mix has no tracks")) }
   problems.sort_by(problem => (Int(problem.at.source), problem.at.line, problem.at.column))
   proof a_longer_list_misses_nothing(problems, checked, catalog)

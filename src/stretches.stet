@@ -1,5 +1,5 @@
-// Joins the periods in which a UID is in use. Times are replaced by their ranks, since thousands
-// of UIDs make millions of pairs, and comparing two fractions is slow.
+// Joins and compares the periods in which UIDs are in use. Times are replaced by their ranks, since
+// thousands of UIDs make millions of pairs, and comparing two fractions is slow.
 import ./seconds { Seconds }
 
 // A period with no end goes on forever.
@@ -53,4 +53,21 @@ fn joined(stretches: [Stretch]) -> List<Stretch> {
 // The unbroken stretches of some of the periods that the scale was made from.
 pub fn Scale.unbroken(self, periods: [Period]) -> List<Stretch> {
   joined(periods.map(period => @stretch(period)))
+}
+
+// The first stretch that's in both lists, each of which came from `unbroken`.
+pub fn first_together(ones: [Stretch], others: [Stretch]) -> Stretch? {
+  var i: Size = 0, j: Size = 0
+  while i < ones.size and j < others.size {
+    (one, other) = (ones[i], others[j])
+    if one.end <= other.start {
+      i += 1
+    } else if other.end <= one.start {
+      j += 1
+    } else {
+      return Stretch { start: max(one.start, other.start), end: min(one.end, other.end) }
+    }
+  }
+
+  none
 }

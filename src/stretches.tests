@@ -41,3 +41,11 @@ test "stretches match a model that marks each second" (own: List<Drawn>, others:
   found = scale.unbroken(own.map(one => one.period()))
   expect found.map(stretch => run_of(scale.period(stretch))) == runs_in(seconds_of(own))
 }
+
+test "the first stretch together matches that model" (own: List<Drawn>, others: List<Drawn>) {
+  (ones, twos) = (own.map(one => one.period()), others.map(one => one.period()))
+  scale = Scale(ones + twos)
+  found = first_together(scale.unbroken(ones), scale.unbroken(twos))
+  in_both = List.filled_by(9, second => seconds_of(own)[second] and seconds_of(others)[second])
+  expect found.map(stretch => run_of(scale.period(stretch))) == runs_in(in_both).first()
+}
