@@ -1,22 +1,29 @@
 #!/usr/bin/env python3
-"""Runs the built program, $PROGRAM, on large and deep files. An argument scales the film."""
+"""Runs the built program, $PROGRAM, on large and deep files. Arguments scale the film and the
+number of UIDs that share a track."""
 import os
 import subprocess
 import sys
 import time
 
 BLOCKS_PER_OBJECT = int(sys.argv[1]) if len(sys.argv) > 1 else 2000
+SHARERS = int(sys.argv[2]) if len(sys.argv) > 2 else 10_000
 DEPTH = 50_000
 NO_TRACKS = "mix.xml:1:1: error: the mix has no tracks\n"
 
 
-def run(title, parts, code, *expected):
+def run(title, parts, code, *expected, rows=None):
     with open("mix.xml", "w") as file:
         file.write("<audioFormatExtended>")
         file.writelines(parts)
         file.write("</audioFormatExtended>")
+    command = [os.environ["PROGRAM"], "mix.xml"]
+    if rows is not None:
+        with open("chna.txt", "w") as file:
+            file.writelines(f"{number} ATU_{uid:08x} AC_00031001 AP_00031001\n" for number, uid in rows)
+        command += ["--tracks", "chna.txt"]
     began = time.time()
-    done = subprocess.run([os.environ["PROGRAM"], "mix.xml"], capture_output=True, text=True)
+    done = subprocess.run(command, capture_output=True, text=True)
     print(f"{title}: {os.path.getsize('mix.xml') / 1e6:.1f} MB in {time.time() - began:.1f} s")
     assert done.returncode == code, (done.returncode, done.stderr, done.stdout[-500:])
     for text in expected:
@@ -102,6 +109,41 @@ def long_times():
     yield define("audioChannelFormat", "AC_00031001", blocks, 'typeLabel="0003"')
 
 
+def turns(uses, programmes=0):
+    """An object for each UID, start and duration in `uses`. They're dealt out among the programmes."""
+    objects, pack = 'typeLabel="0003"', ref("audioPackFormat", "AP_00031001")
+    untimed = block("00031001", 0, "", "").replace(' rtime="" duration=""', "")
+    yield define("audioPackFormat", "AP_00031001", ref("audioChannelFormat", "AC_00031001"), objects)
+    yield define("audioChannelFormat", "AC_00031001", untimed, objects)
+    for n, (uid, start, duration) in enumerate(uses):
+        inside = f"{pack}<audioTrackUIDRef>ATU_{uid:08x}</audioTrackUIDRef>"
+        yield define("audioObject", f"AO_{n:04x}", inside, f'start="{start}" duration="{duration}"')
+    for n in range(programmes):
+        held = "".join(ref("audioObject", f"AO_{k:04x}") for k in range(n, len(uses), programmes))
+        yield define("audioContent", f"ACO_{n:04x}", held)
+        yield define("audioProgramme", f"APR_{n:04x}", ref("audioContent", f"ACO_{n:04x}"))
+
+
+def run_shared_tracks():
+    uids = range(1, SHARERS + 1)
+    rows, passes = [(3, uid) for uid in reversed(uids)], f"{SHARERS:,} tracks, 0 errors, 0 warnings"
+
+    # Each UID has a second, written at a rate of its own.
+    in_turn = [(uid, f"{uid * uid}S{uid}", "48000S48000") for uid in uids]
+    run("taking turns", turns(in_turn, 1), 0, passes, rows=rows)
+
+    late = [(1, "1.0", "48001S48000")] + in_turn[1:]
+    overlap = f"chna.txt:{SHARERS}:1: error: overlap of 1/48000 s on track 3: ATU_00000002 and ATU_00000001"
+    run("one sample late", turns(late, 1), 1, overlap, "1 error, 0 warnings", rows=rows)
+
+    at_once = [(uid, "0.0", "1.0") for uid in uids]
+    run("all at once", turns(at_once, 1), 1, f"{SHARERS - 1:,} errors, 0 warnings", rows=rows)
+    run("all alternatives", turns(at_once, SHARERS), 0, passes, rows=rows)
+
+    rounds = [(n % SHARERS + 1, f"{n}.0", "1.0") for n in range(min(5 * SHARERS, 65_536))]
+    run("several turns each", turns(rounds, 1), 0, passes, rows=rows)
+
+
 run("film", film(), 1, "overrun of 1/48000 s", "128 tracks, 1 error, 0 warnings")
 run("wide bed", wide_bed(), 0, "20,000 tracks, 0 errors, 0 warnings")
 run("circle", circle(), 1, "circular nesting: AO_0000 -> AO_0001", NO_TRACKS, "0 tracks, 2 errors, 0 warnings")
@@ -109,3 +151,5 @@ run("diamonds", diamonds(), 1, "AO_1001 has no track for AC_00011001\n0 tracks, 
 run("crowd", crowd(), 1, "20,000 tracks, 1 error, 20,000 warnings")
 run("long times", long_times(), 1, "gap of 0." + "0" * 20_000 + "1 s", NO_TRACKS, "3 errors, 0 warnings")
 run("deep XML", ["<a>" * 1_000_000, "</a>" * 1_000_000], 1, NO_TRACKS, "0 tracks, 1 error, 1 warning")
+run("every number", turns([]), 0, "65,535 tracks, 0 errors", rows=[(n, n) for n in range(1, 65_536)])
+run_shared_tracks()
