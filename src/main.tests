@@ -5,6 +5,9 @@ import ./fixtures { define, file_of, spare_track }
 const example_mix: [u8] = embed "../examples/mix.xml"
 const example_common: [u8] = embed "../examples/common.xml"
 const example_report: [u8] = embed "../examples/mix.txt"
+const garden_mix: [u8] = embed "../examples/garden.xml"
+const garden_table: [u8] = embed "../examples/chna.txt"
+const garden_report: [u8] = embed "../examples/garden.txt"
 
 fn with_tool(scene: fn()) { scenarios.run(main, autostart: false, scene) }
 
@@ -14,6 +17,16 @@ test "the example passes" with scenarios {
     write_file("common.xml", example_common)
     expect run_command("mix.xml --common common.xml")
       == CommandResult { stdout: example_report.utf8_lossy() }
+  })
+}
+
+test "the example with a track table passes" with scenarios {
+  with_tool(() => {
+    write_file("garden.xml", garden_mix)
+    write_file("common.xml", example_common)
+    write_file("chna.txt", garden_table)
+    expect run_command("garden.xml --common common.xml --tracks chna.txt")
+      == CommandResult { stdout: garden_report.utf8_lossy() }
   })
 }
 
