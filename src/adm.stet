@@ -53,10 +53,19 @@ pub spec fn are_from(definitions: [Definition], source: Source) -> Bool {
   every definition in definitions { definition.at.source == source }
 }
 
+// Whether each is the mix's own, from its XML or from its track table.
+pub spec fn are_own(definitions: [Definition]) -> Bool {
+  every definition in definitions { definition.at.source is not :common }
+}
+
 // A time that can't be read is left out of the timing checks, so it needs an error of its own.
 pub spec fn Definition.hides_no_time(self) -> Bool {
   has_error(@problems)
     or @times.is_readable() and every block in @blocks { block.times.is_readable() }
+}
+
+pub spec fn hide_no_time(definitions: [Definition]) -> Bool {
+  every definition in definitions { definition.hides_no_time() }
 }
 
 pub const silent_track_id = "ATU_00000000"

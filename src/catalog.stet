@@ -1,6 +1,6 @@
 // All the definitions that a mix can refer to, found by their IDs.
 import graph
-import ./adm { Definition, Key, Kind, are_from }
+import ./adm { Definition, Key, Kind, are_own }
 import ./problem { Problem, has_all, has_error }
 
 // If an ID is defined twice in different ways, neither is preferred.
@@ -97,10 +97,13 @@ pub fn Catalog.new(
   take common: List<Definition>,
   with_rows: List<Key> = [],
 ) -> Catalog {
-  proved require are_from(mix, :mix)
+  proved require are_own(mix)
   claim is_drawn_from(result.definitions, old mix, old common)
   claim reports_unknown_names(result.unknown_names, result.definitions, old mix)
   claim reports_unknown_names(result.unknown_names, result.definitions, old common)
+  claim every definition in old common {
+    if with_rows.has(definition.key) { is_defined(result.definitions, definition.key) }
+  }
 
   used = keys_in_use(mix, common, with_rows)
   var catalog = Catalog {}
@@ -186,6 +189,8 @@ fn keys_in_use(mix: [Definition], common: [Definition], with_rows: [Key]) -> Set
     }
   }
 
+  claim every key in with_rows { result.has(key) }
+
   var needs = Map<Key, List<Key>>()
   for at, definition in common {
     invariant every done in common[..at] { has_needs_of(needs, done) }
@@ -202,8 +207,7 @@ fn keys_in_use(mix: [Definition], common: [Definition], with_rows: [Key]) -> Set
 
 fn Catalog.add(edit self, take definition: Definition) {
   claim identical(@definitions, old @definitions + [definition])
-    or identical(@definitions, old @definitions)
-      and not are_from(@definitions, definition.at.source)
+    or identical(@definitions, old @definitions) and definition.at.source is :common
   claim has_one_like(@definitions, definition)
   claim @unknown_names == old @unknown_names + definition.unknown_names
 
@@ -218,7 +222,7 @@ fn Catalog.add(edit self, take definition: Definition) {
     if conflict(first, definition, agrees) is some(problem) { @conflicts.push(problem) }
 
     // Checking a faithful copy as well would report each of its problems twice.
-    if agrees and first.at.source != definition.at.source { return }
+    if agrees and first.at.source is not :common and definition.at.source is :common { return }
   } else {
     @entries[definition.key] = Entry { first: @definitions.size }
   }

@@ -1,36 +1,118 @@
 // Gives each UID the references in its rows, so that every check treats them as its own.
-import ./adm { Definition, Key }
-import ./track_table { Row, TrackTable }
+import ./adm { Definition, Key, Reference, are_own, hide_no_time }
+import ./catalog { is_defined }
+import ./document { Document }
+import ./track_table { Row, TrackTable, rows_name }
+
+pub data Files { mix: Document, common: List<Definition> }
+
+// Whether `done` is `written` with what its rows name, and with no other change.
+pub spec fn is_completed(done: Definition, written: Definition, table: TrackTable) -> Bool {
+  identical(done, Definition { ..written, references: done.references })
+    and (table.rows.has(written.key) or done.references == written.references)
+    and (every link in written.references { done.references.has(link) })
+    and every target: Key {
+      done.names(target) == (written.names(target) or table.names(written.key, target))
+    }
+}
+
+pub spec fn are_completed(done: [Definition], written: [Definition], table: TrackTable) -> Bool {
+  done.size == written.size and every at, one in done { is_completed(one, written[at], table) }
+}
+
+// Whether `bare` has one empty definition for each UID that only the table knows, and no other.
+pub spec fn are_bare(bare: [Definition], written: Files, table: TrackTable) -> Bool {
+  (every key: Key {
+    is_defined(bare, key)
+      == (table.rows.has(key)
+        and not is_defined(written.mix.definitions, key)
+        and not is_defined(written.common, key))
+  })
+    and are_own(bare)
+    and every one in bare {
+      identical(one, Definition { key: one.key, name: "", at: one.at })
+    }
+}
+
+pub spec fn is_completion(done: Files, written: Files, table: TrackTable) -> Bool {
+  done.mix.problems == written.mix.problems
+    and are_completed(done.common, written.common, table)
+    and any bare: List<Definition> {
+      are_bare(bare, written, table)
+        and are_completed(done.mix.definitions, written.mix.definitions + bare, table)
+    }
+}
 
 // Repeating a reference in a row adds nothing, or a pack would count as two.
 fn add_references(edit definition: Definition, rows: [Row]) {
+  claim identical(definition, Definition { ..old definition, references: definition.references })
+  claim every link in old definition.references { definition.references.has(link) }
+  claim every target: Key {
+    definition.names(target) == ((old definition).names(target) or rows_name(rows, target))
+  }
+
   var named =
     Set.of(definition.references.filter(link => not link.is_complement).map(link => link.target))
-  for link in rows.flat_map(row => row.references) {
-    if named.has(link.target) { continue }
-    named.add(link.target)
-    definition.references.push(link)
+  links = rows.flat_map(row => row.references)
+  for number, Reference { target, at, .. } in links {
+    invariant every link in old definition.references { definition.references.has(link) }
+    invariant every key: Key { named.has(key) == definition.names(key) }
+    invariant every key: Key {
+      named.has(key)
+        == ((old definition).names(key) or any done in links[..number] { done.target == key })
+    }
+
+    if named.has(target) { continue }
+    named.add(target)
+    definition.references.push(Reference { target, at })
   }
 }
 
 fn complete_each(edit definitions: List<Definition>, table: TrackTable) {
-  for edit definition in definitions {
+  claim are_completed(definitions, old definitions, table)
+
+  for at, edit definition in definitions {
+    invariant every i in 0..at { is_completed(definitions[i], (old definitions)[i], table) }
+    invariant every i in at..definitions.size { identical(definitions[i], (old definitions)[i]) }
+
     if table.rows.get(definition.key) is some(rows) { add_references(edit definition, rows) }
   }
 }
 
 fn tracks_in(definitions: [Definition]) -> List<Key> {
+  claim every key: Key {
+    result.has(key) == (key.kind is :track and is_defined(definitions, key))
+  }
+
   definitions.map(definition => definition.key).filter(key => key.kind is :track)
 }
 
-// A UID that neither file defines joins the mix, at its first row. Every copy of a UID is
-// completed, so that copies which agree still do.
-pub fn complete(edit mix: List<Definition>, edit common: List<Definition>, table: TrackTable) {
-  defined = Set.of(tracks_in(mix) + tracks_in(common))
-  for key, rows in table.rows {
-    if not defined.has(key) { mix.push(Definition { key, name: "", at: rows[0].at }) }
+// A UID that neither file defines is defined at its first row.
+fn bare_definitions(files: Files, table: TrackTable) -> List<Definition> {
+  claim are_bare(result, files, table)
+
+  defined = Set.of(tracks_in(files.mix.definitions) + tracks_in(files.common))
+  table.rows.keys()
+    .filter(key => not defined.has(key))
+    .map(key => Definition { key, name: "", at: table.rows[key][0].at })
+}
+
+// Every copy of a UID is completed, so that copies which agree still do.
+pub fn completed(take files: Files, table: TrackTable?) -> Files {
+  claim if table is some(given) {
+    is_completion(result, old files, given)
+  } else {
+    identical(result, old files)
   }
 
-  complete_each(edit mix, table)
-  complete_each(edit common, table)
+  claim if are_own(old files.mix.definitions) { are_own(result.mix.definitions) }
+  claim if hide_no_time(old files.mix.definitions) { hide_no_time(result.mix.definitions) }
+  claim if hide_no_time(old files.common) { hide_no_time(result.common) }
+
+  given = table else return files
+  bare = bare_definitions(files, given)
+  files.mix.definitions.append(bare)
+  complete_each(edit files.mix.definitions, given)
+  complete_each(edit files.common, given)
+  files
 }

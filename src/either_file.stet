@@ -186,20 +186,23 @@ pub proof fn the_split_is_ignored(
   common: List<Definition>,
   other_mix: List<Definition>,
   other_common: List<Definition>,
+  with_rows: List<Key>,
   track: Key,
   channel: Key,
 ) {
-  require adm.are_from(mix, :mix), adm.are_from(other_mix, :mix)
+  require adm.are_own(mix), adm.are_own(other_mix)
   require have_the_same(mix + common, other_mix + other_common)
   require mentions(mix, track), mentions(other_mix, track)
-  claim if Catalog(mix, common) returns one and Catalog(other_mix, other_common) returns two {
+  claim if Catalog(mix, common, with_rows) returns one
+      and Catalog(other_mix, other_common, with_rows) returns two {
     carries(one.definitions, track, channel) == carries(two.definitions, track, channel)
       and if one.get(channel) is some(first) and two.get(channel) is some(second) {
         first.is_like(second)
       }
   }
 
-  if Catalog(mix, common) returns one and Catalog(other_mix, other_common) returns two {
+  if Catalog(mix, common, with_rows) returns one
+      and Catalog(other_mix, other_common, with_rows) returns two {
     both_files_count(one.definitions, mix, common, track, channel)
     both_files_count(two.definitions, other_mix, other_common, track, channel)
     same_definitions_carry_the_same(mix + common, other_mix + other_common, track, channel)

@@ -1,12 +1,13 @@
 // Proves what an engineer can count on when the report has no errors, in terms of the two files.
-import ./adm { Definition, Key }
+import ./adm { Definition, Key, hide_no_time }
 import ./catalog { Catalog, is_defined, is_drawn_from, is_referrer }
 import ./channel_timing { all_touch }
-import ./document { Document, are_read_from }
+import ./document { Document }
 import ./either_file { kept_stands_for_both, mentions, stands_for }
 import ./nesting { is_circle }
 import ./problem { Problem, has_error }
 import ./report { Report, is_report_on, misses_nothing }
+import ./track_table { TrackTable }
 
 spec fn is_sound(mix: [Definition], common: [Definition]) -> Bool {
   (every owner in mix { not has_error(owner.problems) })
@@ -23,9 +24,14 @@ spec fn is_sound(mix: [Definition], common: [Definition]) -> Bool {
     }
 }
 
-pub proof fn a_mix_that_passes_is_sound(found: Report, mix: Document, common: [Definition]) {
-  require are_read_from(mix.definitions, :mix), are_read_from(common, :common)
-  require is_report_on(found, mix, common), not has_error(found.problems)
+pub proof fn a_mix_that_passes_is_sound(
+  found: Report,
+  mix: Document,
+  common: [Definition],
+  table: TrackTable?,
+) {
+  require hide_no_time(mix.definitions), hide_no_time(common)
+  require is_report_on(found, mix, common, table), not has_error(found.problems)
   claim is_sound(mix.definitions, common)
 
   prove every kept: Catalog {
@@ -44,7 +50,7 @@ proof fn clean_catalog_is_sound(
   mix: [Definition],
   common: [Definition],
 ) {
-  require are_read_from(mix, :mix), are_read_from(common, :common)
+  require hide_no_time(mix), hide_no_time(common)
   require is_drawn_from(kept.definitions, mix, common),
     misses_nothing(problems, kept),
     not has_error(problems)

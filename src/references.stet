@@ -1,7 +1,7 @@
 // Checks that every reference leads somewhere.
 import ./adm { Definition, Key, Kind, Reference }
 import ./catalog { Catalog, is_defined }
-import ./problem { Problem, has_error_at }
+import ./problem { Location, Problem, has_all, has_error_at }
 import ./track_table { TrackTable }
 
 fn missing_reference(catalog: Catalog, owner: Key, link: Reference) -> Problem {
@@ -17,10 +17,10 @@ fn missing_reference(catalog: Catalog, owner: Key, link: Reference) -> Problem {
   link.at.error("{owner.id} refers to {kind.element} {id}, {why}")
 }
 
-fn missing_from(catalog: Catalog, owner: Key, links: [Reference]) -> List<Problem> {
-  links
+fn missing_from(catalog: Catalog, owner: Definition) -> List<Problem> {
+  owner.references
     .filter(link => not catalog.defines(link.target))
-    .map(link => missing_reference(catalog, owner, link))
+    .map(link => missing_reference(catalog, owner.key, link))
 }
 
 pub spec fn reports_missing(problems: [Problem], all: [Definition]) -> Bool {
@@ -31,27 +31,67 @@ pub spec fn reports_missing(problems: [Problem], all: [Definition]) -> Bool {
   }
 }
 
-pub fn missing(catalog: Catalog, table: TrackTable? = none) -> List<Problem> {
-  // Each reference that leads nowhere has an error at its own place, and no other does.
-  claim reports_missing(result, catalog.definitions)
-  claim every problem in result {
-    any owner in catalog.definitions {
-      any link in owner.references {
-        problem.at == link.at and not is_defined(catalog.definitions, link.target)
+pub spec fn reports_missing_in_rows(
+  problems: [Problem],
+  all: [Definition],
+  table: TrackTable,
+) -> Bool {
+  every track: Key {
+    every link: Reference {
+      if table.has_link(track, link) {
+        is_defined(all, link.target) or has_error_at(problems, link.at)
       }
     }
   }
+}
 
-  found = catalog.definitions.flat_map(owner => missing_from(catalog, owner.key, owner.references))
+spec fn is_missing_in_a_definition(at: Location, all: [Definition]) -> Bool {
+  any owner in all {
+    any link in owner.references { link.at == at and not is_defined(all, link.target) }
+  }
+}
+
+spec fn is_missing_in_a_row(at: Location, all: [Definition], table: TrackTable) -> Bool {
+  any track: Key {
+    any link: Reference {
+      table.has_link(track, link) and link.at == at and not is_defined(all, link.target)
+    }
+  }
+}
+
+fn missing_from_rows(catalog: Catalog, table: TrackTable) -> List<Problem> {
+  claim reports_missing_in_rows(result, catalog.definitions, table)
+  claim every problem in result { is_missing_in_a_row(problem.at, catalog.definitions, table) }
+
+  table.links()
+    .filter(((_, link)) => not catalog.defines(link.target))
+    .map(((track, link)) => missing_reference(catalog, track, link))
+}
+
+// Each problem of the two lists, once.
+fn union(ones: [Problem], others: [Problem]) -> List<Problem> {
+  claim has_all(result, ones) and has_all(result, others)
+  claim every problem in result { ones.has(problem) or others.has(problem) }
+
+  Set.of(ones + others).keys()
+}
+
+pub fn missing(catalog: Catalog, table: TrackTable? = none) -> List<Problem> {
+  // Each reference that leads nowhere has an error at its own place, and no other does.
+  claim reports_missing(result, catalog.definitions)
+  claim if table is some(given) { reports_missing_in_rows(result, catalog.definitions, given) }
+  claim every problem in result {
+    is_missing_in_a_definition(problem.at, catalog.definitions)
+      or table is some(given) and is_missing_in_a_row(problem.at, catalog.definitions, given)
+  }
+
+  found = catalog.definitions.flat_map(owner => missing_from(catalog, owner))
+  prove reports_missing(found, catalog.definitions)
+  prove every problem in found { is_missing_in_a_definition(problem.at, catalog.definitions) }
   given = table else return found
 
   // A row's reference is in each copy of its UID, or in none if it only repeats another.
-  var distinct = Set.of(found)
-  for track, rows in given.rows {
-    distinct.extend(rows.flat_map(row => missing_from(catalog, track, row.references)))
-  }
-
-  distinct.keys()
+  union(found, missing_from_rows(catalog, given))
 }
 
 pub fn lacks_common_definitions(catalog: Catalog) -> Bool {

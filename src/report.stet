@@ -1,19 +1,19 @@
 // Runs every check on a mix, and lays out what was found.
 import printf
-import ./adm { Definition }
+import ./adm { Definition, are_own }
 import ./assignment { Assignment, lists_the_tracks }
 import ./catalog { Catalog, is_drawn_from, reports_unknown_names }
 import ./chain
 import ./channel_timing { reports_channels }
-import ./completion
-import ./document { Document, are_read_from }
+import ./completion { Files, completed }
+import ./document { Document }
 import ./loose_ends
 import ./nesting { Nesting, is_nesting_of, reports_circles }
 import ./numbering
 import ./object_timing { reports_stated_overruns }
 import ./packs
 import ./problem { Problem, has_all, has_error }
-import ./references { reports_missing }
+import ./references { reports_missing, reports_missing_in_rows }
 import ./sharing { Sharing }
 import ./track_table { TrackTable }
 
@@ -39,11 +39,35 @@ proof fn a_longer_list_misses_nothing(longer: [Problem], problems: [Problem], ca
   claim misses_nothing(longer, catalog)
 }
 
+// What the checks promise about a track table.
+pub spec fn misses_no_row(problems: [Problem], catalog: Catalog, table: TrackTable?) -> Bool {
+  if table is some(given) {
+    has_all(problems, given.problems)
+      and reports_missing_in_rows(problems, catalog.definitions, given)
+  }
+}
+
+proof fn a_longer_list_misses_no_row(
+  longer: [Problem],
+  problems: [Problem],
+  catalog: Catalog,
+  table: TrackTable?,
+) {
+  require misses_no_row(problems, catalog, table), has_all(longer, problems)
+  claim misses_no_row(longer, catalog, table)
+}
+
 // Ties the report to the definitions as they were read, so that no step in between can lose one.
-pub spec fn is_report_on(report: Report, mix: Document, common: [Definition]) -> Bool {
+pub spec fn is_report_on(
+  report: Report,
+  mix: Document,
+  common: [Definition],
+  table: TrackTable?,
+) -> Bool {
   has_all(report.problems, mix.problems) and any catalog: Catalog {
     is_drawn_from(catalog.definitions, mix.definitions, common)
       and misses_nothing(report.problems, catalog)
+      and misses_no_row(report.problems, catalog, table)
       and reports_unknown_names(report.problems, catalog.definitions, mix.definitions)
       and reports_unknown_names(report.problems, catalog.definitions, common)
       and lists_the_tracks(report.tracks, catalog)
@@ -52,8 +76,11 @@ pub spec fn is_report_on(report: Report, mix: Document, common: [Definition]) ->
 
 // A file that can't be read as ADM gets a report with just that problem.
 pub fn validate(mix: [u8], common: [u8]?, tracks: [u8]? = none) -> Report {
-  claim if document.read(mix, :mix) returns own and standard_of(common) returns standard {
-    is_report_on(result, own, standard)
+  claim if document.read(mix, :mix) returns own
+      and standard_of(common) returns standard
+      and table_of(tracks) returns table
+      and completed(Files { mix: own, common: standard }, table) returns files {
+    is_report_on(result, files.mix, files.common, table)
   }
 
   claim if document.read(mix, :mix) fails _ or standard_of(common) fails _ {
@@ -63,37 +90,28 @@ pub fn validate(mix: [u8], common: [u8]?, tracks: [u8]? = none) -> Report {
   // Whatever the files hold, a report can't pass without showing a track.
   claim if result.tracks.is_empty() { has_error(result.problems) }
 
-  table = tracks.map(bytes => track_table.read(bytes))
-  check_files(
-    document.read(mix, :mix),
-    standard_of(common),
-    table,
-    common is not none,
-  ) catch problem {
-    Report { problems: [problem] }
+  written = Files { mix: document.read(mix, :mix), common: standard_of(common) } catch problem {
+    return Report { problems: [problem] }
   }
+
+  table = table_of(tracks)
+  check_files(completed(written, table), table, common is not none)
 }
 
 fn standard_of(common: [u8]?) -> List<Definition> {
   if common is some(bytes) { document.read(bytes, :common).definitions } else { [] }
 }
 
-fn check_files(
-  take mix: Document,
-  take standard: List<Definition>,
-  table: TrackTable?,
-  has_common_file: Bool,
-) -> Report {
-  proved require are_read_from(mix.definitions, :mix)
-  claim is_report_on(result, old mix, old standard)
+fn table_of(tracks: [u8]?) -> TrackTable? { track_table.read(try tracks) }
+
+fn check_files(take files: Files, table: TrackTable?, has_common_file: Bool) -> Report {
+  proved require are_own(files.mix.definitions)
+  claim is_report_on(result, old files.mix, old files.common, table)
   claim if result.tracks.is_empty() { has_error(result.problems) }
 
-  if table is some(given) {
-    completion.complete(edit mix.definitions, edit standard, given)
-  }
-
+  Files { mix, common } = take files
   Document { at, definitions, problems: loose_problems } = take mix
-  catalog = Catalog(definitions, standard, table?.rows.keys() else [])
+  catalog = Catalog(definitions, common, table?.rows.keys() else [])
   nesting = Nesting(catalog)
   sharing = Sharing(catalog, nesting, table)
   tracks = assignment.assignments(catalog, nesting, table, sharing.in_use)
@@ -103,6 +121,10 @@ fn check_files(
   if tracks.is_empty() { problems.push(at.error("the mix has no tracks")) }
   problems.sort_by(problem => (Int(problem.at.source), problem.at.line, problem.at.column))
   proof a_longer_list_misses_nothing(problems, checked, catalog)
+  proof a_longer_list_misses_no_row(problems, checked, catalog, table)
+  prove has_all(problems, old files.mix.problems)
+  prove reports_unknown_names(problems, catalog.definitions, old files.mix.definitions)
+  prove reports_unknown_names(problems, catalog.definitions, old files.common)
   Report {
     tracks,
     problems,
@@ -112,7 +134,7 @@ fn check_files(
 
 fn run_checks(catalog: Catalog, nesting: Nesting, table: TrackTable?) -> List<Problem> {
   proved require is_nesting_of(nesting, catalog.definitions)
-  claim misses_nothing(result, catalog)
+  claim misses_nothing(result, catalog) and misses_no_row(result, catalog, table)
   claim has_all(result, loose_ends.problems(catalog)) and has_all(result, chain.problems(catalog))
   claim has_all(result, packs.problems(catalog, packs.layouts(catalog, nesting)))
 

@@ -1,7 +1,7 @@
 // Reads a WAV file's track table (its chna chunk), written as text. Its references aren't followed
 // here.
 import ./adm { Key, Kind, Reference }
-import ./problem { Location, Problem }
+import ./problem { Location, Problem, has_error }
 
 pub type TrackNumber = Int where 1 <= it <= 65535
 
@@ -10,9 +10,25 @@ pub data Row { at: Location, number: TrackNumber, references: List<Reference> }
 // All the rows of one UID. Only the first is allowed.
 pub type Rows = List<Row> where it.size > 0
 
-pub data TrackTable {
-  rows: Map<Key, Rows> = Map(),  // By UID, in the order of their first rows.
-  problems: List<Problem> = [],
+pub type TrackTable {
+  pub readonly rows: Map<Key, Rows> = Map(),  // By UID, in the order of their first rows.
+  pub readonly problems: List<Problem> = [],
+}
+  claim every track, rows in @rows {
+    track.kind is :track
+      and (rows.size == 1 or has_error(@problems))
+      and rows[0].at.source is :tracks
+  }
+
+pub spec fn rows_name(rows: [Row], target: Key) -> Bool {
+  any row in rows {
+    any link in row.references { link.target == target }
+  }
+}
+
+// Whether one of the UID's rows refers to `target`.
+pub spec fn TrackTable.names(self, track: Key, target: Key) -> Bool {
+  @rows.get(track) is some(rows) and rows_name(rows, target)
 }
 
 const blanks = ascii_set(" \t")
@@ -29,7 +45,7 @@ fn fields_of(line: Str, line_start: Location) -> List<Field> {
       fields.push(Field { text, at: Location { ..line_start, column } })
     }
 
-    column += text.size + 1
+    column = column.checked_add(text.size + 1) else panic("a field lies within its line")
   }
 
   fields
@@ -47,6 +63,8 @@ fn format_of(written: Str) -> Key? {
 
 // Returns the row and its UID, or none if the line isn't a row.
 fn read_row(line: Str, at: Location) -> (Key, Row)? {
+  claim if result is some((track, row)) { track.kind is :track and row.at == at }
+
   fields = fields_of(line, at)
   if fields.size is not 3 | 4 { return none }
 
@@ -64,6 +82,8 @@ fn read_row(line: Str, at: Location) -> (Key, Row)? {
 }
 
 fn TrackTable.add(edit self, track: Key, take row: Row) {
+  proved require track.kind is :track, row.at.source is :tracks
+
   if edit @rows.get(track) is some(rows) {
     @problems.push(row.at.error("{track.id} already has a row on line {rows[0].at.line}"))
     rows.push(row)
@@ -97,4 +117,30 @@ pub fn TrackTable.row_of(self, track: Key) -> read Row? {
 
   rows = try @rows.get(track)
   if rows.size == 1 { rows[0] } else { none }
+}
+
+pub spec fn TrackTable.has_link(self, track: Key, link: Reference) -> Bool {
+  @rows.get(track) is some(rows) and any row in rows { row.references.has(link) }
+}
+
+// Every reference in the table, with the UID of its row.
+pub fn TrackTable.links(self) -> List<(Key, Reference)> {
+  claim every track: Key {
+    every link: Reference { result.has((track, link)) == @has_link(track, link) }
+  }
+
+  var found = List<(Key, Reference)>()
+  for owner, rows in @rows {
+    invariant every track: Key {
+      every link: Reference {
+        found.has((track, link)) == (@has_link(track, link) and not _rest.has(track))
+      }
+    }
+
+    own = rows.flat_map(row => row.references)
+    prove every link: Reference { own.has(link) == @has_link(owner, link) }
+    found.append(own.map(link => (owner, link)))
+  }
+
+  found
 }
