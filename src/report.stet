@@ -14,7 +14,7 @@ import ./object_timing { reports_stated_overruns }
 import ./packs
 import ./problem { Problem, has_all, has_error }
 import ./references { reports_missing, reports_missing_in_rows }
-import ./sharing { Sharing }
+import ./sharing { Sharing, has_clash }
 import ./track_table { TrackTable }
 
 pub data Report {
@@ -57,6 +57,15 @@ proof fn a_longer_list_misses_no_row(
   claim misses_no_row(longer, catalog, table)
 }
 
+pub spec fn reports_clashes(problems: [Problem], catalog: Catalog, table: TrackTable?) -> Bool {
+  if table is some(given)
+      and Nesting(catalog) returns nesting
+      and object_timing.periods(catalog, nesting) returns times
+      and has_clash(catalog, times, given) {
+    has_error(problems)
+  }
+}
+
 // Ties the report to the definitions as they were read, so that no step in between can lose one.
 pub spec fn is_report_on(
   report: Report,
@@ -68,6 +77,7 @@ pub spec fn is_report_on(
     is_drawn_from(catalog.definitions, mix.definitions, common)
       and misses_nothing(report.problems, catalog)
       and misses_no_row(report.problems, catalog, table)
+      and reports_clashes(report.problems, catalog, table)
       and reports_unknown_names(report.problems, catalog.definitions, mix.definitions)
       and reports_unknown_names(report.problems, catalog.definitions, common)
       and lists_the_tracks(report.tracks, catalog)
@@ -113,15 +123,18 @@ fn check_files(take files: Files, table: TrackTable?, has_common_file: Bool) -> 
   Document { at, definitions, problems: loose_problems } = take mix
   catalog = Catalog(definitions, common, table?.rows.keys() else [])
   nesting = Nesting(catalog)
-  sharing = Sharing(catalog, nesting, table)
+  sharing = sharing_of(catalog, nesting, table)
   tracks = assignment.assignments(catalog, nesting, table, sharing.in_use)
   found = run_checks(catalog, nesting, table)
   spec checked = found
+  spec clashes = sharing.problems
   var problems = loose_problems + found + sharing.problems
   if tracks.is_empty() { problems.push(at.error("the mix has no tracks")) }
   problems.sort_by(problem => (Int(problem.at.source), problem.at.line, problem.at.column))
   proof a_longer_list_misses_nothing(problems, checked, catalog)
   proof a_longer_list_misses_no_row(problems, checked, catalog, table)
+  prove has_all(problems, clashes)
+  prove reports_clashes(problems, catalog, table)
   prove has_all(problems, old files.mix.problems)
   prove reports_unknown_names(problems, catalog.definitions, old files.mix.definitions)
   prove reports_unknown_names(problems, catalog.definitions, old files.common)
@@ -130,6 +143,15 @@ fn check_files(take files: Files, table: TrackTable?, has_common_file: Bool) -> 
     problems,
     needs_common_file: not has_common_file and references.lacks_common_definitions(catalog),
   }
+}
+
+fn sharing_of(catalog: Catalog, nesting: Nesting, table: TrackTable?) -> Sharing {
+  claim if Nesting(catalog) returns same and identical(same, nesting) {
+    reports_clashes(result.problems, catalog, table)
+  }
+
+  given = table else return Sharing {}
+  Sharing(catalog, object_timing.periods(catalog, nesting), given)
 }
 
 fn run_checks(catalog: Catalog, nesting: Nesting, table: TrackTable?) -> List<Problem> {

@@ -111,9 +111,14 @@ pub fn read(bytes: [u8]) -> TrackTable {
   found
 }
 
+pub spec fn TrackTable.has_number(self, track: Key) -> Bool {
+  @rows.get(track) is some(rows) and rows.size == 1
+}
+
 // Returns none if the UID has no row, or has several, since neither of those wins.
 pub fn TrackTable.row_of(self, track: Key) -> read Row? {
   from self
+  claim (result is not none) == @has_number(track)
 
   rows = try @rows.get(track)
   if rows.size == 1 { rows[0] } else { none }
