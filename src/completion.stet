@@ -6,6 +6,8 @@ import ./track_table { Row, TrackTable, rows_name }
 
 pub data Files { mix: Document, common: List<Definition> }
 
+pub spec fn Files.all(self) -> [Definition] { @mix.definitions + @common }
+
 // Whether `done` is `written` with what its rows name, and with no other change.
 pub spec fn is_completed(done: Definition, written: Definition, table: TrackTable) -> Bool {
   identical(done, Definition { ..written, references: done.references })

@@ -7,7 +7,7 @@ import ./catalog { Catalog, all_are_like, has_one_like, is_drawn_from, is_referr
 import ./routes { carries, format_carries, is_settled }
 
 // Whether each definition of `key` in one list has its like in the other.
-spec fn agree_on(one: [Definition], two: [Definition], key: Key) -> Bool {
+pub spec fn agree_on(one: [Definition], two: [Definition], key: Key) -> Bool {
   opaque
 
   (every definition in one {
@@ -19,7 +19,7 @@ spec fn agree_on(one: [Definition], two: [Definition], key: Key) -> Bool {
 }
 
 // Whether the two lists give `key` the same meaning and the same references.
-spec fn read_alike(one: [Definition], two: [Definition], key: Key) -> Bool {
+pub spec fn read_alike(one: [Definition], two: [Definition], key: Key) -> Bool {
   is_settled(one, key) == is_settled(two, key) and every target: Key {
     is_referrer(one, key, target) == is_referrer(two, key, target)
   }
@@ -50,7 +50,7 @@ proof fn references_carry_over(one: [Definition], two: [Definition], key: Key, t
   like_definitions_name_the_same(twin, owner)
 }
 
-proof fn agreeing_lists_read_alike(one: [Definition], two: [Definition], key: Key) {
+pub proof fn agreeing_lists_read_alike(one: [Definition], two: [Definition], key: Key) {
   require agree_on(one, two, key)
   claim read_alike(one, two, key)
 

@@ -1,0 +1,174 @@
+// Proves that a UID carries the same whether its references are in the XML or in its row.
+import ./adm { Definition, Key, is_like_itself }
+import ./catalog { is_defined, is_referrer }
+import ./completion { Files, are_bare, are_completed, is_completion }
+import ./either_file { agree_on, agreeing_lists_read_alike, read_alike }
+import ./routes { carries, format_carries, is_settled }
+import ./track_table { TrackTable }
+
+// Whether the XML or a row has `owner` refer to `target`.
+spec fn is_written(written: [Definition], table: TrackTable, owner: Key, target: Key) -> Bool {
+  is_referrer(written, owner, target) or table.names(owner, target)
+}
+
+proof fn rows_add_references(
+  done: [Definition],
+  written: [Definition],
+  table: TrackTable,
+  owner: Key,
+  target: Key,
+) {
+  require are_completed(done, written, table)
+  claim is_referrer(done, owner, target)
+    == (is_defined(written, owner) and is_written(written, table, owner, target))
+
+  prove every at in 0..done.size {
+    done[at].key == written[at].key
+      and done[at].names(target)
+        == (written[at].names(target) or table.names(written[at].key, target))
+  }
+}
+
+proof fn rows_change_only_uids(
+  done: [Definition],
+  written: [Definition],
+  table: TrackTable,
+  key: Key,
+) {
+  require are_completed(done, written, table), key.kind is not :track
+  claim agree_on(done, written, key)
+
+  prove every at in 0..done.size {
+    done[at].key == written[at].key
+      and if done[at].key == key {
+        done[at].is_like(written[at]) and written[at].is_like(done[at])
+      }
+  } by {
+    is_like_itself(done[at])
+    if done[at].key == key { prove identical(done[at], written[at]) }
+  }
+}
+
+// Whether `done` reads as the XML does, apart from having the references in the rows as well.
+spec fn reads_with_rows(done: [Definition], written: [Definition], table: TrackTable) -> Bool {
+  (every owner: Key {
+    every target: Key {
+      is_referrer(done, owner, target) == is_written(written, table, owner, target)
+    }
+  })
+    and every key: Key {
+      if key.kind is not :track { read_alike(done, written, key) }
+    }
+}
+
+proof fn bare_uids_add_nothing(done: Files, written: Files, table: TrackTable, bare: [Definition]) {
+  require are_bare(bare, written, table), are_completed(done.common, written.common, table)
+  require are_completed(done.mix.definitions, written.mix.definitions + bare, table)
+  claim reads_with_rows(done.all(), written.all(), table)
+
+  own = written.mix.definitions + bare
+  prove every owner: Key {
+    every target: Key {
+      is_referrer(done.all(), owner, target) == is_written(written.all(), table, owner, target)
+    }
+  } by {
+    rows_add_references(done.mix.definitions, own, table, owner, target)
+    rows_add_references(done.common, written.common, table, owner, target)
+    prove not is_referrer(bare, owner, target)
+    prove is_referrer(own, owner, target) == is_referrer(written.mix.definitions, owner, target)
+    prove if table.names(owner, target) {
+      is_defined(own, owner) or is_defined(written.common, owner)
+    }
+  }
+
+  prove every key: Key {
+    if key.kind is not :track { read_alike(done.all(), written.all(), key) }
+  } by {
+    rows_change_only_uids(done.mix.definitions, own, table, key)
+    rows_change_only_uids(done.common, written.common, table, key)
+    prove not is_defined(bare, key)
+    parts_agree(
+      done.mix.definitions, done.common, written.mix.definitions, bare, written.common, key,
+    )
+    agreeing_lists_read_alike(done.all(), written.all(), key)
+  }
+}
+
+proof fn parts_agree(
+  done_mix: [Definition],
+  done_common: [Definition],
+  mix: [Definition],
+  bare: [Definition],
+  common: [Definition],
+  key: Key,
+) {
+  require agree_on(done_mix, mix + bare, key),
+    agree_on(done_common, common, key),
+    not is_defined(bare, key)
+  claim agree_on(done_mix + done_common, mix + common, key)
+}
+
+proof fn rows_count_as_written(done: Files, written: Files, table: TrackTable) {
+  require is_completion(done, written, table)
+  claim reads_with_rows(done.all(), written.all(), table)
+
+  prove every bare: List<Definition> {
+    if are_bare(bare, written, table)
+        and are_completed(done.mix.definitions, written.mix.definitions + bare, table) {
+      reads_with_rows(done.all(), written.all(), table)
+    }
+  } by {
+    bare_uids_add_nothing(done, written, table, bare)
+  }
+}
+
+proof fn other_uids_are_ignored(one: [Definition], two: [Definition], track: Key, channel: Key) {
+  require read_alike(one, two, track)
+  require every key: Key {
+    if key.kind is not :track { read_alike(one, two, key) }
+  }
+
+  claim carries(one, track, channel) == carries(two, track, channel)
+
+  prove every format: Key {
+    if format.kind is :track_format {
+      format_carries(one, format, channel) == format_carries(two, format, channel)
+    }
+  }
+}
+
+// Two mixes may differ in how much about their UIDs they leave to their tables. Then a UID that has
+// the same references, and one meaning in each, carries the same channel or none.
+pub proof fn the_place_is_ignored(
+  done: Files,
+  written: Files,
+  table: TrackTable,
+  other_done: Files,
+  other_written: Files,
+  other_table: TrackTable,
+  track: Key,
+  channel: Key,
+) {
+  require is_completion(done, written, table), is_completion(other_done, other_written, other_table)
+  require every key: Key {
+    if key.kind is not :track { agree_on(written.all(), other_written.all(), key) }
+  }
+
+  require is_settled(done.all(), track), is_settled(other_done.all(), track)
+  require every target: Key {
+    is_written(written.all(), table, track, target)
+      == is_written(other_written.all(), other_table, track, target)
+  }
+
+  claim carries(done.all(), track, channel) == carries(other_done.all(), track, channel)
+
+  rows_count_as_written(done, written, table)
+  rows_count_as_written(other_done, other_written, other_table)
+  prove every key: Key {
+    if key.kind is not :track { read_alike(done.all(), other_done.all(), key) }
+  } by {
+    agreeing_lists_read_alike(written.all(), other_written.all(), key)
+  }
+
+  other_uids_are_ignored(done.all(), other_done.all(), track, channel)
+}
