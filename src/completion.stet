@@ -45,6 +45,12 @@ pub spec fn is_completion(done: Files, written: Files, table: TrackTable) -> Boo
     }
 }
 
+pub spec fn Files.define_the_uids_of(self, table: TrackTable) -> Bool {
+  every track, _ in table.rows {
+    is_defined(@mix.definitions, track) or is_defined(@common, track)
+  }
+}
+
 // Repeating a reference in a row adds nothing, or a pack would count as two.
 fn add_references(edit definition: Definition, rows: [Row]) {
   claim identical(definition, Definition { ..old definition, references: definition.references })
@@ -107,6 +113,7 @@ pub fn completed(take files: Files, table: TrackTable?) -> Files {
     identical(result, old files)
   }
 
+  claim if table is some(given) { result.define_the_uids_of(given) }
   claim if are_own(old files.mix.definitions) { are_own(result.mix.definitions) }
   claim if hide_no_time(old files.mix.definitions) { hide_no_time(result.mix.definitions) }
   claim if hide_no_time(old files.common) { hide_no_time(result.common) }

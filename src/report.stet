@@ -2,14 +2,14 @@
 import printf
 import ./adm { Definition, are_own }
 import ./assignment { Assignment, lists_the_tracks }
-import ./catalog { Catalog, is_drawn_from, reports_unknown_names }
+import ./catalog { Catalog, is_defined, is_drawn_from, reports_unknown_names }
 import ./chain
 import ./channel_timing { reports_channels }
 import ./completion { Files, completed }
 import ./document { Document }
 import ./loose_ends
 import ./nesting { Nesting, is_nesting_of, reports_circles }
-import ./numbering
+import ./numbering { all_have_rows }
 import ./object_timing { reports_stated_overruns }
 import ./packs
 import ./problem { Problem, has_all, has_error }
@@ -44,6 +44,7 @@ pub spec fn misses_no_row(problems: [Problem], catalog: Catalog, table: TrackTab
   if table is some(given) {
     has_all(problems, given.problems)
       and reports_missing_in_rows(problems, catalog.definitions, given)
+      and (has_error(problems) or all_have_rows(catalog.definitions, given))
   }
 }
 
@@ -66,6 +67,12 @@ pub spec fn reports_clashes(problems: [Problem], catalog: Catalog, table: TrackT
   }
 }
 
+spec fn holds_the_uids_of(catalog: Catalog, table: TrackTable?) -> Bool {
+  if table is some(given) {
+    every track, _ in given.rows { is_defined(catalog.definitions, track) }
+  }
+}
+
 // Ties the report to the definitions as they were read, so that no step in between can lose one.
 pub spec fn is_report_on(
   report: Report,
@@ -78,6 +85,7 @@ pub spec fn is_report_on(
       and misses_nothing(report.problems, catalog)
       and misses_no_row(report.problems, catalog, table)
       and reports_clashes(report.problems, catalog, table)
+      and holds_the_uids_of(catalog, table)
       and reports_unknown_names(report.problems, catalog.definitions, mix.definitions)
       and reports_unknown_names(report.problems, catalog.definitions, common)
       and lists_the_tracks(report.tracks, catalog)
@@ -116,12 +124,14 @@ fn table_of(tracks: [u8]?) -> TrackTable? { track_table.read(try tracks) }
 
 fn check_files(take files: Files, table: TrackTable?, has_common_file: Bool) -> Report {
   proved require are_own(files.mix.definitions)
+  proved require if table is some(given) { files.define_the_uids_of(given) }
   claim is_report_on(result, old files.mix, old files.common, table)
   claim if result.tracks.is_empty() { has_error(result.problems) }
 
   Files { mix, common } = take files
   Document { at, definitions, problems: loose_problems } = take mix
   catalog = Catalog(definitions, common, table?.rows.keys() else [])
+  prove holds_the_uids_of(catalog, table)
   nesting = Nesting(catalog)
   sharing = sharing_of(catalog, nesting, table)
   tracks = assignment.assignments(catalog, nesting, table, sharing.in_use)
