@@ -112,3 +112,20 @@ test "a UID carries the same, with the same problems, wherever its references ar
   expect Set.of(in_xml.problems.map(problem => problem.message))
     == Set.of(in_row.problems.map(problem => problem.message))
 }
+
+const garden_mix: [u8] = embed "../examples/garden.xml"
+const garden_common: [u8] = embed "../examples/common.xml"
+const garden_table: [u8] = embed "../examples/chna.txt"
+
+test "a damaged table doesn't crash the program, or pass with a UID that has no number" (
+  damage: List<(u8, u8?)>,
+) {
+  var rows = copy garden_table
+  for (position, new_byte) in damage.first_items(3) {
+    at = Int(position) % rows.size
+    if new_byte is some(byte) { rows[at] = byte } else { _ = rows.remove(at) }
+  }
+
+  found = validate(garden_mix, garden_common, rows)
+  expect found.exit_code() == 1 or not found.text("", "", "").contains("unresolved")
+}
