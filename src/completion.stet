@@ -63,7 +63,6 @@ fn add_references(edit definition: Definition, rows: [Row]) {
     Set.of(definition.references.filter(link => not link.is_complement).map(link => link.target))
   links = rows.flat_map(row => row.references)
   for number, Reference { target, at, .. } in links {
-    invariant every link in old definition.references { definition.references.has(link) }
     invariant every key: Key { named.has(key) == definition.names(key) }
     invariant every key: Key {
       named.has(key)

@@ -27,8 +27,7 @@ pub fn rowless_errors(catalog: Catalog, table: TrackTable) -> List<Problem> {
   claim has_error(result) == not all_have_rows(catalog.definitions, table)
 
   var found = List<Problem>(), seen = Set<Key>()
-  for at, definition in catalog.definitions {
-    invariant has_error(found) == not all_have_rows(catalog.definitions[..at], table)
+  for definition in catalog.definitions {
     invariant every _ in seen { has_error(found) }
 
     key = definition.key

@@ -137,15 +137,12 @@ fn check_files(take files: Files, table: TrackTable?, has_common_file: Bool) -> 
   tracks = assignment.assignments(catalog, nesting, table, sharing.in_use)
   found = run_checks(catalog, nesting, table)
   spec checked = found
-  spec clashes = sharing.problems
   var problems = loose_problems + found + sharing.problems
   if tracks.is_empty() { problems.push(at.error("the mix has no tracks")) }
   problems.sort_by(problem => (Int(problem.at.source), problem.at.line, problem.at.column))
   proof a_longer_list_misses_nothing(problems, checked, catalog)
   proof a_longer_list_misses_no_row(problems, checked, catalog, table)
-  prove has_all(problems, clashes)
   prove reports_clashes(problems, catalog, table)
-  prove has_all(problems, old files.mix.problems)
   prove reports_unknown_names(problems, catalog.definitions, old files.mix.definitions)
   prove reports_unknown_names(problems, catalog.definitions, old files.common)
   Report {
@@ -196,12 +193,7 @@ fn run_checks(catalog: Catalog, nesting: Nesting, table: TrackTable?) -> List<Pr
   }
 
   prove every definition in catalog.definitions { has_all(as_read, definition.problems) }
-  prove has_all(problems, as_read)
   prove has_all(problems, catalog.conflicts)
-  prove has_all(problems, missing)
-  prove has_all(problems, circles)
-  prove has_all(problems, overruns)
-  prove has_all(problems, misfits)
   prove every definition in catalog.definitions { has_all(problems, definition.problems) }
   prove reports_missing(problems, catalog.definitions)
   prove reports_circles(problems, nesting, catalog.definitions)

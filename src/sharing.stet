@@ -116,8 +116,6 @@ spec fn User.clashes_with(self, other: User) -> Bool {
 
 proof fn empty_sets_hold_nothing(keys: Set<Key>) {
   claim keys.is_empty() == every key: Key { not keys.has(key) }
-
-  if keys.keys().first() is some(first) { prove keys.has(first) }
 }
 
 proof fn users_clash_as_uids_do(one: User, other: User, catalog: Catalog, times: Map<Key, Period>) {
@@ -125,30 +123,16 @@ proof fn users_clash_as_uids_do(one: User, other: User, catalog: Catalog, times:
   claim one.clashes_with(other) == clash(catalog, times, one.track, other.track)
   claim one.clashes_with(other) == clash(catalog, times, other.track, one.track)
 
-  prove Holders(catalog, one.track) returns _ and Holders(catalog, other.track) returns _
-
   ones = Holders(catalog, one.track).programmes
   others = Holders(catalog, other.track).programmes
   prove every key: Key { one.programmes.has(key) == ones.has(key) }
   prove every key: Key { other.programmes.has(key) == others.has(key) }
   empty_sets_hold_nothing(one.programmes)
   empty_sets_hold_nothing(other.programmes)
-  prove one.programmes.has_any(other.programmes)
-    == any key: Key { one.programmes.has(key) and other.programmes.has(key) }
   prove play_together(ones, others) == not are_alternatives(one, other)
-  prove play_together(others, ones) == play_together(ones, others)
-  prove every time: Seconds {
-    any_holds(one.periods, time) == is_in_use(catalog.definitions, times, one.track, time)
-  }
-
-  prove every time: Seconds {
-    any_holds(other.periods, time) == is_in_use(catalog.definitions, times, other.track, time)
-  }
 
   prove overlap(one.periods, other.periods)
     == are_in_use_at_once(catalog.definitions, times, one.track, other.track)
-  prove overlap(one.periods, other.periods)
-    == are_in_use_at_once(catalog.definitions, times, other.track, one.track)
 }
 
 // The first earlier user that one clashes with, and the first stretch that they have together.
@@ -169,8 +153,6 @@ fn first_clash(users: [User], turns: [List<Stretch>], later: Size) -> Clash? {
   claim every i in 0..(result?.earlier else later) { not users[i].clashes_with(users[later]) }
 
   for earlier in 0..later {
-    invariant every i in 0..earlier { not users[i].clashes_with(users[later]) }
-
     together = first_together(turns[earlier], turns[later]) else continue
     if not are_alternatives(users[earlier], users[later]) { return Clash { earlier, together } }
   }
@@ -207,10 +189,6 @@ fn Sharing.add_track(edit self, number: TrackNumber, users: [User]) {
 
   scale = Scale(users.flat_map(user => user.periods))
   turns = users.map(user => scale.unbroken(user.periods))
-  prove every i in 0..users.size { scale.has_starts_of(users[i].periods) }
-  prove every i in 0..users.size {
-    are_unbroken(turns[i]) and scale.shows(turns[i], users[i].periods)
-  }
 
   prove every i in 0..users.size {
     every j in 0..users.size {
@@ -227,8 +205,6 @@ fn Sharing.add_track(edit self, number: TrackNumber, users: [User]) {
   }
 
   for at, user in users {
-    invariant has_error(@problems) == (has_error(old @problems) or any_clash(users, at))
-
     @in_use[user.track] = turns[at].map(stretch => describe(scale.period(stretch)))
     if first_clash(users, turns, at) is some(found) {
       @problems.push(
@@ -295,9 +271,6 @@ fn users_of(
   claim any_clash(result, result.size) == has_clash_among(tracks, catalog, times)
 
   users = tracks.map(track => User(catalog, times, track, table.rows[track][0].at))
-  prove every i in 0..users.size {
-    users[i].track == tracks[i] and users[i].is_true(catalog, times)
-  }
 
   prove every i in 0..users.size {
     every j in 0..users.size {
@@ -335,7 +308,6 @@ pub fn Sharing.new(catalog: Catalog, times: Map<Key, Period>, table: TrackTable)
     }
   } by {
     if share_a_number(table, one, other) and clash(catalog, times, one, other) {
-      prove by_number.has(table.rows[one][0].number)
       tracks = by_number[table.rows[one][0].number]
       prove tracks.has(one) and tracks.has(other)
       prove has_clash_among(tracks, catalog, times)

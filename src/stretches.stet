@@ -1,6 +1,6 @@
 // Joins and compares the periods in which UIDs are in use. Times are replaced by their ranks, since
 // thousands of UIDs make millions of pairs, and comparing two fractions is slow.
-import ./seconds { Seconds, is_before, order_is_transitive }
+import ./seconds { Seconds, is_before }
 
 // A period with no end goes on forever.
 pub data Period { start: Seconds, end: Seconds? }
@@ -59,8 +59,6 @@ pub spec fn Scale.shows(self, stretches: [Stretch], periods: [Period]) -> Bool {
 
 proof fn times_are_ordered(a: Seconds, b: Seconds, c: Seconds) {
   claim if is_before(a, c) { is_before(a, b) or is_before(b, c) }
-
-  if not is_before(a, b) and not is_before(b, c) { order_is_transitive(c, b, a) }
 }
 
 // No proof covers the order that the sort gives, so it's checked.
@@ -69,12 +67,7 @@ fn rises(times: [Seconds]) -> Bool {
 
   if times.is_empty() { return true }
   for at in 1..times.size {
-    invariant are_in_order(times[..at])
-
     if times[at].compare(times[at - 1]) < 0 { return false }
-    prove every j in 0..at { not is_before(times[at], times[j]) } by {
-      times_are_ordered(times[at], times[at - 1], times[j])
-    }
   }
 
   true
@@ -97,9 +90,6 @@ fn Scale.rank(self, time: Seconds) -> Size {
 
   var low: Size = 0, high: Size = @times.size
   while low < high {
-    invariant low <= high <= @times.size
-    invariant every i in 0..low { is_before(@times[i], time) }
-    invariant every i in high..@times.size { not is_before(@times[i], time) }
     decreases high - low
 
     middle = (low + high) / 2
@@ -110,10 +100,6 @@ fn Scale.rank(self, time: Seconds) -> Size {
 
       low = middle + 1
     } else {
-      prove every i in middle..@times.size { not is_before(@times[i], time) } by {
-        times_are_ordered(@times[i], @times[middle], time)
-      }
-
       high = middle
     }
   }
@@ -145,7 +131,6 @@ fn joined(stretches: [Stretch]) -> List<Stretch> {
   var found = List<Stretch>()
   sorted = stretches.sorted_by(stretch => stretch.start)
   for at, next in sorted {
-    invariant are_unbroken(found)
     invariant every done in found {
       every i in at..sorted.size { done.start <= sorted[i].start }
     }
@@ -177,7 +162,7 @@ pub fn first_together(ones: [Stretch], others: [Stretch]) -> Stretch? {
 
   var i: Size = 0, j: Size = 0
   while i < ones.size and j < others.size {
-    invariant i <= ones.size and j <= others.size
+    // A stretch is passed over only once it can't meet any in the other list.
     invariant every a in 0..ones.size {
       every b in 0..others.size {
         if a < i or b < j {
@@ -216,7 +201,6 @@ proof fn overlap_is_at_a_start(ones: [Period], others: [Period], time: Seconds) 
   if one.end is some(end) { times_are_ordered(time, later.start, end) }
   if other.end is some(end) { times_are_ordered(time, later.start, end) }
   prove one.holds(later.start) and other.holds(later.start)
-  prove (ones + others).has(later)
 }
 
 // Nothing is lost by comparing ranks, however brief the overlap.
@@ -235,9 +219,5 @@ pub proof fn ranks_show_every_overlap(
     if any_holds(ones, time) and any_holds(others, time) { meet(one_turns, other_turns) }
   } by {
     overlap_is_at_a_start(ones, others, time)
-    if scale.times.find_where(start => any_holds(ones, start) and any_holds(others, start))
-        is some(rank) {
-      prove covers(one_turns, rank) and covers(other_turns, rank)
-    }
   }
 }

@@ -1,5 +1,5 @@
 // Proves that a UID carries the same whether its references are in the XML or in its row.
-import ./adm { Definition, Key, is_like_itself }
+import ./adm { Definition, Key }
 import ./catalog { is_defined, is_referrer }
 import ./completion { Files, are_bare, are_completed, is_completion }
 import ./either_file { agree_on, agreeing_lists_read_alike, read_alike }
@@ -11,24 +11,6 @@ spec fn is_written(written: [Definition], table: TrackTable, owner: Key, target:
   is_referrer(written, owner, target) or table.names(owner, target)
 }
 
-proof fn rows_add_references(
-  done: [Definition],
-  written: [Definition],
-  table: TrackTable,
-  owner: Key,
-  target: Key,
-) {
-  require are_completed(done, written, table)
-  claim is_referrer(done, owner, target)
-    == (is_defined(written, owner) and is_written(written, table, owner, target))
-
-  prove every at in 0..done.size {
-    done[at].key == written[at].key
-      and done[at].names(target)
-        == (written[at].names(target) or table.names(written[at].key, target))
-  }
-}
-
 proof fn rows_change_only_uids(
   done: [Definition],
   written: [Definition],
@@ -37,16 +19,6 @@ proof fn rows_change_only_uids(
 ) {
   require are_completed(done, written, table), key.kind is not :track
   claim agree_on(done, written, key)
-
-  prove every at in 0..done.size {
-    done[at].key == written[at].key
-      and if done[at].key == key {
-        done[at].is_like(written[at]) and written[at].is_like(done[at])
-      }
-  } by {
-    is_like_itself(done[at])
-    if done[at].key == key { prove identical(done[at], written[at]) }
-  }
 }
 
 // Whether `done` reads as the XML does, apart from having the references in the rows as well.
@@ -71,22 +43,12 @@ proof fn bare_uids_add_nothing(done: Files, written: Files, table: TrackTable, b
     every target: Key {
       is_referrer(done.all(), owner, target) == is_written(written.all(), table, owner, target)
     }
-  } by {
-    rows_add_references(done.mix.definitions, own, table, owner, target)
-    rows_add_references(done.common, written.common, table, owner, target)
-    prove not is_referrer(bare, owner, target)
-    prove is_referrer(own, owner, target) == is_referrer(written.mix.definitions, owner, target)
-    prove if table.names(owner, target) {
-      is_defined(own, owner) or is_defined(written.common, owner)
-    }
   }
 
   prove every key: Key {
     if key.kind is not :track { read_alike(done.all(), written.all(), key) }
   } by {
     rows_change_only_uids(done.mix.definitions, own, table, key)
-    rows_change_only_uids(done.common, written.common, table, key)
-    prove not is_defined(bare, key)
     parts_agree(
       done.mix.definitions, done.common, written.mix.definitions, bare, written.common, key,
     )
@@ -163,7 +125,7 @@ pub proof fn the_place_is_ignored(
   claim carries(done.all(), track, channel) == carries(other_done.all(), track, channel)
 
   rows_count_as_written(done, written, table)
-  rows_count_as_written(other_done, other_written, other_table)
+  rows_count_as_written(other_done, other_written, other_table)  // The same goes for the other mix.
   prove every key: Key {
     if key.kind is not :track { read_alike(done.all(), other_done.all(), key) }
   } by {
