@@ -1,9 +1,9 @@
 # Notes
 
 ## Open questions
-- Should an object with no duration, in two programmes of different lengths, keep its track until the
-  longer one ends? Ends are inherited as before, so it frees the track when the shorter one does, and
-  another UID of the longer one may take the track from then on.
+- Should an enclosing object's stated end free a track even in a programme that doesn't play that
+  enclosing object? It does now. So an object with no duration that's in a 25 s group in one programme,
+  and directly in another of 60 s, frees its track at 25 s, and another UID may take it from then on.
 
 ## Rules that must always hold
 1. Blocks that touch pass, however their times are written.
@@ -20,6 +20,8 @@
 10. A mix never passes if two UIDs of one programme are in use on one track at once, however briefly.
     Those that only touch pass.
 11. A UID carries the same thing whether its references are in the XML or in its row.
+12. With `--brief`, each problem is either printed or counted on exactly one line.
+13. The totals and the exit code are the same with `--brief` as without.
 
 ## Other rules
 **Severity**
@@ -40,7 +42,8 @@
   start, even when it's nested. With no `start`, an object begins at 0, which is an error if it's
   nested in one that starts later.
 - An object has to lie within every object and programme that contains it. With no `duration`, it
-  ends when the first of those does, and its blocks are held to that.
+  ends when the first of those does, and its blocks are held to that. It may keep a shared track for
+  longer, as README.md says.
 - Only a channel's sole block may leave out `rtime` or `duration`.
 - Blocks have to be written in order of their starts. Gaps and overlaps are judged in that order.
 - Every gap, overlap and overrun is reported, however small, and not just the least of them.
@@ -83,6 +86,14 @@
   if it has no duration and its end would come from such an object, content or programme, or from
   around a circle. Each of those is an error already, and no overlap is guessed from it.
 - A UID's programmes are those in its listing, whichever of its objects they hold.
+- For keeping a track, an object's programmes and enclosing objects count at any depth, but not around
+  a circle. A programme whose end is unknown doesn't cut short a stated end that lies between the two.
+
+**Alike problems**
+- An ID or a clock time is set aside only if it's a whole word, apart from quotes, commas and
+  parentheses at its ends. That goes for text quoted from the file too.
+- Any kind of ID is as good as another, but the number of them counts, as in a list of channels.
+- A malformed ID counts, and so does a time that can't be read, such as `00:00:61.00000`.
 
 **Unknown names**
 - An unknown attribute is reported at its element, several in the order written. An unknown element
