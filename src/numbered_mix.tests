@@ -1,5 +1,5 @@
 // Whole reports on mixes that have a track table.
-import ./fixtures { define, file_of, placed, timed }
+import ./fixtures { define, file_of, placed, timed, timed_channel }
 import ./report { validate }
 
 fn named(ids: Str, name: Str, attributes: Str = "", inside: Str = "") -> Text {
@@ -351,4 +351,112 @@ test "alternative mixes may overlap, but a UID in no object is always in use" {
 
     """
   expect run(mix + formats([:bee, :car, :owl]) + [define("ATU_00000004")], rows) == (1, expected)
+}
+
+// A programme of 30 s holds `shared`. A second holds that too, and a car on the bee's track.
+fn short_and_long(shared: Str, long_end: Str) -> List<Text> {
+  [
+    named("APR_1001 ACO_1001", "Short", "start='00:00:00.00000' end='00:00:30.00000'"),
+    named("APR_1002 ACO_1002", "Long", "start='00:00:00.00000' {long_end}"),
+    named("ACO_1001 {shared}", "Short"),
+    named("ACO_1002 {shared} AO_1002", "Long"),
+    object("AO_1001 AP_00031001 ATU_00000001", "Bee"),
+    object("AO_1002 AP_00031002 ATU_00000002", "Car", "00:00:40.00000+00:00:05.00000"),
+  ]
+}
+
+const bee_and_car: [Str] = [
+  "1 ATU_00000001 AC_00031001 AP_00031001",
+  "1 ATU_00000002 AC_00031002 AP_00031002",
+]
+
+const car_in_long = """
+  ATU_00000002
+    track      1
+    in use     00:00:40.00000 to 00:00:45.00000
+    channel    AC_00031002 "Car"
+    carries    object: azimuth -90, elevation 0, distance 1
+    pack       AP_00031002 "Car"
+    object     AO_1002 "Car"
+    content    ACO_1002 "Long"
+    programme  APR_1002 "Long"
+  """
+
+test "an object with no duration keeps its track until its last programme ends" {
+  mix = short_and_long("AO_1001", "end='00:01:00.00000'")
+  expected = """
+    ATU_00000001
+      track      1
+      in use     00:00:00.00000 to 00:01:00.00000
+      channel    AC_00031001 "Bee"
+      carries    object: azimuth 30, elevation 0, distance 1
+      pack       AP_00031001 "Bee"
+      object     AO_1001 "Bee"
+      content    ACO_1001 "Short"
+      content    ACO_1002 "Long"
+      programme  APR_1001 "Short"
+      programme  APR_1002 "Long"
+
+    {car_in_long}
+
+    chna.txt:2:1: error: overlap of 5 s on track 1: ATU_00000001 and ATU_00000002 are both in use from 00:00:40.00000
+    2 tracks, 1 error, 0 warnings
+
+    """
+  expect run(mix + formats([:bee, :car]), bee_and_car) == (1, expected)
+}
+
+test "it keeps its track onward if a programme has no end, but its blocks end with the first" {
+  bee: List<Text> = [
+    timed_channel("AC_00031001", "0.0+20.0 20.0+11.0").replace("ac_00031001", "Bee"),
+    named("AP_00031001 AC_00031001", "Bee"),
+  ]
+  mix = bee + short_and_long("AO_1003", "") + [object("AO_1003 AO_1001", "Garden")]
+  expected = """
+    ATU_00000001
+      track      1
+      in use     00:00:00.00000 onward
+      channel    AC_00031001 "Bee"
+      carries    object, in 2 blocks: azimuth 0, elevation 0, distance 1
+      pack       AP_00031001 "Bee"
+      object     AO_1001 "Bee"
+      inside     AO_1003 "Garden"
+      content    ACO_1001 "Short"
+      content    ACO_1002 "Long"
+      programme  APR_1001 "Short"
+      programme  APR_1002 "Long"
+
+    {car_in_long}
+
+    mix.xml:3:1: error: overrun of 1 s: AB_00031001_00000002 ends at 00:00:31.00000, but AO_1001 lasts 30 s
+    chna.txt:2:1: error: overlap of 5 s on track 1: ATU_00000001 and ATU_00000002 are both in use from 00:00:40.00000
+    2 tracks, 2 errors, 0 warnings
+
+    """
+  expect run(mix + formats([:car]), bee_and_car) == (1, expected)
+}
+
+test "an enclosing object's stated end frees the track" {
+  mix = short_and_long("AO_1003", "end='00:01:00.00000'")
+    + [object("AO_1003 AO_1001", "Garden", "+00:00:25.00000")]
+  expected = """
+    ATU_00000001
+      track      1
+      in use     00:00:00.00000 to 00:00:25.00000
+      channel    AC_00031001 "Bee"
+      carries    object: azimuth 30, elevation 0, distance 1
+      pack       AP_00031001 "Bee"
+      object     AO_1001 "Bee"
+      inside     AO_1003 "Garden"
+      content    ACO_1001 "Short"
+      content    ACO_1002 "Long"
+      programme  APR_1001 "Short"
+      programme  APR_1002 "Long"
+
+    {car_in_long}
+
+    2 tracks, 0 errors, 0 warnings
+
+    """
+  expect run(mix + formats([:bee, :car]), bee_and_car) == (0, expected)
 }

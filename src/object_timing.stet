@@ -97,6 +97,11 @@ fn check_end(object: Definition, limit: End) -> Problem? {
   )
 }
 
+// On a circle, there's no telling which object is the outer one.
+fn parents_of(catalog: Catalog, nesting: Nesting, object: Key) -> List<Key> {
+  if nesting.circular.has(object) { [] } else { catalog.referrers(object, :object) }
+}
+
 // Returns the end of each object that has one. An object with no duration lasts until the first of
 // the objects and programmes around it ends.
 fn check_nesting(
@@ -109,8 +114,7 @@ fn check_nesting(
     if key.kind is not :object { continue }
     object = catalog.get(key) else continue
 
-    // On a circle, there's no telling which object is the outer one.
-    parents = if nesting.circular.has(key) { [] } else { catalog.referrers(key, :object) }
+    parents = parents_of(catalog, nesting, key)
     problems.append(parents.filter_map(parent => check_start(object, try catalog.get(parent))))
 
     limit = earliest(parents.filter_map(parent => ends.get(parent)) + programme_ends(catalog, key))
@@ -144,19 +148,76 @@ fn has_known_end(catalog: Catalog, nesting: Nesting, unknown: Set<Key>, key: Key
     })
 }
 
-// When each object starts and ends, if that can be worked out.
+// One or more programmes. `end` is when the last of them ends, or none if one has no end.
+data Programmes { first: Key, are_several: Bool = false, end: Seconds? }
+
+// An end that's unknown counts as none. It can only matter behind an enclosing object's stated end,
+// since `has_known_end` rules out the rest, and that object has to lie within the programme.
+fn Programmes.of(catalog: Catalog, key: Key) -> Programmes {
+  if catalog.get(key)?.times.duration is some(:given(length)) {
+    return Programmes { first: key, end: length }
+  }
+
+  Programmes { first: key, end: none }
+}
+
+fn Programmes.along_with(self, other: Programmes) -> Programmes {
+  end = if @end is some(own) and other.end is some(theirs) {
+    some(if own.compare(theirs) < 0 { theirs } else { own })
+  } else {
+    none
+  }
+
+  are_several = @are_several or other.are_several or @first != other.first
+  Programmes { first: @first, are_several, end }
+}
+
+// What an object is in, at any depth. `stop` is the first end that it or an enclosing object
+// states.
+data Surroundings { programmes: Programmes?, stop: End? }
+
+// `outer` has the surroundings of each object that contains this one.
+fn Surroundings.new(catalog: Catalog, object: Definition, outer: [Surroundings]) -> Surroundings {
+  own = catalog.holders_of(catalog.referrers(object.key, :content), :programme)
+  var programmes: Programmes? = none
+  for next in own.map(key => Programmes.of(catalog, key))
+      + outer.filter_map(one => one.programmes) {
+    programmes = if programmes is some(so_far) { so_far.along_with(next) } else { next }
+  }
+
+  var stops = outer.filter_map(one => one.stop)
+  if stated_end(object) is some(end) { stops.push(end) }
+  Surroundings { programmes, stop: earliest(stops) }
+}
+
+// When an object frees its track, or none if it never does. `end` is the one that it's checked by.
+fn release_time(object: Definition, around: Surroundings, end: End?) -> Seconds? {
+  if object.times.duration is not :absent { return end?.time }
+  programmes = around.programmes else return end?.time
+  if not programmes.are_several { return end?.time }
+
+  stop = around.stop else return programmes.end
+  if programmes.end is some(last) and last.compare(stop.time) < 0 { last } else { stop.time }
+}
+
+// When each object takes its tracks and frees them, if that can be worked out.
 pub fn periods(catalog: Catalog, nesting: Nesting) -> Map<Key, Period> {
   var reported_elsewhere = List<Problem>()
   ends = check_nesting(catalog, nesting, edit reported_elsewhere)
 
-  var found = Map<Key, Period>(), unknown = Set<Key>()
+  var found = Map<Key, Period>(), unknown = Set<Key>(), surroundings = Map<Key, Surroundings>()
   for key in nesting.outermost_first {
     if key.kind is not :object { continue }
-    if not has_known_end(catalog, nesting, unknown, key) {
-      unknown.add(key)
-    } else if catalog.get(key)?.times.start_or_zero() is some(start) {
-      found[key] = Period { start, end: ends.get(key)?.time }
+    if not has_known_end(catalog, nesting, unknown, key) { unknown.add(key) }
+    object = catalog.get(key) else continue
+
+    outer = parents_of(catalog, nesting, key).filter_map(parent => surroundings.get(parent))
+    around = Surroundings(catalog, object, outer)
+    if not unknown.has(key) and object.times.start_or_zero() is some(start) {
+      found[key] = Period { start, end: release_time(object, around, ends.get(key)) }
     }
+
+    surroundings[key] = around
   }
 
   found

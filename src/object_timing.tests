@@ -183,3 +183,82 @@ test "an object on a circle has a period only if it states its duration" {
   expect period_in([object("AO_1001 AO_1002", "+1.0"), object("AO_1002 AO_1001", "+")]) == "0+1"
   expect period_in([object("AO_1001 AO_1002", "+"), object("AO_1002 AO_1001", "+1.0")]) == "unknown"
 }
+
+// AO_1001 has no duration, and is nested in AO_1002. The first programme lasts 3 s. Each programme
+// holds the objects that are given for it.
+fn shared_period(outer_time: Str, in_first: Str, in_second: Str, second_times: Str) -> Text {
+  period_in([
+    object("AO_1001", "1.0+"),
+    object("AO_1002 AO_1001", outer_time),
+    define("ACO_1001 {in_first}"),
+    define("ACO_1002 {in_second}"),
+    define("APR_1001 ACO_1001", "end='3.0'"),
+    define("APR_1002 ACO_1002", second_times),
+  ])
+}
+
+test shared_period {
+  "+", "AO_1001", "AO_1001", "end='6.0'"             => "1+6"
+  "+", "AO_1001", "AO_1001", "end='2.0'"             => "1+3"
+  "+", "AO_1001", "AO_1001", "end='144000S48000'"    => "1+3"
+  "+", "AO_1001", "AO_1001", "start='5.0' end='9.0'" => "1+4"
+  "+", "AO_1001", "AO_1001", ""                      => "1+"
+  "+", "AO_1002", "AO_1002", "end='6.0'"             => "1+6"
+  "+", "AO_1001", "AO_1002", ""                      => "1+"
+  "+", "AO_1001", "", ""                             => "1+3"
+  "+2.5", "AO_1002", "AO_1002", ""                   => "1+2.5"
+  "+2.5", "AO_1002", "AO_1001", "end='6.0'"          => "1+2.5"
+  "+5.0", "AO_1001", "AO_1002", "end='6.0'"          => "1+5"
+  "+5.0", "AO_1001", "", "end='6.0'"                 => "1+3"
+  "+9.0", "AO_1002", "AO_1002", "end='6.0'"          => "1+6"
+  "+9.0", "AO_1002", "", "end='6.0'"                 => "1+9"
+  "+", "AO_1001", "AO_1001", "end='x'"               => "unknown"
+  "+5.0", "AO_1002", "AO_1002", "end='x'"            => "1+5"
+}
+
+// The model counts whole seconds. An object may be in any of those after it, and in any programme.
+type Second = Int where 1 <= it <= 6
+data ModelObject { duration: Second?, is_in_object: [Bool; 4], is_in_programme: [Bool; 3] }
+
+fn parents_in(objects: [ModelObject], at: Int) -> List<Int> {
+  [0, 1, 2, 3].filter(outer => outer > at and objects[at].is_in_object[outer])
+}
+
+fn self_and_enclosing(objects: [ModelObject], at: Int) -> List<Int> {
+  [at] + parents_in(objects, at).flat_map(outer => self_and_enclosing(objects, outer))
+}
+
+// Here and below, 99 stands for no end.
+fn first_end(objects: [ModelObject], ends: [Int], at: Int) -> Int {
+  if objects[at].duration is some(stated) { return stated }
+  own = [0, 1, 2].filter(n => objects[at].is_in_programme[n]).map(n => ends[n])
+  (own + parents_in(objects, at).map(outer => first_end(objects, ends, outer))).min() else 99
+}
+
+fn model_release(objects: [ModelObject], ends: [Int]) -> Int {
+  around = self_and_enclosing(objects, 0).map(at => objects[at])
+  own = [0, 1, 2].filter(n => around.any(one => one.is_in_programme[n])).map(n => ends[n])
+  if objects[0].duration is not none or own.size < 2 { return first_end(objects, ends, 0) }
+  min(own.max() else 99, around.filter_map(one => one.duration).min() else 99)
+}
+
+test "the time that an object frees its track matches a model" (
+  objects: [ModelObject; 4],
+  programmes: [Second?; 3],
+) {
+  var lines = List<Text>()
+  for at, one in objects {
+    inner = [0, 1, 2, 3].filter(n => parents_in(objects, n).has(at)).map(n => "AO_100{n + 1}")
+    duration = one.duration.map(length => "{length * 7}S7") else ""
+    lines.push(object("AO_100{at + 1} {inner.join(" ")}", "+{duration}"))
+  }
+
+  for at, end in programmes {
+    held = [0, 1, 2, 3].filter(n => objects[n].is_in_programme[at]).map(n => "AO_100{n + 1}")
+    lines.push(define("ACO_100{at} {held.join(" ")}"))
+    lines.push(define("APR_100{at} ACO_100{at}", end.map(time => "end='{time}.0'") else ""))
+  }
+
+  expected = model_release(objects, programmes.map(end => end.map(time => Int(time)) else 99))
+  expect period_in(lines) == if expected == 99 { "0+" } else { "0+{expected}" }
+}
