@@ -68,6 +68,7 @@ pub spec fn hide_no_time(definitions: [Definition]) -> Bool {
   every definition in definitions { definition.hides_no_time() }
 }
 
+pub const block_id_form = "AB_xxxxxxxx_xxxxxxxx"
 pub const silent_track_id = "ATU_00000000"
 
 // The digits of an ID are hexadecimal, so their case doesn't matter.

@@ -1,5 +1,5 @@
 // Reads the definitions in an ADM file. Their references aren't followed here.
-import ./adm { Definition, Key, Kind, Reference, are_from }
+import ./adm { Definition, Key, Kind, Reference, are_from, block_id_form }
 import ./block { Block }
 import ./encoding
 import ./format_type
@@ -18,8 +18,6 @@ pub data Document {
 pub spec fn are_read_from(definitions: [Definition], source: Source) -> Bool {
   are_from(definitions, source) and every definition in definitions { definition.hides_no_time() }
 }
-
-const block_id_form = "AB_xxxxxxxx_xxxxxxxx"
 
 // Valid elements that are outside the core, and so are passed over without a warning.
 const other_top_elements: List<Text> = ["profileList", "tagList"]
