@@ -1,4 +1,4 @@
-// admcheck MIX [--common FILE] [--tracks FILE]
+// admcheck MIX [--common FILE] [--tracks FILE] [--brief]
 must only panic explicitly
 
 import cli
@@ -10,12 +10,13 @@ import ./report
 // errors.
 data Options {
   mix: cli.FileOrDash,  // the mix's XML, or - for standard input
-  common: cli.File?,    // the XML of the common definitions that the mix cites
-  tracks: cli.File?,    // the WAV file's track table, with rows of NUMBER UID FORMAT [PACK]
+  common: cli.File?,  // the XML of the common definitions that the mix cites
+  tracks: cli.File?,  // the WAV file's track table, with rows of NUMBER UID FORMAT [PACK]
+  brief: Bool,  // print only the first of several alike problems, with a count of the others
 }
 
 Options is cli.Cli {
-  mix as "MIX", common as "-c --common FILE", tracks as "-t --tracks FILE"
+  mix as "MIX", common as "-c --common FILE", tracks as "-t --tracks FILE", brief as "-b --brief"
 }
 
 fn read_if_given(file: cli.File?) -> List<u8>? { io.read((try file).path()) }
@@ -35,8 +36,12 @@ fn main() -> u8 {
 
   options = cli.read<Options>("admcheck") catch e { return cli.report(e) }
   found = validate_files(options) catch e { return io.report(2, "admcheck: {e}") }
-  text =
-    found.text(options.mix.text(), options.common?.text() else "", options.tracks?.text() else "")
+  text = found.text(
+    options.mix.text(),
+    options.common?.text() else "",
+    options.tracks?.text() else "",
+    options.brief,
+  )
   io.with_stdout(add => add(text)) catch e {
     return io.report(3, "admcheck: the report is incomplete: {e}")
   }

@@ -1,6 +1,6 @@
 // These tests run the real main on a simulated machine.
 import server/scenarios { CommandResult, run_command, start_command, write_file }
-import ./fixtures { define, file_of, spare_track }
+import ./fixtures { define, file_of, spare_track, timed_channel }
 
 const example_mix: [u8] = embed "../examples/mix.xml"
 const example_common: [u8] = embed "../examples/common.xml"
@@ -278,5 +278,115 @@ test "a track table that can't be opened gives exit code 2" with scenarios {
       exit_code: 2,
       stderr: "admcheck: \"absent.txt\": no such file or folder\n",
     }
+  })
+}
+
+// The pack and the UID of the channel AC_0003100#, on one line.
+fn track_for(digit: Int) -> Text {
+  define("AP_0003100{digit} AC_0003100{digit}")
+    + define("ATU_0000000{digit} AC_0003100{digit} AP_0003100{digit}")
+}
+
+// Runs the command with the option and without. All but the problems has to be the same.
+fn expect_brief(command: Str, exit_code: u8, ending: [Str]) {
+  full = run_command(command)
+  listing = full.stdout.lines()
+    .filter(line => not line.contains(": error: ") and not line.contains(": warning: "))
+  expect full.exit_code == exit_code and listing.last() == ending.last()
+
+  before = listing.filter(line => not ending.has(line))
+  expect run_command("{each("-b", "--brief")} {command}")
+    == CommandResult { exit_code, stdout: "{(before + ending).join("\n")}\n" }
+}
+
+test "a real gap stands out from those of rounded times" with scenarios {
+  mix = file_of([
+    "",
+    timed_channel("AC_00031001", "0.0+0.33333 0.33334+0.33334 0.66667+0.33333 1.00001+1.0"),
+    timed_channel("AC_00031002", "0.0+0.66667 0.66666+0.33334 1.5+0.5 2.00001+1.0"),
+    track_for(1),
+    track_for(2),
+  ])
+  problems: List<Str> = [
+    "mix.xml:3:1: error: gap of 0.00001 s: AB_00031001_00000001 ends at 00:00:00.33333, and AB_00031001_00000002 starts at 00:00:00.33334",
+    "mix.xml:4:1: error: overlap of 0.00001 s: AB_00031001_00000002 ends at 00:00:00.66668, and AB_00031001_00000003 starts at 00:00:00.66667",
+    "mix.xml:5:1: error: gap of 0.00001 s: AB_00031001_00000003 ends at 00:00:01.00000, and AB_00031001_00000004 starts at 00:00:01.00001",
+    "mix.xml:7:1: error: overlap of 0.00001 s: AB_00031002_00000001 ends at 00:00:00.66667, and AB_00031002_00000002 starts at 00:00:00.66666",
+    "mix.xml:8:1: error: gap of 0.5 s: AB_00031002_00000002 ends at 00:00:01.00000, and AB_00031002_00000003 starts at 00:00:01.50000",
+    "mix.xml:9:1: error: gap of 0.00001 s: AB_00031002_00000003 ends at 00:00:02.00000, and AB_00031002_00000004 starts at 00:00:02.00001",
+  ]
+  totals = "2 tracks, 6 errors, 0 warnings"
+  with_tool(() => {
+    expect run_on(mix).stdout.ends_with("\n\n{problems.join("\n")}\n{totals}\n")
+    expect_brief("mix.xml", 1, [
+      "{problems[0]} (and 2 more like it)",
+      "{problems[1]} (and 1 more like it)",
+      problems[4],
+      totals,
+    ])
+  })
+}
+
+test "folded warnings still give exit code 0" with scenarios {
+  lines = [1, 2, 3].flat_map(n => [
+    define("AS_0003100{n} AC_0003100{n} AP_0003100{n}", "formatDefinition='PCM'"),
+    define("AT_0003100{n}_01 AS_0003100{n}"),
+    timed_channel("AC_0003100{n}", "+"),
+    define("AP_0003100{n} AC_0003100{n}"),
+    define("ATU_0000000{n} AT_0003100{n}_01 AP_0003100{n}"),
+  ])
+  with_tool(() => {
+    write_file("mix.xml", file_of([""] + lines))
+    expect_brief("mix.xml", 0, [
+      "mix.xml:2:1: warning: AS_00031001 should name a channel or a pack, and not both (and 2 more like it)",
+      "3 tracks, 0 errors, 3 warnings",
+    ])
+  })
+}
+
+test "gaps are alike however their times are written, but not across files" with scenarios {
+  first_two = "0.0+1.0 48001S48000+1.0"
+  own = timed_channel("AC_00031001", "{first_two} 192004S96000+47998S48000 132301S44100+1.0")
+  with_tool(() => {
+    write_file("mix.xml", file_of(["", own, track_for(1), track_for(2)]))
+    write_file("common.xml", file_of(["", timed_channel("AC_00031002", first_two)]))
+    expect_brief("mix.xml -c common.xml", 1, [
+      "mix.xml:3:1: error: gap of 1/48000 s: AB_00031001_00000001 ends at 00:00:01.00000, and AB_00031001_00000002 starts at 00:00:01.00001S48000 (and 1 more like it)",
+      "mix.xml:5:1: error: gap of 1/44100 s: AB_00031001_00000003 ends at 00:00:03.00000, and AB_00031001_00000004 starts at 00:00:03.00001S44100",
+      "common.xml:3:1: error: gap of 1/48000 s: AB_00031002_00000001 ends at 00:00:01.00000, and AB_00031002_00000002 starts at 00:00:01.00001S48000",
+      "2 tracks, 4 errors, 0 warnings",
+    ])
+  })
+}
+
+test "overlaps on different tracks aren't alike, and counts have commas" with scenarios {
+  formats: List<Text> = [timed_channel("AC_00031001", "+"), define("AP_00031001 AC_00031001")]
+  var rows = ""
+  for at, number in [3, 3, 4, 4, 3] {
+    rows.add("{number} ATU_0000000{at + 1} AC_00031001 AP_00031001\n")
+  }
+
+  with_tool(() => {
+    write_file("mix.xml", file_of(formats))
+    write_file("chna.txt", rows + "x\n".repeat(1001))
+    expect_brief("mix.xml -t chna.txt", 1, [
+      "chna.txt:2:1: error: endless overlap on track 3: ATU_00000001 and ATU_00000002 are both in use from 00:00:00.00000 (and 1 more like it)",
+      "chna.txt:4:1: error: endless overlap on track 4: ATU_00000003 and ATU_00000004 are both in use from 00:00:00.00000",
+      "chna.txt:6:1: error: a row should be NUMBER UID FORMAT [PACK] (and 1,000 more like it)",
+      "5 tracks, 1,004 errors, 0 warnings",
+    ])
+  })
+}
+
+test "the note about common definitions follows the folded problems" with scenarios {
+  uids = [1, 2].map(n => define("ATU_0000000{n} AC_0001000{n}"))
+  with_tool(() => {
+    write_file("mix.xml", file_of([""] + uids))
+    expect_brief("mix.xml", 1, [
+      "mix.xml:2:1: warning: ATU_00000001 names no pack (and 1 more like it)",
+      "mix.xml:2:36: error: ATU_00000001 refers to audioChannelFormat AC_00010001, which isn't defined (and 1 more like it)",
+      "note: this mix cites common definitions, so give their file with --common",
+      "2 tracks, 2 errors, 2 warnings",
+    ])
   })
 }

@@ -7,6 +7,7 @@ import ./chain
 import ./channel_timing { reports_channels }
 import ./completion { Files, completed }
 import ./document { Document }
+import ./folding { Line }
 import ./loose_ends
 import ./nesting { Nesting, is_nesting_of, reports_circles }
 import ./numbering { all_have_rows }
@@ -238,19 +239,28 @@ fn add_track(edit out: Text, track: Assignment) {
 }
 
 // The problems come after the tracks, so that they're still on the screen at the end.
-pub fn Report.text(self, mix_name: Str, common_name: Str, tracks_name: Str = "") -> Text {
+pub fn Report.text(
+  self,
+  mix_name: Str,
+  common_name: Str,
+  tracks_name: Str = "",
+  is_brief: Bool = false,
+) -> Text {
   claim terminates
 
   var out = ""
   for track in @tracks { add_track(edit out, track) }
-  for Problem { at, severity, message } in @problems {
+  lines = if is_brief { folding.folded(@problems) } else { folding.unfolded(@problems) }
+  for Line { first, others } in lines {
+    Problem { at, severity, message } = @problems[first]
     file = match at.source {
       :mix => mix_name
       :common => common_name
       :tracks => tracks_name
     }
 
-    add_line(edit out, "{file}:{at.line}:{at.column}: {severity.name}: {message}")
+    count = if others > 0 { " (and {others.with_commas()} more like it)" } else { "" }
+    add_line(edit out, "{file}:{at.line}:{at.column}: {severity.name}: {message}{count}")
   }
 
   if @needs_common_file {

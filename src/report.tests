@@ -1,6 +1,7 @@
 // Generated mixes, run through every check.
 import tasks
 import ./fixtures { define, file_of, listed, spare_track, timed, timed_channel }
+import ./problem { Location, Severity, Source }
 
 // The IDs are few, so that definitions often meet, clash and form circles.
 type Number = Int where 1 <= it <= 2
@@ -459,4 +460,34 @@ test "wherever a definition or a block is put, it isn't passed over in silence" 
 
   expect validate("{mix[..at]}<{element}/>{mix[at..]}", none).problems
     .any(problem => { problem.severity is :error and problem.at.column == at + 1 })
+}
+
+// The model knows which problems are alike from how it made them. Only `id` and `second` don't
+// count.
+type Digit = Int where 1 <= it <= 3
+data ModelProblem { source: Source, severity: Severity, size: Digit, id: Digit, second: Digit }
+
+fn ModelProblem.message(self) -> Text {
+  "gap of 0.{@size} s: AO_100{@id} ends at 00:00:0{@second}.00000, and no later"
+}
+
+fn ModelProblem.is_like(self, other: ModelProblem) -> Bool {
+  @source == other.source and @severity == other.severity and @size == other.size
+}
+
+test "a brief report matches a model, and has the same totals" (drawn: List<ModelProblem>) {
+  var problems = List<Problem>(), expected = List<Text>()
+  for line, one in drawn {
+    at = Location { source: one.source, line, column: 1 }
+    problems.push(Problem { at, severity: one.severity, message: one.message() })
+    if drawn[..line].any(other => one.is_like(other)) { continue }
+
+    others = drawn[line + 1..].count(other => one.is_like(other))
+    count = if others == 0 { "" } else { " (and {others} more like it)" }
+    expected.push("{one.source.name}:{line}:1: {one.severity.name}: {one.message()}{count}")
+  }
+
+  found = Report { problems }
+  expected.push(found.text("mix", "common", "tracks").lines()[drawn.size])
+  expect found.text("mix", "common", "tracks", is_brief: true) == "{expected.join("\n")}\n"
 }
