@@ -12,12 +12,12 @@ DEPTH = 50_000
 NO_TRACKS = "mix.xml:1:1: error: the mix has no tracks\n"
 
 
-def run(title, parts, code, *expected, rows=None):
+def run(title, parts, code, *expected, rows=None, options=()):
     with open("mix.xml", "w") as file:
         file.write("<audioFormatExtended>")
         file.writelines(parts)
         file.write("</audioFormatExtended>")
-    command = [os.environ["PROGRAM"], "mix.xml"]
+    command = [os.environ["PROGRAM"], "mix.xml", *options]
     if rows is not None:
         with open("chna.txt", "w") as file:
             file.writelines(f"{number} ATU_{uid:08x} AC_00031001 AP_00031001\n" for number, uid in rows)
@@ -62,6 +62,26 @@ def film():
         yield define("audioPackFormat", f"AP_{digits}", channel, objects)
         yield define("audioChannelFormat", f"AC_{digits}", "".join(blocks), objects)
         yield f'<audioTrackUID UID="{uid}">{channel}{pack}</audioTrackUID>'
+
+
+def gappy(gap):
+    """128 channels of 470 blocks. The nth gap in the file lasts gap(n) hundred-thousandths of a second."""
+    objects = 'typeDefinition="Objects"'
+    for track in range(128):
+        digits = f"0003{0x1001 + track:04x}"
+        both = ref("audioPackFormat", f"AP_{digits}") + ref("audioChannelFormat", f"AC_{digits}")
+        blocks = [block(digits, n, f"{n}.0", f"0.{100_000 - gap(track * 469 + n):05}") for n in range(470)]
+        yield define("audioChannelFormat", f"AC_{digits}", "".join(blocks), objects)
+        yield define("audioPackFormat", f"AP_{digits}", ref("audioChannelFormat", f"AC_{digits}"), objects)
+        yield define("audioStreamFormat", f"AS_{digits}", both, 'formatDefinition="PCM"')
+        yield f'<audioTrackUID UID="ATU_{track + 1:08x}">{both}</audioTrackUID>'
+
+
+def run_brief():
+    totals, streams = "128 tracks, 60,032 errors, 128 warnings", "and not both (and 127 more like it)\n"
+    rounded = gappy(lambda n: 50_000 if n == 40_000 else 1)
+    run("rounded", rounded, 1, "(and 60,030 more like it)\n", streams, "gap of 0.5 s", totals, options=["-b"])
+    run("no two gaps alike", gappy(lambda n: n + 1), 1, "gap of 0.60032 s", streams, totals, options=["-b"])
 
 
 def wide_bed():
@@ -153,3 +173,4 @@ run("long times", long_times(), 1, "gap of 0." + "0" * 20_000 + "1 s", NO_TRACKS
 run("deep XML", ["<a>" * 1_000_000, "</a>" * 1_000_000], 1, NO_TRACKS, "0 tracks, 1 error, 1 warning")
 run("every number", turns([]), 0, "65,535 tracks, 0 errors", rows=[(n, n) for n in range(1, 65_536)])
 run_shared_tracks()
+run_brief()
