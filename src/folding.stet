@@ -6,20 +6,76 @@ import ./problem { Problem }
 pub data Line { first: Size, others: Int = 0 }
 
 pub fn unfolded(problems: [Problem]) -> List<Line> {
+  claim result.size == problems.size
+  claim every at, line in result { line.first == at and line.others == 0 }
+
   List.filled_by(problems.size, first => Line { first })
 }
 
-pub fn folded(problems: [Problem]) -> List<Line> {
+// Whether the lines are in order, and each has the first of a kind and the number of the rest.
+spec fn are_firsts(lines: [Line], kinds: [Likeness]) -> Bool {
+  every i, line in lines {
+    line.first < kinds.size
+      and (every at in 0..line.first { kinds[at] != kinds[line.first] })
+      and line.others + 1 == kinds.count(kind => kind == kinds[line.first])
+      and every j in 0..i { lines[j].first < line.first }
+  }
+}
+
+// Whether each problem has exactly one line of its kind.
+spec fn has_one_line_each(lines: [Line], kinds: [Likeness]) -> Bool {
+  (every kind in kinds {
+    any line in lines { kinds.get(line.first) == kind }
+  })
+    and every i, line in lines {
+      every j in 0..i { kinds.get(lines[j].first) != kinds.get(line.first) }
+    }
+}
+
+fn lines_for(kinds: [Likeness]) -> List<Line> {
+  claim are_firsts(result, kinds) and has_one_line_each(result, kinds)
+  claim result.sum(line => 1 + line.others) == kinds.size
+
   var lines = List<Line>(), places = Map<Likeness, Size>()
-  for at, problem in problems {
-    likeness = Likeness.of(problem)
-    if places.get(likeness) is some(place) {
+  for at, kind in kinds {
+    invariant every known, place in places {
+      place < lines.size and lines[place].first < at and kinds[lines[place].first] == known
+    }
+
+    invariant every i, line in lines { line.first < at and places.get(kinds[line.first]) == i }
+    invariant every done in kinds[..at] { places.has(done) }
+    invariant are_firsts(lines, kinds[..at])
+    invariant lines.sum(line => 1 + line.others) == at
+
+    if places.get(kind) is some(place) {
       lines[place].others += 1
     } else {
-      places[likeness] = lines.size
+      places[kind] = lines.size
       lines.push(Line { first: at })
     }
   }
 
   lines
+}
+
+pub fn folded(problems: [Problem]) -> List<Line> {
+  claim every line in result { line.first < problems.size }
+  claim are_firsts(result, likenesses(problems)) and has_one_line_each(result, likenesses(problems))
+
+  // Whatever is taken to be alike, no problem is lost or counted twice.
+  claim result.sum(line => 1 + line.others) == problems.size
+
+  // Nor can an error hide behind a warning, or behind a problem in another file.
+  claim every problem in problems {
+    any line in result {
+      problems[line.first].severity == problem.severity
+        and problems[line.first].at.source == problem.at.source
+    }
+  }
+
+  lines_for(likenesses(problems))
+}
+
+fn likenesses(problems: [Problem]) -> List<Likeness> {
+  problems.map(problem => Likeness.of(problem))
 }

@@ -34,6 +34,10 @@ fn main() -> u8 {
     }
   }
 
+  // Once a report has been written, it alone decides the exit code, with --brief or without.
+  claim not (io.with_stdout returned _)
+    or any report.validate(_, _, _) returned checked { result == checked.exit_code() }
+
   options = cli.read<Options>("admcheck") catch e { return cli.report(e) }
   found = validate_files(options) catch e { return io.report(2, "admcheck: {e}") }
   text = found.text(

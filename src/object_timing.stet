@@ -162,6 +162,11 @@ fn Programmes.of(catalog: Catalog, key: Key) -> Programmes {
 }
 
 fn Programmes.along_with(self, other: Programmes) -> Programmes {
+  claim (result.end is none) == (@end is none or other.end is none)
+  claim if result.end is some(last) and @end is some(own) and other.end is some(theirs) {
+    (last == own or last == theirs) and not is_before(last, own) and not is_before(last, theirs)
+  }
+
   end = if @end is some(own) and other.end is some(theirs) {
     some(if own.compare(theirs) < 0 { theirs } else { own })
   } else {

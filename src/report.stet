@@ -238,6 +238,16 @@ fn add_track(edit out: Text, track: Assignment) {
   out.push('\n')
 }
 
+fn Report.totals(self) -> Text {
+  errors = @problems.count(problem => problem.severity is :error)
+  totals = [
+    @tracks.size.with_noun("track", "tracks"),
+    errors.with_noun("error", "errors"),
+    (@problems.size - errors).with_noun("warning", "warnings"),
+  ]
+  "{totals.join(", ")}\n"
+}
+
 // The problems come after the tracks, so that they're still on the screen at the end.
 pub fn Report.text(
   self,
@@ -247,6 +257,7 @@ pub fn Report.text(
   is_brief: Bool = false,
 ) -> Text {
   claim terminates
+  claim result.ends_with(@totals())  // So they're the same, brief or not.
 
   var out = ""
   for track in @tracks { add_track(edit out, track) }
@@ -267,12 +278,6 @@ pub fn Report.text(
     add_line(edit out, "note: this mix cites common definitions, so give their file with --common")
   }
 
-  errors = @problems.count(problem => problem.severity is :error)
-  totals = [
-    @tracks.size.with_noun("track", "tracks"),
-    errors.with_noun("error", "errors"),
-    (@problems.size - errors).with_noun("warning", "warnings"),
-  ]
-  add_line(edit out, totals.join(", "))
+  out.add(@totals())
   out
 }
