@@ -87,7 +87,8 @@
   around a circle. Each of those is an error already, and no overlap is guessed from it.
 - A UID's programmes are those in its listing, whichever of its objects they hold.
 - For keeping a track, an object's programmes and enclosing objects count at any depth, but not around
-  a circle. A programme whose end is unknown doesn't cut short a stated end that lies between the two.
+  a circle. If a programme's end is unknown, and it holds the object only through one that states its
+  end, it counts as having no end.
 
 **Alike problems**
 - An ID or a clock time is set aside only if it's a whole word, apart from quotes, commas and
