@@ -1,5 +1,87 @@
 # Reviews
 
+## 2027-01-06, second review, at bdb7a89
+Four more bugs. The first three let a faulty mix exit with 0. The code is as it was for the review
+below, so that one's bugs are still open.
+
+### Bugs
+**1. A sample count with a decimal point is read as seconds.** This makes the programme 3 s long, as an
+exporter that prints its counts as floats might write it. The helicopter plays until 6 s.
+
+    sed '5s/start=.*"/end="144000.0S48000"/' examples/mix.xml | tmp/main - -c examples/common.xml
+
+- Right: an error that this isn't a time. NOTES.md lists five forms, and `s.zSf` isn't one, though
+  src/sharing.tests uses it once. With `144000S48000`, the mix gets `AO_1003 ends 3 s after the end of
+  APR_1001`.
+- Seen: `3 tracks, 0 errors, 0 warnings`, and exit code 0. An object's `duration="96000.0S48000"` is
+  likewise taken for 96,000 s, which turns an overrun into a warning about a gap.
+
+**2. One coded track excuses all of its object's missing tracks.** This makes the stereo bed coded, and
+gives its object a second pack, which has no track:
+
+    sed '/<audioStreamFormat /,/<\/audioStreamFormat/s|<audioChannelFormatIDRef.*|<audioPackFormatIDRef>AP_00010002</audioPackFormatIDRef>|; s/formatLabel=.*"/formatDefinition="DolbyE"/' examples/common.xml > coded.xml
+    sed '13a<audioPackFormatIDRef>AP_00031001</audioPackFormatIDRef>' examples/mix.xml | tmp/main - -c coded.xml
+
+- Right: `AO_1001 has no track for AC_00031001`, as with examples/common.xml. "An object's tracks have to
+  fill its packs exactly" (NOTES.md), and the coded streams say that they hold only the stereo pack.
+- Seen: `3 tracks, 0 errors, 3 warnings`, and exit code 0. No warning is about a missing track. An object
+  also passes if its only track is a coded one whose pack it doesn't name at all.
+
+**3. A fault inside a common definition is lost if the mix repeats that definition.** This puts a second
+block inside FrontLeft's block in the common file, and copies the original FrontLeft into the mix:
+
+    sed '14s|$|<audioBlockFormat audioBlockFormatID="AB_00010001_00000002" rtime="20.0" duration="5.0"/>|' examples/common.xml > nested.xml
+    sed -n 9,16p examples/common.xml | sed '4r /dev/stdin' examples/mix.xml | tmp/main - -c nested.xml
+
+- Right: `nested.xml:14:53: error: this audioBlockFormat isn't read`, as examples/mix.xml itself gets.
+  NOTES.md says that "a common definition that the mix repeats counts as used", and excuses only unused ones.
+- Seen: `3 tracks, 0 errors, 0 warnings`, and exit code 0. An extra channel in a repeated common pack
+  is lost too, if it's misspelled `audioChannelFormatIdRef`. Unlike the first review's bug 2, these
+  are inside a definition.
+
+**4. A group that outlasts its programme hides the overruns inside it.** Here the helicopter starts at 2 s
+with no duration, in a 20 s group, in a 5 s programme:
+
+    sed '5s/10.00000/05.00000/; 17s/>/ duration="20.0">/; 20s/ duration="[^"]*"//' examples/mix.xml | tmp/main - -c examples/common.xml
+
+- Right: the group's error, and `overrun of 1 s`, which it gets if the group has no duration. NOTES.md
+  says that such an object ends with the first object or programme that contains it, "and its blocks are
+  held to that".
+- Seen: the group's error, and `warning: gap of 14 s` after the block that overruns. The mix fails anyway,
+  but the report says that the channel is too short when it's too long.
+
+### For the owner to decide
+Each was tried, and neither README.md nor NOTES.md clearly rules it out.
+1. **Should a misplaced reference be an error, as a misplaced block is?** Put
+   `<group><audioObjectIDRef>AO_1002</audioObjectIDRef></group>` in AO_1002 itself, and that circle passes
+   with no warning. So does a missing ID there, in a block, or in a misspelled `audioObjectIDRefs`.
+2. **Should an object that never plays get a warning?** A programme runs from 01:00:00 to 02:00:00, and an
+   object with no duration and one untimed block copies its `start="01:00:00"`. So it starts as the
+   programme ends, and nothing is said. Nor is anything said about such an object with `duration="0.0"`.
+3. **Should an overrun give its full size?** Only the first block's is given. A channel that runs ten
+   minutes over gets `overrun of 0.00001 s … (2 blocks overrun it)`, which looks like rounding.
+4. **Should a second `--common` or `--tracks` be refused?** The earlier file is ignored in silence, even if
+   it conflicts with the mix or doesn't exist.
+5. **May complementary objects share a track?** Two alternatives in one programme get an overlap error.
+6. **Should a vendor's prefixed element be read as ADM's?** `<v:clipIdRef>` in an object is an error. A
+   `<v:position>` with a child, in a block, ends the whole report with `expected only text in this element`.
+7. **Should a Matrix pack have to be filled?** An object whose tracks carry the matrix's input channels
+   fails for that, though README.md says that other channel types aren't checked.
+
+### Tried, with nothing else found
+- 3,000 drawn mixes, some faulty, each run again with its formats shuffled between the two files, some
+  repeated, and some UIDs left to their rows. Listings, messages and exit codes matched, except that a
+  reference that's missing in both the XML and a row is reported twice, as NOTES.md says.
+- 2,000 drawn nestings against a separate model of the lines and columns of missing references and
+  circles, in each encoding and kind of line end, with comments and character references inside IDs.
+- Other odd times, control characters in names, `-0.0` in positions, files given as pipes or links,
+  a file name that isn't UTF-8, and a closed input or output.
+- Size: 60,000 objects in a chain, in one circle, in 30,000 circles, with one ID, and on one UID. Also
+  1,000 levels of shared groups, XML a million deep, 65,535 rows, 100,000 sample rates, and a time of
+  100,000 digits. None took over 2 s.
+
+Again there was no export from another ADM tool, nor the text of BS.2076.
+
 ## 2027-01-06, at 6ca4b59
 Two bugs. Each lets a faulty mix pass without a word.
 
