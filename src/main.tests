@@ -390,3 +390,48 @@ test "the note about common definitions follows the folded problems" with scenar
     ])
   })
 }
+
+test "each mistyped UID keeps its line" with scenarios {
+  mix = example_mix.utf8_lossy()
+    .replace(">ATU_00000001<", ">ATU_00000011<")
+    .replace(">ATU_00000003<", ">ATU_00000013<")
+  with_tool(() => {
+    write_file("mix.xml", mix)
+    write_file("common.xml", example_common)
+    expect_brief("mix.xml -c common.xml", 1, [
+      "mix.xml:14:5: error: AO_1001 refers to audioTrackUID ATU_00000011, which isn't defined",
+      "mix.xml:22:5: error: AO_1003 refers to audioTrackUID ATU_00000013, which isn't defined",
+      "mix.xml:41:3: warning: ATU_00000001 isn't in any audioObject (and 1 more like it)",
+      "5 tracks, 2 errors, 2 warnings",
+    ])
+  })
+}
+
+test "each circle keeps its line, as does each empty, wrong or row's reference" with scenarios {
+  targets = ["AO_1002", "AO_1001", "AO_1004", "AO_1003", "", "", "ATU_00000001", "ATU_00000002"]
+  objects = List.filled_by(8, n => {
+    define("AO_100{n + 1}", inside: "<audioObjectIDRef>{targets[n]}</audioObjectIDRef>")
+  })
+
+  bed = define("AO_1009 ATU_00000001 ATU_00000002 AP_00010002")
+  rows = [1, 2].map(n => "{n} ATU_0000000{n} AT_0001000{n}_01 AP_00010002\n")
+  with_tool(() => {
+    write_file("mix.xml", file_of([""] + objects + [bed]))
+    write_file("chna.txt", rows.join(""))
+    expect_brief("mix.xml -t chna.txt", 1, [
+      "mix.xml:3:65: error: circular nesting: AO_1001 -> AO_1002 -> AO_1001",
+      "mix.xml:5:65: error: circular nesting: AO_1003 -> AO_1004 -> AO_1003",
+      "mix.xml:6:65: error: AO_1005 has an empty reference to an audioObject",
+      "mix.xml:7:65: error: AO_1006 has an empty reference to an audioObject",
+      "mix.xml:8:65: error: AO_1007 refers to audioObject ATU_00000001, but that's an audioTrackUID",
+      "mix.xml:9:65: error: AO_1008 refers to audioObject ATU_00000002, but that's an audioTrackUID",
+      "mix.xml:10:163: error: AO_1009 refers to audioPackFormat AP_00010002, which isn't defined",
+      "chna.txt:1:16: error: ATU_00000001 refers to audioTrackFormat AT_00010001_01, which isn't defined",
+      "chna.txt:1:31: error: ATU_00000001 refers to audioPackFormat AP_00010002, which isn't defined",
+      "chna.txt:2:16: error: ATU_00000002 refers to audioTrackFormat AT_00010002_01, which isn't defined",
+      "chna.txt:2:31: error: ATU_00000002 refers to audioPackFormat AP_00010002, which isn't defined",
+      "note: this mix cites common definitions, so give their file with --common",
+      "2 tracks, 11 errors, 0 warnings",
+    ])
+  })
+}
