@@ -73,6 +73,13 @@ pub fn folded(problems: [Problem]) -> List<Line> {
     }
   }
 
+  // One that stands alone is shown itself, with its own place and words.
+  claim every problem in problems {
+    if problem.stands_alone {
+      any line in result { problems[line.first] == problem }
+    }
+  }
+
   lines_for(likenesses(problems))
 }
 

@@ -2,7 +2,7 @@
 import graph
 import ./adm { Definition, Key, Reference }
 import ./catalog { Catalog, is_defined, is_referrer }
-import ./problem { Location, Problem, has_error_at }
+import ./problem { Location, Problem, has_lone_error_at }
 
 // A group whose members all contain each other. `circle` is the shortest way from the first of them
 // back to itself, and `at` is the reference that closes it.
@@ -59,7 +59,7 @@ pub spec fn is_nesting_of(nesting: Nesting, all: [Definition]) -> Bool {
 // For each circle there's an error, at a reference that closes a circle in the same tangle.
 pub spec fn reports_circles(problems: [Problem], nesting: Nesting, all: [Definition]) -> Bool {
   is_nesting_of(nesting, all)
-    and every tangle in nesting.tangles { has_error_at(problems, tangle.at) }
+    and every tangle in nesting.tangles { has_lone_error_at(problems, tangle.at) }
 }
 
 spec fn is_linked(links: Links, outer: Key, inner: Key) -> Bool {
@@ -292,7 +292,7 @@ fn Tangle.error(self) -> Problem {
 
 pub fn Nesting.problems(self) -> List<Problem> {
   claim result.size == @tangles.size
-  claim every i, problem in result { problem.at == @tangles[i].at and problem.severity is :error }
+  claim every i, problem in result { problem.is_lone_error_at(@tangles[i].at) }
 
   @tangles.map(tangle => tangle.error())
 }

@@ -6,7 +6,13 @@ pub data Location { source: Source, line: Int, column: Int }
 
 // An error makes the mix unfit to deliver. A warning is about something that may be intended.
 pub type Severity = error | warning
-pub data Problem { at: Location, severity: Severity, message: Text }
+
+pub data Problem {
+  at: Location,
+  severity: Severity,
+  message: Text,
+  stands_alone: Bool = false,  // Whether it keeps its own line with --brief.
+}
 
 pub spec fn has_error(problems: [Problem]) -> Bool {
   any problem in problems { problem.severity is :error }
@@ -14,6 +20,14 @@ pub spec fn has_error(problems: [Problem]) -> Bool {
 
 pub spec fn has_error_at(problems: [Problem], at: Location) -> Bool {
   any problem in problems { problem.at == at and problem.severity is :error }
+}
+
+pub spec fn has_lone_error_at(problems: [Problem], at: Location) -> Bool {
+  any problem in problems { problem.is_lone_error_at(at) }
+}
+
+pub spec fn Problem.is_lone_error_at(self, at: Location) -> Bool {
+  @at == at and @severity is :error and @stands_alone
 }
 
 pub spec fn has_all(problems: [Problem], wanted: [Problem]) -> Bool {

@@ -1,11 +1,11 @@
 // Checks that every reference leads somewhere.
 import ./adm { Definition, Key, Kind, Reference }
 import ./catalog { Catalog, is_defined }
-import ./problem { Location, Problem, has_all, has_error_at }
+import ./problem { Location, Problem, has_all, has_lone_error_at }
 import ./track_table { TrackTable }
 
 fn missing_reference(catalog: Catalog, owner: Key, link: Reference) -> Problem {
-  claim result.at == link.at and result.severity is :error
+  claim result.is_lone_error_at(link.at)
 
   Key { kind, id } = link.target
   if id.is_empty() {
@@ -26,7 +26,7 @@ fn missing_from(catalog: Catalog, owner: Definition) -> List<Problem> {
 pub spec fn reports_missing(problems: [Problem], all: [Definition]) -> Bool {
   every owner in all {
     every link in owner.references {
-      is_defined(all, link.target) or has_error_at(problems, link.at)
+      is_defined(all, link.target) or has_lone_error_at(problems, link.at)
     }
   }
 }
@@ -39,7 +39,7 @@ pub spec fn reports_missing_in_rows(
   every track: Key {
     every link: Reference {
       if table.has_link(track, link) {
-        is_defined(all, link.target) or has_error_at(problems, link.at)
+        is_defined(all, link.target) or has_lone_error_at(problems, link.at)
       }
     }
   }

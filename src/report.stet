@@ -263,7 +263,7 @@ pub fn Report.text(
   for track in @tracks { add_track(edit out, track) }
   lines = if is_brief { folding.folded(@problems) } else { folding.unfolded(@problems) }
   for Line { first, others } in lines {
-    Problem { at, severity, message } = @problems[first]
+    Problem { at, severity, message, .. } = @problems[first]
     file = match at.source {
       :mix => mix_name
       :common => common_name

@@ -136,7 +136,7 @@ test "each problem is printed on a line of its own, with its place" (problems: L
   text = Report { problems }.text("mix", "common", "tracks")
   lines = text.lines()
   expect lines.size == problems.size + 1
-  for number, Problem { at, severity, message } in problems {
+  for number, Problem { at, severity, message, .. } in problems {
     place = "{at.source.name}:{at.line}:{at.column}"
     expect lines[number] == "{place}: {severity.name}: {printf.replace_control_chars(message)}"
   }
@@ -490,4 +490,20 @@ test "a brief report matches a model, and has the same totals" (drawn: List<Mode
   found = Report { problems }
   expected.push(found.text("mix", "common", "tracks").lines()[drawn.size])
   expect found.text("mix", "common", "tracks", is_brief: true) == "{expected.join("\n")}\n"
+}
+
+test "--brief prints each missing reference and circle as the full report does" (
+  drawn: List<AnyDefinition>,
+) {
+  mix = drawn.filter(one => one.home is not :common).map(one => one.xml())
+  common = drawn.filter(one => one.home is not :mix).map(one => one.xml())
+  rows = [1, 2].map(n => "{n} ATU_0000000{n} AC_0001000{n} AP_0001000{n}")
+  found = validate(file_of(mix), file_of(common).bytes, rows.join("\n").bytes)
+
+  brief = found.text("mix", "common", "tracks", is_brief: true)
+  for line in found.text("mix", "common", "tracks").lines() {
+    if [" refers to ", "empty reference", "circular nesting"].any(words => line.contains(words)) {
+      expect brief.contains("\n{line}\n")
+    }
+  }
 }
