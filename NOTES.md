@@ -9,7 +9,8 @@
 1. Blocks that touch pass, however their times are written.
 2. No gap, overlap or overrun is too small to be reported, and its size is given exactly.
 3. A track carries the same thing whether its definitions are in my mix or in the common file.
-4. Every missing reference and every circular nesting is reported, with its file, line and column.
+4. Every missing reference and every circular nesting is reported, with its file, line and column,
+   with or without `--brief`.
 5. I'm never told that a track carries a channel unless its references lead there, and only there.
 6. A mix with an error never exits with 0, and no file makes the command crash or loop forever,
    so long as the memory lasts. Nesting has no limit but that.
@@ -95,6 +96,7 @@
   parentheses at its ends. That goes for text quoted from the file too.
 - Any kind of ID is as good as another, but the number of them counts, as in a list of channels.
 - A malformed ID counts, and so does a time that can't be read, such as `00:00:61.00000`.
+- An element that isn't a reference that its owner can have isn't a missing reference, so it folds.
 
 **Unknown names**
 - An unknown attribute is reported at its element, several in the order written. An unknown element

@@ -80,9 +80,22 @@ pub fn folded(problems: [Problem]) -> List<Line> {
     }
   }
 
-  lines_for(likenesses(problems))
+  kinds = likenesses(problems)
+  lines = lines_for(kinds)
+  prove every at in 0..problems.size {
+    any line in lines { kinds[line.first] == kinds[at] }
+  }
+
+  lines
 }
 
 fn likenesses(problems: [Problem]) -> List<Likeness> {
+  claim result.size == problems.size
+  claim every at, problem in problems {
+    result[at].source == problem.at.source
+      and result[at].severity == problem.severity
+      and result[at].lone == if problem.stands_alone { some(problem) } else { none }
+  }
+
   problems.map(problem => Likeness.of(problem))
 }

@@ -4,7 +4,12 @@ import ./problem { Problem, Severity, Source }
 import ./timecode
 
 // Two problems are alike if their likenesses are equal.
-pub data Likeness { source: Source, severity: Severity, wording: List<u8> }
+pub data Likeness {
+  source: Source,
+  severity: Severity,
+  wording: List<u8>,
+  lone: Problem?,  // The whole problem if it stands alone, so that no other is like it.
+}
 
 // Stands for an ID or a clock time. UTF-8 never has this byte, so no message can imitate it.
 const blank: u8 = 0xff
@@ -44,5 +49,6 @@ pub fn Likeness.of(problem: Problem) -> Likeness {
     source: problem.at.source,
     severity: problem.severity,
     wording: wording_of(problem.message),
+    lone: if problem.stands_alone { problem } else { none },
   }
 }

@@ -67,12 +67,17 @@ test "what only resembles an ID or a clock time counts" {
   expect not are_alike("has \"{word.replace("#", "1")}\"", "has \"{word.replace("#", "2")}\"")
 }
 
-test "the file and the severity count, but not the line or the column" (
+test "the file and the severity count, and the place only if a problem stands alone" (
   one: Problem,
   other: Problem,
 ) {
-  expect (Likeness.of(one) == Likeness.of(Problem { ..other, message: one.message }))
-    == (one.at.source == other.at.source and one.severity == other.severity)
+  twin = Problem { ..other, message: one.message }
+  expect (Likeness.of(one) == Likeness.of(twin))
+    == if one.stands_alone or twin.stands_alone {
+      one == twin
+    } else {
+      one.at.source == twin.at.source and one.severity == twin.severity
+    }
 }
 
 test "any other character counts, even a space or a quote" (before: Text, after: Text) {

@@ -384,7 +384,8 @@ test "the note about common definitions follows the folded problems" with scenar
     write_file("mix.xml", file_of([""] + uids))
     expect_brief("mix.xml", 1, [
       "mix.xml:2:1: warning: ATU_00000001 names no pack (and 1 more like it)",
-      "mix.xml:2:36: error: ATU_00000001 refers to audioChannelFormat AC_00010001, which isn't defined (and 1 more like it)",
+      "mix.xml:2:36: error: ATU_00000001 refers to audioChannelFormat AC_00010001, which isn't defined",
+      "mix.xml:3:36: error: ATU_00000002 refers to audioChannelFormat AC_00010002, which isn't defined",
       "note: this mix cites common definitions, so give their file with --common",
       "2 tracks, 2 errors, 2 warnings",
     ])

@@ -287,7 +287,7 @@ fn Tangle.error(self) -> Problem {
     message.add(", with more circles through {others.join(", ")}")
   }
 
-  @at.error(message)
+  @at.lone_error(message)
 }
 
 pub fn Nesting.problems(self) -> List<Problem> {

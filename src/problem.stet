@@ -44,6 +44,13 @@ pub fn Location.error(self, take message: Text) -> Problem {
   Problem { at: self, severity: :error, message }
 }
 
+// An error that --brief never folds, since its place is needed to mend it.
+pub fn Location.lone_error(self, take message: Text) -> Problem {
+  claim result.is_lone_error_at(self)
+
+  Problem { at: self, severity: :error, message, stands_alone: true }
+}
+
 pub fn Location.warning(self, take message: Text) -> Problem {
   Problem { at: self, severity: :warning, message }
 }

@@ -9,12 +9,12 @@ fn missing_reference(catalog: Catalog, owner: Key, link: Reference) -> Problem {
 
   Key { kind, id } = link.target
   if id.is_empty() {
-    return link.at.error("{owner.id} has an empty reference to an {kind.element}")
+    return link.at.lone_error("{owner.id} has an empty reference to an {kind.element}")
   }
 
   actual = Kind.all.first_where(other => catalog.defines(Key { kind: other, id }))
   why = if actual is some(other) { "but that's an {other.element}" } else { "which isn't defined" }
-  link.at.error("{owner.id} refers to {kind.element} {id}, {why}")
+  link.at.lone_error("{owner.id} refers to {kind.element} {id}, {why}")
 }
 
 fn missing_from(catalog: Catalog, owner: Definition) -> List<Problem> {
