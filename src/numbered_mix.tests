@@ -460,3 +460,66 @@ test "an enclosing object's stated end frees the track" {
     """
   expect run(mix + formats([:bee, :car]), bee_and_car) == (0, expected)
 }
+
+test "a group's end doesn't free the track of an object that also plays outside it" {
+  mix: List<Text> = [
+    named("APR_1001 ACO_1001", "Short", "start='00:00:00.00000' end='00:00:30.00000'"),
+    named("APR_1002 ACO_1002", "Long", "start='00:00:00.00000' end='00:01:00.00000'"),
+    named("ACO_1001 AO_1003", "Short"),
+    named("ACO_1002 AO_1001 AO_1002", "Long"),
+    object("AO_1001 AP_00031001 ATU_00000001", "Bee"),
+    object("AO_1002 AP_00031002 ATU_00000002", "Car", "00:00:40.00000+00:00:05.00000"),
+    object("AO_1003 AO_1001", "Garden", "00:00:00.00000+00:00:25.00000"),
+  ]
+  expected = """
+    ATU_00000001
+      track      1
+      in use     00:00:00.00000 to 00:01:00.00000
+      channel    AC_00031001 "Bee"
+      carries    object: azimuth 30, elevation 0, distance 1
+      pack       AP_00031001 "Bee"
+      object     AO_1001 "Bee"
+      inside     AO_1003 "Garden"
+      content    ACO_1001 "Short"
+      content    ACO_1002 "Long"
+      programme  APR_1001 "Short"
+      programme  APR_1002 "Long"
+
+    {car_in_long}
+
+    chna.txt:2:1: error: overlap of 5 s on track 1: ATU_00000001 and ATU_00000002 are both in use from 00:00:40.00000
+    2 tracks, 1 error, 0 warnings
+
+    """
+  expect run(mix + formats([:bee, :car]), bee_and_car) == (1, expected)
+}
+
+test "an object in two groups of one programme keeps its track until the later one ends" {
+  mix: List<Text> = [
+    named("APR_1002 ACO_1002", "Long", "start='00:00:00.00000' end='00:01:00.00000'"),
+    named("ACO_1002 AO_1002 AO_1003 AO_1004", "Long"),
+    object("AO_1001 AP_00031001 ATU_00000001", "Bee"),
+    object("AO_1002 AP_00031002 ATU_00000002", "Car", "00:00:40.00000+00:00:05.00000"),
+    object("AO_1003 AO_1001", "Garden", "00:00:00.00000+00:00:25.00000"),
+    object("AO_1004 AO_1001", "Meadow", "00:00:00.00000+00:00:40.00000"),
+  ]
+  expected = """
+    ATU_00000001
+      track      1
+      in use     00:00:00.00000 to 00:00:40.00000
+      channel    AC_00031001 "Bee"
+      carries    object: azimuth 30, elevation 0, distance 1
+      pack       AP_00031001 "Bee"
+      object     AO_1001 "Bee"
+      inside     AO_1003 "Garden"
+      inside     AO_1004 "Meadow"
+      content    ACO_1002 "Long"
+      programme  APR_1002 "Long"
+
+    {car_in_long}
+
+    2 tracks, 0 errors, 0 warnings
+
+    """
+  expect run(mix + formats([:bee, :car]), bee_and_car) == (0, expected)
+}
