@@ -1,4 +1,5 @@
-import ./fixtures { catalog_of, define, listed, timed, timed_channel }
+import ./fixtures { catalog_of, define, file_of, listed, timed, timed_channel }
+import ./report { validate }
 
 fn object(ids: Str, time: Str) -> Text { define(ids, timed("start", time)) }
 
@@ -216,49 +217,95 @@ test shared_period {
   "+5.0", "AO_1002", "AO_1002", "end='x'"            => "1+5"
 }
 
-// The model counts whole seconds. An object may be in any of those after it, and in any programme.
+// The model counts whole seconds. An object may be in any of those after it, and in any content. A
+// content may have a programme of its own.
 type Second = Int where 1 <= it <= 6
-data ModelObject { duration: Second?, is_in_object: [Bool; 4], is_in_programme: [Bool; 3] }
+data ModelObject { duration: Second?, is_in_object: [Bool; 4], is_in_content: [Bool; 3] }
+data ModelProgramme { end: Second? }
+data ModelMix { objects: [ModelObject; 4], programmes: [ModelProgramme?; 3] }
 
-fn parents_in(objects: [ModelObject], at: Int) -> List<Int> {
-  [0, 1, 2, 3].filter(outer => outer > at and objects[at].is_in_object[outer])
+fn ModelMix.in_object(self, outer: Int) -> List<Int> {
+  [0, 1, 2, 3].filter(at => at < outer and @objects[at].is_in_object[outer])
 }
 
-fn self_and_enclosing(objects: [ModelObject], at: Int) -> List<Int> {
-  [at] + parents_in(objects, at).flat_map(outer => self_and_enclosing(objects, outer))
+fn ModelMix.in_content(self, content: Int) -> List<Int> {
+  [0, 1, 2, 3].filter(at => @objects[at].is_in_content[content])
 }
 
-// Here and below, 99 stands for no end.
-fn first_end(objects: [ModelObject], ends: [Int], at: Int) -> Int {
-  if objects[at].duration is some(stated) { return stated }
-  own = [0, 1, 2].filter(n => objects[at].is_in_programme[n]).map(n => ends[n])
-  (own + parents_in(objects, at).map(outer => first_end(objects, ends, outer))).min() else 99
-}
+fn object_ids(positions: [Int]) -> Text { positions.map(at => "AO_100{at + 1}").join(" ") }
 
-fn model_release(objects: [ModelObject], ends: [Int]) -> Int {
-  around = self_and_enclosing(objects, 0).map(at => objects[at])
-  own = [0, 1, 2].filter(n => around.any(one => one.is_in_programme[n])).map(n => ends[n])
-  if objects[0].duration is not none or own.size < 2 { return first_end(objects, ends, 0) }
-  min(own.max() else 99, around.filter_map(one => one.duration).min() else 99)
-}
-
-test "the time that an object frees its track matches a model" (
-  objects: [ModelObject; 4],
-  programmes: [Second?; 3],
-) {
-  var lines = List<Text>()
-  for at, one in objects {
-    inner = [0, 1, 2, 3].filter(n => parents_in(objects, n).has(at)).map(n => "AO_100{n + 1}")
-    duration = one.duration.map(length => "{length * 7}S7") else ""
-    lines.push(object("AO_100{at + 1} {inner.join(" ")}", "+{duration}"))
+fn ModelMix.lines(self) -> List<Text> {
+  var lines: List<Text> = [define("AP_00031001 AC_00031001"), timed_channel("AC_00031001", "+")]
+  for at, one in @objects {
+    ids = "AO_100{at + 1} AP_00031001 ATU_0000000{at + 1} {object_ids(@in_object(at))}"
+    lines.push(object(ids, "+{one.duration.map(length => "{length * 7}S7") else ""}"))
   }
 
-  for at, end in programmes {
-    held = [0, 1, 2, 3].filter(n => objects[n].is_in_programme[at]).map(n => "AO_100{n + 1}")
-    lines.push(define("ACO_100{at} {held.join(" ")}"))
+  for at, programme in @programmes {
+    lines.push(define("ACO_100{at} {object_ids(@in_content(at))}"))
+    end = (programme else continue).end
     lines.push(define("APR_100{at} ACO_100{at}", end.map(time => "end='{time}.0'") else ""))
   }
 
-  expected = model_release(objects, programmes.map(end => end.map(time => Int(time)) else 99))
-  expect period_in(lines) == if expected == 99 { "0+" } else { "0+{expected}" }
+  lines
+}
+
+data ModelWay { is_from_programme: Bool, ends: List<Second?> }
+
+// Every way to the object, with the ends of all that it runs through.
+fn ModelMix.ways_to(self, at: Int) -> List<ModelWay> {
+  var ways = List<ModelWay>()
+  for content, programme in @programmes {
+    if @in_content(content).has(at) {
+      ways.push(ModelWay { is_from_programme: programme is not none, ends: [programme?.end] })
+    }
+  }
+
+  for outer, group in @objects {
+    if @in_object(outer).has(at) {
+      ways.append(@ways_to(outer).map(way => ModelWay { ..way, ends: way.ends + [group.duration] }))
+    }
+  }
+
+  if ways.is_empty() { [ModelWay { is_from_programme: false, ends: [] }] } else { ways }
+}
+
+// Here and below, 99 stands for no end.
+fn model_release(mix: ModelMix) -> Int {
+  if mix.objects[0].duration is some(stated) { return stated }
+  var ways = mix.ways_to(0)
+  if ways.any(way => way.is_from_programme) { ways.retain(way => way.is_from_programme) }
+  ways.map(way => way.ends.filter_map(end => Int(try end)).min() else 99).max() else 99
+}
+
+test "the time that an object frees its track matches a model" (mix: ModelMix) {
+  expected = model_release(mix)
+  expect period_in(mix.lines()) == if expected == 99 { "0+" } else { "0+{expected}" }
+}
+
+fn is_over(end: Second?, second: Int) -> Bool { end is some(time) and time <= second }
+
+// Those of the objects, and of all that they contain, that are still playing in this second.
+fn ModelMix.playing(self, positions: [Int], second: Int) -> List<Int> {
+  positions
+    .filter(at => not is_over(@objects[at].duration, second))
+    .flat_map(at => [at] + @playing(@in_object(at), second))
+}
+
+// This plays each programme from the top, and knows nothing of ways. The car is in all of them.
+test "whatever a programme is playing, no other UID of it can have that track" (
+  mix: ModelMix,
+  second: Second,
+) {
+  car = "<audioObjectIDRef>AO_1009</audioObjectIDRef></audioContent>"
+  lines = mix.lines().map(line => line.replace("</audioContent>", car))
+    + [object("AO_1009 AP_00031001 ATU_00000009", "{second}.0+1.0")]
+  for content, programme in mix.programmes {
+    if is_over((programme else continue).end, second) { continue }
+    for at in Set.of(mix.playing(mix.in_content(content), second)) {
+      rows = [at + 1, 9].map(uid => "1 ATU_0000000{uid} AC_00031001 AP_00031001")
+      expect validate(file_of(lines), none, rows.join("\n").bytes).problems
+        .any(problem => problem.message.starts_with("overlap of 1 s on track 1: "))
+    }
+  }
 }
