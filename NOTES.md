@@ -1,9 +1,9 @@
 # Notes
 
 ## Open questions
-- Should an enclosing object's stated end free a track even in a programme that doesn't play that
-  enclosing object? It does now. So an object with no duration that's in a 25 s group in one programme,
-  and directly in another of 60 s, frees its track at 25 s, and another UID may take it from then on.
+- Should a group's stated end count if an end further out on the same way is unknown? It does,
+  since the group has to lie within what contains it. So an overlap inside a 25 s group is
+  reported even if its programme's end is unreadable. The mix fails either way.
 
 ## Rules that must always hold
 1. Blocks that touch pass, however their times are written.
@@ -18,8 +18,8 @@
    always reported.
 8. A mix with no tracks never exits with 0.
 9. A correct mix passes, however many tracks it has.
-10. A mix never passes if two UIDs of one programme are in use on one track at once, however briefly.
-    Those that only touch pass.
+10. A mix never passes if two UIDs of one programme are in use on one track at once, however briefly,
+    and however its objects are grouped. Those that only touch pass.
 11. A UID carries the same thing whether its references are in the XML or in its row.
 12. With `--brief`, each problem is either printed or counted on exactly one line.
 13. The totals and the exit code are the same with `--brief` as without.
@@ -84,12 +84,11 @@
 - A missing reference that's both in the XML and in a row is reported at each.
 - A UID that's defined twice and has no row gets one error for that, at its first definition.
 - An object's times can't be worked out if they're unreadable, or if it has two meanings. Nor can they
-  if it has no duration and its end would come from such an object, content or programme, or from
-  around a circle. Each of those is an error already, and no overlap is guessed from it.
+  if it has no duration, and the end of any way to it would come from such an object, content or
+  programme, or from around a circle. Each of those is an error already, and no overlap is guessed.
 - A UID's programmes are those in its listing, whichever of its objects they hold.
-- For keeping a track, an object's programmes and enclosing objects count at any depth, but not around
-  a circle. If a programme's end is unknown, and it holds the object only through one that states its
-  end, it counts as having no end.
+- A way isn't traced above an ID with two meanings, or around a circle. If a group below that states
+  its end, that way counts only for an object in no programme, and then in place of its other ways.
 
 **Alike problems**
 - An ID or a clock time is set aside only if it's a whole word, apart from quotes, commas and

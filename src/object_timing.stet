@@ -15,6 +15,7 @@ import ./seconds { Seconds, is_before, is_sum, order_is_transitive }
 import ./stretches { Period }
 import ./timecode { length_text, time_text }
 import ./timeline { Span }
+import ./ways { Way }
 
 // When something has to be over, and the programme or object whose times say so.
 data End { time: Seconds, owner: Key }
@@ -133,96 +134,63 @@ fn length_of(object: Definition, ends: Map<Key, End>) -> Seconds? {
   (try ends.get(object.key)).time.since(try object.times.start_or_zero())
 }
 
-// An object with no duration takes its end from all that's around it, so all of that has to be
-// known. `unknown` holds the outer objects whose ends aren't.
-fn has_known_end(catalog: Catalog, nesting: Nesting, unknown: Set<Key>, key: Key) -> Bool {
-  object = catalog.get(key) else return false
-  if object.times.duration is not :absent { return stated_end(object) is not none }
-
-  contents = catalog.referrers(key, :content)
-  not nesting.circular.has(key)
-    and not catalog.referrers(key, :object).any(parent => unknown.has(parent))
-    and contents.all(content => catalog.get(content) is not none)
-    and catalog.holders_of(contents, :programme).all(programme => {
-      catalog.get(programme) is some(found) and found.times.duration is not :unreadable
-    })
+fn way_from(catalog: Catalog, programme: Key) -> Way {
+  found = catalog.get(programme) else return ways.untraced
+  match found.times.duration {
+    :absent => Way { origin: :programme, end: :endless }
+    :unreadable => Way { origin: :programme, end: :unknown }
+    :given(length) => Way { origin: :programme, end: :at(length) }
+  }
 }
 
-// One or more programmes. `end` is when the last of them ends, or none if one has no end.
-data Programmes { first: Key, are_several: Bool = false, end: Seconds? }
-
-// An end that's unknown counts as none. It can only matter behind an enclosing object's stated end,
-// since `has_known_end` rules out the rest, and that object has to lie within the programme.
-fn Programmes.of(catalog: Catalog, key: Key) -> Programmes {
-  if catalog.get(key)?.times.duration is some(:given(length)) {
-    return Programmes { first: key, end: length }
-  }
-
-  Programmes { first: key, end: none }
+fn way_through_content(catalog: Catalog, content: Key) -> Way {
+  if catalog.get(content) is none { return ways.untraced }
+  ways.last_of(catalog.referrers(content, :programme).map(key => way_from(catalog, key)))
 }
 
-fn Programmes.along_with(self, other: Programmes) -> Programmes {
-  claim (result.end is none) == (@end is none or other.end is none)
-  claim if result.end is some(last) and @end is some(own) and other.end is some(theirs) {
-    (last == own or last == theirs) and not is_before(last, own) and not is_before(last, theirs)
-  }
-
-  end = if @end is some(own) and other.end is some(theirs) {
-    some(if own.compare(theirs) < 0 { theirs } else { own })
-  } else {
-    none
-  }
-
-  are_several = @are_several or other.are_several or @first != other.first
-  Programmes { first: @first, are_several, end }
+fn way_through_object(way: Way, object: Definition) -> Way {
+  if object.times.duration is :absent { return way }
+  end = stated_end(object) else return Way { ..way, end: :unknown }
+  way.stopped_at(end.time)
 }
 
-// What an object is in, at any depth. `stop` is the first end that it or an enclosing object
-// states.
-data Surroundings { programmes: Programmes?, stop: End? }
-
-// `outer` has the surroundings of each object that contains this one.
-fn Surroundings.new(catalog: Catalog, object: Definition, outer: [Surroundings]) -> Surroundings {
-  own = catalog.holders_of(catalog.referrers(object.key, :content), :programme)
-  var programmes: Programmes? = none
-  for next in own.map(key => Programmes.of(catalog, key))
-      + outer.filter_map(one => one.programmes) {
-    programmes = if programmes is some(so_far) { so_far.along_with(next) } else { next }
+// `through` has the last way through each object that contains this one, unless it's on a circle.
+fn last_way_to(catalog: Catalog, nesting: Nesting, through: Map<Key, Way>, object: Key) -> Way {
+  var found = catalog.referrers(object, :content).map(key => way_through_content(catalog, key))
+  if nesting.circular.has(object) { found.push(ways.untraced) }
+  for parent in parents_of(catalog, nesting, object) {
+    found.push(through.get(parent) else panic("an outer object comes first"))
   }
 
-  var stops = outer.filter_map(one => one.stop)
-  if stated_end(object) is some(end) { stops.push(end) }
-  Surroundings { programmes, stop: earliest(stops) }
+  ways.last_of(found)
 }
 
-// When an object frees its track, or none if it never does. `end` is the one that it's checked by.
-fn release_time(object: Definition, around: Surroundings, end: End?) -> Seconds? {
-  if object.times.duration is not :absent { return end?.time }
-  programmes = around.programmes else return end?.time
-  if not programmes.are_several { return end?.time }
+fn period_of(object: Definition, last_way: Way) -> Period? {
+  start = try object.times.start_or_zero()
+  if object.times.duration is not :absent {
+    return Period { start, end: (try stated_end(object)).time }
+  }
 
-  stop = around.stop else return programmes.end
-  if programmes.end is some(last) and last.compare(stop.time) < 0 { last } else { stop.time }
+  match last_way.end {
+    :at(end) => Period { start, end }
+    :endless => Period { start, end: none }
+    :unknown => none
+  }
 }
 
 // When each object takes its tracks and frees them, if that can be worked out.
 pub fn periods(catalog: Catalog, nesting: Nesting) -> Map<Key, Period> {
-  var reported_elsewhere = List<Problem>()
-  ends = check_nesting(catalog, nesting, edit reported_elsewhere)
-
-  var found = Map<Key, Period>(), unknown = Set<Key>(), surroundings = Map<Key, Surroundings>()
+  var found = Map<Key, Period>(), through = Map<Key, Way>()
   for key in nesting.outermost_first {
     if key.kind is not :object { continue }
-    if not has_known_end(catalog, nesting, unknown, key) { unknown.add(key) }
-    object = catalog.get(key) else continue
-
-    outer = parents_of(catalog, nesting, key).filter_map(parent => surroundings.get(parent))
-    around = Surroundings(catalog, object, outer)
-    if not unknown.has(key) and object.times.start_or_zero() is some(start) {
-      found[key] = Period { start, end: release_time(object, around, ends.get(key)) }
+    object = catalog.get(key) else {
+      through[key] = ways.untraced
+      continue
     }
 
-    surroundings[key] = around
+    way = last_way_to(catalog, nesting, through, key)
+    if period_of(object, way) is some(period) { found[key] = period }
+    through[key] = way_through_object(way, object)
   }
 
   found

@@ -208,13 +208,46 @@ test shared_period {
   "+", "AO_1001", "AO_1002", ""                      => "1+"
   "+", "AO_1001", "", ""                             => "1+3"
   "+2.5", "AO_1002", "AO_1002", ""                   => "1+2.5"
-  "+2.5", "AO_1002", "AO_1001", "end='6.0'"          => "1+2.5"
+  "+2.5", "AO_1002", "AO_1001", "end='6.0'"          => "1+6"
   "+5.0", "AO_1001", "AO_1002", "end='6.0'"          => "1+5"
   "+5.0", "AO_1001", "", "end='6.0'"                 => "1+3"
   "+9.0", "AO_1002", "AO_1002", "end='6.0'"          => "1+6"
-  "+9.0", "AO_1002", "", "end='6.0'"                 => "1+9"
+  "+9.0", "AO_1002", "", "end='6.0'"                 => "1+3"
   "+", "AO_1001", "AO_1001", "end='x'"               => "unknown"
   "+5.0", "AO_1002", "AO_1002", "end='x'"            => "1+5"
+}
+
+// Each is one way to AO_1001. Its groups and programmes are named after their ends.
+table Route         | lines: List<(Text, Text)> {
+  programme_3       | [("APR_1001 ACO_1001", "end='3.0'"), ("ACO_1001 AO_1001", "")]
+  programme_x       | [("APR_1002 ACO_1002", "end='x'"), ("ACO_1002 AO_1001", "")]
+  played_group_x    | [("APR_1003 ACO_1003", ""), ("ACO_1003 AO_1003", ""), ("AO_1003 AO_1001", "duration='x'")]
+  loose_content     | [("ACO_1004 AO_1001", "")]
+  loose_group_5     | [("AO_1005 AO_1001", "duration='5.0'")]
+  loose_group_x     | [("AO_1006 AO_1001", "duration='x'")]
+  ambiguous_content | [("ACO_1007 AO_1001", ""), ("ACO_1007", "")]
+  untraced_group_8  | [("ACO_1008 AO_1008", ""), ("ACO_1008", ""), ("AO_1008 AO_1001", "duration='8.0'")]
+  circle            | [("AO_1009 AO_1009 AO_1001", "")]
+}
+
+fn period_by(one: Route, other: Route) -> Text {
+  lines = each(one.lines + other.lines, other.lines + one.lines)
+  period_in([define("AO_1001")] + lines.map(((ids, times)) => define(ids, times)))
+}
+
+test period_by {
+  :programme_3, :loose_content      => "0+3"
+  :programme_3, :loose_group_5      => "0+3"
+  :programme_3, :loose_group_x      => "0+3"
+  :programme_3, :untraced_group_8   => "0+3"
+  :programme_3, :programme_x        => "unknown"
+  :programme_3, :played_group_x     => "unknown"
+  :programme_3, :ambiguous_content  => "unknown"
+  :programme_3, :circle             => "unknown"
+  :loose_content, :loose_group_5    => "0+"
+  :loose_content, :untraced_group_8 => "0+8"
+  :loose_group_5, :loose_group_x    => "unknown"
+  :loose_group_5, :programme_x      => "unknown"
 }
 
 // The model counts whole seconds. An object may be in any of those after it, and in any content. A
