@@ -436,3 +436,25 @@ test "each circle keeps its line, as does each empty, wrong or row's reference" 
     ])
   })
 }
+
+test "a sample count with a point isn't read as seconds" with scenarios {
+  mix = example_mix.utf8_lossy()
+    .replace(`start="01:00:00.00000" end="01:00:10.00000"`, `end="144000.0S48000"`)
+    .replace("00:00:01.32000S48000", "1.32000S48000")
+  why = "isn't a time: expected hh:mm:ss.zzzzz, or hh:mm:ss.zzzzzSfffff for samples over a rate"
+  with_tool(() => {
+    write_file("mix.xml", mix)
+    write_file("common.xml", example_common)
+    expect run_command("mix.xml -c common.xml") == failed_example([
+      "mix.xml:5:3: error: the end of APR_1001, \"144000.0S48000\", {why}",
+      "mix.xml:36:5: error: the duration of AB_00031001_00000003, \"1.32000S48000\", {why}",
+      "3 tracks, 2 errors, 0 warnings",
+    ])
+  })
+}
+
+// The example's listing, with another ending.
+fn failed_example(ending: [Text]) -> CommandResult {
+  stdout = example_report.utf8_lossy().replace("3 tracks, 0 errors, 0 warnings", ending.join("\n"))
+  CommandResult { exit_code: 1, stdout }
+}
