@@ -21,6 +21,20 @@ test "what isn't a time" {
   expect parse("00:00:00.48000S48000") fails :too_many_samples
 }
 
+// The marks between the numbers of hh:mm:ss, hh:mm:ss.z, hh:mm:ss.zSf, s.z and zSf.
+const forms: List<Text> = ["::", "::.", "::.S", ".", "S"]
+
+test "however up to six numbers are joined, only the five forms are times" {
+  var text = "01", marks = ""
+  for number in 2..each(2..8) {
+    mark = each(":", ".", "S")
+    marks.add(mark)
+    text.add("{mark}0{number}")
+  }
+
+  if forms.has(marks) { _ = parse(text) } else { expect parse(text) fails :malformed }
+}
+
 test "the last of 6,000 places counts" {
   zeros = "0".repeat(5999)
   excess = try parse("00:00:01.{zeros}1").excess_over(Seconds.of(1))
