@@ -37,7 +37,8 @@
 
 **Times**
 - A time is `hh:mm:ss`, `hh:mm:ss.z`, `hh:mm:ss.zSf`, `s.z` or `zSf`, with any number of digits in
-  all but `mm` and `ss`. Samples after a point have to be fewer than the rate.
+  all but `mm` and `ss`. Samples after a point have to be fewer than the rate. Nothing else is a time,
+  not even `144000.0S48000`.
 - A time is printed as a decimal if that's exact, or else at a usual sample rate or in lowest terms.
 - A block's `rtime` counts from its object's start. An object's `start` counts from the programme's
   start, even when it's nested. With no `start`, an object begins at 0, which is an error if it's

@@ -55,6 +55,9 @@ fn part_of_second(text: Str) -> Seconds {
 // Reads 00:00:01.5 or 00:00:01.24000S48000, or one of their short forms, 1.5 and 72000S48000.
 pub fn parse(text: Str) -> Seconds {
   if text.cut('.') is (whole, some(fraction)) {
+    // Samples follow a point only after hh:mm:ss, since 144000.0S48000 could be meant as 3 s.
+    if fraction.has('S') and whole.count(":") != 2 { fail TimeError.malformed }
+
     part = part_of_second(fraction)
     return Seconds { count: whole_seconds(whole).mul(part.rate).add(part.count), rate: part.rate }
   }
