@@ -523,3 +523,46 @@ test "an object in two groups of one programme keeps its track until the later o
     """
   expect run(mix + formats([:bee, :car]), bee_and_car) == (0, expected)
 }
+
+// An object with the first `count` tracks of a pack that nests a bed and a downmix.
+fn bed_and_downmix(count: Size) -> (u8, Text) {
+  rows: [Str] = [
+    "1 ATU_00000001 AC_00010001 AP_00010002",
+    "2 ATU_00000002 AC_00010002 AP_00010002",
+    "3 ATU_00000003 AC_00010001 AP_00011002",
+    "4 ATU_00000004 AC_00010002 AP_00011002",
+  ]
+  uids = List.filled_by(count, n => "ATU_0000000{n + 1}")
+  mix: List<Text> = [
+    object("AO_1001 AP_00011001 {uids.join(" ")}", "Beds"),
+    named("AP_00011001 AP_00010002 AP_00011002", "Both"),
+    named("AP_00011002 AC_00010001 AC_00010002", "Downmix"),
+  ]
+  run(mix, rows[..count], stereo().bytes)
+}
+
+fn stereo_pair(first: Int, pack: Str) -> Text {
+  """
+    ATU_0000000{first}
+      track      {first}
+      channel    AC_00010001 "FrontLeft"
+      carries    loudspeaker: M+030 at azimuth 30, elevation 0, distance 1
+      pack       {pack}
+      object     AO_1001 "Beds"
+
+    ATU_0000000{first + 1}
+      track      {first + 1}
+      channel    AC_00010002 "FrontRight"
+      carries    loudspeaker: M-030 at azimuth -30, elevation 0, distance 1
+      pack       {pack}
+      object     AO_1001 "Beds"
+
+    """
+}
+
+test "a nested downmix needs its own tracks, though the bed has the same channels" {
+  (bed, downmix) = (stereo_pair(1, `AP_00010002 "Stereo"`), stereo_pair(3, `AP_00011002 "Downmix"`))
+  error = "mix.xml:2:1: error: AO_1001 has no track for AC_00010001, AC_00010002"
+  expect bed_and_downmix(2) == (1, "{bed}\n{error}\n2 tracks, 1 error, 0 warnings\n")
+  expect bed_and_downmix(4) == (0, "{bed}\n{downmix}\n4 tracks, 0 errors, 0 warnings\n")
+}
