@@ -84,45 +84,101 @@ test "two tracks can't fill one place by naming a pack and one that's nested in 
   ]) == ["1 error: ATU_00000012 belongs to AP_00031002, for which AO_1001 has no place"]
 }
 
-// Four packs that each hold the same channel, and may hold any later pack.
+// Four packs that each list one or both of two channels, and may hold any later pack.
 type Pack = Int where 0 <= it < 4
+type Channel = Int where 1 <= it <= 2
+type OwnPacks = List<Pack> where 1 <= it.size <= 4
+data ModelPacks { nested: List<(Pack, Pack)>, lacks: [Channel?; 4], named: OwnPacks }
 
-// For each place, the pack that the object names, and the one that some track names, if any.
-type Places = List<(Pack, Pack?)> where 2 <= it.size <= 4
+// `outer` is the pack that the object names, and `pack` is the one that lists the channel.
+data ModelPlace { outer: Pack, pack: Pack, channel: Channel }
+data ModelTrack { pack: Pack?, channel: Channel }
 
-fn holds(nested: [(Pack, Pack)], outer: Int, inner: Int) -> Bool {
-  outer == inner or nested.any(((a, b)) => a == outer and a < b and holds(nested, b, inner))
+fn ModelPacks.holds(self, outer: Int, inner: Int) -> Bool {
+  outer == inner or @nested.any(((a, b)) => a == outer and a < b and @holds(b, inner))
 }
 
-// Tries every way to give each track a place of its own.
-fn can_place(nested: [(Pack, Pack)], tracks: [Pack?], free: [Pack]) -> Bool {
-  if tracks.is_empty() { return true }
-  for at, place in free {
-    var rest = copy free
-    _ = rest.remove(at)
-    if holds(nested, place, tracks[0] else place) and can_place(nested, tracks[1..], rest) {
-      return true
+fn ModelPacks.channels(self, pack: Pack) -> List<Channel> {
+  both: List<Channel> = [1, 2]
+  both.filter(channel => @lacks[pack] != channel)
+}
+
+fn ModelPacks.places(self) -> List<ModelPlace> {
+  var places = List<ModelPlace>()
+  for outer in @named {
+    for pack in 0..4 {
+      if not @holds(outer, pack) { continue }
+      places.append(@channels(pack).map(channel => ModelPlace { outer, pack, channel }))
     }
   }
 
-  false
+  places
 }
 
-test "an object passes just if each track can have a place of its own" (
-  nested: List<(Pack, Pack)>,
-  places: Places,
+fn ModelPacks.may_fill(self, track: ModelTrack, place: ModelPlace) -> Bool {
+  pack = track.pack else place.pack
+  track.channel == place.channel and @holds(place.outer, pack) and @holds(pack, place.pack)
+}
+
+// Tries every way to give each track a place of its own. A way has a bit for each place it takes.
+fn ModelPacks.can_place(self, tracks: [ModelTrack]) -> Bool {
+  var ways = Set.of([0])
+  for track in tracks {
+    var next = Set<Int>()
+    for at, place in @places() {
+      if not @may_fill(track, place) { continue }
+      for taken in ways {
+        if (taken & (1 << at)) == 0 { next.add(taken | (1 << at)) }
+      }
+    }
+
+    ways = next
+  }
+
+  not ways.is_empty()
+}
+
+fn ModelPacks.passes_with(self, tracks: [ModelTrack], silent_tracks: Size) -> Bool {
+  var lines = List<Text>()
+  for pack in 0..4 {
+    lines.push("AP_0001100{pack} {@channels(pack).map(n => "AC_0001000{n}").join(" ")}")
+  }
+
+  for (outer, inner) in Set.of(@nested) {
+    if outer < inner { lines[outer].add(" AP_0001100{inner}") }
+  }
+
+  var object = "AO_1001 {@named.map(pack => "AP_0001100{pack}").join(" ")}"
+  for n, ModelTrack { pack, channel } in tracks {
+    uid = "ATU_000001{n.zero_pad(2)}"
+    object.add(" {uid}")
+    lines.push("{uid} AC_0001000{channel} {pack.map(own => "AP_0001100{own}") else ""}")
+  }
+
+  lines.push(object + " ATU_00000000".repeat(silent_tracks))
+  problems_in(lines.map(line => line[..])).all(problem => problem.contains("warning"))
+}
+
+type Few = Int where 0 <= it <= 2
+
+// The tracks start out right. Then some name other packs, a few are lost and one may be added.
+test "an object passes just if its tracks and silence fill each place once" (
+  drawn: ModelPacks,
+  renamed: List<(u8, Pack?)>,
+  lost: [u8?; 2],
+  added: ModelTrack?,
+  silent_tracks: Few?,
 ) {
-  var lines = List.filled_by(4, pack => "AP_0003100{pack} AC_00031001"), object = "AO_1001"
-  for (outer, inner) in Set.of(nested) {
-    if outer < inner { lines[outer].add(" AP_0003100{inner}") }
+  places = drawn.places()
+  var tracks = places.map(place => ModelTrack { pack: place.pack, channel: place.channel })
+  for (at, pack) in renamed { tracks[Int(at) % tracks.size].pack = pack }
+  for at in lost {
+    if tracks.size > 0 { _ = tracks.remove(Int(at else continue) % tracks.size) }
   }
 
-  for n, (named, own) in places {
-    object.add(" AP_0003100{named} ATU_0000001{n}")
-    lines.push("ATU_0000001{n} AC_00031001 {own.map(pack => "AP_0003100{pack}") else ""}")
-  }
+  if added is some(track) { tracks.push(track) }
 
-  lines.push(object)
-  passes = problems_in(lines.map(line => line[..])).all(problem => problem.contains("warning"))
-  expect passes == can_place(nested, places.map(place => place.1), places.map(place => place.0))
+  silent = silent_tracks.map(count => Int(count)) else max(places.size - tracks.size, 0)
+  fits = [1, 2].all(channel => drawn.can_place(tracks.filter(track => track.channel == channel)))
+  expect drawn.passes_with(tracks, silent) == (fits and tracks.size + silent == places.size)
 }
