@@ -4,6 +4,9 @@
 - Should a group's stated end count if an end further out on the same way is unknown? It does,
   since the group has to lie within what contains it. So an overlap inside a 25 s group is
   reported even if its programme's end is unreadable. The mix fails either way.
+- May a track name a pack that contains its object's pack? It may not: it fills a place only in one of
+  the object's packs that is, or nests, the pack that it names. So a 5.1 track in a stereo object fails,
+  even if the 5.1 pack nests that stereo one.
 
 ## Rules that must always hold
 1. Blocks that touch pass, however their times are written.
@@ -23,6 +26,7 @@
 11. A UID carries the same thing whether its references are in the XML or in its row.
 12. With `--brief`, each problem is either printed or counted on exactly one line.
 13. The totals and the exit code are the same with `--brief` as without.
+14. Coded tracks aside, an object passes only if its packs are filled exactly, however they nest.
 
 ## Other rules
 **Severity**
@@ -66,7 +70,10 @@
   shown as unresolved, which gets a warning. Any other stream with no channel is an error.
 - A WAV file's `chna` chunk is read only as text, by `--tracks`. Without that, a track that's defined
   only there is a missing reference.
-- An object's tracks have to fill its packs exactly. `ATU_00000000` fills a place with silence.
+- Each pack has its own place for each channel that it lists directly. A pack that's reached twice
+  within one of an object's packs counts once.
+- A track may fill a place in the pack that it names, or in one nested in that. One that names no pack
+  may fill any place for its channel. `ATU_00000000` fills a place with silence.
 - If the report lists no track, there's an error at the mix's `audioFormatExtended`, along with any
   other problems. Silence isn't a track.
 - A complementary object has to exist, but isn't nested, so it can't make a circle.

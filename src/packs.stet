@@ -158,11 +158,39 @@ fn check_track(
   }
 }
 
-// An object may name a pack several times, and then has room for each of its channels as often.
-fn room_in(layouts: Map<Key, Layout>, packs: [Key]) -> Map<Key, Int> {
+// For each channel of a pack, the packs in its layout that list the channel directly. Each of those
+// has one place for it, however often it's reached.
+type Listers = Map<Key, List<Key>>
+
+// The listers of each pack that an object names.
+fn all_listers(catalog: Catalog, layouts: Map<Key, Layout>) -> Map<Key, Listers> {
+  var found = Map<Key, Listers>()
+  for outer, layout in layouts {
+    if catalog.referrers(outer, :object).is_empty() { continue }
+    edit listers = found.get_or_insert(outer, Listers())
+    for pack in layout.packs {
+      for channel in Set.of(contents_of(catalog, pack, :channel)) {
+        listers.get_or_insert(channel, []).push(pack)
+      }
+    }
+  }
+
+  found
+}
+
+fn listers_in(listers: Map<Key, Listers>, pack: Key) -> read Listers {
+  from listers
+
+  listers.get(pack) else panic("each pack that an object names has its listers")
+}
+
+// An object may name a pack several times, and then has each of its places as often.
+fn room_in(listers: Map<Key, Listers>, packs: [Key]) -> Map<Key, Int> {
   var room = Map<Key, Int>()
   for pack in packs {
-    for channel in layout_in(layouts, pack).channels { room.increment(channel) }
+    for channel, inner in listers_in(listers, pack) {
+      for _ in inner { room.increment(channel) }
+    }
   }
 
   room
@@ -174,11 +202,30 @@ data Place { pack: Key, channel: Key }
 // An object's references to tracks, by the place that each track says it has.
 type Members = Map<Place, List<Reference>>
 
+// The packs in `outer` whose place a track may fill: the one that it names, and those nested in
+// that. If they lack its channel, which has its own error, it may fill any.
+fn packs_open_to(
+  layouts: Map<Key, Layout>,
+  listers: Map<Key, Listers>,
+  outer: Key,
+  wanted: Place,
+) -> List<Key> {
+  if not layout_in(layouts, outer).packs.has(wanted.pack) { return [] }
+  all = listers_in(listers, outer).get(wanted.channel) else return []
+  own = layout_in(layouts, wanted.pack)
+  if own.channels.has(wanted.channel) { all.filter(pack => own.packs.has(pack)) } else { all }
+}
+
 data Edge { from: Int, to: Int, room: Int }
 
 // Returns how many of each group of members find a place in `packs`, when as many as can be do.
 // Counting isn't enough, since a member of a nested pack may go in any pack that holds that one.
-fn placed_counts(layouts: Map<Key, Layout>, packs: [Key], members: Members) -> List<u32> {
+fn placed_counts(
+  layouts: Map<Key, Layout>,
+  listers: Map<Key, Listers>,
+  packs: [Key],
+  members: Members,
+) -> List<u32> {
   var copies = Map<Key, Int>(), holders = Map<Key, List<Key>>()
   for pack in packs { copies.increment(pack) }
   for pack, _ in copies {
@@ -192,19 +239,20 @@ fn placed_counts(layouts: Map<Key, Layout>, packs: [Key], members: Members) -> L
   (source, sink) = (sizes.size, sizes.size + 1)
   var edges =
     List.filled_by(sizes.size, group => Edge { from: source, to: group, room: sizes[group] })
-  var nodes = Map<Place, Int>()
+  var nodes = Map<(Key, Place), Int>()
   for group, wanted in members.keys() {
-    for pack in holders.get(wanted.channel) else panic("a member's channel is in a pack") {
-      if not layout_in(layouts, pack).packs.has(wanted.pack) { continue }
-      place = Place { pack, channel: wanted.channel }
-      room = copies.get(pack) else panic("each holder was counted")
-      node = nodes.get(place) else (sink + 1 + nodes.size)
-      if not nodes.has(place) {
-        nodes[place] = node
-        edges.push(Edge { from: node, to: sink, room })
-      }
+    for outer in holders.get(wanted.channel) else panic("a member's channel is in a pack") {
+      for pack in packs_open_to(layouts, listers, outer, wanted) {
+        place = (outer, Place { pack, channel: wanted.channel })
+        room = copies.get(outer) else panic("each holder was counted")
+        node = nodes.get(place) else (sink + 1 + nodes.size)
+        if not nodes.has(place) {
+          nodes[place] = node
+          edges.push(Edge { from: node, to: sink, room })
+        }
 
-      edges.push(Edge { from: group, to: node, room })
+        edges.push(Edge { from: group, to: node, room })
+      }
     }
   }
 
@@ -217,10 +265,11 @@ fn placed_counts(layouts: Map<Key, Layout>, packs: [Key], members: Members) -> L
 
 fn unplaced_errors(
   layouts: Map<Key, Layout>,
+  listers: Map<Key, Listers>,
   object: Definition,
   members: Members,
 ) -> List<Problem> {
-  counts = placed_counts(layouts, object.targets(:pack), members)
+  counts = placed_counts(layouts, listers, object.targets(:pack), members)
   var found = List<Problem>()
   for group, place in members.keys() {
     for number, Reference { target, at, .. } in members[place] {
@@ -238,6 +287,7 @@ fn unplaced_errors(
 fn check_object(
   catalog: Catalog,
   layouts: Map<Key, Layout>,
+  listers: Map<Key, Listers>,
   object: Definition,
   edit problems: List<Problem>,
 ) {
@@ -245,7 +295,7 @@ fn check_object(
   packs = object.targets(:pack)
   if not packs.all(pack => layout_in(layouts, pack).is_whole) { return }
 
-  room = room_in(layouts, packs)
+  room = room_in(listers, packs)
   var filled = Map<Key, Int>(), members = Members(), seen = Set<Key>()
   var knows_all_tracks = true
   for link in object.references {
@@ -273,7 +323,7 @@ fn check_object(
     }
   }
 
-  problems.append(unplaced_errors(layouts, object, members))
+  problems.append(unplaced_errors(layouts, listers, object, members))
 
   if knows_all_tracks and unfilled_error(object, room, filled) is some(problem) {
     problems.push(problem)
@@ -299,12 +349,13 @@ fn unfilled_error(object: Definition, room: Map<Key, Int>, filled: Map<Key, Int>
 }
 
 pub fn problems(catalog: Catalog, layouts: Map<Key, Layout>) -> List<Problem> {
+  listers = all_listers(catalog, layouts)
   var found = List<Problem>()
   for definition in catalog.definitions {
     match definition.key.kind {
       :pack => check_pack(catalog, definition, edit found)
       :track => check_track(catalog, layouts, definition, edit found)
-      :object => check_object(catalog, layouts, definition, edit found)
+      :object => check_object(catalog, layouts, listers, definition, edit found)
       :programme | :content | :channel | :stream | :track_format => {}
     }
   }

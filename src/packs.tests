@@ -84,6 +84,36 @@ test "two tracks can't fill one place by naming a pack and one that's nested in 
   ]) == ["1 error: ATU_00000012 belongs to AP_00031002, for which AO_1001 has no place"]
 }
 
+// AP_00011001 nests stereo, both directly and through AP_00010003, and a pack with another left.
+// Track 11 is a left in the given pack.
+fn nested_problem(pack: Str, tracks: Str) -> Text {
+  problems_in([
+    "AO_1001 AP_00011001 ATU_00000001 ATU_00000002 ATU_00000003 {tracks}",
+    "AP_00011001 AP_00010002 AP_00010003 AP_00011002",
+    "AP_00011002 AC_00010001",
+    "ATU_00000011 AC_00010001 {pack}",
+    "AP_00011003 AP_00011001",
+  ]).join("; ")
+}
+
+test nested_problem {
+  "AP_00011002", "ATU_00000011" => ""
+  "AP_00011001", "ATU_00000011" => ""
+  "AP_00011002", "ATU_00000000" => ""
+  "AP_00011002", ""             => "1 error: AO_1001 has no track for AC_00010001"
+  "AP_00010003", "ATU_00000011" => "1 error: ATU_00000011 belongs to AP_00010003, for which AO_1001 has no place"
+  "AP_00011003", "ATU_00000011" => "1 error: ATU_00000011 belongs to AP_00011003, for which AO_1001 has no place"
+}
+
+test "a channel that's listed twice, or isn't in its track's pack, gets just that error" {
+  expect problems_in(["AO_1001 AP_00011001 ATU_00000000", "AP_00011001 AC_00010001 AC_00010001"])
+    == ["2 error: AP_00011001 lists AC_00010001 twice"]
+  expect problems_in([
+    "AO_1001 AP_00010003 ATU_00000001 ATU_00000002 ATU_00000011",
+    "ATU_00000011 AC_00010003 AP_00010002",
+  ]) == ["2 error: ATU_00000011 carries AC_00010003, which isn't in its pack AP_00010002"]
+}
+
 // Four packs that each list one or both of two channels, and may hold any later pack.
 type Pack = Int where 0 <= it < 4
 type Channel = Int where 1 <= it <= 2

@@ -104,7 +104,7 @@ def circle():
 
 
 def diamonds():
-    """Packs with 2^200 paths from the top to their one channel."""
+    """Packs with 2^200 paths from the top to the two that list their one channel."""
     speakers = 'typeLabel="0001"'
     for n in range(400):
         below = [ref("audioPackFormat", f"AP_00011{n // 2 * 2 + k:03}") for k in (2, 3)]
@@ -167,7 +167,7 @@ def run_shared_tracks():
 run("film", film(), 1, "overrun of 1/48000 s", "128 tracks, 1 error, 0 warnings")
 run("wide bed", wide_bed(), 0, "20,000 tracks, 0 errors, 0 warnings")
 run("circle", circle(), 1, "circular nesting: AO_0000 -> AO_0001", NO_TRACKS, "0 tracks, 2 errors, 0 warnings")
-run("diamonds", diamonds(), 1, "AO_1001 has no track for AC_00011001\n0 tracks, 2 errors", NO_TRACKS)
+run("diamonds", diamonds(), 1, "AO_1001 has no track for AC_00011001, AC_00011001\n0 tracks, 2 errors", NO_TRACKS)
 run("crowd", crowd(), 1, "20,000 tracks, 1 error, 20,000 warnings")
 run("long times", long_times(), 1, "gap of 0." + "0" * 20_000 + "1 s", NO_TRACKS, "3 errors, 0 warnings")
 run("deep XML", ["<a>" * 1_000_000, "</a>" * 1_000_000], 1, NO_TRACKS, "0 tracks, 1 error, 1 warning")
