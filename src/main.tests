@@ -458,3 +458,28 @@ fn failed_example(ending: [Text]) -> CommandResult {
   stdout = example_report.utf8_lossy().replace("3 tracks, 0 errors, 0 warnings", ending.join("\n"))
   CommandResult { exit_code: 1, stdout }
 }
+
+test "the common file's errors count beside its definitions, and in repeated ones" with scenarios {
+  var lines = example_common.utf8_lossy().lines().map(line => "{line}")
+  copies = lines[4..16].join("\n")
+  block =
+    `<audioBlockFormat audioBlockFormatID="AB_00010001_00000002" rtime="20.0" duration="5.0"/>`
+  lines[6].add("<audioChannelFormatIdRef>AC_00010003</audioChannelFormatIdRef>")
+  lines[13].add(block)
+  lines[15].add(block)
+  lines[37].add("\n{define("AP_00010001", inside: block)}\n<remark/>")
+
+  mix = example_mix.utf8_lossy().replace("<audioProgramme ", "{copies}\n<audioProgramme ")
+  unread =
+    "error: this audioBlockFormat isn't read, since it has to be directly in audioChannelFormat"
+  with_tool(() => {
+    write_file("mix.xml", mix)
+    write_file("common.xml", lines.join("\n"))
+    expect run_command("mix.xml -c common.xml") == failed_example([
+      "common.xml:7:67: error: audioChannelFormatIdRef isn't a reference that audioPackFormat can have",
+      "common.xml:14:53: {unread}",
+      "common.xml:16:24: {unread}",
+      "3 tracks, 3 errors, 0 warnings",
+    ])
+  })
+}
