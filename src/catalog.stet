@@ -89,6 +89,13 @@ pub spec fn reports_unknown_names(
   }
 }
 
+// An error in any definition of an ID that's in use fails the mix, even in a copy that isn't kept.
+pub spec fn hides_no_error(problems: [Problem], kept: [Definition], all: [Definition]) -> Bool {
+  every definition in all {
+    if is_defined(kept, definition.key) and has_error(definition.problems) { has_error(problems) }
+  }
+}
+
 // Holds the mix's definitions and the common ones that it uses, which are then treated alike. The
 // other common ones are left out, so that they can't add to the report. The UIDs in `with_rows`
 // count as used.

@@ -2,7 +2,7 @@
 import printf
 import ./adm { Definition, are_own }
 import ./assignment { Assignment, lists_the_tracks }
-import ./catalog { Catalog, is_defined, is_drawn_from, reports_unknown_names }
+import ./catalog { Catalog, hides_no_error, is_defined, is_drawn_from, reports_unknown_names }
 import ./chain
 import ./channel_timing { reports_channels }
 import ./completion { Files, completed }
@@ -89,6 +89,7 @@ pub spec fn is_report_on(
       and holds_the_uids_of(catalog, table)
       and reports_unknown_names(report.problems, catalog.definitions, mix.definitions)
       and reports_unknown_names(report.problems, catalog.definitions, common)
+      and hides_no_error(report.problems, catalog.definitions, common)
       and lists_the_tracks(report.tracks, catalog)
   }
 }

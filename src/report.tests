@@ -462,6 +462,28 @@ test "wherever a definition or a block is put, it isn't passed over in silence" 
     .any(problem => { problem.severity is :error and problem.at.column == at + 1 })
 }
 
+fn errors_in(report: Report) -> List<Problem> {
+  report.problems.filter(problem => problem.severity is :error)
+}
+
+test "wherever a fault is put, it gets the same errors in a common file that the mix repeats" {
+  correct = mix_with_extras()
+  tag_starts = List.filled_by(correct.size, at => at).filter(at => at > 0 and correct[at] == '<')
+  at = each(tag_starts)
+  fault = each(
+    "<audioBlockFormat/>",
+    "<group>{define("AO_1009")}</group>",
+    "<audioChannelFormatIdRef>AC_00031001</audioChannelFormatIdRef>",
+    "<position coordinate='azimuth' bound='max'>181</position>",
+    define("AP_00031001 AC_00031001"),
+  )
+
+  faulty = "{correct[..at]}{fault}{correct[at..]}"
+  expect errors_in(validate(correct, faulty.bytes))
+    == errors_in(validate(faulty, none))
+      .map(error => Problem { ..error, at: Location { ..error.at, source: :common } })
+}
+
 // The model knows which problems are alike from how it made them. Only `id` and `second` don't
 // count.
 type Digit = Int where 1 <= it <= 3
