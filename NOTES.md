@@ -32,7 +32,7 @@
 **Severity**
 - Warnings: a channel's blocks start after their object starts or stop before it ends; a content,
   object or track that nothing uses; an empty object; a track with no pack; a missing name; an
-  unknown top-level element; a channel type or coded stream that isn't covered; a stream that names
+  unknown top-level element in the mix; a channel type or coded stream that isn't covered; a stream that names
   both a channel and a pack; a block numbered after another channel; a loudspeaker with a label but
   no position; X, Y or Z beyond 1; a wrong `cartesian` flag; a common definition that's renamed;
   an unknown name that isn't one of the five in README.md.
@@ -79,7 +79,11 @@
 - A complementary object has to exist, but isn't nested, so it can't make a circle.
 - Objects or packs that all contain each other get one error, which shows one circle and names the rest.
 - A mix may repeat a common definition if it has the same references, type, times, speaker labels
-  and positions. Common definitions that the mix doesn't use aren't checked.
+  and positions. It then gets every error that only the common copy has, and one if the common file
+  has it twice. An error with the same words, in the same block of each copy, is reported only in the mix's.
+- Common definitions that the mix doesn't use aren't checked, and that includes any with no ID.
+- A misplaced block or definition that's outside all of the common file's definitions is an error,
+  whatever the mix uses.
 - An object, content or programme in the common file is shown and checked only if the mix leads to
   it, even if it names the mix's tracks.
 

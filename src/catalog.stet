@@ -2,13 +2,18 @@
 import graph
 import ./adm { Definition, Key, Kind, are_own }
 import ./problem { Problem, has_all, has_error }
+import ./repeats
 
 // If an ID is defined twice in different ways, neither is preferred.
-data Entry { first: Size, is_ambiguous: Bool = false }
+data Entry {
+  first: Size,
+  is_ambiguous: Bool = false,
+  repeated_line: Int? = none,  // Where the common file has the definition, if the mix repeats it.
+}
 
 pub type Catalog {
   pub readonly definitions: List<Definition> = [],
-  pub readonly conflicts: List<Problem> = [],
+  pub readonly conflicts: List<Problem> = [],  // All that comes of comparing an ID's definitions.
   pub readonly unknown_names: List<Problem> = [],
   entries: Map<Key, Entry> = Map(),
   referrers_by_key: Map<(Key, Kind), Set<Key>> = Map(),
@@ -96,6 +101,10 @@ pub spec fn hides_no_error(problems: [Problem], kept: [Definition], all: [Defini
   }
 }
 
+pub spec fn Catalog.has_an_error(self) -> Bool {
+  has_error(@conflicts) or any definition in @definitions { has_error(definition.problems) }
+}
+
 // Holds the mix's definitions and the common ones that it uses, which are then treated alike. The
 // other common ones are left out, so that they can't add to the report. The UIDs in `with_rows`
 // count as used.
@@ -110,6 +119,12 @@ pub fn Catalog.new(
   claim reports_unknown_names(result.unknown_names, result.definitions, old common)
   claim every definition in old common {
     if with_rows.has(definition.key) { is_defined(result.definitions, definition.key) }
+  }
+
+  claim every definition in old common {
+    if is_defined(result.definitions, definition.key) and has_error(definition.problems) {
+      result.has_an_error()
+    }
   }
 
   used = keys_in_use(mix, common, with_rows)
@@ -132,6 +147,10 @@ pub fn Catalog.new(
 
     invariant every done in (old common)[..at] {
       if used.has(done.key) { has_all(catalog.unknown_names, done.unknown_names) }
+    }
+
+    invariant every done in (old common)[..at] {
+      if used.has(done.key) and has_error(done.problems) { catalog.has_an_error() }
     }
 
     if used.has(definition.key) { catalog.add(definition) }
@@ -216,6 +235,7 @@ fn Catalog.add(edit self, take definition: Definition) {
   claim identical(@definitions, old @definitions + [definition])
     or identical(@definitions, old @definitions) and definition.at.source is :common
   claim has_one_like(@definitions, definition)
+  claim if has_error(definition.problems) or (old self).has_an_error() { @has_an_error() }
   claim @unknown_names == old @unknown_names + definition.unknown_names
 
   // A copy may only seem faithful because a time or a block in it wasn't read.
@@ -228,8 +248,17 @@ fn Catalog.add(edit self, take definition: Definition) {
     if not agrees { entry.is_ambiguous = true }
     if conflict(first, definition, agrees) is some(problem) { @conflicts.push(problem) }
 
-    // Checking a faithful copy as well would report each of its problems twice.
-    if agrees and first.at.source is not :common and definition.at.source is :common { return }
+    // Checking a faithful copy as well would report the problems that the two share twice.
+    if agrees and first.at.source is not :common and definition.at.source is :common {
+      @conflicts.append(repeats.errors_only_in(definition, first))
+      if entry.repeated_line is some(line) {
+        @conflicts.push(definition.at.error("{first.key.id} is already defined on line {line}"))
+      } else {
+        entry.repeated_line = definition.at.line
+      }
+
+      return
+    }
   } else {
     @entries[definition.key] = Entry { first: @definitions.size }
   }

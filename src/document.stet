@@ -12,7 +12,7 @@ import ./xml
 pub data Document {
   at: Location,  // That of its audioFormatExtended.
   definitions: List<Definition> = [],
-  problems: List<Problem> = [],  // Those that belong to no definition.
+  problems: List<Problem> = [],  // Those that belong to no definition, and so always count.
 }
 
 pub spec fn are_read_from(definitions: [Definition], source: Source) -> Bool {
@@ -160,7 +160,7 @@ fn Document.read_element(edit self, edit reader: xml.Reader, tag: xml.Tag, at: L
 
   kind = Kind.all.first_where(candidate => candidate.element == tag.name) else {
     if unread.reject_misplaced(edit reader, tag, at.source, edit @problems) { return }
-    if not other_top_elements.any(name => name == tag.name) {
+    if at.source is :mix and not other_top_elements.any(name => name == tag.name) {
       @problems.push(at.warning("{tag.name} isn't an ADM element, and is ignored"))
     }
 
@@ -169,12 +169,12 @@ fn Document.read_element(edit self, edit reader: xml.Reader, tag: xml.Tag, at: L
 
   id = tag.attribute(kind.id_attribute)?.trim() else ""
   if id.is_empty() {
-    return unread.reject(
-      edit reader,
-      at,
-      "this {kind.element} has no {kind.id_attribute}",
-      edit @problems,
-    )
+    var errors = List<Problem>()
+    unread.reject(edit reader, at, "this {kind.element} has no {kind.id_attribute}", edit errors)
+
+    // No mix can use a common definition that has no ID, so it isn't checked.
+    if at.source is :mix { @problems.append(errors) }
+    return
   }
 
   var definition = definition_of(tag, Key { kind, id: adm.canonical_id(id) }, at)

@@ -13,7 +13,7 @@ import ./nesting { Nesting, is_nesting_of, reports_circles }
 import ./numbering { all_have_rows }
 import ./object_timing { reports_stated_overruns }
 import ./packs
-import ./problem { Problem, has_all, has_error }
+import ./problem { Location, Problem, has_all, has_error }
 import ./references { reports_missing, reports_missing_in_rows }
 import ./sharing { Sharing, has_clash }
 import ./track_table { TrackTable }
@@ -99,8 +99,9 @@ pub fn validate(mix: [u8], common: [u8]?, tracks: [u8]? = none) -> Report {
   claim if document.read(mix, :mix) returns own
       and standard_of(common) returns standard
       and table_of(tracks) returns table
-      and completed(Files { mix: own, common: standard }, table) returns files {
+      and completed(Files { mix: own, common: standard.definitions }, table) returns files {
     is_report_on(result, files.mix, files.common, table)
+      and has_all(result.problems, standard.problems)
   }
 
   claim if document.read(mix, :mix) fails _ or standard_of(common) fails _ {
@@ -110,24 +111,33 @@ pub fn validate(mix: [u8], common: [u8]?, tracks: [u8]? = none) -> Report {
   // Whatever the files hold, a report can't pass without showing a track.
   claim if result.tracks.is_empty() { has_error(result.problems) }
 
-  written = Files { mix: document.read(mix, :mix), common: standard_of(common) } catch problem {
+  (own, standard) = (document.read(mix, :mix), standard_of(common)) catch problem {
     return Report { problems: [problem] }
   }
 
   table = table_of(tracks)
-  check_files(completed(written, table), table, common is not none)
+  files = completed(Files { mix: own, common: standard.definitions }, table)
+  check_files(files, standard.problems, table, common is not none)
 }
 
-fn standard_of(common: [u8]?) -> List<Definition> {
-  if common is some(bytes) { document.read(bytes, :common).definitions } else { [] }
+fn standard_of(common: [u8]?) -> Document {
+  bytes = common else return Document { at: Location { source: :common, line: 1, column: 1 } }
+  document.read(bytes, :common)
 }
 
 fn table_of(tracks: [u8]?) -> TrackTable? { track_table.read(try tracks) }
 
-fn check_files(take files: Files, table: TrackTable?, has_common_file: Bool) -> Report {
+// `strays` are the common file's problems that are outside its definitions.
+fn check_files(
+  take files: Files,
+  strays: [Problem],
+  table: TrackTable?,
+  has_common_file: Bool,
+) -> Report {
   proved require are_own(files.mix.definitions)
   proved require if table is some(given) { files.define_the_uids_of(given) }
   claim is_report_on(result, old files.mix, old files.common, table)
+  claim has_all(result.problems, strays)
   claim if result.tracks.is_empty() { has_error(result.problems) }
 
   Files { mix, common } = take files
@@ -139,7 +149,7 @@ fn check_files(take files: Files, table: TrackTable?, has_common_file: Bool) -> 
   tracks = assignment.assignments(catalog, nesting, table, sharing.in_use)
   found = run_checks(catalog, nesting, table)
   spec checked = found
-  var problems = loose_problems + found + sharing.problems
+  var problems = loose_problems + strays + found + sharing.problems
   if tracks.is_empty() { problems.push(at.error("the mix has no tracks")) }
   problems.sort_by(problem => (Int(problem.at.source), problem.at.line, problem.at.column))
   proof a_longer_list_misses_nothing(problems, checked, catalog)
@@ -147,6 +157,7 @@ fn check_files(take files: Files, table: TrackTable?, has_common_file: Bool) -> 
   prove reports_clashes(problems, catalog, table)
   prove reports_unknown_names(problems, catalog.definitions, old files.mix.definitions)
   prove reports_unknown_names(problems, catalog.definitions, old files.common)
+  prove hides_no_error(problems, catalog.definitions, old files.common)
   Report {
     tracks,
     problems,

@@ -479,9 +479,15 @@ test "wherever a fault is put, it gets the same errors in a common file that the
   )
 
   faulty = "{correct[..at]}{fault}{correct[at..]}"
-  expect errors_in(validate(correct, faulty.bytes))
-    == errors_in(validate(faulty, none))
-      .map(error => Problem { ..error, at: Location { ..error.at, source: :common } })
+  (own, common) = (errors_in(validate(faulty, none)), errors_in(validate(correct, faulty.bytes)))
+
+  // A block that's directly in a channel is read, so that the mix no longer repeats that channel.
+  if own.any(error => error.message.ends_with("has no audioBlockFormatID")) {
+    expect common[0].message.ends_with("is differently defined on line 1 of the common definitions")
+  } else {
+    expect common
+      == own.map(error => Problem { ..error, at: Location { ..error.at, source: :common } })
+  }
 }
 
 // The model knows which problems are alike from how it made them. Only `id` and `second` don't
