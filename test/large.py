@@ -114,6 +114,28 @@ def diamonds():
     yield define("audioObject", "AO_1001", ref("audioPackFormat", "AP_00011000"))
 
 
+def downmixes(count):
+    """A correct object whose pack nests many packs of one channel, each with its own track."""
+    speakers, channel = 'typeLabel="0001"', ref("audioChannelFormat", "AC_00011001")
+    packs, tracks = [], []
+    for n in range(1, count + 1):
+        id, uid = f"AP_0001{0x1000 + n:04x}", f"ATU_{n:08x}"
+        packs.append(ref("audioPackFormat", id))
+        tracks.append(f"<audioTrackUIDRef>{uid}</audioTrackUIDRef>")
+        yield define("audioPackFormat", id, channel, speakers)
+        yield f'<audioTrackUID UID="{uid}">{channel}{packs[-1]}</audioTrackUID>'
+    yield define("audioChannelFormat", "AC_00011001", block("00011001", 0, "0.0", "1.0"), speakers)
+    yield define("audioPackFormat", "AP_00011000", "".join(packs), speakers)
+    yield define("audioObject", "AO_1001", ref("audioPackFormat", "AP_00011000") + "".join(tracks))
+
+
+def typos():
+    """Objects that each contain themselves, and name a missing pack."""
+    for n in range(DEPTH):
+        inside = ref("audioObject", f"AO_{n:04X}") + ref("audioPackFormat", "AP_00011001")
+        yield define("audioObject", f"AO_{n:04X}", inside)
+
+
 def crowd():
     """Tracks that all share one track format."""
     format, stream = ref("audioTrackFormat", "AT_00011001_01"), ref("audioStreamFormat", "AS_00011001")
@@ -144,6 +166,18 @@ def turns(uses, programmes=0):
         yield define("audioProgramme", f"APR_{n:04x}", ref("audioContent", f"ACO_{n:04x}"))
 
 
+def many_ways():
+    """2^5,000 ways to one object. All but one run through a group of 1 s, and that one lasts 3 s."""
+    yield from turns([(2, "2.0", "5.0")])
+    track = ref("audioPackFormat", "AP_00031001") + "<audioTrackUIDRef>ATU_00000001</audioTrackUIDRef>"
+    yield define("audioObject", "AO_0001", track)
+    below = ref("audioObject", "AO_0001")
+    for n in range(2, 10_002, 2):
+        yield define("audioObject", f"AO_{n:04x}", below, 'duration="1.0"')
+        yield define("audioObject", f"AO_{n + 1:04x}", below, 'duration="3.0"')
+        below = ref("audioObject", f"AO_{n:04x}") + ref("audioObject", f"AO_{n + 1:04x}")
+
+
 def run_shared_tracks():
     uids = range(1, SHARERS + 1)
     rows, passes = [(3, uid) for uid in reversed(uids)], f"{SHARERS:,} tracks, 0 errors, 0 warnings"
@@ -168,6 +202,9 @@ run("film", film(), 1, "overrun of 1/48000 s", "128 tracks, 1 error, 0 warnings"
 run("wide bed", wide_bed(), 0, "20,000 tracks, 0 errors, 0 warnings")
 run("circle", circle(), 1, "circular nesting: AO_0000 -> AO_0001", NO_TRACKS, "0 tracks, 2 errors, 0 warnings")
 run("diamonds", diamonds(), 1, "AO_1001 has no track for AC_00011001, AC_00011001\n0 tracks, 2 errors", NO_TRACKS)
+run("downmixes", downmixes(4000), 0, "4,000 tracks, 0 errors, 0 warnings")
+run("typos", typos(), 1, f"-> AO_{DEPTH - 1:04X}\n", f"AO_{DEPTH - 1:04X} refers to", options=["-b"])
+run("many ways", many_ways(), 1, "overlap of 1 s on track 3", rows=[(3, 1), (3, 2)])
 run("crowd", crowd(), 1, "20,000 tracks, 1 error, 20,000 warnings")
 run("long times", long_times(), 1, "gap of 0." + "0" * 20_000 + "1 s", NO_TRACKS, "3 errors, 0 warnings")
 run("deep XML", ["<a>" * 1_000_000, "</a>" * 1_000_000], 1, NO_TRACKS, "0 tracks, 1 error, 1 warning")
