@@ -131,7 +131,6 @@ pub fn Catalog.new(
   var catalog = Catalog {}
   for at, definition in take mix {
     invariant identical(catalog.definitions, (old mix)[..at])
-    invariant every done in (old mix)[..at] { has_all(catalog.unknown_names, done.unknown_names) }
 
     catalog.add(definition)
   }

@@ -92,7 +92,7 @@ proof fn kept_definitions_agree(
   require is_drawn_from(kept, mix, common), mentions(kept, key)
   claim agree_on(kept, mix + common, key)
 
-  prove every definition in mix { has_one_like(kept, definition) } by { is_like_itself(definition) }
+  prove every definition in mix { has_one_like(kept, definition) }
 }
 
 pub proof fn kept_stands_for_both(kept: [Definition], mix: [Definition], common: [Definition]) {

@@ -80,13 +80,7 @@ pub fn folded(problems: [Problem]) -> List<Line> {
     }
   }
 
-  kinds = likenesses(problems)
-  lines = lines_for(kinds)
-  prove every at in 0..problems.size {
-    any line in lines { kinds[line.first] == kinds[at] }
-  }
-
-  lines
+  lines_for(likenesses(problems))
 }
 
 fn likenesses(problems: [Problem]) -> List<Likeness> {

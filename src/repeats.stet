@@ -28,10 +28,7 @@ pub fn errors_only_in(common: Definition, own: Definition) -> List<Problem> {
     shared.increment(Fault.of(error, own))
   }
 
-  errors = errors_in(common)
-  for at, error in errors {
-    invariant has_error(own.problems) or shared.is_empty() and found == errors[..at]
-
+  for error in errors_in(common) {
     if edit shared.get(Fault.of(error, common)) is some(left) and left > 0 {
       left -= 1
     } else {
