@@ -9,8 +9,10 @@
   even if the 5.1 pack nests that stereo one.
 
 ## Rules that must always hold
+These are about the times and references that are read. README.md's limits say which aren't.
 1. Blocks that touch pass, however their times are written.
-2. No gap, overlap or overrun is too small to be reported, and its size is given exactly.
+2. No gap, overlap or overrun is too small to be reported, and its size is given exactly. An overrun's
+   size is that of its first block.
 3. A track carries the same thing whether its definitions are in my mix or in the common file.
 4. Every missing reference and every circular nesting is reported, with its file, line and column,
    with or without `--brief`.
@@ -20,7 +22,7 @@
 7. A time or a block that's skipped for its name, in one of the four places that README.md lists, is
    always reported.
 8. A mix with no tracks never exits with 0.
-9. A correct mix passes, however many tracks it has.
+9. A correct mix passes, however many tracks it has, apart from the cases in README.md's limits.
 10. A mix never passes if two UIDs of one programme are in use on one track at once, however briefly,
     and however its objects are grouped. Those that only touch pass.
 11. A UID carries the same thing whether its references are in the XML or in its row.
@@ -32,10 +34,10 @@
 **Severity**
 - Warnings: a channel's blocks start after their object starts or stop before it ends; a content,
   object or track that nothing uses; an empty object; a track with no pack; a missing name; an
-  unknown top-level element in the mix; a channel type or coded stream that isn't covered; a stream that names
-  both a channel and a pack; a block numbered after another channel; a loudspeaker with a label but
-  no position; X, Y or Z beyond 1; a wrong `cartesian` flag; a common definition that's renamed;
-  an unknown name that isn't one of the five in README.md.
+  unknown top-level element in the mix; a channel type or coded stream that isn't covered; a stream
+  that names both a channel and a pack; a block numbered after another channel; a loudspeaker with a
+  label but no position; X, Y or Z beyond 1; a wrong `cartesian` flag; a common definition that's
+  renamed; an unknown name that isn't one of the five in README.md.
 - Every other problem is an error. Broken XML in either file is the only problem reported, even
   if the track table has some too.
 
@@ -48,11 +50,12 @@
   start, even when it's nested. With no `start`, an object begins at 0, which is an error if it's
   nested in one that starts later.
 - An object has to lie within every object and programme that contains it. With no `duration`, it
-  ends when the first of those does, and its blocks are held to that. It may keep a shared track for
-  longer, as README.md says.
+  ends when the first of those directly around it does, and its blocks are held to that. A group's
+  stated end counts even if it outlasts its programme, which is an error. The object may keep a shared
+  track for longer, as README.md says.
 - Only a channel's sole block may leave out `rtime` or `duration`.
 - Blocks have to be written in order of their starts. Gaps and overlaps are judged in that order.
-- Every gap, overlap and overrun is reported, however small, and not just the least of them.
+- Every gap, overlap and overrun of that end is reported, however small, and not just the least of them.
 - A gap's or an overlap's size is the distance from a block's start to the latest end before it,
   even for a block that lies wholly inside an earlier one.
 - An overrun is reported once for each object and channel, at the first block, with a count.
@@ -64,10 +67,12 @@
 - An ID with two meanings is an error, and neither wins, whichever files they're in. A track that
   depends on it is unresolved.
 - References outside the core, such as those in `authoringInformation` and `tagList`, aren't followed.
+  Nor is one inside an unknown element or a block.
 - A track names a channel, a track format, or both if they agree. The link between a track format
   and its stream may be written at either end.
 - A stream is coded if it names a pack and no channel, and doesn't say that it's PCM. Its tracks are
-  shown as unresolved, which gets a warning. Any other stream with no channel is an error.
+  shown as unresolved, which gets a warning, and each excuses its object's missing tracks. Any other
+  stream with no channel is an error.
 - A WAV file's `chna` chunk is read only as text, by `--tracks`. Without that, a track that's defined
   only there is a missing reference.
 - Each pack has its own place for each channel that it lists directly. A pack that's reached twice
@@ -80,7 +85,8 @@
 - Objects or packs that all contain each other get one error, which shows one circle and names the rest.
 - A mix may repeat a common definition if it has the same references, type, times, speaker labels
   and positions. It then gets every error that only the common copy has, and one if the common file
-  has it twice. An error with the same words, in the same block of each copy, is reported only in the mix's.
+  has it twice. An error that both copies have, such as a missing reference, is reported only in the
+  mix's. It has to have the same words, and be in the same block if it's in one.
 - Common definitions that the mix doesn't use aren't checked, and that includes any with no ID.
 - A misplaced block or definition that's outside all of the common file's definitions is an error,
   whatever the mix uses.
@@ -98,7 +104,8 @@
 - An object's times can't be worked out if they're unreadable, or if it has two meanings. Nor can they
   if it has no duration, and the end of any way to it would come from such an object, content or
   programme, or from around a circle. Each of those is an error already, and no overlap is guessed.
-- A UID's programmes are those in its listing, whichever of its objects they hold.
+- A UID's programmes are those in its listing, whichever of its objects they hold. Its times in use
+  count in all of them.
 - A way isn't traced above an ID with two meanings, or around a circle. If a group below that states
   its end, that way counts only for an object in no programme, and then in place of its other ways.
 
@@ -124,4 +131,5 @@
 - An element's namespace prefix is ignored. An attribute that has one isn't ADM's, and isn't read.
 - A DOCTYPE with declarations is refused, and nothing external is loaded.
 - Elements outside the core, such as gain, jumpPosition, loudness and alternative values, only have
-  to be well-formed, unless they're directly in a loudspeaker or object channel.
+  to be well-formed, unless they're directly in a loudspeaker or object channel, or are named like a
+  reference or one of the core's elements.

@@ -1,4 +1,6 @@
 # Reviews
+Both of the first review's bugs, its first question, and the second review's bugs 1 and 3 have since
+been mended. The owner chose to leave the rest as it is, and README.md gives each as a limit.
 
 ## 2027-01-06, second review, at bdb7a89
 Four more bugs. The first three let a faulty mix exit with 0. The code is as it was for the review

@@ -3,8 +3,7 @@
 import ./seconds { Seconds, is_before }
 
 // A way is untraced if it leads up to an ID with two meanings or a circle, behind which there may
-// be a programme. Each origin outranks those before it, but no untraced end that's unknown is
-// passed over.
+// be a programme. Each origin outranks those before it.
 pub type Origin = no_programme | untraced | programme
 
 pub type Ending = at(Seconds) | endless | unknown
@@ -30,6 +29,8 @@ fn Way.along_with(take self, other: Way) -> Way {
   if @origin == other.origin { return Way { origin: @origin, end: later(@end, other.end) } }
 
   counted = if Int(@origin) > Int(other.origin) { self } else { other }
+
+  // An untraced way with no stated end could come from a programme, and outlast any other.
   if self == untraced or other == untraced { Way { ..counted, end: :unknown } } else { counted }
 }
 
