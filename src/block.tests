@@ -1,12 +1,11 @@
 import ./document
-import ./fixtures { define, file_of, listed, placed }
+import ./fixtures { block_id, define, define_block, file_of, listed, positions }
 
 // Describes a channel whose blocks have these contents, and then lists its problems.
 fn outcome(digits: Str, contents: [Text]) -> List<Text> {
   var blocks = ""
   for number, inside in contents {
-    id = "AB_{digits}_{(number + 1).zero_pad(8)}"
-    blocks.add("<audioBlockFormat audioBlockFormatID='{id}'>{inside}</audioBlockFormat>")
+    blocks.add(define_block(block_id(digits, number + 1), inside: inside))
   }
 
   channel = document.read(file_of([define("AC_{digits}", inside: blocks)]), :mix).definitions[0]
@@ -17,7 +16,7 @@ fn outcome(digits: Str, contents: [Text]) -> List<Text> {
 test "a loudspeaker has a label and a position" {
   label = "<speakerLabel>M+030</speakerLabel>"
   bound = "<position coordinate='azimuth' bound='max'>35</position>"
-  expect outcome("00010001", [label + placed("azimuth=30.0 elevation=0") + bound])
+  expect outcome("00010001", [label + positions("azimuth=30.0 elevation=0") + bound])
     == ["loudspeaker: M+030 at azimuth 30, elevation 0, distance 1"]
   expect outcome("00010001", [label]) == [
     "loudspeaker: M+030 at an unknown position",
@@ -27,8 +26,8 @@ test "a loudspeaker has a label and a position" {
 
 test "an object is still or moving" {
   (left, right) = (
-    placed("X=-1 Y=1") + "<cartesian>1</cartesian><gain>1</gain>",
-    placed("azimuth=-30 elevation=0"),
+    positions("X=-1 Y=1") + "<cartesian>1</cartesian><gain>1</gain>",
+    positions("azimuth=-30 elevation=0"),
   )
   expect outcome("00031001", [left, left]) == ["object, in 2 blocks: X -1, Y 1, Z 0"]
   expect outcome("00031001", [left, right])
@@ -37,7 +36,7 @@ test "an object is still or moving" {
 
 test "a loudspeaker whose label changes is shown with both" {
   blocks = ["M+000", "M+030"].map(label => {
-    "<speakerLabel>{label}</speakerLabel>{placed("azimuth=0 elevation=0")}"
+    "<speakerLabel>{label}</speakerLabel>{positions("azimuth=0 elevation=0")}"
   })
 
   [summary] = outcome("00010001", blocks) else panic("there are no problems")
@@ -45,7 +44,7 @@ test "a loudspeaker whose label changes is shown with both" {
 }
 
 test "the room ends at -1 too, and the cartesian flag may be a word" {
-  expect outcome("00031001", [placed("X=-2 Y=0") + "<cartesian>true</cartesian>"])[1..]
+  expect outcome("00031001", [positions("X=-2 Y=0") + "<cartesian>true</cartesian>"])[1..]
     == ["1 warning: AB_00031001_00000001 has X -2, outside the room's -1 to 1"]
 }
 
@@ -57,7 +56,7 @@ test "the blocks of other types are left out" {
 }
 
 fn problem_with(values: Str) -> Text {
-  outcome("00031001", [placed(values)])[1..].join("; ").replace("AB_00031001_00000001", "B")
+  outcome("00031001", [positions(values)])[1..].join("; ").replace("AB_00031001_00000001", "B")
 }
 
 test problem_with {
@@ -80,7 +79,7 @@ test "a channel needs blocks, each with an ID of its own" {
     == ["object with no blocks", "1 error: AC_00031001 has no audioBlockFormat"]
 
   blocks = ["", "AB_1", "AB_00031002_0000000a", "AB_00031002_0000000A"].map(id => {
-    "\n<audioBlockFormat audioBlockFormatID='{id}'>{placed("azimuth=0 elevation=0")}</audioBlockFormat>"
+    "\n{define_block(id, inside: positions("azimuth=0 elevation=0"))}"
   })
 
   channel =

@@ -22,7 +22,7 @@ fn check(mix: [Text], rows: [Text], common: [Text] = []) -> Report {
 }
 
 // Each problem as "FILE:LINE:COLUMN MESSAGE".
-fn placed(found: Report) -> List<Text> {
+fn located(found: Report) -> List<Text> {
   found.problems.map(problem => {
     "{problem.at.source.name}:{problem.at.line}:{problem.at.column} {problem.message}"
   })
@@ -46,12 +46,12 @@ test "a row that disagrees with the XML is an error at the audioTrackUID" {
     ("AC_00031002", "ATU_00000001 leads to both AC_00031001 and AC_00031002"),
     ("AC_00031001 AP_00031002", "ATU_00000001 names more than one pack"),
   )
-  expect placed(check([full_uid], ["1 ATU_00000001 {row}"])) == ["mix:1:22 {message}"]
-  expect placed(check([], ["1 ATU_00000001 {row}"], [full_uid])) == ["common:1:22 {message}"]
+  expect located(check([full_uid], ["1 ATU_00000001 {row}"])) == ["mix:1:22 {message}"]
+  expect located(check([], ["1 ATU_00000001 {row}"], [full_uid])) == ["common:1:22 {message}"]
 }
 
 test "a UID that only rows define has its problems at the first, and the references of all" {
-  expect placed(check([], ["", "1 ATU_00000001 AC_00031001", "1 ATU_00000001 AC_00031002"])) == [
+  expect located(check([], ["", "1 ATU_00000001 AC_00031001", "1 ATU_00000001 AC_00031002"])) == [
     "tracks:2:1 ATU_00000001 leads to both AC_00031001 and AC_00031002",
     "tracks:2:1 ATU_00000001 names no pack",
     "tracks:3:1 ATU_00000001 already has a row on line 2",
@@ -59,25 +59,25 @@ test "a UID that only rows define has its problems at the first, and the referen
 }
 
 test "a row doesn't hide what's wrong in the XML" {
-  expect placed(check(["{full_uid} AP_00031001"], [full_row]))
+  expect located(check(["{full_uid} AP_00031001"], [full_row]))
     == ["mix:1:22 ATU_00000001 names more than one pack"]
 
   found = check([full_uid, "ATU_00000001 AC_00031002"], [full_row])
-  expect placed(found) == ["mix:2:1 ATU_00000001 is differently defined on line 1"]
+  expect located(found) == ["mix:2:1 ATU_00000001 is differently defined on line 1"]
   expect found.tracks[0].channel == "unresolved: ATU_00000001 has conflicting definitions"
 }
 
 test "a missing reference is reported once at each place where it's written" {
   row: Text = "1 ATU_00000001 AC_00031001 AP_00031009"
   missing = "ATU_00000001 refers to audioPackFormat AP_00031009, which isn't defined"
-  expect placed(check(["ATU_00000001 AP_00031009"], [row, row])) == [
+  expect located(check(["ATU_00000001 AP_00031009"], [row, row])) == [
     "mix:1:57 {missing}",
     "tracks:1:28 {missing}",
     "tracks:2:1 ATU_00000001 already has a row on line 1",
     "tracks:2:28 {missing}",
   ]
 
-  expect placed(check(["ATU_00000001", "ATU_00000001"], [row]))
+  expect located(check(["ATU_00000001", "ATU_00000001"], [row]))
     == ["mix:2:1 ATU_00000001 is already defined on line 1", "tracks:1:28 {missing}"]
 }
 

@@ -1,5 +1,5 @@
 // A mix with no fault has to pass. No claim says so, so these try correct mixes of every size.
-import ./fixtures { define, file_of, placed, timed }
+import ./fixtures { block_id, define, define_block, file_of, positions, timed, timed_object }
 import ./report { validate }
 
 data Style {
@@ -19,18 +19,14 @@ data Mix {
 
 fn hex(number: Int, width: Size) -> Text { number.hex(width).upper_ascii() }
 
-fn block(digits: Str, number: Int, time: Str, inside: Str) -> Text {
-  identity = "audioBlockFormatID='AB_{digits}_{hex(number, 8)}'"
-  "<audioBlockFormat {identity} {timed("rtime", time)}>{inside}</audioBlockFormat>"
-}
-
 fn blocks(digits: Str, is_bed: Bool) -> Text {
-  (left, right) = (placed("azimuth=30 elevation=0"), placed("azimuth=-30 elevation=45"))
+  (left, right) = (positions("azimuth=30 elevation=0"), positions("azimuth=-30 elevation=45"))
   if is_bed {
-    return block(digits, 1, "+", "<speakerLabel>M+030</speakerLabel>{left}")
+    return define_block(block_id(digits, 1), inside: "<speakerLabel>M+030</speakerLabel>{left}")
   }
 
-  block(digits, 1, "0.0+1.5", left) + block(digits, 2, "72000S48000+00:00:02.5", right)
+  define_block(block_id(digits, 1), timed("rtime", "0.0+1.5"), left)
+    + define_block(block_id(digits, 2), timed("rtime", "72000S48000+00:00:02.5"), right)
 }
 
 // Adds a bed, or else a moving object, with a pack of `size` channels and a track for each.
@@ -55,8 +51,8 @@ fn Mix.add_object(edit self, is_bed: Bool, size: Int) {
   }
 
   @formats.push(define("{pack} {@channels.last_items(size).join(" ")}"))
-  times = timed("start", if is_bed { "+" } else { "2.0+4.0" })
-  @users.push(define("{object} {pack} {tracks.join(" ")}", times))
+  time = if is_bed { "+" } else { "2.0+4.0" }
+  @users.push(timed_object("{object} {pack} {tracks.join(" ")}", time))
   @objects.push(object)
 }
 
@@ -130,8 +126,8 @@ test "a 7.1.4 bed passes" {
   for at, (label, azimuth, elevation) in speakers_of_7_1_4 {
     (track, digits) = ("ATU_{hex(at + 1, 8)}", hex(0x11001 + at, 8))
     inside =
-      "<speakerLabel>{label}</speakerLabel>{placed("azimuth={azimuth} elevation={elevation}")}"
-    lines.push(define("AC_{digits}", inside: block(digits, 1, "+", inside)))
+      "<speakerLabel>{label}</speakerLabel>{positions("azimuth={azimuth} elevation={elevation}")}"
+    lines.push(define("AC_{digits}", inside: define_block(block_id(digits, 1), inside: inside)))
     lines.push(define("{track} AC_{digits} AP_00011001"))
     tracks.add(" {track}")
     channels.add(" AC_{digits}")

@@ -42,8 +42,15 @@ pub fn define(ids: Str, attributes: Str = "", inside: Str = "") -> Text {
   "<{element} {identity}{type_label} {attributes}>{children}{inside}</{element}>"
 }
 
-// `values` is like "azimuth=30 elevation=0".
-pub fn placed(values: Str) -> Text {
+// The ID of a channel's block. `digits` are those of the channel's ID.
+pub fn block_id(digits: Str, number: Int) -> Text { "AB_{digits}_{number.zero_pad(8)}" }
+
+pub fn define_block(id: Str, attributes: Str = "", inside: Str = "") -> Text {
+  "<audioBlockFormat audioBlockFormatID='{id}' {attributes}>{inside}</audioBlockFormat>"
+}
+
+// A block's position elements. `values` is like "azimuth=30 elevation=0".
+pub fn positions(values: Str) -> Text {
   values.words()
     .map(pair => {
       (axis, value) = pair.cut('=')
@@ -60,13 +67,14 @@ pub fn timed(start_attribute: Str, time: Str) -> Text {
   attributes
 }
 
+pub fn timed_object(ids: Str, time: Str) -> Text { define(ids, timed("start", time)) }
+
 // A channel with a block for each word of `times`, each after the first on a new line.
 pub fn timed_channel(id: Str, times: Str) -> Text {
   var blocks = List<Text>()
   for time in times.words() {
-    identity = "audioBlockFormatID='AB_{id[3..]}_{(blocks.size + 1).zero_pad(8)}'"
-    inside = placed("azimuth=0 elevation=0")
-    blocks.push("<audioBlockFormat {identity} {timed("rtime", time)}>{inside}</audioBlockFormat>")
+    own_id = block_id(id[3..], blocks.size + 1)
+    blocks.push(define_block(own_id, timed("rtime", time), positions("azimuth=0 elevation=0")))
   }
 
   define(id, inside: blocks.join("\n"))

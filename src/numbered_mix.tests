@@ -1,27 +1,30 @@
 // Whole reports on mixes that have a track table.
-import ./fixtures { define, file_of, placed, timed, timed_channel }
+import ./fixtures {
+  block_id, define, define_block, file_of, positions, timed_channel, timed_object,
+}
 import ./report { validate }
 
-fn named(ids: Str, name: Str, attributes: Str = "", inside: Str = "") -> Text {
-  define(ids, attributes, inside).replace(ids.cut(' ').0.lower_ascii(), name)
+// Gives a definition a name in place of its ID in lower case.
+fn named(name: Str, definition: Str) -> Text {
+  id = definition.split('\'').get(1) else panic("a definition's first attribute is its ID")
+  definition.replace(id.lower_ascii(), name)
 }
 
 // A channel with one block, which has no times.
 fn channel(digits: Str, name: Str, azimuth: Int, label: Str = "") -> Text {
-  inside = "{label}{placed("azimuth={azimuth} elevation=0")}"
-  block = "<audioBlockFormat audioBlockFormatID='AB_{digits}_00000001'>{inside}</audioBlockFormat>"
-  named("AC_{digits}", name, inside: block)
+  inside = "{label}{positions("azimuth={azimuth} elevation=0")}"
+  named(name, define("AC_{digits}", inside: define_block(block_id(digits, 1), inside: inside)))
 }
 
 fn stereo() -> Text {
   file_of([
-    named("AP_00010002 AC_00010001 AC_00010002", "Stereo"),
+    named("Stereo", define("AP_00010002 AC_00010001 AC_00010002")),
     channel("00010001", "FrontLeft", 30, "<speakerLabel>M+030</speakerLabel>"),
-    named("AS_00010001 AC_00010001 AT_00010001_01", "FrontLeft"),
-    named("AT_00010001_01 AS_00010001", "FrontLeft"),
+    named("FrontLeft", define("AS_00010001 AC_00010001 AT_00010001_01")),
+    named("FrontLeft", define("AT_00010001_01 AS_00010001")),
     channel("00010002", "FrontRight", -30, "<speakerLabel>M-030</speakerLabel>"),
-    named("AS_00010002 AC_00010002 AT_00010002_01", "FrontRight"),
-    named("AT_00010002_01 AS_00010002", "FrontRight"),
+    named("FrontRight", define("AS_00010002 AC_00010002 AT_00010002_01")),
+    named("FrontRight", define("AT_00010002_01 AS_00010002")),
   ])
 }
 
@@ -34,12 +37,10 @@ table Sound | digits: Str | title: Str | azimuth: Int {
 // A pack and a channel for each sound.
 fn formats(sounds: [Sound]) -> List<Text> {
   sounds.flat_map(sound => [
-    named("AP_{sound.digits} AC_{sound.digits}", sound.title),
+    named(sound.title, define("AP_{sound.digits} AC_{sound.digits}")),
     channel(sound.digits, sound.title, sound.azimuth),
   ])
 }
-
-fn object(ids: Str, name: Str, time: Str = "+") -> Text { named(ids, name, timed("start", time)) }
 
 // The exit code and the report. The mix's definitions begin on line 2.
 fn run(mix: List<Text>, rows: [Str], common: [u8]? = none) -> (u8, Text) {
@@ -49,10 +50,10 @@ fn run(mix: List<Text>, rows: [Str], common: [u8]? = none) -> (u8, Text) {
 
 test "UIDs that only the table defines are listed by number" {
   mix: List<Text> = [
-    named("APR_1001 ACO_1001", "Film"),
-    named("ACO_1001 AO_1001 AO_1002", "All"),
-    object("AO_1001 AP_00010002 ATU_00000002 ATU_00000003", "Music"),
-    object("AO_1002 AP_00031001 ATU_0000000A", "Bee"),
+    named("Film", define("APR_1001 ACO_1001")),
+    named("All", define("ACO_1001 AO_1001 AO_1002")),
+    named("Music", define("AO_1001 AP_00010002 ATU_00000002 ATU_00000003")),
+    named("Bee", define("AO_1002 AP_00031001 ATU_0000000A")),
   ]
   rows = [
     "# track UID format pack\r",
@@ -97,8 +98,8 @@ test "UIDs that only the table defines are listed by number" {
 
 test "a row may repeat or complete the XML, but not disagree with it" {
   mix: List<Text> = [
-    object("AO_1001 AP_00010002 ATU_00000001 ATU_00000002", "Music"),
-    object("AO_1002 AP_00031001 ATU_00000003", "Bee"),
+    named("Music", define("AO_1001 AP_00010002 ATU_00000001 ATU_00000002")),
+    named("Bee", define("AO_1002 AP_00031001 ATU_00000003")),
     define("ATU_00000001 AC_00010001 AP_00010002"),
     define("ATU_00000002 AT_00010002_01 AP_00010002"),
     define("ATU_00000003"),
@@ -138,9 +139,9 @@ test "a row may repeat or complete the XML, but not disagree with it" {
 
 test "a UID with no row or with two has no number" {
   mix: List<Text> = [
-    object("AO_1001 AP_00031001 ATU_00000001", "Bee"),
-    object("AO_1002 AP_00031002 ATU_00000002", "Car"),
-    object("AO_1003 AP_00031003 ATU_00000003", "Owl"),
+    named("Bee", define("AO_1001 AP_00031001 ATU_00000001")),
+    named("Car", define("AO_1002 AP_00031002 ATU_00000002")),
+    named("Owl", define("AO_1003 AP_00031003 ATU_00000003")),
     define("ATU_00000002 AC_00031002 AP_00031002"),
   ]
   rows = [
@@ -209,12 +210,21 @@ test "a row's missing reference is at its ID, and its UID's warning at column 1"
 
 test "UIDs may take turns on a track" {
   mix: List<Text> = [
-    named("APR_1001 ACO_1001", "Film", "start='01:00:00.00000' end='01:00:10.00000'"),
-    named("ACO_1001 AO_1001 AO_1002 AO_1003 AO_1004", "All"),
-    object("AO_1001 AP_00031001 ATU_00000001", "Bee in", "00:00:00.00000+00:00:01.00000"),
-    object("AO_1002 AP_00031001 ATU_00000001", "Bee out", "00:00:01.00000+00:00:01.50000"),
-    object("AO_1003 AP_00031002 ATU_00000002", "Car", "00:00:02.24000S48000+00:00:05.22050S44100"),
-    object("AO_1004 AP_00031001 ATU_00000001", "Bee again", "00:00:08.00000+"),
+    named("Film", define("APR_1001 ACO_1001", "start='01:00:00.00000' end='01:00:10.00000'")),
+    named("All", define("ACO_1001 AO_1001 AO_1002 AO_1003 AO_1004")),
+    named(
+      "Bee in",
+      timed_object("AO_1001 AP_00031001 ATU_00000001", "00:00:00.00000+00:00:01.00000"),
+    ),
+    named(
+      "Bee out",
+      timed_object("AO_1002 AP_00031001 ATU_00000001", "00:00:01.00000+00:00:01.50000"),
+    ),
+    named(
+      "Car",
+      timed_object("AO_1003 AP_00031002 ATU_00000002", "00:00:02.24000S48000+00:00:05.22050S44100"),
+    ),
+    named("Bee again", timed_object("AO_1004 AP_00031001 ATU_00000001", "00:00:08.00000+")),
   ]
   rows = ["3 ATU_00000002 AC_00031002 AP_00031002", "3 ATU_00000001 AC_00031001 AP_00031001"]
   expected = """
@@ -249,9 +259,12 @@ test "UIDs may take turns on a track" {
 
 test "a row that clashes gets one error, which names the first row that it clashes with" {
   mix: List<Text> = [
-    object("AO_1001 AP_00031001 ATU_00000001", "Bee", "00:00:00.00000+00:00:02.50000"),
-    object("AO_1002 AP_00031002 ATU_00000002", "Car", "00:00:02.23999S48000+00:00:01.24001S48000"),
-    object("AO_1003 AP_00031003 ATU_00000003", "Owl", "00:00:01.00000+00:00:02.00000"),
+    named("Bee", timed_object("AO_1001 AP_00031001 ATU_00000001", "00:00:00.00000+00:00:02.50000")),
+    named(
+      "Car",
+      timed_object("AO_1002 AP_00031002 ATU_00000002", "00:00:02.23999S48000+00:00:01.24001S48000"),
+    ),
+    named("Owl", timed_object("AO_1003 AP_00031003 ATU_00000003", "00:00:01.00000+00:00:02.00000")),
   ]
   rows = [
     "3 ATU_00000002 AC_00031002 AP_00031002",
@@ -293,13 +306,13 @@ test "a row that clashes gets one error, which names the first row that it clash
 
 test "alternative mixes may overlap, but a UID in no object is always in use" {
   mix: List<Text> = [
-    named("APR_1001 ACO_1001", "Film"),
-    named("APR_1002 ACO_1002", "Dub"),
-    named("ACO_1001 AO_1001 AO_1003", "All"),
-    named("ACO_1002 AO_1002", "Other"),
-    object("AO_1001 AP_00031001 ATU_00000001", "Bee"),
-    object("AO_1002 AP_00031002 ATU_00000002", "Car"),
-    object("AO_1003 AP_00031003 ATU_00000003", "Owl", "00:00:08.00000+"),
+    named("Film", define("APR_1001 ACO_1001")),
+    named("Dub", define("APR_1002 ACO_1002")),
+    named("All", define("ACO_1001 AO_1001 AO_1003")),
+    named("Other", define("ACO_1002 AO_1002")),
+    named("Bee", define("AO_1001 AP_00031001 ATU_00000001")),
+    named("Car", define("AO_1002 AP_00031002 ATU_00000002")),
+    named("Owl", timed_object("AO_1003 AP_00031003 ATU_00000003", "00:00:08.00000+")),
   ]
   rows = [
     "1 ATU_00000001 AC_00031001 AP_00031001",
@@ -356,12 +369,12 @@ test "alternative mixes may overlap, but a UID in no object is always in use" {
 // A programme of 30 s holds `shared`. A second holds that too, and a car on the bee's track.
 fn short_and_long(shared: Str, long_end: Str) -> List<Text> {
   [
-    named("APR_1001 ACO_1001", "Short", "start='00:00:00.00000' end='00:00:30.00000'"),
-    named("APR_1002 ACO_1002", "Long", "start='00:00:00.00000' {long_end}"),
-    named("ACO_1001 {shared}", "Short"),
-    named("ACO_1002 {shared} AO_1002", "Long"),
-    object("AO_1001 AP_00031001 ATU_00000001", "Bee"),
-    object("AO_1002 AP_00031002 ATU_00000002", "Car", "00:00:40.00000+00:00:05.00000"),
+    named("Short", define("APR_1001 ACO_1001", "start='00:00:00.00000' end='00:00:30.00000'")),
+    named("Long", define("APR_1002 ACO_1002", "start='00:00:00.00000' {long_end}")),
+    named("Short", define("ACO_1001 {shared}")),
+    named("Long", define("ACO_1002 {shared} AO_1002")),
+    named("Bee", define("AO_1001 AP_00031001 ATU_00000001")),
+    named("Car", timed_object("AO_1002 AP_00031002 ATU_00000002", "00:00:40.00000+00:00:05.00000")),
   ]
 }
 
@@ -408,10 +421,10 @@ test "an object with no duration keeps its track until its last programme ends" 
 
 test "it keeps its track onward if a programme has no end, but its blocks end with the first" {
   bee: List<Text> = [
-    timed_channel("AC_00031001", "0.0+20.0 20.0+11.0").replace("ac_00031001", "Bee"),
-    named("AP_00031001 AC_00031001", "Bee"),
+    named("Bee", timed_channel("AC_00031001", "0.0+20.0 20.0+11.0")),
+    named("Bee", define("AP_00031001 AC_00031001")),
   ]
-  mix = bee + short_and_long("AO_1003", "") + [object("AO_1003 AO_1001", "Garden")]
+  mix = bee + short_and_long("AO_1003", "") + [named("Garden", define("AO_1003 AO_1001"))]
   expected = """
     ATU_00000001
       track      1
@@ -438,7 +451,7 @@ test "it keeps its track onward if a programme has no end, but its blocks end wi
 
 test "an enclosing object's stated end frees the track" {
   mix = short_and_long("AO_1003", "end='00:01:00.00000'")
-    + [object("AO_1003 AO_1001", "Garden", "+00:00:25.00000")]
+    + [named("Garden", timed_object("AO_1003 AO_1001", "+00:00:25.00000"))]
   expected = """
     ATU_00000001
       track      1
@@ -463,13 +476,13 @@ test "an enclosing object's stated end frees the track" {
 
 test "a group's end doesn't free the track of an object that also plays outside it" {
   mix: List<Text> = [
-    named("APR_1001 ACO_1001", "Short", "start='00:00:00.00000' end='00:00:30.00000'"),
-    named("APR_1002 ACO_1002", "Long", "start='00:00:00.00000' end='00:01:00.00000'"),
-    named("ACO_1001 AO_1003", "Short"),
-    named("ACO_1002 AO_1001 AO_1002", "Long"),
-    object("AO_1001 AP_00031001 ATU_00000001", "Bee"),
-    object("AO_1002 AP_00031002 ATU_00000002", "Car", "00:00:40.00000+00:00:05.00000"),
-    object("AO_1003 AO_1001", "Garden", "00:00:00.00000+00:00:25.00000"),
+    named("Short", define("APR_1001 ACO_1001", "start='00:00:00.00000' end='00:00:30.00000'")),
+    named("Long", define("APR_1002 ACO_1002", "start='00:00:00.00000' end='00:01:00.00000'")),
+    named("Short", define("ACO_1001 AO_1003")),
+    named("Long", define("ACO_1002 AO_1001 AO_1002")),
+    named("Bee", define("AO_1001 AP_00031001 ATU_00000001")),
+    named("Car", timed_object("AO_1002 AP_00031002 ATU_00000002", "00:00:40.00000+00:00:05.00000")),
+    named("Garden", timed_object("AO_1003 AO_1001", "00:00:00.00000+00:00:25.00000")),
   ]
   expected = """
     ATU_00000001
@@ -496,12 +509,12 @@ test "a group's end doesn't free the track of an object that also plays outside 
 
 test "an object in two groups of one programme keeps its track until the later one ends" {
   mix: List<Text> = [
-    named("APR_1002 ACO_1002", "Long", "start='00:00:00.00000' end='00:01:00.00000'"),
-    named("ACO_1002 AO_1002 AO_1003 AO_1004", "Long"),
-    object("AO_1001 AP_00031001 ATU_00000001", "Bee"),
-    object("AO_1002 AP_00031002 ATU_00000002", "Car", "00:00:40.00000+00:00:05.00000"),
-    object("AO_1003 AO_1001", "Garden", "00:00:00.00000+00:00:25.00000"),
-    object("AO_1004 AO_1001", "Meadow", "00:00:00.00000+00:00:40.00000"),
+    named("Long", define("APR_1002 ACO_1002", "start='00:00:00.00000' end='00:01:00.00000'")),
+    named("Long", define("ACO_1002 AO_1002 AO_1003 AO_1004")),
+    named("Bee", define("AO_1001 AP_00031001 ATU_00000001")),
+    named("Car", timed_object("AO_1002 AP_00031002 ATU_00000002", "00:00:40.00000+00:00:05.00000")),
+    named("Garden", timed_object("AO_1003 AO_1001", "00:00:00.00000+00:00:25.00000")),
+    named("Meadow", timed_object("AO_1004 AO_1001", "00:00:00.00000+00:00:40.00000")),
   ]
   expected = """
     ATU_00000001
@@ -534,9 +547,9 @@ fn bed_and_downmix(count: Size) -> (u8, Text) {
   ]
   uids = List.filled_by(count, n => "ATU_0000000{n + 1}")
   mix: List<Text> = [
-    object("AO_1001 AP_00011001 {uids.join(" ")}", "Beds"),
-    named("AP_00011001 AP_00010002 AP_00011002", "Both"),
-    named("AP_00011002 AC_00010001 AC_00010002", "Downmix"),
+    named("Beds", define("AO_1001 AP_00011001 {uids.join(" ")}")),
+    named("Both", define("AP_00011001 AP_00010002 AP_00011002")),
+    named("Downmix", define("AP_00011002 AC_00010001 AC_00010002")),
   ]
   run(mix, rows[..count], stereo().bytes)
 }

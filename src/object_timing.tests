@@ -1,7 +1,5 @@
-import ./fixtures { catalog_of, define, file_of, listed, timed, timed_channel }
+import ./fixtures { catalog_of, define, file_of, listed, timed_channel, timed_object }
 import ./report { validate }
-
-fn object(ids: Str, time: Str) -> Text { define(ids, timed("start", time)) }
 
 fn problems_in(lines: [Text]) -> List<Text> {
   catalog = catalog_of(lines)
@@ -17,7 +15,7 @@ fn fit(object_time: Str, block_times: Str) -> Text {
     timed_channel("AC_00031001", block_times),
     define("AP_00031001 AP_00031002"),
     define("AP_00031002 AC_00031001"),
-    object("AO_1001 AP_00031001", object_time),
+    timed_object("AO_1001 AP_00031001", object_time),
   ]).join("; ")
 }
 
@@ -37,8 +35,8 @@ test "a shared channel is checked against each of its objects" {
   expect problems_in([
     timed_channel("AC_00031001", "0.0+2.0"),
     define("ATU_00000001 AC_00031001"),
-    object("AO_1001 ATU_00000001", "+2.0"),
-    object("AO_1002 ATU_00000001", "+1.0"),
+    timed_object("AO_1001 ATU_00000001", "+2.0"),
+    timed_object("AO_1002 ATU_00000001", "+1.0"),
   ]) == ["1 error: overrun of 1 s: B1 ends at 00:00:02.00000, but AO_1002 lasts 1 s"]
 }
 
@@ -46,8 +44,8 @@ test "an object with no duration ends with its programme" {
   expect problems_in([
     timed_channel("AC_00031001", "0.0+7.1"),
     define("ATU_00000001 AC_00031001"),
-    object("AO_1002 ATU_00000001", "3.0+"),
-    object("AO_1001 AO_1002", "1.0+"),
+    timed_object("AO_1002 ATU_00000001", "3.0+"),
+    timed_object("AO_1001 AO_1002", "1.0+"),
     define("ACO_1001 AO_1001"),
     define("APR_1001 ACO_1001", "start='01:00:00.0' end='01:00:10.0'"),
   ]) == ["1 error: overrun of 0.1 s: B1 ends at 00:00:07.10000, but AO_1002 lasts 7 s"]
@@ -55,10 +53,10 @@ test "an object with no duration ends with its programme" {
 
 test "an object lies within what contains it" {
   expect problems_in([
-    object("AO_1001 AO_1002 AO_1003 AO_1004", "1.0+2.0"),
-    object("AO_1002", "1.0+96000S48000"),
-    object("AO_1003", "0.5+3.0"),
-    object("AO_1004", "4.0+"),
+    timed_object("AO_1001 AO_1002 AO_1003 AO_1004", "1.0+2.0"),
+    timed_object("AO_1002", "1.0+96000S48000"),
+    timed_object("AO_1003", "0.5+3.0"),
+    timed_object("AO_1004", "4.0+"),
     define("ACO_1001 AO_1001"),
     define("APR_1001 ACO_1001", "end='2.9'"),
     define("APR_1002 ACO_1001", "start='2.0' end='1.0'"),
@@ -74,7 +72,7 @@ test "an object lies within what contains it" {
 
 test "a shared object has to fit the shortest of its programmes" {
   expect problems_in([
-    object("AO_1001", "+3.0"),
+    timed_object("AO_1001", "+3.0"),
     define("ACO_1001 AO_1001"),
     define("APR_1001 ACO_1001", "end='4.0'"),
     define("APR_1002 ACO_1001", "end='2.0'"),
@@ -83,8 +81,10 @@ test "a shared object has to fit the shortest of its programmes" {
 }
 
 test "no times are inherited around a circle" {
-  expect problems_in([object("AO_1001 AO_1002", "+1.0"), object("AO_1002 AO_1001", "2.0+")])
-    .is_empty()
+  expect problems_in([
+    timed_object("AO_1001 AO_1002", "+1.0"),
+    timed_object("AO_1002 AO_1001", "2.0+"),
+  ]).is_empty()
 }
 
 test "no overrun is too small to report" {
@@ -99,7 +99,7 @@ test "a block with unknown times may fill the rest of its object" {
 test "of two that end together, the same one is named whichever comes first" {
   (one, two) = each(("APR_1001", "APR_1002"), ("APR_1002", "APR_1001"))
   expect problems_in([
-    object("AO_1001", "+3.0"),
+    timed_object("AO_1001", "+3.0"),
     define("ACO_1001 AO_1001"),
     define("{one} ACO_1001", "end='2.0'"),
     define("{two} ACO_1001", "end='2.0'"),
@@ -108,7 +108,7 @@ test "of two that end together, the same one is named whichever comes first" {
 
 test "an object isn't held to a programme through a content with two meanings" {
   expect problems_in([
-    object("AO_1001", "+3.0"),
+    timed_object("AO_1001", "+3.0"),
     define("ACO_1001 AO_1001"),
     define("ACO_1001 AO_1002"),
     define("APR_1001 ACO_1001", "end='2.0'"),
@@ -119,8 +119,8 @@ test "a timing error holds whichever meaning an ambiguous ID turns out to have" 
   lines: List<Text> = [
     define("APR_1001 ACO_1001", each("", "end='2.0'")),
     define("ACO_1001 AO_1001"),
-    object("AO_1001 AO_1002", each("+", "1.0+2.0")),
-    object("AO_1002 {each("AP_00031001", "ATU_00000001")}", each("+", "+3.0")),
+    timed_object("AO_1001 AO_1002", each("+", "1.0+2.0")),
+    timed_object("AO_1002 {each("AP_00031001", "ATU_00000001")}", each("+", "+3.0")),
     define("AP_00031001 AC_00031001"),
     define("ATU_00000001 AC_00031001"),
     timed_channel("AC_00031001", "0.0+4.0"),
@@ -151,8 +151,8 @@ fn period_in(lines: [Text]) -> Text {
 // AO_1001 is nested in an object, which is in a programme.
 fn nested_period(own_time: Str, outer_time: Str, programme_times: Str, extra: Str) -> Text {
   period_in([
-    object("AO_1001", own_time),
-    object("AO_1002 AO_1001", outer_time),
+    timed_object("AO_1001", own_time),
+    timed_object("AO_1002 AO_1001", outer_time),
     define("ACO_1001 AO_1002"),
     define("APR_1001 ACO_1001", programme_times),
     if extra.is_empty() { "" } else { define(extra) },
@@ -181,16 +181,18 @@ test nested_period {
 }
 
 test "an object on a circle has a period only if it states its duration" {
-  expect period_in([object("AO_1001 AO_1002", "+1.0"), object("AO_1002 AO_1001", "+")]) == "0+1"
-  expect period_in([object("AO_1001 AO_1002", "+"), object("AO_1002 AO_1001", "+1.0")]) == "unknown"
+  expect period_in([timed_object("AO_1001 AO_1002", "+1.0"), timed_object("AO_1002 AO_1001", "+")])
+    == "0+1"
+  expect period_in([timed_object("AO_1001 AO_1002", "+"), timed_object("AO_1002 AO_1001", "+1.0")])
+    == "unknown"
 }
 
 // AO_1001 has no duration, and is nested in AO_1002. The first programme lasts 3 s. Each programme
 // holds the objects that are given for it.
 fn shared_period(outer_time: Str, in_first: Str, in_second: Str, second_times: Str) -> Text {
   period_in([
-    object("AO_1001", "1.0+"),
-    object("AO_1002 AO_1001", outer_time),
+    timed_object("AO_1001", "1.0+"),
+    timed_object("AO_1002 AO_1001", outer_time),
     define("ACO_1001 {in_first}"),
     define("ACO_1002 {in_second}"),
     define("APR_1001 ACO_1001", "end='3.0'"),
@@ -271,7 +273,7 @@ fn ModelMix.lines(self) -> List<Text> {
   var lines: List<Text> = [define("AP_00031001 AC_00031001"), timed_channel("AC_00031001", "+")]
   for at, one in @objects {
     ids = "AO_100{at + 1} AP_00031001 ATU_0000000{at + 1} {object_ids(@in_object(at))}"
-    lines.push(object(ids, "+{one.duration.map(length => "{length * 7}S7") else ""}"))
+    lines.push(timed_object(ids, "+{one.duration.map(length => "{length * 7}S7") else ""}"))
   }
 
   for at, programme in @programmes {
@@ -332,7 +334,7 @@ test "whatever a programme is playing, no other UID of it can have that track" (
 ) {
   car = "<audioObjectIDRef>AO_1009</audioObjectIDRef></audioContent>"
   lines = mix.lines().map(line => line.replace("</audioContent>", car))
-    + [object("AO_1009 AP_00031001 ATU_00000009", "{second}.0+1.0")]
+    + [timed_object("AO_1009 AP_00031001 ATU_00000009", "{second}.0+1.0")]
   for content, programme in mix.programmes {
     if is_over((programme else continue).end, second) { continue }
     for at in Set.of(mix.playing(mix.in_content(content), second)) {

@@ -1,6 +1,6 @@
 // Generated mixes, run through every check.
 import tasks
-import ./fixtures { define, file_of, listed, spare_track, timed, timed_channel }
+import ./fixtures { define, file_of, listed, spare_track, timed, timed_channel, timed_object }
 import ./problem { Location, Severity, Source }
 
 // The IDs are few, so that definitions often meet, clash and form circles.
@@ -117,13 +117,13 @@ test "no definitions cause a panic, or leave a track unresolved without an error
   extra: List<AnyDefinition>,
   homes: [Home?; 8],
 ) {
-  var placed = extra.map(definition => (definition.xml(), definition.home))
+  var housed = extra.map(definition => (definition.xml(), definition.home))
   for at, home in homes {
-    if home is some(kept) { placed.push((stereo[at].xml(), kept)) }
+    if home is some(kept) { housed.push((stereo[at].xml(), kept)) }
   }
 
-  mix = placed.filter(((_, home)) => home is not :common).map(((xml, _)) => xml)
-  common = placed.filter(((_, home)) => home is not :mix).map(((xml, _)) => xml)
+  mix = housed.filter(((_, home)) => home is not :common).map(((xml, _)) => xml)
+  common = housed.filter(((_, home)) => home is not :mix).map(((xml, _)) => xml)
   report = validate(file_of(stereo_users.map(line => define(line)) + mix), file_of(common).bytes)
   for track in report.tracks {
     if track.channel.starts_with("unresolved") and not track.channel.contains("coded stream") {
@@ -247,7 +247,7 @@ test "timing errors match a model in whole numbers" (blocks: ModelBlocks, slack:
     file_of([
       timed_channel("AC_00031001", times.join(" ")),
       define("AP_00031001 AC_00031001"),
-      define("AO_1001 AP_00031001 ATU_00000000", timed("start", "7.0+{written(length, :short)}")),
+      timed_object("AO_1001 AP_00031001 ATU_00000000", "7.0+{written(length, :short)}"),
       spare_track(),
     ]),
     none,
@@ -281,12 +281,8 @@ fn nested_mix(objects: [ModelObject], programmes: [Twelfths?], places: Size) -> 
       .filled_by(objects.size, other => other)
       .filter(other => other > n and objects[other].is_in_object[n])
     time = "{in_ticks(object.start, places)}+{in_ticks(object.duration, places)}"
-    lines.push(
-      define(
-        "AO_100{n} AP_0003100{n} ATU_00000000 {inner.map(other => "AO_100{other}").join(" ")}",
-        timed("start", time),
-      )
-    )
+    nested = inner.map(other => "AO_100{other}").join(" ")
+    lines.push(timed_object("AO_100{n} AP_0003100{n} ATU_00000000 {nested}", time))
     lines.push(timed_channel("AC_0003100{n}", "0.0+{in_ticks(object.block_end, places)}"))
     lines.push(define("AP_0003100{n} AC_0003100{n}"))
   }

@@ -1,4 +1,4 @@
-import ./fixtures { define, file_of, listed, timed, timed_channel }
+import ./fixtures { define, file_of, listed, timed_channel, timed_object }
 import ./report { Report, validate }
 
 // Each row is a number and a UID's last digit, as in "3:1".
@@ -8,14 +8,13 @@ fn check(mix: List<Text>, rows: Str) -> Report {
   validate(file_of(mix + formats), none, lines.join("\n").bytes)
 }
 
-fn object(number: Int, uid: Int, time: Str) -> Text {
-  define("AO_100{number} AP_00031001 ATU_0000000{uid}", timed("start", time))
-}
-
 // The `in use` rows of a UID that has an object for each word of `times`.
 fn in_use(times: Str, rows: Str) -> Text {
   words = times.words().list()
-  found = check(List.filled_by(words.size, n => object(n, 1, words[n])), rows)
+  found = check(
+    List.filled_by(words.size, n => timed_object("AO_100{n} AP_00031001 ATU_00000001", words[n])),
+    rows,
+  )
   uid = found.tracks.first_where(track => track.track == "ATU_00000001") else panic("it has a row")
   uid.in_use.join(", ").replace("00:00:0", "").replace(".00000", "")
 }
@@ -35,14 +34,15 @@ test in_use {
 test "UIDs of one programme may touch, and no overlap is too small to fail" {
   zeros = "0".repeat(each(5, 9, 40))
   rows = each("3:1 3:2", "3:2 3:1")
+  first = "AO_1001 AP_00031001 ATU_00000001"
   rest: List<Text> = [
     define("APR_1001 ACO_1001"),
     define("ACO_1001 AO_1001 AO_1002"),
-    object(2, 2, "44100S44100+"),
+    timed_object("AO_1002 AP_00031001 ATU_00000002", "44100S44100+"),
   ]
-  expect check(rest + [object(1, 1, "+1.{zeros}")], rows).problems.is_empty()
+  expect check(rest + [timed_object(first, "+1.{zeros}")], rows).problems.is_empty()
 
-  found = check(rest + [object(1, 1, "+1.{zeros}1")], rows)
+  found = check(rest + [timed_object(first, "+1.{zeros}1")], rows)
   expect found.exit_code() == 1
   expect found.problems[0].message.starts_with("overlap of 0.{zeros}1 s on track 3: ")
 }
@@ -107,13 +107,11 @@ fn model_mix(objects: [ModelObject]) -> List<Text> {
   var contents: List<Text> = ["ACO_1000", "ACO_1001"]
   for n, one in objects {
     duration = one.duration.map(length => "{length * 3}S3") else ""
-    lines.push(object(n, one.uid, "{one.start}.0+{duration}"))
     lines.push(
-      define(
-        "AO_200{n} AO_100{n}",
-        timed("start", "+{one.group_end.map(end => "{end}.00") else ""}"),
-      )
+      timed_object("AO_100{n} AP_00031001 ATU_0000000{one.uid}", "{one.start}.0+{duration}")
     )
+    group_duration = one.group_end.map(end => "{end}.00") else ""
+    lines.push(timed_object("AO_200{n} AO_100{n}", "+{group_duration}"))
     for at, edit content in contents {
       if one.is_in[at] { content.add(" AO_200{n}") }
     }

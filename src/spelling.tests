@@ -1,5 +1,5 @@
 // Mixes with names that aren't read, in each of the places where times and blocks are written.
-import ./fixtures { define, file_of, listed, placed, timed_channel }
+import ./fixtures { define, define_block, file_of, listed, positions, timed_channel }
 import ./problem { Source }
 import ./report { Report, validate }
 
@@ -15,9 +15,7 @@ fn mix_with(place: Place, names: [Text]) -> Text {
   attributes = names.map(name => "{name}='1.0'").join(" ")
   extra = Place.all.map(other => if other == place { attributes } else { "" })
   elements = if place is :channel { names.map(name => "<{name}/>").join("") } else { "" }
-  identity = "audioBlockFormatID='AB_0003100a_00000001'"
-  position = placed("azimuth=0 elevation=0")
-  block = "<audioBlockFormat {identity} {extra[2]}>{position}</audioBlockFormat>"
+  block = define_block("AB_0003100a_00000001", extra[2], positions("azimuth=0 elevation=0"))
   file_of([
     define("APR_1001 ACO_1001", extra[0]),
     define("ACO_1001 AO_1001"),
