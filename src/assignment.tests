@@ -1,7 +1,7 @@
-import ./fixtures { catalog_of, define }
+import ./fixtures { catalog_of, define_all }
 
 fn assignments_in(definitions: [Str]) -> List<Assignment> {
-  catalog = catalog_of(definitions.map(ids => define(ids)))
+  catalog = catalog_of(define_all(definitions))
   assignments(catalog, Nesting(catalog))
 }
 

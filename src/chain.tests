@@ -1,10 +1,9 @@
-import ./fixtures { catalog_of, define, listed }
+import ./fixtures { catalog_of, define, define_all, listed }
 
 // Follows ATU_00000001 in a file that has these definitions and then two channels. Returns what it
 // carries, and then the problems.
 fn follow(definitions: [Str]) -> List<Text> {
-  catalog =
-    catalog_of(definitions.map(ids => define(ids)) + [define("AC_00010001"), define("AC_00010002")])
+  catalog = catalog_of(define_all(definitions) + [define("AC_00010001"), define("AC_00010002")])
   carried = channel_of(catalog, Key { kind: :track, id: "ATU_00000001" }).id catch cause {
     cause.describe()
   }

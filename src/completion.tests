@@ -1,5 +1,5 @@
 // Tracks whose references are in a track table, run through every check.
-import ./fixtures { define, file_of, timed_channel }
+import ./fixtures { check, define, define_all, timed_channel }
 import ./report { Report, validate }
 
 // Two channels, each with a pack, a stream and a track format.
@@ -12,15 +12,6 @@ fn formats() -> List<Text> {
   ])
 }
 
-// The formats are in the common file, after the definitions in `common`.
-fn check(mix: [Text], rows: [Text], common: [Text] = []) -> Report {
-  validate(
-    file_of(mix.map(ids => define(ids))),
-    file_of(common.map(ids => define(ids)) + formats()).bytes,
-    rows.join("\n").bytes,
-  )
-}
-
 // Each problem as "FILE:LINE:COLUMN MESSAGE".
 fn located(found: Report) -> List<Text> {
   found.problems.map(problem => {
@@ -28,13 +19,14 @@ fn located(found: Report) -> List<Text> {
   })
 }
 
-const full_uid: Text = "ATU_00000001 AT_00031001_01 AP_00031001"
+const full_uid = "ATU_00000001 AT_00031001_01 AP_00031001"
 const full_row: Text = "1 ATU_00000001 AT_00031001_01 AP_00031001"
 
 test "a row defines, completes or repeats a UID, in either file or both" {
-  versions: List<List<Text>> = [[], ["ATU_00000001"], ["ATU_00000001 AP_00031001"], [full_uid]]
-  users: List<Text> = if each(true, false) { ["AO_1001 AP_00031001 ATU_00000001"] } else { [] }
-  found = check(users + each(versions), [full_row], each(versions))
+  versions: List<List<Str>> = [[], ["ATU_00000001"], ["ATU_00000001 AP_00031001"], [full_uid]]
+  users: List<Str> = if each(true, false) { ["AO_1001 AP_00031001 ATU_00000001"] } else { [] }
+  found =
+    check(define_all(users + each(versions)), define_all(each(versions)) + formats(), [full_row])
   expect found.problems.is_empty()
   expect found.tracks.map(track => track.channel) == [`AC_00031001 "ac_00031001"`]
   expect found.tracks[0].packs == [`AP_00031001 "ap_00031001"`]
@@ -46,12 +38,14 @@ test "a row that disagrees with the XML is an error at the audioTrackUID" {
     ("AC_00031002", "ATU_00000001 leads to both AC_00031001 and AC_00031002"),
     ("AC_00031001 AP_00031002", "ATU_00000001 names more than one pack"),
   )
-  expect located(check([full_uid], ["1 ATU_00000001 {row}"])) == ["mix:1:22 {message}"]
-  expect located(check([], ["1 ATU_00000001 {row}"], [full_uid])) == ["common:1:22 {message}"]
+  (uid, rows) = (define(full_uid), ["1 ATU_00000001 {row}"])
+  expect located(check([uid], formats(), rows)) == ["mix:1:22 {message}"]
+  expect located(check([], [uid] + formats(), rows)) == ["common:1:22 {message}"]
 }
 
 test "a UID that only rows define has its problems at the first, and the references of all" {
-  expect located(check([], ["", "1 ATU_00000001 AC_00031001", "1 ATU_00000001 AC_00031002"])) == [
+  rows: List<Text> = ["", "1 ATU_00000001 AC_00031001", "1 ATU_00000001 AC_00031002"]
+  expect located(check([], formats(), rows)) == [
     "tracks:2:1 ATU_00000001 leads to both AC_00031001 and AC_00031002",
     "tracks:2:1 ATU_00000001 names no pack",
     "tracks:3:1 ATU_00000001 already has a row on line 2",
@@ -59,10 +53,10 @@ test "a UID that only rows define has its problems at the first, and the referen
 }
 
 test "a row doesn't hide what's wrong in the XML" {
-  expect located(check(["{full_uid} AP_00031001"], [full_row]))
+  expect located(check([define("{full_uid} AP_00031001")], formats(), [full_row]))
     == ["mix:1:22 ATU_00000001 names more than one pack"]
 
-  found = check([full_uid, "ATU_00000001 AC_00031002"], [full_row])
+  found = check(define_all([full_uid, "ATU_00000001 AC_00031002"]), formats(), [full_row])
   expect located(found) == ["mix:2:1 ATU_00000001 is differently defined on line 1"]
   expect found.tracks[0].channel == "unresolved: ATU_00000001 has conflicting definitions"
 }
@@ -70,14 +64,14 @@ test "a row doesn't hide what's wrong in the XML" {
 test "a missing reference is reported once at each place where it's written" {
   row: Text = "1 ATU_00000001 AC_00031001 AP_00031009"
   missing = "ATU_00000001 refers to audioPackFormat AP_00031009, which isn't defined"
-  expect located(check(["ATU_00000001 AP_00031009"], [row, row])) == [
+  expect located(check([define("ATU_00000001 AP_00031009")], formats(), [row, row])) == [
     "mix:1:57 {missing}",
     "tracks:1:28 {missing}",
     "tracks:2:1 ATU_00000001 already has a row on line 1",
     "tracks:2:28 {missing}",
   ]
 
-  expect located(check(["ATU_00000001", "ATU_00000001"], [row]))
+  expect located(check(define_all(["ATU_00000001", "ATU_00000001"]), formats(), [row]))
     == ["mix:2:1 ATU_00000001 is already defined on line 1", "tracks:1:28 {missing}"]
 }
 
@@ -89,23 +83,24 @@ test "a UID carries the same, with the same problems, wherever its references ar
   format = "{each("AC_0003100#", "AT_0003100#_01").replace("#", each("1", "2", "9"))}"
   pack = each("", "AP_00031001", "AP_00031009")
   other = each("", "AC_00031001")  // A second route, which is only ever in the XML.
-  object: Text = "AO_1001 AP_00031001 ATU_00000001"
-  in_xml = validate(
-    file_of([define(object), define("ATU_00000001 {format} {pack} {other}")] + formats()),
-    none,
-  )
+  object = define("AO_1001 AP_00031001 ATU_00000001")
+  in_xml = check([object, define("ATU_00000001 {format} {pack} {other}")] + formats())
 
   // The XML keeps some of the references, and the row always has the format.
   (kept, row) =
     each(("", "{format} {pack}"), (pack, format), ("{format} {pack}", "{format} {pack}"))
   uid: List<Text> = if each(true, false) or kept + other != "" {
-    ["ATU_00000001 {kept} {other}"]
+    [define("ATU_00000001 {kept} {other}")]
   } else {
     []
   }
 
   rows: List<Text> = ["1 ATU_00000001 {row}"]
-  in_row = if each(true, false) { check([object] + uid, rows) } else { check([object], rows, uid) }
+  in_row = if each(true, false) {
+    check([object] + uid, formats(), rows)
+  } else {
+    check([object], uid + formats(), rows)
+  }
 
   (one, two) = (in_xml.tracks[0], in_row.tracks[0])
   expect (one.channel, one.sound, one.packs) == (two.channel, two.sound, two.packs)

@@ -1,6 +1,5 @@
 // A mix with no fault has to pass. No claim says so, so these try correct mixes of every size.
-import ./fixtures { block_id, define, define_block, file_of, positions, timed, timed_object }
-import ./report { validate }
+import ./fixtures { block_id, check, define, define_block, positions, timed, timed_object }
 
 data Style {
   has_programme: Bool = false,
@@ -66,9 +65,9 @@ fn expect_pass(bed_sizes: [Int], moving_objects: Int, style: Style) {
   }
 
   found = if style.cites_common {
-    validate(file_of(mix.users), file_of(mix.formats).bytes)
+    check(mix.users, mix.formats)
   } else {
-    validate(file_of(mix.users + mix.formats), none)
+    check(mix.users + mix.formats)
   }
 
   expect found.problems == [] and found.exit_code() == 0
@@ -143,7 +142,7 @@ test "a 7.1.4 bed passes" {
   }
 
   holders = [define("AO_1001 AP_00011001{tracks}"), define("AP_00011001{channels}")]
-  found = validate(file_of(holders + lines), none)
+  found = check(holders + lines)
   expect found.text("mix.xml", "") == "{expected}12 tracks, 0 errors, 0 warnings\n"
   expect found.exit_code() == 0
 }

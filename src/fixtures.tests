@@ -1,7 +1,8 @@
-// Writes small ADM files for tests, with one definition on each line.
+// Writes small ADM files for tests, with one definition on each line, and runs the checks on them.
 import ./catalog { Catalog }
 import ./document
 import ./problem { Problem }
+import ./report { Report, validate }
 
 table element_of(id_prefix: Str) -> Str {
   "APR" => "audioProgramme"
@@ -41,6 +42,8 @@ pub fn define(ids: Str, attributes: Str = "", inside: Str = "") -> Text {
 
   "<{element} {identity}{type_label} {attributes}>{children}{inside}</{element}>"
 }
+
+pub fn define_all(definitions: [Str]) -> List<Text> { definitions.map(ids => define(ids)) }
 
 // The ID of a channel's block. `digits` are those of the channel's ID.
 pub fn block_id(digits: Str, number: Int) -> Text { "AB_{digits}_{number.zero_pad(8)}" }
@@ -87,6 +90,15 @@ pub fn spare_track() -> Text {
     + timed_channel("AC_000110FF", "+")
 }
 
+// Each word is a track number and a UID's last digit, as in "3:1". Every row names `row_formats`.
+pub fn rows_of(words: Str) -> List<Text> {
+  words.words().map(word => "{word.replace(":", " ATU_0000000")} AC_00031001 AP_00031001")
+}
+
+pub fn row_formats() -> List<Text> {
+  [define("AP_00031001 AC_00031001"), timed_channel("AC_00031001", "+")]
+}
+
 pub fn file_of(lines: [Text]) -> Text {
   "<audioFormatExtended>{lines.join("\n")}</audioFormatExtended>"
 }
@@ -96,6 +108,13 @@ pub fn catalog_of(mix: [Text], common: [Text] = []) -> Catalog {
     document.read(file_of(mix), :mix).definitions,
     document.read(file_of(common), :common).definitions,
   )
+}
+
+// Runs every check, on the lines of a mix and of any common file and track table.
+pub fn check(mix: [Text], common: [Text]? = none, rows: [Text]? = none) -> Report {
+  common_file = common.map(lines => file_of(lines).into_bytes())
+  table = rows.map(lines => lines.join("\n").into_bytes())
+  validate(file_of(mix), common_file, table)
 }
 
 // Each problem as "LINE SEVERITY: MESSAGE".

@@ -1,7 +1,7 @@
-import ./fixtures { catalog_of, define, listed }
+import ./fixtures { catalog_of, define, define_all, listed }
 
 fn problems_in(definitions: [Str]) -> List<Text> {
-  listed(problems(catalog_of(definitions.map(ids => define(ids)))))
+  listed(problems(catalog_of(define_all(definitions))))
 }
 
 test "what's empty or unused is reported" {

@@ -1,52 +1,6 @@
 // Whole reports on mixes that have a track table.
-import ./fixtures {
-  block_id, define, define_block, file_of, positions, timed_channel, timed_object,
-}
-import ./report { validate }
-
-// Gives a definition a name in place of its ID in lower case.
-fn named(name: Str, definition: Str) -> Text {
-  id = definition.split('\'').get(1) else panic("a definition's first attribute is its ID")
-  definition.replace(id.lower_ascii(), name)
-}
-
-// A channel with one block, which has no times.
-fn channel(digits: Str, name: Str, azimuth: Int, label: Str = "") -> Text {
-  inside = "{label}{positions("azimuth={azimuth} elevation=0")}"
-  named(name, define("AC_{digits}", inside: define_block(block_id(digits, 1), inside: inside)))
-}
-
-fn stereo() -> Text {
-  file_of([
-    named("Stereo", define("AP_00010002 AC_00010001 AC_00010002")),
-    channel("00010001", "FrontLeft", 30, "<speakerLabel>M+030</speakerLabel>"),
-    named("FrontLeft", define("AS_00010001 AC_00010001 AT_00010001_01")),
-    named("FrontLeft", define("AT_00010001_01 AS_00010001")),
-    channel("00010002", "FrontRight", -30, "<speakerLabel>M-030</speakerLabel>"),
-    named("FrontRight", define("AS_00010002 AC_00010002 AT_00010002_01")),
-    named("FrontRight", define("AT_00010002_01 AS_00010002")),
-  ])
-}
-
-table Sound | digits: Str | title: Str | azimuth: Int {
-  bee       | "00031001"  | "Bee"      | 30
-  car       | "00031002"  | "Car"      | -90
-  owl       | "00031003"  | "Owl"      | 110
-}
-
-// A pack and a channel for each sound.
-fn formats(sounds: [Sound]) -> List<Text> {
-  sounds.flat_map(sound => [
-    named(sound.title, define("AP_{sound.digits} AC_{sound.digits}")),
-    channel(sound.digits, sound.title, sound.azimuth),
-  ])
-}
-
-// The exit code and the report. The mix's definitions begin on line 2.
-fn run(mix: List<Text>, rows: [Str], common: [u8]? = none) -> (u8, Text) {
-  found = validate(file_of([""] + mix), common, "{rows.join("\n")}\n".bytes)
-  (found.exit_code(), found.text("mix.xml", "common.xml", "chna.txt"))
-}
+import ./fixtures { define, timed_channel, timed_object }
+import ./samples { formats, named, outcome, stereo }
 
 test "UIDs that only the table defines are listed by number" {
   mix: List<Text> = [
@@ -55,12 +9,13 @@ test "UIDs that only the table defines are listed by number" {
     named("Music", define("AO_1001 AP_00010002 ATU_00000002 ATU_00000003")),
     named("Bee", define("AO_1002 AP_00031001 ATU_0000000A")),
   ]
-  rows = [
+  rows: List<Text> = [
     "# track UID format pack\r",
     "10\tATU_00000002\tAT_00010001_01\tAP_00010002\r",
     "\r",
     "11 ATU_00000003   AT_00010002_01 AP_00010002\r",
     "2 ATU_0000000a AC_00031001_00 AP_00031001\r",
+    "",
   ]
   expected = """
     ATU_0000000A
@@ -93,7 +48,7 @@ test "UIDs that only the table defines are listed by number" {
     3 tracks, 0 errors, 0 warnings
 
     """
-  expect run(mix + formats([:bee]), rows, stereo().bytes) == (0, expected)
+  expect outcome(mix + formats([:bee]), stereo(), rows) == (0, expected)
 }
 
 test "a row may repeat or complete the XML, but not disagree with it" {
@@ -104,7 +59,7 @@ test "a row may repeat or complete the XML, but not disagree with it" {
     define("ATU_00000002 AT_00010002_01 AP_00010002"),
     define("ATU_00000003"),
   ]
-  rows = [
+  rows: List<Text> = [
     "1 ATU_00000001 AT_00010001_01 AP_00010002",
     "2 ATU_00000002 AT_00010001_01 AP_00010002",
     "3 ATU_00000003 AC_00031001 AP_00031001",
@@ -134,7 +89,7 @@ test "a row may repeat or complete the XML, but not disagree with it" {
     3 tracks, 1 error, 0 warnings
 
     """
-  expect run(mix + formats([:bee]), rows, stereo().bytes) == (1, expected)
+  expect outcome(mix + formats([:bee]), stereo(), rows) == (1, expected)
 }
 
 test "a UID with no row or with two has no number" {
@@ -144,7 +99,7 @@ test "a UID with no row or with two has no number" {
     named("Owl", define("AO_1003 AP_00031003 ATU_00000003")),
     define("ATU_00000002 AC_00031002 AP_00031002"),
   ]
-  rows = [
+  rows: List<Text> = [
     "1 ATU_00000001 AC_00031001 AP_00031001",
     "0 ATU_00000002 AC_00031002 AP_00031002",
     "65535 ATU_00000003 AC_00031003 AP_00031003",
@@ -182,11 +137,11 @@ test "a UID with no row or with two has no number" {
     3 tracks, 5 errors, 0 warnings
 
     """
-  expect run(mix + formats([:bee, :car, :owl]), rows) == (1, expected)
+  expect outcome(mix + formats([:bee, :car, :owl]), rows: rows) == (1, expected)
 }
 
 test "a row's missing reference is at its ID, and its UID's warning at column 1" {
-  rows = ["1 ATU_00000001 AT_00010001_01 AP_00010002", "12  ATU_00000002  AC_00031001"]
+  rows: List<Text> = ["1 ATU_00000001 AT_00010001_01 AP_00010002", "12  ATU_00000002  AC_00031001"]
   expected = """
     ATU_00000001
       track      1
@@ -205,7 +160,7 @@ test "a row's missing reference is at its ID, and its UID's warning at column 1"
     2 tracks, 2 errors, 1 warning
 
     """
-  expect run(formats([:bee]), rows) == (1, expected)
+  expect outcome(formats([:bee]), rows: rows) == (1, expected)
 }
 
 test "UIDs may take turns on a track" {
@@ -226,7 +181,10 @@ test "UIDs may take turns on a track" {
     ),
     named("Bee again", timed_object("AO_1004 AP_00031001 ATU_00000001", "00:00:08.00000+")),
   ]
-  rows = ["3 ATU_00000002 AC_00031002 AP_00031002", "3 ATU_00000001 AC_00031001 AP_00031001"]
+  rows: List<Text> = [
+    "3 ATU_00000002 AC_00031002 AP_00031002",
+    "3 ATU_00000001 AC_00031001 AP_00031001",
+  ]
   expected = """
     ATU_00000001
       track      3
@@ -254,7 +212,7 @@ test "UIDs may take turns on a track" {
     2 tracks, 0 errors, 0 warnings
 
     """
-  expect run(mix + formats([:bee, :car]), rows) == (0, expected)
+  expect outcome(mix + formats([:bee, :car]), rows: rows) == (0, expected)
 }
 
 test "a row that clashes gets one error, which names the first row that it clashes with" {
@@ -266,7 +224,7 @@ test "a row that clashes gets one error, which names the first row that it clash
     ),
     named("Owl", timed_object("AO_1003 AP_00031003 ATU_00000003", "00:00:01.00000+00:00:02.00000")),
   ]
-  rows = [
+  rows: List<Text> = [
     "3 ATU_00000002 AC_00031002 AP_00031002",
     "3 ATU_00000001 AC_00031001 AP_00031001",
     "3 ATU_00000003 AC_00031003 AP_00031003",
@@ -301,7 +259,7 @@ test "a row that clashes gets one error, which names the first row that it clash
     3 tracks, 2 errors, 0 warnings
 
     """
-  expect run(mix + formats([:bee, :car, :owl]), rows) == (1, expected)
+  expect outcome(mix + formats([:bee, :car, :owl]), rows: rows) == (1, expected)
 }
 
 test "alternative mixes may overlap, but a UID in no object is always in use" {
@@ -314,7 +272,7 @@ test "alternative mixes may overlap, but a UID in no object is always in use" {
     named("Car", define("AO_1002 AP_00031002 ATU_00000002")),
     named("Owl", timed_object("AO_1003 AP_00031003 ATU_00000003", "00:00:08.00000+")),
   ]
-  rows = [
+  rows: List<Text> = [
     "1 ATU_00000001 AC_00031001 AP_00031001",
     "1 ATU_00000002 AC_00031002 AP_00031002",
     "2 ATU_00000003 AC_00031003 AP_00031003",
@@ -363,7 +321,8 @@ test "alternative mixes may overlap, but a UID in no object is always in use" {
     4 tracks, 1 error, 1 warning
 
     """
-  expect run(mix + formats([:bee, :car, :owl]) + [define("ATU_00000004")], rows) == (1, expected)
+  expect outcome(mix + formats([:bee, :car, :owl]) + [define("ATU_00000004")], rows: rows)
+    == (1, expected)
 }
 
 // A programme of 30 s holds `shared`. A second holds that too, and a car on the bee's track.
@@ -378,7 +337,7 @@ fn short_and_long(shared: Str, long_end: Str) -> List<Text> {
   ]
 }
 
-const bee_and_car: [Str] = [
+const bee_and_car: List<Text> = [
   "1 ATU_00000001 AC_00031001 AP_00031001",
   "1 ATU_00000002 AC_00031002 AP_00031002",
 ]
@@ -416,7 +375,7 @@ test "an object with no duration keeps its track until its last programme ends" 
     2 tracks, 1 error, 0 warnings
 
     """
-  expect run(mix + formats([:bee, :car]), bee_and_car) == (1, expected)
+  expect outcome(mix + formats([:bee, :car]), rows: bee_and_car) == (1, expected)
 }
 
 test "it keeps its track onward if a programme has no end, but its blocks end with the first" {
@@ -446,7 +405,7 @@ test "it keeps its track onward if a programme has no end, but its blocks end wi
     2 tracks, 2 errors, 0 warnings
 
     """
-  expect run(mix + formats([:car]), bee_and_car) == (1, expected)
+  expect outcome(mix + formats([:car]), rows: bee_and_car) == (1, expected)
 }
 
 test "an enclosing object's stated end frees the track" {
@@ -471,7 +430,7 @@ test "an enclosing object's stated end frees the track" {
     2 tracks, 0 errors, 0 warnings
 
     """
-  expect run(mix + formats([:bee, :car]), bee_and_car) == (0, expected)
+  expect outcome(mix + formats([:bee, :car]), rows: bee_and_car) == (0, expected)
 }
 
 test "a group's end doesn't free the track of an object that also plays outside it" {
@@ -504,7 +463,7 @@ test "a group's end doesn't free the track of an object that also plays outside 
     2 tracks, 1 error, 0 warnings
 
     """
-  expect run(mix + formats([:bee, :car]), bee_and_car) == (1, expected)
+  expect outcome(mix + formats([:bee, :car]), rows: bee_and_car) == (1, expected)
 }
 
 test "an object in two groups of one programme keeps its track until the later one ends" {
@@ -534,12 +493,12 @@ test "an object in two groups of one programme keeps its track until the later o
     2 tracks, 0 errors, 0 warnings
 
     """
-  expect run(mix + formats([:bee, :car]), bee_and_car) == (0, expected)
+  expect outcome(mix + formats([:bee, :car]), rows: bee_and_car) == (0, expected)
 }
 
 // An object with the first `count` tracks of a pack that nests a bed and a downmix.
 fn bed_and_downmix(count: Size) -> (u8, Text) {
-  rows: [Str] = [
+  rows: List<Text> = [
     "1 ATU_00000001 AC_00010001 AP_00010002",
     "2 ATU_00000002 AC_00010002 AP_00010002",
     "3 ATU_00000003 AC_00010001 AP_00011002",
@@ -551,7 +510,7 @@ fn bed_and_downmix(count: Size) -> (u8, Text) {
     named("Both", define("AP_00011001 AP_00010002 AP_00011002")),
     named("Downmix", define("AP_00011002 AC_00010001 AC_00010002")),
   ]
-  run(mix, rows[..count], stereo().bytes)
+  outcome(mix, stereo(), rows[..count])
 }
 
 fn stereo_pair(first: Int, pack: Str) -> Text {

@@ -1,23 +1,13 @@
-import ./fixtures { define, file_of, listed, timed_channel }
-import ./report { Report, validate }
-
-// Each row is a number and a UID's last digit, as in "3:1".
-fn check(mix: [Str], rows: Str, common: [Str] = []) -> Report {
-  formats: List<Text> = [define("AP_00031001 AC_00031001"), timed_channel("AC_00031001", "+")]
-  lines = rows.words().map(row => "{row.replace(":", " ATU_0000000")} AC_00031001 AP_00031001")
-  validate(
-    file_of(mix.map(ids => define(ids))),
-    file_of(common.map(ids => define(ids)) + formats).bytes,
-    lines.join("\n").bytes,
-  )
-}
+import ./fixtures { check, define, define_all, listed, row_formats, rows_of }
+import ./report { Report }
 
 fn numbers(found: Report) -> List<(Text, Number)> {
   found.tracks.map(track => (copy track.track.last_bytes(1), track.number))
 }
 
 test "UIDs are listed by number and then by ID, and those with no number come last" {
-  found = check(["AO_1001 ATU_00000001", "ATU_00000003"], "10:4 1:2 9:6 9:5 1:2 65535:7")
+  mix = define_all(["AO_1001 ATU_00000001", "ATU_00000003"])
+  found = check(mix, row_formats(), rows_of("10:4 1:2 9:6 9:5 1:2 65535:7"))
   expect numbers(found) == [
     ("5", :track(9)),
     ("6", :track(9)),
@@ -34,15 +24,18 @@ fn rowless(found: Report) -> List<Text> {
 }
 
 test "a UID with no row gets one error if it's defined, even by an empty table" {
-  expect rowless(check(["AO_1001 ATU_00000001", "ATU_00000002", "ATU_00000002"], ""))
+  mix = define_all(["AO_1001 ATU_00000001", "ATU_00000002", "ATU_00000002"])
+  expect rowless(check(mix, row_formats(), rows_of("")))
     == ["2 error: ATU_00000002 has no row in the track table"]
 }
 
 test "a common UID needs a row only if the mix uses it" {
-  expect rowless(check(["AO_1001 ATU_00000002"], "", ["ATU_00000001", "ATU_00000002"]))
+  common = define_all(["ATU_00000001", "ATU_00000002"]) + row_formats()
+  expect rowless(check([define("AO_1001 ATU_00000002")], common, rows_of("")))
     == ["2 error: ATU_00000002 has no row in the track table"]
 }
 
 test "a UID with two meanings keeps the number of its one row" {
-  expect numbers(check(["ATU_00000001", "ATU_00000001 AC_00031002"], "4:1")) == [("1", :track(4))]
+  mix = define_all(["ATU_00000001", "ATU_00000001 AC_00031002"])
+  expect numbers(check(mix, row_formats(), rows_of("4:1"))) == [("1", :track(4))]
 }

@@ -1,5 +1,6 @@
-import ./fixtures { catalog_of, define, file_of, listed, timed_channel, timed_object }
-import ./report { validate }
+import ./fixtures {
+  catalog_of, check, define, listed, row_formats, rows_of, timed_channel, timed_object,
+}
 
 fn problems_in(lines: [Text]) -> List<Text> {
   catalog = catalog_of(lines)
@@ -270,7 +271,7 @@ fn ModelMix.in_content(self, content: Int) -> List<Int> {
 fn object_ids(positions: [Int]) -> Text { positions.map(at => "AO_100{at + 1}").join(" ") }
 
 fn ModelMix.lines(self) -> List<Text> {
-  var lines: List<Text> = [define("AP_00031001 AC_00031001"), timed_channel("AC_00031001", "+")]
+  var lines = row_formats()
   for at, one in @objects {
     ids = "AO_100{at + 1} AP_00031001 ATU_0000000{at + 1} {object_ids(@in_object(at))}"
     lines.push(timed_object(ids, "+{one.duration.map(length => "{length * 7}S7") else ""}"))
@@ -338,8 +339,7 @@ test "whatever a programme is playing, no other UID of it can have that track" (
   for content, programme in mix.programmes {
     if is_over((programme else continue).end, second) { continue }
     for at in Set.of(mix.playing(mix.in_content(content), second)) {
-      rows = [at + 1, 9].map(uid => "1 ATU_0000000{uid} AC_00031001 AP_00031001")
-      expect validate(file_of(lines), none, rows.join("\n").bytes).problems
+      expect check(lines, rows: rows_of("1:{at + 1} 1:9")).problems
         .any(problem => problem.message.starts_with("overlap of 1 s on track 1: "))
     }
   }

@@ -1,4 +1,4 @@
-import ./fixtures { catalog_of, define, listed }
+import ./fixtures { catalog_of, define, define_all, listed }
 
 // Stereo is AP_00010002, and AP_00010003 adds a center to it. Tracks 1 and 2 are a stereo pair.
 const standard: List<Text> = [
@@ -15,7 +15,7 @@ const standard: List<Text> = [
 ]
 
 fn problems_in(definitions: [Str]) -> List<Text> {
-  catalog = catalog_of(definitions.map(ids => define(ids)) + standard.map(ids => define(ids)))
+  catalog = catalog_of(define_all(definitions) + standard.map(ids => define(ids)))
   listed(problems(catalog, layouts(catalog, Nesting(catalog))))
 }
 

@@ -1,9 +1,8 @@
-import ./fixtures { define, file_of, spare_track, timed_channel }
-import ./report { validate }
+import ./fixtures { check, define, spare_track, timed_channel }
 
 // Where the report's problems are.
 fn places(own: Text, common: [Text]) -> Text {
-  found = validate(file_of([own, spare_track()]), file_of(common).bytes)
+  found = check([own, spare_track()], common)
   found.problems.map(problem => "{problem.at.source.name}:{problem.at.line}").join(" ")
 }
 

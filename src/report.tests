@@ -1,6 +1,8 @@
 // Generated mixes, run through every check.
 import tasks
-import ./fixtures { define, file_of, listed, spare_track, timed, timed_channel, timed_object }
+import ./fixtures {
+  check, define, file_of, listed, spare_track, timed, timed_channel, timed_object,
+}
 import ./problem { Location, Severity, Source }
 
 // The IDs are few, so that definitions often meet, clash and form circles.
@@ -55,7 +57,7 @@ fn split_and_local(formats: [(Format, Home)]) -> (Report, Report) {
   mix = formats.filter(((_, home)) => home is not :common).map(((format, _)) => format.xml())
   common = formats.filter(((_, home)) => home is not :mix).map(((format, _)) => format.xml())
   all = formats.map(((format, _)) => format.xml())
-  (validate(file_of(users + mix), file_of(common).bytes), validate(file_of(all + users), none))
+  (check(users + mix, common), check(all + users))
 }
 
 test "a correct mix passes wherever its formats are" (homes: [Home; 8]) {
@@ -124,7 +126,7 @@ test "no definitions cause a panic, or leave a track unresolved without an error
 
   mix = housed.filter(((_, home)) => home is not :common).map(((xml, _)) => xml)
   common = housed.filter(((_, home)) => home is not :mix).map(((xml, _)) => xml)
-  report = validate(file_of(stereo_users.map(line => define(line)) + mix), file_of(common).bytes)
+  report = check(stereo_users.map(line => define(line)) + mix, common)
   for track in report.tracks {
     if track.channel.starts_with("unresolved") and not track.channel.contains("coded stream") {
       expect report.exit_code() == 1
@@ -189,8 +191,8 @@ test "problems are in order of file, line and column" {
 }
 
 test "only a missing common ID suggests the common file" {
-  expect validate(file_of([define("AO_1001 AP_00010002")]), none).needs_common_file
-  expect not validate(file_of([define("AO_1001 AP_00011002")]), none).needs_common_file
+  expect check([define("AO_1001 AP_00010002")]).needs_common_file
+  expect not check([define("AO_1001 AP_00011002")]).needs_common_file
 }
 
 test "a common definition's own error counts only if the mix uses it" {
@@ -243,15 +245,12 @@ test "timing errors match a model in whole numbers" (blocks: ModelBlocks, slack:
     expected.push((at + 1, "overrun", ends[at] - length))
   }
 
-  report = validate(
-    file_of([
-      timed_channel("AC_00031001", times.join(" ")),
-      define("AP_00031001 AC_00031001"),
-      timed_object("AO_1001 AP_00031001 ATU_00000000", "7.0+{written(length, :short)}"),
-      spare_track(),
-    ]),
-    none,
-  )
+  report = check([
+    timed_channel("AC_00031001", times.join(" ")),
+    define("AP_00031001 AC_00031001"),
+    timed_object("AO_1001 AP_00031001 ATU_00000000", "7.0+{written(length, :short)}"),
+    spare_track(),
+  ])
   var found = List<(Int, Text, Int)>()
   for problem in report.problems.filter(each_one => each_one.severity is :error) {
     words = problem.message.words().list()
@@ -376,16 +375,13 @@ test "damaged input doesn't crash or hang the program" (position: u16, new_byte:
 }
 
 test "a PCM stream that names only a pack is an error, and isn't taken for a coded one" {
-  report = validate(
-    file_of([
-      define("ATU_00000001 AT_00031001_01 AP_00031001"),
-      define("AT_00031001_01 AS_00031001"),
-      define("AS_00031001 AP_00031001", "formatLabel='0001' formatDefinition='PCM'"),
-      define("AP_00031001 AC_00031001"),
-      timed_channel("AC_00031001", "+"),
-    ]),
-    none,
-  )
+  report = check([
+    define("ATU_00000001 AT_00031001_01 AP_00031001"),
+    define("AT_00031001_01 AS_00031001"),
+    define("AS_00031001 AP_00031001", "formatLabel='0001' formatDefinition='PCM'"),
+    define("AP_00031001 AC_00031001"),
+    timed_channel("AC_00031001", "+"),
+  ])
   expect listed(report.problems) == ["3 error: AS_00031001 leads to no channel"]
 }
 
@@ -409,7 +405,7 @@ test "whichever references a PCM track loses, it passes only if its channel is s
   })
 
   rest = [define("AP_00031001 AC_00031001"), timed_channel("AC_00031001", "+")]
-  report = validate(file_of([lines.join("\n"), rest.join("\n")]), none)
+  report = check([lines.join("\n"), rest.join("\n")])
   expect report.exit_code() == 1 or report.tracks[0].channel == `AC_00031001 "ac_00031001"`
   if kept.size == pcm_route.size { expect report.exit_code() == 0 }
 }
@@ -522,7 +518,7 @@ test "--brief prints each missing reference and circle as the full report does" 
   mix = drawn.filter(one => one.home is not :common).map(one => one.xml())
   common = drawn.filter(one => one.home is not :mix).map(one => one.xml())
   rows = [1, 2].map(n => "{n} ATU_0000000{n} AC_0001000{n} AP_0001000{n}")
-  found = validate(file_of(mix), file_of(common).bytes, rows.join("\n").bytes)
+  found = check(mix, common, rows)
 
   brief = found.text("mix", "common", "tracks", is_brief: true)
   for line in found.text("mix", "common", "tracks").lines() {

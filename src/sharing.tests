@@ -1,20 +1,11 @@
-import ./fixtures { define, file_of, listed, timed_channel, timed_object }
-import ./report { Report, validate }
-
-// Each row is a number and a UID's last digit, as in "3:1".
-fn check(mix: List<Text>, rows: Str) -> Report {
-  formats: List<Text> = [define("AP_00031001 AC_00031001"), timed_channel("AC_00031001", "+")]
-  lines = rows.words().map(row => "{row.replace(":", " ATU_0000000")} AC_00031001 AP_00031001")
-  validate(file_of(mix + formats), none, lines.join("\n").bytes)
-}
+import ./fixtures { check, define, listed, row_formats, rows_of, timed_object }
 
 // The `in use` rows of a UID that has an object for each word of `times`.
 fn in_use(times: Str, rows: Str) -> Text {
   words = times.words().list()
-  found = check(
-    List.filled_by(words.size, n => timed_object("AO_100{n} AP_00031001 ATU_00000001", words[n])),
-    rows,
-  )
+  objects =
+    List.filled_by(words.size, n => timed_object("AO_100{n} AP_00031001 ATU_00000001", words[n]))
+  found = check(objects + row_formats(), rows: rows_of(rows))
   uid = found.tracks.first_where(track => track.track == "ATU_00000001") else panic("it has a row")
   uid.in_use.join(", ").replace("00:00:0", "").replace(".00000", "")
 }
@@ -33,22 +24,22 @@ test in_use {
 
 test "UIDs of one programme may touch, and no overlap is too small to fail" {
   zeros = "0".repeat(each(5, 9, 40))
-  rows = each("3:1 3:2", "3:2 3:1")
+  rows = rows_of(each("3:1 3:2", "3:2 3:1"))
   first = "AO_1001 AP_00031001 ATU_00000001"
-  rest: List<Text> = [
+  rest = row_formats() + [
     define("APR_1001 ACO_1001"),
     define("ACO_1001 AO_1001 AO_1002"),
     timed_object("AO_1002 AP_00031001 ATU_00000002", "44100S44100+"),
   ]
-  expect check(rest + [timed_object(first, "+1.{zeros}")], rows).problems.is_empty()
+  expect check(rest + [timed_object(first, "+1.{zeros}")], rows: rows).problems.is_empty()
 
-  found = check(rest + [timed_object(first, "+1.{zeros}1")], rows)
+  found = check(rest + [timed_object(first, "+1.{zeros}1")], rows: rows)
   expect found.exit_code() == 1
   expect found.problems[0].message.starts_with("overlap of 0.{zeros}1 s on track 3: ")
 }
 
 test "a UID with two rows clashes with nothing" {
-  expect listed(check([], "3:1 3:2 3:1").problems)
+  expect listed(check(row_formats(), rows: rows_of("3:1 3:2 3:1")).problems)
     == ["3 error: ATU_00000001 already has a row on line 1"]
 }
 
@@ -129,7 +120,8 @@ test "overlaps match a model in whole seconds" (
   rows = [1, 2, 3, 4]
     .sorted_by(uid => order[uid - 1])
     .map(uid => (if is_apart[uid - 1] { 7 } else { 3 }, uid))
-  found = check(model_mix(objects), rows.map(((number, uid)) => "{number}:{uid}").join(" "))
+  table = rows_of(rows.map(((number, uid)) => "{number}:{uid}").join(" "))
+  found = check(model_mix(objects) + row_formats(), rows: table)
   expect listed(found.problems).filter(line => line.contains("overlap"))
     == model_errors(objects, rows)
 }

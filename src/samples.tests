@@ -1,0 +1,46 @@
+// Definitions with readable names, for the tests that compare a whole report.
+import ./fixtures { block_id, check, define, define_block, positions }
+
+// Gives a definition a name in place of its ID in lower case.
+pub fn named(name: Str, definition: Str) -> Text {
+  id = definition.split('\'').get(1) else panic("a definition's first attribute is its ID")
+  definition.replace(id.lower_ascii(), name)
+}
+
+// A channel with one block, which has no times.
+fn channel(digits: Str, name: Str, azimuth: Int, label: Str = "") -> Text {
+  inside = "{label}{positions("azimuth={azimuth} elevation=0")}"
+  named(name, define("AC_{digits}", inside: define_block(block_id(digits, 1), inside: inside)))
+}
+
+pub fn stereo() -> List<Text> {
+  [
+    named("Stereo", define("AP_00010002 AC_00010001 AC_00010002")),
+    channel("00010001", "FrontLeft", 30, "<speakerLabel>M+030</speakerLabel>"),
+    named("FrontLeft", define("AS_00010001 AC_00010001 AT_00010001_01")),
+    named("FrontLeft", define("AT_00010001_01 AS_00010001")),
+    channel("00010002", "FrontRight", -30, "<speakerLabel>M-030</speakerLabel>"),
+    named("FrontRight", define("AS_00010002 AC_00010002 AT_00010002_01")),
+    named("FrontRight", define("AT_00010002_01 AS_00010002")),
+  ]
+}
+
+pub table Sound | digits: Str | title: Str | azimuth: Int {
+  bee           | "00031001"  | "Bee"      | 30
+  car           | "00031002"  | "Car"      | -90
+  owl           | "00031003"  | "Owl"      | 110
+}
+
+// A pack and a channel for each sound.
+pub fn formats(sounds: [Sound]) -> List<Text> {
+  sounds.flat_map(sound => [
+    named(sound.title, define("AP_{sound.digits} AC_{sound.digits}")),
+    channel(sound.digits, sound.title, sound.azimuth),
+  ])
+}
+
+// The exit code and the report. Each file's definitions begin on line 2.
+pub fn outcome(mix: List<Text>, common: List<Text>? = none, rows: [Text]? = none) -> (u8, Text) {
+  found = check([""] + mix, common.map(lines => [""] + lines), rows)
+  (found.exit_code(), found.text("mix.xml", "common.xml", "chna.txt"))
+}
