@@ -87,6 +87,23 @@ test "broken XML is an error with a location" with scenarios {
   })
 }
 
+test "a broken common file is the only problem, even with a bad row" with scenarios {
+  unclosed = define("AP_00031001 AC_00031001").replace("</audioPackFormat>", "")
+  with_tool(() => {
+    write_file("mix.xml", file_of([define("AO_1001 AP_00010002 ATU_00000001 ATU_00000002")]))
+    write_file("common.xml", file_of(["", unclosed, ""]))
+    write_file("chna.txt", "not a row\n")
+    expect run_command("mix.xml -c common.xml -t chna.txt -b") == CommandResult {
+      exit_code: 1,
+      stdout: """
+        common.xml:3:1: error: expected </audioPackFormat>, to close the one on line 2
+        0 tracks, 1 error, 0 warnings
+
+        """,
+    }
+  })
+}
+
 test "a file that can't be read, or a wrong command line, gives exit code 2" with scenarios {
   with_tool(() => {
     expect run_command("x")

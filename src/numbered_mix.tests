@@ -496,6 +496,44 @@ test "an object in two groups of one programme keeps its track until the later o
   expect outcome(mix + formats([:bee, :car]), rows: bee_and_car) == (0, expected)
 }
 
+test "a group's stated end counts even if its programme's end is unreadable" {
+  mix: List<Text> = [
+    named("Film", define("APR_1001 ACO_1001", "end='00:00:60.00000'")),
+    named("All", define("ACO_1001 AO_1002 AO_1003")),
+    named("Bee", define("AO_1001 AP_00031001 ATU_00000001")),
+    named("Car", timed_object("AO_1002 AP_00031002 ATU_00000002", "00:00:23.00000+00:00:05.00000")),
+    named("Garden", timed_object("AO_1003 AO_1001", "+00:00:25.00000")),
+  ]
+  expected = """
+    ATU_00000001
+      track      1
+      in use     00:00:00.00000 to 00:00:25.00000
+      channel    AC_00031001 "Bee"
+      carries    object: azimuth 30, elevation 0, distance 1
+      pack       AP_00031001 "Bee"
+      object     AO_1001 "Bee"
+      inside     AO_1003 "Garden"
+      content    ACO_1001 "All"
+      programme  APR_1001 "Film"
+
+    ATU_00000002
+      track      1
+      in use     00:00:23.00000 to 00:00:28.00000
+      channel    AC_00031002 "Car"
+      carries    object: azimuth -90, elevation 0, distance 1
+      pack       AP_00031002 "Car"
+      object     AO_1002 "Car"
+      content    ACO_1001 "All"
+      programme  APR_1001 "Film"
+
+    mix.xml:2:1: error: the end of APR_1001, "00:00:60.00000", isn't a time: minutes and seconds go up to 59
+    chna.txt:2:1: error: overlap of 2 s on track 1: ATU_00000001 and ATU_00000002 are both in use from 00:00:23.00000
+    2 tracks, 2 errors, 0 warnings
+
+    """
+  expect outcome(mix + formats([:bee, :car]), rows: bee_and_car) == (1, expected)
+}
+
 // An object with the first `count` tracks of a pack that nests a bed and a downmix.
 fn bed_and_downmix(count: Size) -> (u8, Text) {
   rows: List<Text> = [

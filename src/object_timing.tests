@@ -1,6 +1,7 @@
 import ./fixtures {
   catalog_of, check, define, listed, row_formats, rows_of, timed_channel, timed_object,
 }
+import ./samples { flying_bee, named, outcome }
 
 fn problems_in(lines: [Text]) -> List<Text> {
   catalog = catalog_of(lines)
@@ -69,6 +70,33 @@ test "an object lies within what contains it" {
       "4 error: AO_1004 starts 1 s after the end of AO_1001, which contains it",
       "7 error: APR_1002 ends before it starts",
     ]
+}
+
+test "an object that's too long for its group is reported at both ends, as are its gaps" {
+  bee_time = "00:00:00.50000+00:00:04.00001S48000"
+  mix: List<Text> = [
+    named("Garden", timed_object("AO_1001 AO_1002", "00:00:01.00000+00:00:03.50000")),
+    named("Bee", timed_object("AO_1002 AP_00031001 ATU_00000001", bee_time)),
+    define("ATU_00000001 AC_00031001 AP_00031001"),
+    named("Bee", define("AP_00031001 AC_00031001")),
+    flying_bee((1, "0.25+1.75"), (2, "96000S48000+2.0")),
+  ]
+  expected = """
+    ATU_00000001
+      channel    AC_00031001 "Bee"
+      carries    moving object, in 2 blocks: from azimuth 30, elevation 0, distance 1 to azimuth -30, elevation 0, distance 1
+      pack       AP_00031001 "Bee"
+      object     AO_1002 "Bee"
+      inside     AO_1001 "Garden"
+
+    mix.xml:3:1: error: AO_1002 starts 0.5 s before AO_1001, which contains it
+    mix.xml:3:1: error: AO_1002 ends 1/48000 s after the end of AO_1001, which contains it
+    mix.xml:7:1: warning: gap of 0.25 s before the first block, AB_00031001_00000001
+    mix.xml:8:1: warning: gap of 1/48000 s from the end of AB_00031001_00000002 to the end of AO_1002
+    1 track, 2 errors, 2 warnings
+
+    """
+  expect outcome(mix) == (1, expected)
 }
 
 test "a shared object has to fit the shortest of its programmes" {

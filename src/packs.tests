@@ -1,4 +1,5 @@
 import ./fixtures { catalog_of, define, define_all, listed }
+import ./samples { front_centre, named, outcome, stereo }
 
 // Stereo is AP_00010002, and AP_00010003 adds a center to it. Tracks 1 and 2 are a stereo pair.
 const standard: List<Text> = [
@@ -103,6 +104,71 @@ test nested_problem {
   "AP_00011002", ""             => "1 error: AO_1001 has no track for AC_00010001"
   "AP_00010003", "ATU_00000011" => "1 error: ATU_00000011 belongs to AP_00010003, for which AO_1001 has no place"
   "AP_00011003", "ATU_00000011" => "1 error: ATU_00000011 belongs to AP_00011003, for which AO_1001 has no place"
+}
+
+// The listing of a left and a right track, in the packs that they name.
+fn front_pair(left_pack: Str, right_pack: Str, object: Str) -> Text {
+  """
+    ATU_00000001
+      channel    AC_00010001 "FrontLeft"
+      carries    loudspeaker: M+030 at azimuth 30, elevation 0, distance 1
+      pack       {left_pack}
+      object     {object}
+
+    ATU_00000002
+      channel    AC_00010002 "FrontRight"
+      carries    loudspeaker: M-030 at azimuth -30, elevation 0, distance 1
+      pack       {right_pack}
+      object     {object}
+
+    """
+}
+
+test "a pack that's reached twice counts once, and silence fills the place that's left" {
+  mix: List<Text> = [
+    named("Bed", define("AO_1001 AP_00011001 ATU_00000001 ATU_00000002 ATU_00000000")),
+    named("Bed", define("AP_00011001 AP_00010002 AP_00011002")),
+    named("Front", define("AP_00011002 AP_00010002 AC_00010003")),
+    define("ATU_00000001 AC_00010001 AP_00011001"),
+    define("ATU_00000002 AC_00010002 AP_00010002"),
+  ]
+  tracks = front_pair(`AP_00011001 "Bed"`, `AP_00010002 "Stereo"`, `AO_1001 "Bed"`)
+  expect outcome(mix, stereo() + [front_centre()])
+    == (0, "{tracks}\n2 tracks, 0 errors, 0 warnings\n")
+}
+
+test "a track may not name a pack that contains its object's pack" {
+  mix: List<Text> = [
+    named("Music", define("AO_1001 AP_00010002 ATU_00000001 ATU_00000002")),
+    named("Front", define("AP_00011002 AP_00010002 AC_00010003")),
+    define("ATU_00000001 AC_00010001 AP_00011002"),
+    define("ATU_00000002 AC_00010002 AP_00010002"),
+  ]
+  tracks = front_pair(`AP_00011002 "Front"`, `AP_00010002 "Stereo"`, `AO_1001 "Music"`)
+  column = (try mix[0].find_bytes("<audioTrackUIDRef>")) + 1
+  error = "error: ATU_00000001 belongs to AP_00011002, for which AO_1001 has no place"
+  expect outcome(mix, stereo() + [front_centre()])
+    == (1, "{tracks}\nmix.xml:2:{column}: {error}\n2 tracks, 1 error, 0 warnings\n")
+}
+
+test "a coded track only warns, and excuses its object's missing tracks" {
+  mix: List<Text> = [
+    named("Music", define("AO_1001 AP_00010002 ATU_00000001")),
+    define("ATU_00000001 AT_00011001_01 AP_00010002"),
+    define("AT_00011001_01 AS_00011001"),
+    define("AS_00011001 AP_00010002", "formatLabel='0002'"),
+  ]
+  expected = """
+    ATU_00000001
+      channel    unresolved: AS_00011001 is a coded stream, whose channels aren't checked
+      pack       AP_00010002 "Stereo"
+      object     AO_1001 "Music"
+
+    mix.xml:5:1: warning: AS_00011001 is a coded stream, whose channels aren't checked
+    1 track, 0 errors, 1 warning
+
+    """
+  expect outcome(mix, stereo()) == (0, expected)
 }
 
 test "a channel that's listed twice, or isn't in its track's pack, gets just that error" {

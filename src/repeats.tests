@@ -1,4 +1,5 @@
 import ./fixtures { check, define, spare_track, timed_channel }
+import ./samples { flying_bee, named, outcome, stereo, still_channel }
 
 // Where the report's problems are.
 fn places(own: Text, common: [Text]) -> Text {
@@ -42,6 +43,55 @@ test "a warning that only the common copy has isn't reported" {
 test "repeating a definition doesn't hide that the common file has it twice" {
   own = channel([0, 0])
   expect places(own, [own, own]) == "common:3"
+}
+
+test "each copy's unknown names are reported, beside a new name and a second common copy" {
+  pack = named("Bee", define("AP_00031001 AC_00031001"))
+  bee = flying_bee((1, "0.0+1.0"), (1, "1.0+1.0"))
+    .replace("-30", "30")
+    .replace("rtime='0.0'", "rtime='0.0' take='3'")
+  mix: List<Text> = [define("ATU_00000001 AC_00031001 AP_00031001"), pack, bee]
+  expected = """
+    ATU_00000001
+      channel    AC_00031001 "Bee"
+      carries    object, in 2 blocks: azimuth 30, elevation 0, distance 1
+      pack       AP_00031001 "Bee"
+
+    mix.xml:4:1: warning: AC_00031001 is named "Wasp" on line 2 of the common definitions
+    mix.xml:5:1: warning: AB_00031001_00000001 has the unknown attribute take
+    mix.xml:6:1: error: AB_00031001_00000001 is already defined on line 5
+    common.xml:3:1: warning: AB_00031001_00000001 has the unknown attribute take
+    common.xml:7:1: error: AP_00031001 is already defined on line 6
+    1 track, 2 errors, 3 warnings
+
+    """
+  expect outcome(mix, [bee.replace("Bee", "Wasp"), pack, pack]) == (1, expected)
+}
+
+test "a mix that changes a common channel leaves just that channel's track unresolved" {
+  mix: List<Text> = [
+    named("Music", define("AO_1001 AP_00010002 ATU_00000001 ATU_00000002")),
+    define("ATU_00000001 AC_00010001 AP_00010002"),
+    define("ATU_00000002 AC_00010002 AP_00010002"),
+    still_channel("00010001", "FrontLeft", 45, "<speakerLabel>M+030</speakerLabel>"),
+  ]
+  expected = """
+    ATU_00000001
+      channel    unresolved: AC_00010001 has conflicting definitions
+      pack       AP_00010002 "Stereo"
+      object     AO_1001 "Music"
+
+    ATU_00000002
+      channel    AC_00010002 "FrontRight"
+      carries    loudspeaker: M-030 at azimuth -30, elevation 0, distance 1
+      pack       AP_00010002 "Stereo"
+      object     AO_1001 "Music"
+
+    mix.xml:5:1: error: AC_00010001 is differently defined on line 3 of the common definitions
+    2 tracks, 1 error, 0 warnings
+
+    """
+  expect outcome(mix, stereo()) == (1, expected)
 }
 
 test "an unused common definition isn't checked, even if it has no ID" {

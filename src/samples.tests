@@ -1,5 +1,5 @@
 // Definitions with readable names, for the tests that compare a whole report.
-import ./fixtures { block_id, check, define, define_block, positions }
+import ./fixtures { block_id, check, define, define_block, positions, timed }
 
 // Gives a definition a name in place of its ID in lower case.
 pub fn named(name: Str, definition: Str) -> Text {
@@ -8,7 +8,7 @@ pub fn named(name: Str, definition: Str) -> Text {
 }
 
 // A channel with one block, which has no times.
-fn channel(digits: Str, name: Str, azimuth: Int, label: Str = "") -> Text {
+pub fn still_channel(digits: Str, name: Str, azimuth: Int, label: Str = "") -> Text {
   inside = "{label}{positions("azimuth={azimuth} elevation=0")}"
   named(name, define("AC_{digits}", inside: define_block(block_id(digits, 1), inside: inside)))
 }
@@ -16,13 +16,17 @@ fn channel(digits: Str, name: Str, azimuth: Int, label: Str = "") -> Text {
 pub fn stereo() -> List<Text> {
   [
     named("Stereo", define("AP_00010002 AC_00010001 AC_00010002")),
-    channel("00010001", "FrontLeft", 30, "<speakerLabel>M+030</speakerLabel>"),
+    still_channel("00010001", "FrontLeft", 30, "<speakerLabel>M+030</speakerLabel>"),
     named("FrontLeft", define("AS_00010001 AC_00010001 AT_00010001_01")),
     named("FrontLeft", define("AT_00010001_01 AS_00010001")),
-    channel("00010002", "FrontRight", -30, "<speakerLabel>M-030</speakerLabel>"),
+    still_channel("00010002", "FrontRight", -30, "<speakerLabel>M-030</speakerLabel>"),
     named("FrontRight", define("AS_00010002 AC_00010002 AT_00010002_01")),
     named("FrontRight", define("AT_00010002_01 AS_00010002")),
   ]
+}
+
+pub fn front_centre() -> Text {
+  still_channel("00010003", "FrontCentre", 0, "<speakerLabel>M+000</speakerLabel>")
 }
 
 pub table Sound | digits: Str | title: Str | azimuth: Int {
@@ -35,8 +39,19 @@ pub table Sound | digits: Str | title: Str | azimuth: Int {
 pub fn formats(sounds: [Sound]) -> List<Text> {
   sounds.flat_map(sound => [
     named(sound.title, define("AP_{sound.digits} AC_{sound.digits}")),
-    channel(sound.digits, sound.title, sound.azimuth),
+    still_channel(sound.digits, sound.title, sound.azimuth),
   ])
+}
+
+// The bee's channel, as it flies from left to right. Each of its two blocks is given as a number
+// and a time, and has a line to itself.
+pub fn flying_bee(first: (Int, Str), second: (Int, Str)) -> Text {
+  blocks = [(first, 30), (second, -30)].map((((number, time), azimuth)) => {
+    inside = positions("azimuth={azimuth} elevation=0")
+    define_block(block_id("00031001", number), timed("rtime", time), inside)
+  })
+
+  named("Bee", define("AC_00031001", inside: "\n{blocks.join("\n")}\n"))
 }
 
 // The exit code and the report. Each file's definitions begin on line 2.
