@@ -238,6 +238,12 @@ pub fn Nesting.new(catalog: Catalog) -> Nesting {
   nesting
 }
 
+// The groups that an object is directly in. One that's on a circle has none, since there's no
+// telling which object is the outer one.
+pub fn Nesting.parents_of(self, catalog: Catalog, object: Key) -> List<Key> {
+  if @circular.has(object) { [] } else { catalog.referrers(object, :object) }
+}
+
 proof fn ranks_never_rise(ranks: Map<Key, Size>, path: [Key], first: Int, second: Int) {
   require 0 <= first <= second < path.size
   require every key in path { ranks.has(key) }

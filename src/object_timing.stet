@@ -12,25 +12,11 @@ import ./packs { Layout, are_layouts_of, is_way_down }
 import ./problem { Problem, has_error_at }
 import ./routes { carries }
 import ./seconds { Seconds, is_before, is_sum, order_is_transitive }
-import ./stretches { Period }
 import ./timecode { length_text, time_text }
 import ./timeline { Span }
-import ./ways { Way }
 
 // When something has to be over, and the programme or object whose times say so.
 data End { time: Seconds, owner: Key }
-
-fn stated_end(object: Definition) -> End? {
-  claim (result is not none) == (object.times.duration is :given(_) and object.times.is_readable())
-  claim if result is some(end) and object.times.duration is :given(length) {
-    any start: Seconds {
-      object.times.start.means(start) and is_sum(start, length, end.time)
-    }
-  }
-
-  :given(duration) = object.times.duration else return none
-  End { time: (try object.times.start_or_zero()).plus(duration), owner: object.key }
-}
 
 fn programme_ends(catalog: Catalog, object: Key) -> List<End> {
   programmes = catalog.holders_of(catalog.referrers(object, :content), :programme)
@@ -76,9 +62,7 @@ fn check_start(object: Definition, parent: Definition) -> Problem? {
 }
 
 fn check_end(object: Definition, limit: End) -> Problem? {
-  claim if stated_end(object) is some(end) {
-    (result is not none) == is_before(limit.time, end.time)
-  }
+  claim if object.times.end() is some(end) { (result is not none) == is_before(limit.time, end) }
 
   claim if object.times.duration is :absent and object.times.start_or_zero() is some(start) {
     (result is not none) == is_before(limit.time, start)
@@ -86,8 +70,8 @@ fn check_end(object: Definition, limit: End) -> Problem? {
 
   claim if result is some(problem) { problem.at == object.at and problem.severity is :error }
 
-  (verb, time) = if stated_end(object) is some(end) {
-    ("ends", end.time)
+  (verb, time) = if object.times.end() is some(end) {
+    ("ends", end)
   } else {
     ("starts", try object.times.start_or_zero())
   }
@@ -96,11 +80,6 @@ fn check_end(object: Definition, limit: End) -> Problem? {
   object.at.error(
     "{object.key.id} {verb} {length_text(late)} after the end of {limit.owner.id}, which contains it"
   )
-}
-
-// On a circle, there's no telling which object is the outer one.
-fn parents_of(catalog: Catalog, nesting: Nesting, object: Key) -> List<Key> {
-  if nesting.circular.has(object) { [] } else { catalog.referrers(object, :object) }
 }
 
 // Returns the end of each object that has one. An object with no duration lasts until the first of
@@ -115,14 +94,17 @@ fn check_nesting(
     if key.kind is not :object { continue }
     object = catalog.get(key) else continue
 
-    parents = parents_of(catalog, nesting, key)
+    parents = nesting.parents_of(catalog, key)
     problems.append(parents.filter_map(parent => check_start(object, try catalog.get(parent))))
 
     limit = earliest(parents.filter_map(parent => ends.get(parent)) + programme_ends(catalog, key))
     if limit is some(outer) and check_end(object, outer) is some(problem) { problems.push(problem) }
 
-    end = if object.times.duration is :absent { limit } else { stated_end(object) }
-    if end is some(known) { ends[key] = known }
+    if object.times.end() is some(time) {
+      ends[key] = End { time, owner: key }
+    } else if object.times.duration is :absent and limit is some(inherited) {
+      ends[key] = inherited
+    }
   }
 
   ends
@@ -132,68 +114,6 @@ fn check_nesting(
 fn length_of(object: Definition, ends: Map<Key, End>) -> Seconds? {
   if object.times.duration is :given(duration) { return duration }
   (try ends.get(object.key)).time.since(try object.times.start_or_zero())
-}
-
-fn way_from(catalog: Catalog, programme: Key) -> Way {
-  found = catalog.get(programme) else return ways.untraced
-  match found.times.duration {
-    :absent => Way { origin: :programme, end: :endless }
-    :unreadable => Way { origin: :programme, end: :unknown }
-    :given(length) => Way { origin: :programme, end: :at(length) }
-  }
-}
-
-fn way_through_content(catalog: Catalog, content: Key) -> Way {
-  if catalog.get(content) is none { return ways.untraced }
-  ways.last_of(catalog.referrers(content, :programme).map(key => way_from(catalog, key)))
-}
-
-fn way_through_object(way: Way, object: Definition) -> Way {
-  if object.times.duration is :absent { return way }
-  end = stated_end(object) else return Way { ..way, end: :unknown }
-  way.stopped_at(end.time)
-}
-
-// `through` has the last way through each object that contains this one, unless it's on a circle.
-fn last_way_to(catalog: Catalog, nesting: Nesting, through: Map<Key, Way>, object: Key) -> Way {
-  var found = catalog.referrers(object, :content).map(key => way_through_content(catalog, key))
-  if nesting.circular.has(object) { found.push(ways.untraced) }
-  for parent in parents_of(catalog, nesting, object) {
-    found.push(through.get(parent) else panic("an outer object comes first"))
-  }
-
-  ways.last_of(found)
-}
-
-fn period_of(object: Definition, last_way: Way) -> Period? {
-  start = try object.times.start_or_zero()
-  if object.times.duration is not :absent {
-    return Period { start, end: (try stated_end(object)).time }
-  }
-
-  match last_way.end {
-    :at(end) => Period { start, end }
-    :endless => Period { start, end: none }
-    :unknown => none
-  }
-}
-
-// When each object takes its tracks and frees them, if that can be worked out.
-pub fn periods(catalog: Catalog, nesting: Nesting) -> Map<Key, Period> {
-  var found = Map<Key, Period>(), through = Map<Key, Way>()
-  for key in nesting.outermost_first {
-    if key.kind is not :object { continue }
-    object = catalog.get(key) else {
-      through[key] = ways.untraced
-      continue
-    }
-
-    way = last_way_to(catalog, nesting, through, key)
-    if period_of(object, way) is some(period) { found[key] = period }
-    through[key] = way_through_object(way, object)
-  }
-
-  found
 }
 
 spec fn is_in_pack(all: [Definition], pack: Key, channel: Key) -> Bool {

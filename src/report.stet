@@ -17,6 +17,7 @@ import ./problem { Location, Problem, has_all, has_error }
 import ./references { reports_missing, reports_missing_in_rows }
 import ./sharing { Sharing, has_clash }
 import ./track_table { TrackTable }
+import ./ways
 
 pub data Report {
   tracks: List<Assignment> = [],
@@ -62,7 +63,7 @@ proof fn a_longer_list_misses_no_row(
 pub spec fn reports_clashes(problems: [Problem], catalog: Catalog, table: TrackTable?) -> Bool {
   if table is some(given)
       and Nesting(catalog) returns nesting
-      and object_timing.periods(catalog, nesting) returns times
+      and ways.periods(catalog, nesting) returns times
       and has_clash(catalog, times, given) {
     has_error(problems)
   }
@@ -171,7 +172,7 @@ fn sharing_of(catalog: Catalog, nesting: Nesting, table: TrackTable?) -> Sharing
   }
 
   given = table else return Sharing {}
-  Sharing(catalog, object_timing.periods(catalog, nesting), given)
+  Sharing(catalog, ways.periods(catalog, nesting), given)
 }
 
 fn run_checks(catalog: Catalog, nesting: Nesting, table: TrackTable?) -> List<Problem> {

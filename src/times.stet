@@ -1,6 +1,6 @@
 // The time attributes of a programme, an object or a block.
 import ./problem { Location, Problem, has_error }
-import ./seconds { Seconds, is_same }
+import ./seconds { Seconds, is_same, is_sum }
 import ./timecode
 import ./xml
 
@@ -58,6 +58,17 @@ pub fn Times.start_or_zero(self) -> Seconds? {
     :unreadable => none
     :given(start) => start
   }
+}
+
+// Returns none if there's no duration, or either time is unreadable.
+pub fn Times.end(self) -> Seconds? {
+  claim (result is not none) == (@duration is :given(_) and @is_readable())
+  claim if result is some(end) and @duration is :given(length) {
+    any start: Seconds { @start.means(start) and is_sum(start, length, end) }
+  }
+
+  :given(duration) = @duration else return none
+  (try @start_or_zero()).plus(duration)
 }
 
 fn read_one(
