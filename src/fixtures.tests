@@ -1,6 +1,11 @@
 // Writes small ADM files for tests, with one definition on each line, and runs the checks on them.
 import ./catalog { Catalog }
+import ./channel_timing
+import ./containment { Containment }
 import ./document
+import ./nesting { Nesting }
+import ./overruns
+import ./packs
 import ./problem { Problem }
 import ./report { Report, validate }
 
@@ -120,4 +125,17 @@ pub fn check(mix: [Text], common: [Text]? = none, rows: [Text]? = none) -> Repor
 // Each problem as "LINE SEVERITY: MESSAGE".
 pub fn listed(problems: [Problem]) -> List<Text> {
   problems.map(problem => "{problem.at.line} {problem.severity.name}: {problem.message}")
+}
+
+// Lists just the problems with objects' times, and those that are found in reading. The blocks of
+// AC_00031001 are called B1, B2 and so on.
+pub fn timing_problems(mix: [Text]) -> List<Text> {
+  catalog = catalog_of(mix)
+  nesting = Nesting(catalog)
+  containment = Containment(catalog, nesting)
+  (layouts, schedules) = (packs.layouts(catalog, nesting), channel_timing.schedules(catalog))
+  found = catalog.definitions.flat_map(definition => definition.problems)
+    + containment.problems
+    + overruns.problems(catalog, nesting, containment, layouts, schedules)
+  listed(found).map(line => line.replace("AB_00031001_0000000", "B"))
 }

@@ -6,12 +6,13 @@ import ./catalog { Catalog, hides_no_error, is_defined, is_drawn_from, reports_u
 import ./chain
 import ./channel_timing { reports_channels }
 import ./completion { Files, completed }
+import ./containment { Containment }
 import ./document { Document }
 import ./folding { Line }
 import ./loose_ends
 import ./nesting { Nesting, is_nesting_of, reports_circles }
 import ./numbering { all_have_rows }
-import ./object_timing { reports_stated_overruns }
+import ./overruns { reports_stated_overruns }
 import ./packs
 import ./problem { Location, Problem, has_all, has_error }
 import ./references { reports_missing, reports_missing_in_rows }
@@ -187,7 +188,8 @@ fn run_checks(catalog: Catalog, nesting: Nesting, table: TrackTable?) -> List<Pr
   as_read = catalog.definitions.flat_map(definition => definition.problems)
   missing = references.missing(catalog, table)
   circles = nesting.problems()
-  overruns = object_timing.problems(catalog, nesting, layouts, schedules)
+  containment = Containment(catalog, nesting)
+  late_blocks = overruns.problems(catalog, nesting, containment, layouts, schedules)
   misfits = channel_timing.all_problems(catalog, schedules)
 
   var problems = List<Problem>()
@@ -199,7 +201,8 @@ fn run_checks(catalog: Catalog, nesting: Nesting, table: TrackTable?) -> List<Pr
   problems.append(loose_ends.problems(catalog))
   problems.append(chain.problems(catalog))
   problems.append(packs.problems(catalog, layouts))
-  problems.extend(overruns)
+  problems.extend(containment.problems)
+  problems.extend(late_blocks)
   problems.extend(misfits)
   if table is some(given) {
     problems.extend(given.problems)

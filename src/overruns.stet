@@ -1,5 +1,4 @@
-// Checks that an object lies within what contains it, and that its blocks lie within it. Every
-// object's start is measured from the start of the programme, even if it's nested.
+// Checks that the blocks of each channel that an object plays end when the object does.
 import ./adm { Definition, Key }
 import ./block { Block }
 import ./catalog { Catalog }
@@ -7,114 +6,14 @@ import ./chain
 import ./channel_timing {
   Schedule, are_schedules_of, has_known_times, is_in_order, is_schedule_of, is_span_of,
 }
+import ./containment { Containment }
 import ./nesting { Nesting, is_nesting_of }
 import ./packs { Layout, are_layouts_of, is_way_down }
 import ./problem { Problem, has_error_at }
 import ./routes { carries }
-import ./seconds { Seconds, is_before, is_sum, order_is_transitive }
+import ./seconds { Seconds, is_before, is_sum }
 import ./timecode { length_text, time_text }
 import ./timeline { Span }
-
-// When something has to be over, and the programme or object whose times say so.
-data End { time: Seconds, owner: Key }
-
-fn programme_ends(catalog: Catalog, object: Key) -> List<End> {
-  programmes = catalog.holders_of(catalog.referrers(object, :content), :programme)
-  programmes.filter_map(key => {
-    :given(length) = (try catalog.get(key)).times.duration else return none
-    End { time: length, owner: key }
-  })
-}
-
-fn earliest(ends: [End]) -> End? {
-  claim (result is none) == ends.is_empty()
-  claim if result is some(found) {
-    ends.has(found) and every end in ends { not is_before(end.time, found.time) }
-  }
-
-  var first = try ends.first()
-  for at, end in ends {
-    order = end.time.compare(first.time)
-    if order < 0 or order == 0 and end.owner.id < first.owner.id {
-      prove every done in ends[..at] { not is_before(done.time, end.time) } by {
-        order_is_transitive(end.time, first.time, done.time)
-      }
-
-      first = end
-    }
-  }
-
-  first
-}
-
-fn check_start(object: Definition, parent: Definition) -> Problem? {
-  claim if object.times.start_or_zero() is some(start)
-      and parent.times.start_or_zero() is some(limit) {
-    (result is not none) == is_before(start, limit)
-  }
-
-  claim if result is some(problem) { problem.at == object.at and problem.severity is :error }
-
-  early = try (try parent.times.start_or_zero()).excess_over(try object.times.start_or_zero())
-  object.at.error(
-    "{object.key.id} starts {length_text(early)} before {parent.key.id}, which contains it"
-  )
-}
-
-fn check_end(object: Definition, limit: End) -> Problem? {
-  claim if object.times.end() is some(end) { (result is not none) == is_before(limit.time, end) }
-
-  claim if object.times.duration is :absent and object.times.start_or_zero() is some(start) {
-    (result is not none) == is_before(limit.time, start)
-  }
-
-  claim if result is some(problem) { problem.at == object.at and problem.severity is :error }
-
-  (verb, time) = if object.times.end() is some(end) {
-    ("ends", end)
-  } else {
-    ("starts", try object.times.start_or_zero())
-  }
-
-  late = try time.excess_over(limit.time)
-  object.at.error(
-    "{object.key.id} {verb} {length_text(late)} after the end of {limit.owner.id}, which contains it"
-  )
-}
-
-// Returns the end of each object that has one. An object with no duration lasts until the first of
-// the objects and programmes around it ends.
-fn check_nesting(
-  catalog: Catalog,
-  nesting: Nesting,
-  edit problems: List<Problem>,
-) -> Map<Key, End> {
-  var ends = Map<Key, End>()
-  for key in nesting.outermost_first {
-    if key.kind is not :object { continue }
-    object = catalog.get(key) else continue
-
-    parents = nesting.parents_of(catalog, key)
-    problems.append(parents.filter_map(parent => check_start(object, try catalog.get(parent))))
-
-    limit = earliest(parents.filter_map(parent => ends.get(parent)) + programme_ends(catalog, key))
-    if limit is some(outer) and check_end(object, outer) is some(problem) { problems.push(problem) }
-
-    if object.times.end() is some(time) {
-      ends[key] = End { time, owner: key }
-    } else if object.times.duration is :absent and limit is some(inherited) {
-      ends[key] = inherited
-    }
-  }
-
-  ends
-}
-
-// Returns none if the length is unknown, or the object starts after its end.
-fn length_of(object: Definition, ends: Map<Key, End>) -> Seconds? {
-  if object.times.duration is :given(duration) { return duration }
-  (try ends.get(object.key)).time.since(try object.times.start_or_zero())
-}
 
 spec fn is_in_pack(all: [Definition], pack: Key, channel: Key) -> Bool {
   any path: List<Key> {
@@ -317,6 +216,7 @@ pub spec fn reports_stated_overruns(problems: [Problem], catalog: Catalog) -> Bo
 pub fn problems(
   catalog: Catalog,
   nesting: Nesting,
+  containment: Containment,
   layouts: Map<Key, Layout>,
   schedules: Map<Key, Schedule>,
 ) -> List<Problem> {
@@ -325,7 +225,6 @@ pub fn problems(
   claim reports_stated_overruns(result, catalog)
 
   var found = List<Problem>()
-  ends = check_nesting(catalog, nesting, edit found)
   for at, key in nesting.outermost_first {
     invariant every done in nesting.outermost_first[..at] {
       if done.kind is :object
@@ -337,7 +236,7 @@ pub fn problems(
 
     if key.kind is not :object { continue }
     object = catalog.get(key) else continue
-    length = length_of(object, ends) else continue
+    length = containment.length_of(object) else continue
     found.append(block_problems(catalog, layouts, schedules, object, length))
   }
 
