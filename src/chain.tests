@@ -1,4 +1,4 @@
-import ./fixtures { catalog_of, define, define_all, listed }
+import ./fixtures { catalog_of, check, define, define_all, listed, timed_channel }
 
 // Follows ATU_00000001 in a file that has these definitions and then two channels. Returns what it
 // carries, and then the problems.
@@ -55,4 +55,40 @@ test "a stream that names a pack gets a warning" {
   expect follow([track, format, "AS_00010001 AP_00010002"]) == [coded, "3 warning: {coded}"]
   expect follow([track, format, "{stream} AP_00010002"])
     == ["AC_00010001", "3 warning: AS_00010001 should name a channel or a pack, and not both"]
+}
+
+test "a PCM stream that names only a pack is an error, and isn't taken for a coded one" {
+  report = check([
+    define("ATU_00000001 AT_00031001_01 AP_00031001"),
+    define("AT_00031001_01 AS_00031001"),
+    define("AS_00031001 AP_00031001", "formatLabel='0001' formatDefinition='PCM'"),
+    define("AP_00031001 AC_00031001"),
+    timed_channel("AC_00031001", "+"),
+  ])
+  expect listed(report.problems) == ["3 error: AS_00031001 leads to no channel"]
+}
+
+// One PCM track, with every reference that a writer may put on the way to its channel.
+const pcm_route: List<(Text, Text)> = [
+  ("ATU_00000001", "AT_00031001_01"),
+  ("ATU_00000001", "AC_00031001"),
+  ("ATU_00000001", "AP_00031001"),
+  ("AT_00031001_01", "AS_00031001"),
+  ("AS_00031001", "AT_00031001_01"),
+  ("AS_00031001", "AC_00031001"),
+  ("AS_00031001", "AP_00031001"),
+]
+
+test "whichever references a PCM track loses, it passes only if its channel is shown" {
+  says_pcm = each("formatLabel='0001'", "formatDefinition='PCM'")
+  kept = pcm_route.filter(_ => each(true, false))
+  lines = ["ATU_00000001", "AT_00031001_01", "AS_00031001"].map(id => {
+    targets = kept.filter(((owner, _)) => owner == id).map(((_, target)) => target)
+    define("{id} {targets.join(" ")}", if id.starts_with("AS_") { says_pcm } else { "" })
+  })
+
+  rest = [define("AP_00031001 AC_00031001"), timed_channel("AC_00031001", "+")]
+  report = check([lines.join("\n"), rest.join("\n")])
+  expect report.exit_code() == 1 or report.tracks[0].channel == `AC_00031001 "ac_00031001"`
+  if kept.size == pcm_route.size { expect report.exit_code() == 0 }
 }

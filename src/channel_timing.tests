@@ -1,4 +1,4 @@
-import ./fixtures { catalog_of, listed, timed_channel }
+import ./fixtures { catalog_of, check, define, listed, spare_track, timed_channel, timed_object }
 
 // The blocks are called B1, B2 and so on, and are on the lines with those numbers.
 fn problems_in(times: Str) -> List<Text> {
@@ -47,4 +47,61 @@ test "a block with unknown times isn't taken for a gap, and hides no other" {
   ]
   expect problems_in("{each("+", "0.0+", "+1.0")} 1.0+1.0")
     == ["1 error: B1 needs an rtime and a duration, since its channel has several blocks"]
+}
+
+// The model counts time in whole twelfths of a second.
+type Twelfths = Int where 0 <= it <= 8
+type Notation = decimal_if_exact | samples | short
+data ModelBlock { shift: Int?, length: Twelfths, notation: Notation } where (shift else 0) is -2..=2
+type ModelBlocks = List<ModelBlock> where 1 <= it.size <= 9
+
+fn written(twelfths: Int, notation: Notation) -> Text {
+  whole = "00:00:{(twelfths / 12).zero_pad(2)}"
+  match notation {
+    :decimal_if_exact if twelfths % 3 == 0 => "{whole}.{(twelfths % 12 / 3 * 25).zero_pad(2)}000"
+    :decimal_if_exact | :samples => "{whole}.{twelfths % 12 * 4000}S48000"
+    :short => "{twelfths * 3675}S44100"
+  }
+}
+
+// A size such as "0.25" or "4000/48000".
+fn in_twelfths(size: Str) -> Int? {
+  (count, rate) = size.cut('/')
+  value = (try count.to_float()) * 12.0 / (try (rate else "1").to_float())
+  if value == value.round() { value.to_int() } else { none }
+}
+
+test "timing errors match a model in whole numbers" (blocks: ModelBlocks, slack: Twelfths) {
+  var times = List<Text>(), ends = List<Int>(), expected = List<(Int, Text, Int)>(), start = 0
+  for block in blocks {
+    start = max(start, (ends.last() else 0) + (block.shift else 0))
+    if ends.max() is some(latest) and latest != start {
+      expected.push(
+        (ends.size + 1, if start > latest { "gap" } else { "overlap" }, (start - latest).abs())
+      )
+    }
+
+    times.push("{written(start, block.notation)}+{written(block.length, :samples)}")
+    ends.push(start + block.length)
+  }
+
+  length = max(ends[ends.size - 1] + slack - 4, 0)
+  if ends.find_where(end => end > length) is some(at) {
+    expected.push((at + 1, "overrun", ends[at] - length))
+  }
+
+  report = check([
+    timed_channel("AC_00031001", times.join(" ")),
+    define("AP_00031001 AC_00031001"),
+    timed_object("AO_1001 AP_00031001 ATU_00000000", "7.0+{written(length, :short)}"),
+    spare_track(),
+  ])
+  var found = List<(Int, Text, Int)>()
+  for problem in report.problems.filter(each_one => each_one.severity is :error) {
+    words = problem.message.words().list()
+    found.push((problem.at.line, words[0], try in_twelfths(words[2])))
+  }
+
+  expect found.sorted() == expected.sorted()
+  expect report.exit_code() == if expected.is_empty() { 0 } else { 1 }
 }

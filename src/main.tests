@@ -1,9 +1,8 @@
 // These tests run the real main on a simulated machine.
 import server/scenarios { CommandResult, run_command, start_command, write_file }
 import ./fixtures { define, file_of, spare_track, timed_channel }
+import ./samples { example_common, example_mix }
 
-const example_mix: [u8] = embed "../examples/mix.xml"
-const example_common: [u8] = embed "../examples/common.xml"
 const example_report: [u8] = embed "../examples/mix.txt"
 const garden_mix: [u8] = embed "../examples/garden.xml"
 const garden_table: [u8] = embed "../examples/chna.txt"

@@ -1,4 +1,6 @@
 import ./fixtures { catalog_of, define, listed }
+import ./report { validate }
+import ./samples { example_common, example_mix }
 
 test "a reference has to name a definition of its own kind" {
   catalog = catalog_of([
@@ -11,4 +13,17 @@ test "a reference has to name a definition of its own kind" {
     "2 error: AO_100A refers to audioTrackUID ACO_1001, but that's an audioContent",
     "3 error: AO_1003 has an empty reference to an audioObject",
   ]
+}
+
+test "whichever reference is misspelled, there's an error at its place" {
+  var lines = example_mix.utf8_lossy().lines().map(line => "{line}")
+  at = each(0..60)
+  if at >= lines.size or not lines[at].contains("Ref>") { return }
+
+  lines[at] = lines[at].replace("</", "9</")
+  expect validate(lines.join("\n"), example_common).problems.any(problem => {
+    (problem.at.line, problem.at.column) == (at + 1, 5)
+      and problem.severity is :error
+      and problem.message.ends_with("9, which isn't defined")
+  })
 }

@@ -1,5 +1,7 @@
 import ./fixtures { check, define, spare_track, timed_channel }
-import ./samples { flying_bee, named, outcome, stereo, still_channel }
+import ./problem { Location }
+import ./report { Report, validate }
+import ./samples { flying_bee, mix_with_extras, named, outcome, stereo, still_channel }
 
 // Where the report's problems are.
 fn places(own: Text, common: [Text]) -> Text {
@@ -98,4 +100,32 @@ test "an unused common definition isn't checked, even if it has no ID" {
   stray = "<audioBlockFormat/>"
   unused = each(define("AP_00010001", inside: stray), "<audioObject>{stray}</audioObject>")
   expect places("", [unused, "<remark/>", stray]) == "common:3"
+}
+
+fn errors_of(report: Report) -> List<Problem> {
+  report.problems.filter(problem => problem.severity is :error)
+}
+
+test "wherever a fault is put, it gets the same errors in a common file that the mix repeats" {
+  correct = mix_with_extras()
+  tag_starts = List.filled_by(correct.size, at => at).filter(at => at > 0 and correct[at] == '<')
+  at = each(tag_starts)
+  fault = each(
+    "<audioBlockFormat/>",
+    "<group>{define("AO_1009")}</group>",
+    "<audioChannelFormatIdRef>AC_00031001</audioChannelFormatIdRef>",
+    "<position coordinate='azimuth' bound='max'>181</position>",
+    define("AP_00031001 AC_00031001"),
+  )
+
+  faulty = "{correct[..at]}{fault}{correct[at..]}"
+  (own, common) = (errors_of(validate(faulty, none)), errors_of(validate(correct, faulty.bytes)))
+
+  // A block that's directly in a channel is read, so that the mix no longer repeats that channel.
+  if own.any(error => error.message.ends_with("has no audioBlockFormatID")) {
+    expect common[0].message.ends_with("is differently defined on line 1 of the common definitions")
+  } else {
+    expect common
+      == own.map(error => Problem { ..error, at: Location { ..error.at, source: :common } })
+  }
 }

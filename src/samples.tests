@@ -1,5 +1,10 @@
-// Definitions with readable names, for the tests that compare a whole report.
-import ./fixtures { block_id, check, define, define_block, positions, timed }
+// Ready-made mixes and definitions. They have readable names where tests compare a whole report.
+import ./fixtures {
+  block_id, check, define, define_block, file_of, positions, spare_track, timed, timed_channel,
+}
+
+pub const example_mix: [u8] = embed "../examples/mix.xml"
+pub const example_common: [u8] = embed "../examples/common.xml"
 
 // Gives a definition a name in place of its ID in lower case.
 pub fn named(name: Str, definition: Str) -> Text {
@@ -52,6 +57,23 @@ pub fn flying_bee(first: (Int, Str), second: (Int, Str)) -> Text {
   })
 
   named("Bee", define("AC_00031001", inside: "\n{blocks.join("\n")}\n"))
+}
+
+// A mix on one line that passes, and has each kind of element that the reader passes over.
+pub fn mix_with_extras() -> Text {
+  hoa_block = "<audioBlockFormat><order></order></audioBlockFormat>"
+  lines = [
+    define(
+      "AO_1001 AP_00031001 ATU_00000000",
+      inside: "<audioObjectInteraction><a></a></audioObjectInteraction>",
+    ),
+    define("AP_00031001 AC_00031001"),
+    timed_channel("AC_00031001", "+").replace("</audioBlockF", "<gain>1</gain></audioBlockF"),
+    define("AC_00041001", inside: hoa_block),
+    "<tagList><tagGroup></tagGroup></tagList><note></note>",
+    spare_track(),
+  ]
+  "<a><b></b>{file_of([lines.join("")])}<c></c></a>"
 }
 
 // The exit code and the report. Each file's definitions begin on line 2.
