@@ -1,6 +1,7 @@
 // Tracks whose references are in a track table, run through every check.
 import ./fixtures { check, define, define_all, timed_channel }
-import ./report { Report, validate }
+import ./report { Report }
+import ./validation { validate }
 
 // Two channels, each with a pack, a stream and a track format.
 fn formats() -> List<Text> {

@@ -7,7 +7,8 @@ import ./nesting { Nesting }
 import ./overruns
 import ./packs
 import ./problem { Problem }
-import ./report { Report, validate }
+import ./report { Report }
+import ./validation { validate }
 
 table element_of(id_prefix: Str) -> Str {
   "APR" => "audioProgramme"

@@ -4,7 +4,8 @@ must only panic explicitly
 import cli
 import io
 import ./problem { has_error }
-import ./report
+import ./report { Report }
+import ./validation { validate }
 
 // Checks an ITU-R BS.2076 ADM XML file, and prints what each track carries. Exits with 1 if it has
 // errors.
@@ -21,22 +22,22 @@ Options is cli.Cli {
 
 fn read_if_given(file: cli.File?) -> List<u8>? { io.read((try file).path()) }
 
-fn validate_files(options: Options) -> report.Report {
+fn validate_files(options: Options) -> Report {
   mix = io.reader_or_stdin(options.mix.path()).read_all()
-  report.validate(mix, read_if_given(options.common), read_if_given(options.tracks))
+  validate(mix, read_if_given(options.common), read_if_given(options.tracks))
 }
 
 fn main() -> u8 {
   // Only --help exits with 0 without a report that lists a track and is free of errors.
   claim if result == 0 {
-    cli.report called or any report.validate(_, _, _) returned checked {
+    cli.report called or any validate(_, _, _) returned checked {
       not checked.tracks.is_empty() and not has_error(checked.problems)
     }
   }
 
   // Once a report has been written, it alone decides the exit code, with --brief or without.
   claim not (io.with_stdout returned _)
-    or any report.validate(_, _, _) returned checked { result == checked.exit_code() }
+    or any validate(_, _, _) returned checked { result == checked.exit_code() }
 
   options = cli.read<Options>("admcheck") catch e { return cli.report(e) }
   found = validate_files(options) catch e { return io.report(2, "admcheck: {e}") }

@@ -6,7 +6,8 @@ import ./document { Document }
 import ./either_file { kept_stands_for_both, mentions, stands_for }
 import ./nesting { is_circle }
 import ./problem { Problem, has_error }
-import ./report { Report, is_report_on, misses_nothing }
+import ./promises { is_report_on, misses_nothing }
+import ./report { Report }
 import ./track_table { TrackTable }
 
 spec fn is_sound(mix: [Definition], common: [Definition]) -> Bool {

@@ -1,6 +1,6 @@
 import ./fixtures { catalog_of, define, listed }
-import ./report { validate }
 import ./samples { example_common, example_mix }
+import ./validation { validate }
 
 test "a reference has to name a definition of its own kind" {
   catalog = catalog_of([

@@ -1,7 +1,8 @@
 import ./fixtures { check, define, spare_track, timed_channel }
 import ./problem { Location }
-import ./report { Report, validate }
+import ./report { Report }
 import ./samples { flying_bee, mix_with_extras, named, outcome, stereo, still_channel }
+import ./validation { validate }
 
 // Where the report's problems are.
 fn places(own: Text, common: [Text]) -> Text {

@@ -1,7 +1,8 @@
 // Mixes with names that aren't read, in each of the places where times and blocks are written.
 import ./fixtures { define, define_block, file_of, listed, positions, timed_channel }
 import ./problem { Source }
-import ./report { Report, validate }
+import ./report { Report }
+import ./validation { validate }
 
 table Place | line: Int | owner: Str             | noun: Str {
   programme | 1         | "APR_1001"             | "attribute"

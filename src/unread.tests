@@ -1,5 +1,5 @@
-import ./report { validate }
 import ./samples { mix_with_extras }
+import ./validation { validate }
 
 // The element has no ID, so it's an error wherever it's read, too.
 test "wherever a definition or a block is put, it isn't passed over in silence" {
