@@ -1,12 +1,8 @@
 // Gives each UID the references in its rows, so that every check treats them as its own.
 import ./adm { Definition, Key, Reference, are_own, hide_no_time }
 import ./catalog { is_defined }
-import ./document { Document }
+import ./mix_files { Files }
 import ./track_table { Row, TrackTable, rows_name }
-
-pub data Files { mix: Document, common: List<Definition> }
-
-pub spec fn Files.all(self) -> [Definition] { @mix.definitions + @common }
 
 // Whether `done` is `written` with what its rows name, and with no other change.
 pub spec fn is_completed(done: Definition, written: Definition, table: TrackTable) -> Bool {
@@ -28,7 +24,7 @@ pub spec fn are_bare(bare: [Definition], written: Files, table: TrackTable) -> B
     is_defined(bare, key)
       == (table.rows.has(key)
         and not is_defined(written.mix.definitions, key)
-        and not is_defined(written.common, key))
+        and not is_defined(written.common_definitions(), key))
   })
     and are_own(bare)
     and every one in bare {
@@ -37,17 +33,18 @@ pub spec fn are_bare(bare: [Definition], written: Files, table: TrackTable) -> B
 }
 
 pub spec fn is_completion(done: Files, written: Files, table: TrackTable) -> Bool {
-  done.mix.problems == written.mix.problems
-    and are_completed(done.common, written.common, table)
+  done.mix.strays == written.mix.strays
+    and done.common?.strays == written.common?.strays
+    and are_completed(done.common_definitions(), written.common_definitions(), table)
     and any bare: List<Definition> {
       are_bare(bare, written, table)
         and are_completed(done.mix.definitions, written.mix.definitions + bare, table)
     }
 }
 
-pub spec fn Files.define_the_uids_of(self, table: TrackTable) -> Bool {
+pub spec fn define_the_uids_of(files: Files, table: TrackTable) -> Bool {
   every track, _ in table.rows {
-    is_defined(@mix.definitions, track) or is_defined(@common, track)
+    is_defined(files.mix.definitions, track) or is_defined(files.common_definitions(), track)
   }
 }
 
@@ -98,7 +95,7 @@ fn tracks_in(definitions: [Definition]) -> List<Key> {
 fn bare_definitions(files: Files, table: TrackTable) -> List<Definition> {
   claim are_bare(result, files, table)
 
-  defined = Set.of(tracks_in(files.mix.definitions) + tracks_in(files.common))
+  defined = Set.of(tracks_in(files.mix.definitions) + tracks_in(files.common_definitions()))
   table.rows.keys()
     .filter(key => not defined.has(key))
     .map(key => Definition { key, name: "", at: table.rows[key][0].at })
@@ -112,15 +109,17 @@ pub fn completed(take files: Files, table: TrackTable?) -> Files {
     identical(result, old files)
   }
 
-  claim if table is some(given) { result.define_the_uids_of(given) }
+  claim if table is some(given) { define_the_uids_of(result, given) }
   claim if are_own(old files.mix.definitions) { are_own(result.mix.definitions) }
   claim if hide_no_time(old files.mix.definitions) { hide_no_time(result.mix.definitions) }
-  claim if hide_no_time(old files.common) { hide_no_time(result.common) }
+  claim if hide_no_time((old files).common_definitions()) {
+    hide_no_time(result.common_definitions())
+  }
 
   given = table else return files
   bare = bare_definitions(files, given)
   files.mix.definitions.append(bare)
   complete_each(edit files.mix.definitions, given)
-  complete_each(edit files.common, given)
+  if edit files.common is some(common) { complete_each(edit common.definitions, given) }
   files
 }

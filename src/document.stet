@@ -12,7 +12,7 @@ import ./xml
 pub data Document {
   at: Location,  // That of its audioFormatExtended.
   definitions: List<Definition> = [],
-  problems: List<Problem> = [],  // Those that belong to no definition, and so always count.
+  strays: List<Problem> = [],  // The problems that belong to no definition, and so always count.
 }
 
 pub spec fn are_read_from(definitions: [Definition], source: Source) -> Bool {
@@ -159,12 +159,12 @@ fn Document.read_element(edit self, edit reader: xml.Reader, tag: xml.Tag, at: L
   claim if are_read_from(old @definitions, at.source) { are_read_from(@definitions, at.source) }
 
   kind = Kind.all.first_where(candidate => candidate.element == tag.name) else {
-    if unread.reject_misplaced(edit reader, tag, at.source, edit @problems) { return }
+    if unread.reject_misplaced(edit reader, tag, at.source, edit @strays) { return }
     if at.source is :mix and not other_top_elements.any(name => name == tag.name) {
-      @problems.push(at.warning("{tag.name} isn't an ADM element, and is ignored"))
+      @strays.push(at.warning("{tag.name} isn't an ADM element, and is ignored"))
     }
 
-    return unread.skip_children(edit reader, at.source, edit @problems)
+    return unread.skip_children(edit reader, at.source, edit @strays)
   }
 
   id = tag.attribute(kind.id_attribute)?.trim() else ""
@@ -173,7 +173,7 @@ fn Document.read_element(edit self, edit reader: xml.Reader, tag: xml.Tag, at: L
     unread.reject(edit reader, at, "this {kind.element} has no {kind.id_attribute}", edit errors)
 
     // No mix can use a common definition that has no ID, so it isn't checked.
-    if at.source is :mix { @problems.append(errors) }
+    if at.source is :mix { @strays.append(errors) }
     return
   }
 
@@ -212,7 +212,7 @@ fn read_text(text: Str, source: Source) -> Document {
         document.read_element(edit reader, child, Location.of(source, child.at))
       }
     } else if next is some(tag) {
-      _ = unread.reject_misplaced(edit reader, tag, source, edit document.problems)
+      _ = unread.reject_misplaced(edit reader, tag, source, edit document.strays)
     }
 
     if reader.is_done() { break }

@@ -2,7 +2,7 @@ import ./fixtures { define, file_of, listed, timed_channel }
 
 fn problems_in(lines: [Text]) -> List<Text> {
   document = read(file_of(lines), :mix)
-  listed(document.problems + document.definitions.flat_map(definition => definition.problems))
+  listed(document.strays + document.definitions.flat_map(definition => definition.problems))
 }
 
 test "definitions are found inside any wrapper, with their references" {
@@ -67,7 +67,7 @@ test "reading goes on after a channel of no known type" {
   channel = timed_channel("AC_00031001", "0.0+1.0 1.0+1.0").replace("'0003'", "'0001'")
   document = read(file_of([channel, define("AO_1001")]), :mix)
   expect document.definitions.map(definition => definition.key.id) == ["AC_00031001", "AO_1001"]
-  expect document.problems.is_empty()
+  expect document.strays.is_empty()
 }
 
 test "an object that's written inside another, or a block inside a block, is an error" {

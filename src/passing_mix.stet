@@ -2,8 +2,8 @@
 import ./adm { Definition, Key, hide_no_time }
 import ./catalog { Catalog, is_defined, is_drawn_from, is_referrer }
 import ./channel_timing { all_touch }
-import ./document { Document }
 import ./either_file { kept_stands_for_both, mentions, stands_for }
+import ./mix_files { Files }
 import ./nesting { is_circle }
 import ./problem { Problem, has_error }
 import ./promises { is_report_on, misses_nothing }
@@ -25,23 +25,18 @@ spec fn is_sound(mix: [Definition], common: [Definition]) -> Bool {
     }
 }
 
-pub proof fn a_mix_that_passes_is_sound(
-  found: Report,
-  mix: Document,
-  common: [Definition],
-  table: TrackTable?,
-) {
-  require hide_no_time(mix.definitions), hide_no_time(common)
-  require is_report_on(found, mix, common, table), not has_error(found.problems)
-  claim is_sound(mix.definitions, common)
+pub proof fn a_mix_that_passes_is_sound(found: Report, files: Files, table: TrackTable?) {
+  require hide_no_time(files.mix.definitions), hide_no_time(files.common_definitions())
+  require is_report_on(found, files, table), not has_error(found.problems)
+  claim is_sound(files.mix.definitions, files.common_definitions())
 
+  (mix, common) = (files.mix.definitions, files.common_definitions())
   prove every kept: Catalog {
-    if is_drawn_from(kept.definitions, mix.definitions, common)
-        and misses_nothing(found.problems, kept) {
-      is_sound(mix.definitions, common)
+    if is_drawn_from(kept.definitions, mix, common) and misses_nothing(found.problems, kept) {
+      is_sound(mix, common)
     }
   } by {
-    clean_catalog_is_sound(found.problems, kept, mix.definitions, common)
+    clean_catalog_is_sound(found.problems, kept, mix, common)
   }
 }
 

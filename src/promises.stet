@@ -1,10 +1,9 @@
 // What a report promises about the files that it's on. This is only for claims, and validation.stet
 // is proved to keep to it.
-import ./adm { Definition }
 import ./assignment { lists_the_tracks }
 import ./catalog { Catalog, hides_no_error, is_defined, is_drawn_from, reports_unknown_names }
 import ./channel_timing { reports_channels }
-import ./document { Document }
+import ./mix_files { Files }
 import ./nesting { Nesting, reports_circles }
 import ./numbering { all_have_rows }
 import ./overruns { reports_stated_overruns }
@@ -69,20 +68,21 @@ pub spec fn holds_the_uids_of(catalog: Catalog, table: TrackTable?) -> Bool {
   }
 }
 
+pub spec fn reports_strays(problems: [Problem], files: Files) -> Bool {
+  has_all(problems, files.mix.strays)
+    and if files.common is some(common) { has_all(problems, common.strays) }
+}
+
 // Ties the report to the definitions as they were read, so that no step in between can lose one.
-pub spec fn is_report_on(
-  report: Report,
-  mix: Document,
-  common: [Definition],
-  table: TrackTable?,
-) -> Bool {
-  has_all(report.problems, mix.problems) and any catalog: Catalog {
-    is_drawn_from(catalog.definitions, mix.definitions, common)
+pub spec fn is_report_on(report: Report, files: Files, table: TrackTable?) -> Bool {
+  (mix, common) = (files.mix.definitions, files.common_definitions())
+  reports_strays(report.problems, files) and any catalog: Catalog {
+    is_drawn_from(catalog.definitions, mix, common)
       and misses_nothing(report.problems, catalog)
       and misses_no_row(report.problems, catalog, table)
       and reports_clashes(report.problems, catalog, table)
       and holds_the_uids_of(catalog, table)
-      and reports_unknown_names(report.problems, catalog.definitions, mix.definitions)
+      and reports_unknown_names(report.problems, catalog.definitions, mix)
       and reports_unknown_names(report.problems, catalog.definitions, common)
       and hides_no_error(report.problems, catalog.definitions, common)
       and lists_the_tracks(report.tracks, catalog)

@@ -1,13 +1,14 @@
 // Reads the files, runs every check on them, and gathers what's found into a report.
-import ./adm { are_own }
-import ./assignment
+import ./adm { Definition, are_own }
+import ./assignment { Assignment, assignments }
 import ./catalog { Catalog, hides_no_error, reports_unknown_names }
 import ./chain
 import ./channel_timing { reports_channels }
-import ./completion { Files, completed }
+import ./completion { completed, define_the_uids_of }
 import ./containment { Containment }
 import ./document { Document }
 import ./loose_ends
+import ./mix_files { Files }
 import ./nesting { Nesting, is_nesting_of, reports_circles }
 import ./numbering
 import ./overruns { reports_stated_overruns }
@@ -26,72 +27,71 @@ import ./ways
 // A file that can't be read as ADM gets a report with just that problem.
 pub fn validate(mix: [u8], common: [u8]?, tracks: [u8]? = none) -> Report {
   claim if document.read(mix, :mix) returns own
-      and standard_of(common) returns standard
-      and table_of(tracks) returns table
-      and completed(Files { mix: own, common: standard.definitions }, table) returns files {
-    is_report_on(result, files.mix, files.common, table)
-      and has_all(result.problems, standard.problems)
+      and read_common(common) returns standard
+      and read_table(tracks) returns table
+      and completed(Files { mix: own, common: standard }, table) returns files {
+    is_report_on(result, files, table)
   }
 
-  claim if document.read(mix, :mix) fails _ or standard_of(common) fails _ {
+  claim if document.read(mix, :mix) fails _ or read_common(common) fails _ {
     has_error(result.problems)
   }
 
   // Whatever the files hold, a report can't pass without showing a track.
   claim if result.tracks.is_empty() { has_error(result.problems) }
 
-  (own, standard) = (document.read(mix, :mix), standard_of(common)) catch problem {
+  files = (Files { mix: document.read(mix, :mix), common: read_common(common) }) catch problem {
     return Report { problems: [problem] }
   }
 
-  table = table_of(tracks)
-  files = completed(Files { mix: own, common: standard.definitions }, table)
-  check_files(files, standard.problems, table, common is not none)
+  table = read_table(tracks)
+  report_on(completed(files, table), table)
 }
 
-fn standard_of(common: [u8]?) -> Document {
-  bytes = common else return Document { at: Location { source: :common, line: 1, column: 1 } }
-  document.read(bytes, :common)
-}
+fn read_common(common: [u8]?) -> Document? { document.read(try common, :common) }
 
-fn table_of(tracks: [u8]?) -> TrackTable? { track_table.read(try tracks) }
+fn read_table(tracks: [u8]?) -> TrackTable? { track_table.read(try tracks) }
 
-// `strays` are the common file's problems that are outside its definitions.
-fn check_files(
-  take files: Files,
+// All that's known about a mix once its tracks have been listed.
+data Survey {
+  at: Location,  // That of the mix's audioFormatExtended.
   strays: [Problem],
-  table: TrackTable?,
-  has_common_file: Bool,
-) -> Report {
+  catalog: read Catalog,
+  nesting: read Nesting,
+  sharing: read Sharing,
+  tracks: [Assignment],
+}
+
+fn report_on(take files: Files, table: TrackTable?) -> Report {
   proved require are_own(files.mix.definitions)
-  proved require if table is some(given) { files.define_the_uids_of(given) }
-  claim is_report_on(result, old files.mix, old files.common, table)
-  claim has_all(result.problems, strays)
+  proved require if table is some(given) { define_the_uids_of(files, given) }
+  claim is_report_on(result, old files, table)
   claim if result.tracks.is_empty() { has_error(result.problems) }
 
-  Files { mix, common } = take files
-  Document { at, definitions, problems: loose_problems } = take mix
-  catalog = Catalog(definitions, common, table?.rows.keys() else [])
+  (at, strays, has_common) = (files.mix.at, files.strays(), files.common is not none)
+  catalog = catalog_of(files, table)
   prove holds_the_uids_of(catalog, table)
   nesting = Nesting(catalog)
   sharing = sharing_of(catalog, nesting, table)
-  tracks = assignment.assignments(catalog, nesting, table, sharing.in_use)
-  found = run_checks(catalog, nesting, table)
-  spec checked = found
-  var problems = loose_problems + strays + found + sharing.problems
-  if tracks.is_empty() { problems.push(at.error("the mix has no tracks")) }
-  problems.sort_by(problem => (Int(problem.at.source), problem.at.line, problem.at.column))
-  proof a_longer_list_misses_nothing(problems, checked, catalog)
-  proof a_longer_list_misses_no_row(problems, checked, catalog, table)
+  tracks = assignments(catalog, nesting, table, sharing.in_use)
+  problems = problems_in(Survey { at, strays, catalog, nesting, sharing, tracks }, table)
   prove reports_clashes(problems, catalog, table)
   prove reports_unknown_names(problems, catalog.definitions, old files.mix.definitions)
-  prove reports_unknown_names(problems, catalog.definitions, old files.common)
-  prove hides_no_error(problems, catalog.definitions, old files.common)
-  Report {
-    tracks,
-    problems,
-    needs_common_file: not has_common_file and references.lacks_common_definitions(catalog),
+  prove reports_unknown_names(problems, catalog.definitions, (old files).common_definitions())
+  prove hides_no_error(problems, catalog.definitions, (old files).common_definitions())
+  needs_common_file = not has_common and references.lacks_common_definitions(catalog)
+  Report { tracks, problems, needs_common_file }
+}
+
+fn catalog_of(take files: Files, table: TrackTable?) -> Catalog {
+  proved require are_own(files.mix.definitions)
+
+  common: List<Definition> = match take files.common {
+    some(file) => take file.definitions
+    none => []
   }
+
+  Catalog(take files.mix.definitions, common, table?.rows.keys() else [])
 }
 
 fn sharing_of(catalog: Catalog, nesting: Nesting, table: TrackTable?) -> Sharing {
@@ -103,12 +103,18 @@ fn sharing_of(catalog: Catalog, nesting: Nesting, table: TrackTable?) -> Sharing
   Sharing(catalog, ways.periods(catalog, nesting), given)
 }
 
-fn run_checks(catalog: Catalog, nesting: Nesting, table: TrackTable?) -> List<Problem> {
-  proved require is_nesting_of(nesting, catalog.definitions)
-  claim misses_nothing(result, catalog) and misses_no_row(result, catalog, table)
-  claim has_all(result, loose_ends.problems(catalog)) and has_all(result, chain.problems(catalog))
-  claim has_all(result, packs.problems(catalog, packs.layouts(catalog, nesting)))
+// Gathers every problem, in order of file, line and column. Those at one place stay in the order in
+// which they're added here.
+fn problems_in(mix: Survey, table: TrackTable?) -> List<Problem> {
+  proved require is_nesting_of(mix.nesting, mix.catalog.definitions)
+  claim misses_nothing(result, mix.catalog) and misses_no_row(result, mix.catalog, table)
+  claim has_all(result, mix.strays) and has_all(result, mix.sharing.problems)
+  claim has_all(result, loose_ends.problems(mix.catalog))
+  claim has_all(result, chain.problems(mix.catalog))
+  claim has_all(result, packs.problems(mix.catalog, packs.layouts(mix.catalog, mix.nesting)))
+  claim if mix.tracks.is_empty() { has_error(result) }
 
+  Survey { catalog, nesting, .. } = mix
   layouts = packs.layouts(catalog, nesting)
   schedules = channel_timing.schedules(catalog)
 
@@ -120,6 +126,7 @@ fn run_checks(catalog: Catalog, nesting: Nesting, table: TrackTable?) -> List<Pr
   misfits = channel_timing.all_problems(catalog, schedules)
 
   var problems = List<Problem>()
+  problems.extend(mix.strays)
   problems.extend(as_read)
   problems.extend(catalog.unknown_names)
   problems.extend(catalog.conflicts)
@@ -136,6 +143,9 @@ fn run_checks(catalog: Catalog, nesting: Nesting, table: TrackTable?) -> List<Pr
     problems.append(numbering.rowless_errors(catalog, given))
   }
 
+  problems.extend(mix.sharing.problems)
+  if mix.tracks.is_empty() { problems.push(mix.at.error("the mix has no tracks")) }
+
   prove every definition in catalog.definitions { has_all(as_read, definition.problems) }
   prove has_all(problems, catalog.conflicts)
   prove every definition in catalog.definitions { has_all(problems, definition.problems) }
@@ -143,5 +153,10 @@ fn run_checks(catalog: Catalog, nesting: Nesting, table: TrackTable?) -> List<Pr
   prove reports_circles(problems, nesting, catalog.definitions)
   prove reports_channels(problems, catalog)
   prove reports_stated_overruns(problems, catalog)
+
+  spec gathered = problems
+  problems.sort_by(problem => (Int(problem.at.source), problem.at.line, problem.at.column))
+  proof a_longer_list_misses_nothing(problems, gathered, catalog)
+  proof a_longer_list_misses_no_row(problems, gathered, catalog, table)
   problems
 }

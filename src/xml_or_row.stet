@@ -1,8 +1,9 @@
 // Proves that a UID carries the same whether its references are in the XML or in its row.
 import ./adm { Definition, Key }
 import ./catalog { is_defined, is_referrer }
-import ./completion { Files, are_bare, are_completed, is_completion }
+import ./completion { are_bare, are_completed, is_completion }
 import ./either_file { agree_on, agreeing_lists_read_alike, read_alike }
+import ./mix_files { Files }
 import ./routes { carries, format_carries, is_settled }
 import ./track_table { TrackTable }
 
@@ -34,7 +35,8 @@ spec fn reads_with_rows(done: [Definition], written: [Definition], table: TrackT
 }
 
 proof fn bare_uids_add_nothing(done: Files, written: Files, table: TrackTable, bare: [Definition]) {
-  require are_bare(bare, written, table), are_completed(done.common, written.common, table)
+  require are_bare(bare, written, table),
+    are_completed(done.common_definitions(), written.common_definitions(), table)
   require are_completed(done.mix.definitions, written.mix.definitions + bare, table)
   claim reads_with_rows(done.all(), written.all(), table)
 
@@ -50,7 +52,12 @@ proof fn bare_uids_add_nothing(done: Files, written: Files, table: TrackTable, b
   } by {
     rows_change_only_uids(done.mix.definitions, own, table, key)
     parts_agree(
-      done.mix.definitions, done.common, written.mix.definitions, bare, written.common, key,
+      done.mix.definitions,
+      done.common_definitions(),
+      written.mix.definitions,
+      bare,
+      written.common_definitions(),
+      key,
     )
     agreeing_lists_read_alike(done.all(), written.all(), key)
   }
