@@ -11,8 +11,8 @@ import ./track_table { TrackTable }
 
 pub data Assignment {
   track: Text,
-  number: Number = :no_table,
-  in_use: List<Text> = [],  // Only if the number is shared.
+  number: Number,
+  in_use: List<Text>,  // Only if the number is shared.
   channel: Text,
   sound: Text?,  // None if the channel or its type is unknown.
   packs: List<Text>,
@@ -122,8 +122,8 @@ pub spec fn lists_the_tracks(listed: [Assignment], catalog: Catalog) -> Bool {
 pub fn assignments(
   catalog: Catalog,
   nesting: Nesting,
-  table: TrackTable? = none,
-  in_use: Map<Key, List<Text>> = Map(),
+  table: TrackTable?,
+  in_use: Map<Key, List<Text>>,
 ) -> List<Assignment> {
   claim lists_the_tracks(result, catalog)
 

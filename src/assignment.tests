@@ -2,7 +2,7 @@ import ./fixtures { catalog_of, define_all }
 
 fn assignments_in(definitions: [Str]) -> List<Assignment> {
   catalog = catalog_of(define_all(definitions))
-  assignments(catalog, Nesting(catalog))
+  assignments(catalog, Nesting(catalog), none, Map())
 }
 
 test "a track is traced up through nested and shared objects" {
@@ -24,6 +24,8 @@ test "a track is traced up through nested and shared objects" {
     == [
       Assignment {
         track: "ATU_00000001",
+        number: :no_table,
+        in_use: [],
         channel: `AC_00010003 "ac_00010003"`,
         sound: "loudspeaker with no blocks",
         packs: [`AP_00010001 "ap_00010001"`],

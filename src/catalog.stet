@@ -111,7 +111,7 @@ pub spec fn Catalog.has_an_error(self) -> Bool {
 pub fn Catalog.new(
   take mix: List<Definition>,
   take common: List<Definition>,
-  with_rows: List<Key> = [],
+  with_rows: List<Key>,
 ) -> Catalog {
   proved require are_own(mix)
   claim is_drawn_from(result.definitions, old mix, old common)

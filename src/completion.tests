@@ -1,5 +1,5 @@
 // Tracks whose references are in a track table, run through every check.
-import ./fixtures { check, define, define_all, timed_channel }
+import ./fixtures { check, define, define_all, printed, timed_channel }
 import ./report { Report }
 import ./validation { validate }
 
@@ -123,5 +123,5 @@ test "a damaged table doesn't crash the program, or pass with a UID that has no 
   }
 
   found = validate(garden_mix, garden_common, rows)
-  expect found.exit_code() == 1 or not found.text("", "", "").contains("unresolved")
+  expect found.exit_code() == 1 or not printed(found).contains("unresolved")
 }

@@ -1,5 +1,5 @@
 // A mix with no fault has to pass. No claim says so, so these try correct mixes of every size.
-import ./fixtures { block_id, check, define, define_block, positions, timed, timed_object }
+import ./fixtures { block_id, check, define, define_block, positions, printed, timed, timed_object }
 
 data Style {
   has_programme: Bool = false,
@@ -143,6 +143,6 @@ test "a 7.1.4 bed passes" {
 
   holders = [define("AO_1001 AP_00011001{tracks}"), define("AP_00011001{channels}")]
   found = check(holders + lines)
-  expect found.text("mix.xml", "") == "{expected}12 tracks, 0 errors, 0 warnings\n"
+  expect printed(found) == "{expected}12 tracks, 0 errors, 0 warnings\n"
   expect found.exit_code() == 0
 }

@@ -7,7 +7,7 @@ import ./nesting { Nesting }
 import ./overruns
 import ./packs
 import ./problem { Problem }
-import ./report { Report }
+import ./report { FileNames, Report }
 import ./validation { validate }
 
 table element_of(id_prefix: Str) -> Str {
@@ -113,6 +113,7 @@ pub fn catalog_of(mix: [Text], common: [Text] = []) -> Catalog {
   Catalog(
     document.read(file_of(mix), :mix).definitions,
     document.read(file_of(common), :common).definitions,
+    [],
   )
 }
 
@@ -121,6 +122,11 @@ pub fn check(mix: [Text], common: [Text]? = none, rows: [Text]? = none) -> Repor
   common_file = common.map(lines => file_of(lines).into_bytes())
   table = rows.map(lines => lines.join("\n").into_bytes())
   validate(file_of(mix), common_file, table)
+}
+
+// The report's text, with each file named after its Source.
+pub fn printed(found: Report, is_brief: Bool = false) -> Text {
+  found.text(FileNames { mix: "mix", common: "common", tracks: "tracks" }, is_brief)
 }
 
 // Each problem as "LINE SEVERITY: MESSAGE".

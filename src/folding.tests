@@ -1,5 +1,5 @@
 import ./drawn_mixes { AnyDefinition }
-import ./fixtures { check }
+import ./fixtures { check, printed }
 import ./problem { Location, Severity, Source }
 import ./report { Report }
 
@@ -29,8 +29,8 @@ test "a brief report matches a model, and has the same totals" (drawn: List<Mode
   }
 
   found = Report { problems }
-  expected.push(found.text("mix", "common", "tracks").lines()[drawn.size])
-  expect found.text("mix", "common", "tracks", is_brief: true) == "{expected.join("\n")}\n"
+  expected.push(printed(found).lines()[drawn.size])
+  expect printed(found, is_brief: true) == "{expected.join("\n")}\n"
 }
 
 test "--brief prints each missing reference and circle as the full report does" (
@@ -41,8 +41,8 @@ test "--brief prints each missing reference and circle as the full report does" 
   rows = [1, 2].map(n => "{n} ATU_0000000{n} AC_0001000{n} AP_0001000{n}")
   found = check(mix, common, rows)
 
-  brief = found.text("mix", "common", "tracks", is_brief: true)
-  for line in found.text("mix", "common", "tracks").lines() {
+  brief = printed(found, is_brief: true)
+  for line in printed(found).lines() {
     if [" refers to ", "empty reference", "circular nesting"].any(words => line.contains(words)) {
       expect brief.contains("\n{line}\n")
     }

@@ -4,7 +4,7 @@ must only panic explicitly
 import cli
 import io
 import ./problem { has_error }
-import ./report { Report }
+import ./report { FileNames, Report }
 import ./validation { validate }
 
 // Checks an ITU-R BS.2076 ADM XML file, and prints what each track carries. Exits with 1 if it has
@@ -41,12 +41,13 @@ fn main() -> u8 {
 
   options = cli.read<Options>("admcheck") catch e { return cli.report(e) }
   found = validate_files(options) catch e { return io.report(2, "admcheck: {e}") }
-  text = found.text(
-    options.mix.text(),
-    options.common?.text() else "",
-    options.tracks?.text() else "",
-    options.brief,
-  )
+  names = FileNames {
+    mix: options.mix.text(),
+    common: options.common?.text() else "",
+    tracks: options.tracks?.text() else "",
+  }
+
+  text = found.text(names, options.brief)
   io.with_stdout(add => add(text)) catch e {
     return io.report(3, "admcheck: the report is incomplete: {e}")
   }

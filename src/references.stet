@@ -76,7 +76,7 @@ fn union(ones: [Problem], others: [Problem]) -> List<Problem> {
   Set.of(ones + others).keys()
 }
 
-pub fn missing(catalog: Catalog, table: TrackTable? = none) -> List<Problem> {
+pub fn missing(catalog: Catalog, table: TrackTable?) -> List<Problem> {
   // Each reference that leads nowhere has an error at its own place, and no other does.
   claim reports_missing(result, catalog.definitions)
   claim if table is some(given) { reports_missing_in_rows(result, catalog.definitions, given) }

@@ -8,7 +8,7 @@ test "a reference has to name a definition of its own kind" {
     define("AO_100A ATU_00000000", inside: "<audioTrackUIDRef>ACO_1001</audioTrackUIDRef>"),
     define("AO_1003", inside: "<audioComplementaryObjectIDRef> </audioComplementaryObjectIDRef>"),
   ])
-  expect listed(missing(catalog)) == [
+  expect listed(missing(catalog, none)) == [
     "1 error: ACO_1001 refers to audioObject AO_1002, which isn't defined",
     "2 error: AO_100A refers to audioTrackUID ACO_1001, but that's an audioContent",
     "3 error: AO_1003 has an empty reference to an audioObject",
@@ -21,7 +21,7 @@ test "whichever reference is misspelled, there's an error at its place" {
   if at >= lines.size or not lines[at].contains("Ref>") { return }
 
   lines[at] = lines[at].replace("</", "9</")
-  expect validate(lines.join("\n"), example_common).problems.any(problem => {
+  expect validate(lines.join("\n"), example_common, none).problems.any(problem => {
     (problem.at.line, problem.at.column) == (at + 1, 5)
       and problem.severity is :error
       and problem.message.ends_with("9, which isn't defined")

@@ -120,7 +120,8 @@ test "wherever a fault is put, it gets the same errors in a common file that the
   )
 
   faulty = "{correct[..at]}{fault}{correct[at..]}"
-  (own, common) = (errors_of(validate(faulty, none)), errors_of(validate(correct, faulty.bytes)))
+  (own, common) =
+    (errors_of(validate(faulty, none, none)), errors_of(validate(correct, faulty.bytes, none)))
 
   // A block that's directly in a channel is read, so that the mix no longer repeats that channel.
   if own.any(error => error.message.ends_with("has no audioBlockFormatID")) {

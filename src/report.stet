@@ -10,6 +10,9 @@ pub data Report {
   needs_common_file: Bool = false,
 }
 
+// What a problem's line calls each file.
+pub data FileNames { mix: Text, common: Text, tracks: Text }
+
 pub fn Report.exit_code(self) -> u8 {
   claim result == if has_error(@problems) { 1 } else { 0 }
 
@@ -56,13 +59,7 @@ fn Report.totals(self) -> Text {
 }
 
 // The problems come after the tracks, so that they're still on the screen at the end.
-pub fn Report.text(
-  self,
-  mix_name: Str,
-  common_name: Str,
-  tracks_name: Str = "",
-  is_brief: Bool = false,
-) -> Text {
+pub fn Report.text(self, names: FileNames, is_brief: Bool) -> Text {
   claim terminates
   claim result.ends_with(@totals())  // So they're the same, brief or not.
 
@@ -72,9 +69,9 @@ pub fn Report.text(
   for Line { first, others } in lines {
     Problem { at, severity, message, .. } = @problems[first]
     file = match at.source {
-      :mix => mix_name
-      :common => common_name
-      :tracks => tracks_name
+      :mix => names.mix
+      :common => names.common
+      :tracks => names.tracks
     }
 
     count = if others > 0 { " (and {others.with_commas()} more like it)" } else { "" }

@@ -1,5 +1,7 @@
+import ./fixtures { printed }
+
 test "each problem is printed on a line of its own, with its place" (problems: List<Problem>) {
-  text = Report { problems }.text("mix", "common", "tracks")
+  text = printed(Report { problems })
   lines = text.lines()
   expect lines.size == problems.size + 1
   for number, Problem { at, severity, message, .. } in problems {

@@ -2,6 +2,7 @@
 import ./fixtures {
   block_id, check, define, define_block, file_of, positions, spare_track, timed, timed_channel,
 }
+import ./report { FileNames }
 
 pub const example_mix: [u8] = embed "../examples/mix.xml"
 pub const example_common: [u8] = embed "../examples/common.xml"
@@ -79,5 +80,6 @@ pub fn mix_with_extras() -> Text {
 // The exit code and the report. Each file's definitions begin on line 2.
 pub fn outcome(mix: List<Text>, common: List<Text>? = none, rows: [Text]? = none) -> (u8, Text) {
   found = check([""] + mix, common.map(lines => [""] + lines), rows)
-  (found.exit_code(), found.text("mix.xml", "common.xml", "chna.txt"))
+  names = FileNames { mix: "mix.xml", common: "common.xml", tracks: "chna.txt" }
+  (found.exit_code(), found.text(names, is_brief: false))
 }

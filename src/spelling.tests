@@ -37,10 +37,10 @@ table Home | sources: List<Source> {
 
 fn report_on(text: Str, home: Home) -> Report {
   match home {
-    :mix => validate(text, none)
-    :common => validate(file_of([define("APR_1002 ACO_1001")]), text.bytes)
-    :repeated => validate(mix_with(:object, []), text.bytes)
-    :both => validate(text, text.bytes)
+    :mix => validate(text, none, none)
+    :common => validate(file_of([define("APR_1002 ACO_1001")]), text.bytes, none)
+    :repeated => validate(mix_with(:object, []), text.bytes, none)
+    :both => validate(text, text.bytes, none)
   }
 }
 
@@ -125,7 +125,7 @@ test "exactly the names that aren't listed are reported, in the order written" (
 }
 
 fn problems_with(place: Place, written: Str) -> List<Text> {
-  listed(validate(mix_with(place, written.words().map(name => "{name}")), none).problems)
+  listed(validate(mix_with(place, written.words().map(name => "{name}")), none, none).problems)
 }
 
 test "an attribute with a prefix isn't ADM's, but an element's prefix is ignored" {
@@ -160,7 +160,7 @@ test "names are checked in a loudspeaker channel too, and nowhere else" {
     define("ATU_00000001 AC_00031001 AP_00031001", attribute, element),
     timed_channel("AC_00031001", "+"),
   ])
-  expect listed(validate(mix, none).problems)
+  expect listed(validate(mix, none, none).problems)
     == if channel.contains("AC_00011001") {
       [
         "1 error: AC_00011001 has the unknown element Duration",

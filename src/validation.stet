@@ -25,7 +25,7 @@ import ./track_table { TrackTable }
 import ./ways
 
 // A file that can't be read as ADM gets a report with just that problem.
-pub fn validate(mix: [u8], common: [u8]?, tracks: [u8]? = none) -> Report {
+pub fn validate(mix: [u8], common: [u8]?, tracks: [u8]?) -> Report {
   claim if document.read(mix, :mix) returns own
       and read_common(common) returns standard
       and read_table(tracks) returns table

@@ -1,6 +1,6 @@
 import tasks
 import ./drawn_mixes { AnyDefinition, Home, stereo_formats, stereo_users }
-import ./fixtures { check, define, file_of, listed, timed_channel }
+import ./fixtures { check, define, file_of, listed, printed, timed_channel }
 import ./samples { example_common, example_mix }
 
 // The definitions are added to a correct mix, from which some may be missing.
@@ -41,7 +41,7 @@ fn with_line(line: Str) -> Text {
 
 // Each mix has one fault, which only one of the checks finds.
 test "every check's error reaches the report and the exit code" {
-  expect validate(moving_object(), none).problems.is_empty()
+  expect validate(moving_object(), none, none).problems.is_empty()
 
   (mix, error) = each(
     (with_line("<audioObject/>"), "8 error: this audioObject has no audioObjectID"),
@@ -56,16 +56,16 @@ test "every check's error reaches the report and the exit code" {
     (moving_object().replace("'0.5'", "'0.6'"), "7 error: overrun of 0.1 s"),
     (moving_object().replace("duration='1.0'", "duration='0.9'"), "7 error: gap of 0.1 s"),
   )
-  report = validate(mix, none)
+  report = validate(mix, none, none)
   expect listed(report.problems).map(line => line.first_bytes(error.size)) == [error]
   expect report.exit_code() == 1
-  expect report.text("mix", "").ends_with("\n1 track, 1 error, 0 warnings\n")
+  expect printed(report).ends_with("\n1 track, 1 error, 0 warnings\n")
 }
 
 test "problems are in order of file, line and column" {
   common = file_of([define("AP_00010001 AC_00010001")])
   mix = file_of(["", define("AO_1001 AP_00010001 AP_00010002") + "<note/>"])
-  expect validate(mix, common.bytes).problems.map(problem => problem.message.words().first())
+  expect validate(mix, common.bytes, none).problems.map(problem => problem.message.words().first())
     == ["the", "AO_1001", "note", "AP_00010001"]
 }
 
@@ -76,9 +76,9 @@ test "only a missing common ID suggests the common file" {
 
 test "a common definition's own error counts only if the mix uses it" {
   common = file_of([timed_channel("AC_00031002", "+1.5x")])
-  expect validate(moving_object(), common.bytes).problems.is_empty()
+  expect validate(moving_object(), common.bytes, none).problems.is_empty()
 
-  report = validate(with_line(define("AP_00031002 AC_00031002")), common.bytes)
+  report = validate(with_line(define("AP_00031002 AC_00031002")), common.bytes, none)
   expect report.problems.map(problem => (problem.at.source, problem.severity))
     == [(:common, :error)]
 }
@@ -89,6 +89,6 @@ test "damaged input doesn't crash or hang the program" (position: u16, new_byte:
   if new_byte is some(byte) { input[index] = byte } else { input.truncate(index) }
   _ = tasks.isolated(
     limits: tasks.Limits { cpu: :total(5s), memory: 1 << 28 },
-    () => validate(input, example_common).text("mix", "common").size,
+    () => printed(validate(input, example_common, none)).size,
   )
 }
