@@ -45,8 +45,11 @@ pub data Definition {
   format_type: FormatType? = none,  // For a pack or a channel.
   blocks: List<Block> = [],  // For a channel of a type that's covered.
   is_coded: Bool = false,  // For a stream that holds a whole pack, as Dolby E does.
-  problems: List<Problem> = [],  // What was wrong with the element itself, as it was read.
-  unknown_names: List<Problem> = [],  // Unlike `problems`, these count even in a faithful copy.
+
+  // What was wrong with the element as it was read. Unknown names are kept apart from the rest,
+  // since repeats.stet has a rule for each.
+  problems: List<Problem> = [],
+  unknown_names: List<Problem> = [],
 }
 
 pub spec fn are_from(definitions: [Definition], source: Source) -> Bool {

@@ -2,19 +2,19 @@
 import graph
 import ./adm { Definition, Key, Kind, are_own }
 import ./problem { Problem, has_all, has_error }
-import ./repeats
+import ./repeats { Repeat }
 
 // If an ID is defined twice in different ways, neither is preferred.
 data Entry {
   first: Size,
   is_ambiguous: Bool = false,
-  repeated_line: Int? = none,  // Where the common file has the definition, if the mix repeats it.
+  copy_line: Int? = none,  // Where the common file has the definition, if the mix repeats it.
 }
 
 pub type Catalog {
   pub readonly definitions: List<Definition> = [],
-  pub readonly conflicts: List<Problem> = [],  // All that comes of comparing an ID's definitions.
-  pub readonly unknown_names: List<Problem> = [],
+  pub readonly conflicts: List<Problem> = [],      // Those between an ID's definitions.
+  pub readonly copy_problems: List<Problem> = [],  // Those of common copies, which aren't kept.
   entries: Map<Key, Entry> = Map(),
   referrers_by_key: Map<(Key, Kind), Set<Key>> = Map(),
 }
@@ -101,8 +101,14 @@ pub spec fn hides_no_error(problems: [Problem], kept: [Definition], all: [Defini
   }
 }
 
+pub spec fn Catalog.has_unknown_names_of(self, definition: Definition) -> Bool {
+  is_among(@definitions, definition) or has_all(@copy_problems, definition.unknown_names)
+}
+
 pub spec fn Catalog.has_an_error(self) -> Bool {
-  has_error(@conflicts) or any definition in @definitions { has_error(definition.problems) }
+  has_error(@conflicts)
+    or has_error(@copy_problems)
+    or any definition in @definitions { has_error(definition.problems) }
 }
 
 // Holds the mix's definitions and the common ones that it uses, which are then treated alike. The
@@ -115,8 +121,10 @@ pub fn Catalog.new(
 ) -> Catalog {
   proved require are_own(mix)
   claim is_drawn_from(result.definitions, old mix, old common)
-  claim reports_unknown_names(result.unknown_names, result.definitions, old mix)
-  claim reports_unknown_names(result.unknown_names, result.definitions, old common)
+  claim every definition in old common {
+    if is_defined(result.definitions, definition.key) { result.has_unknown_names_of(definition) }
+  }
+
   claim every definition in old common {
     if with_rows.has(definition.key) { is_defined(result.definitions, definition.key) }
   }
@@ -145,7 +153,7 @@ pub fn Catalog.new(
     }
 
     invariant every done in (old common)[..at] {
-      if used.has(done.key) { has_all(catalog.unknown_names, done.unknown_names) }
+      if used.has(done.key) { catalog.has_unknown_names_of(done) }
     }
 
     invariant every done in (old common)[..at] {
@@ -235,28 +243,21 @@ fn Catalog.add(edit self, take definition: Definition) {
     or identical(@definitions, old @definitions) and definition.at.source is :common
   claim has_one_like(@definitions, definition)
   claim if has_error(definition.problems) or (old self).has_an_error() { @has_an_error() }
-  claim @unknown_names == old @unknown_names + definition.unknown_names
-
-  // A copy may only seem faithful because a time or a block in it wasn't read.
-  @unknown_names.extend(definition.unknown_names)
+  claim @has_unknown_names_of(definition) and has_all(@copy_problems, old @copy_problems)
 
   proof adm.is_like_itself(definition)
   if edit @entries.get(definition.key) is some(entry) {
     first = @definitions[entry.first]
-    agrees = first.means_the_same_as(definition)
-    if not agrees { entry.is_ambiguous = true }
-    if conflict(first, definition, agrees) is some(problem) { @conflicts.push(problem) }
-
-    // Checking a faithful copy as well would report the problems that the two share twice.
-    if agrees and first.at.source is not :common and definition.at.source is :common {
-      @conflicts.append(repeats.errors_only_in(definition, first))
-      if entry.repeated_line is some(line) {
-        @conflicts.push(definition.at.error("{first.key.id} is already defined on line {line}"))
-      } else {
-        entry.repeated_line = definition.at.line
+    repeat = Repeat.of(first, definition)
+    @conflicts.append(repeat.conflicts(first, definition, entry.copy_line))
+    match take repeat {
+      :different => entry.is_ambiguous = true
+      :duplicate => {}
+      :common_copy(reported) => {
+        if entry.copy_line is none { entry.copy_line = definition.at.line }
+        @copy_problems.append(reported)
+        return
       }
-
-      return
     }
   } else {
     @entries[definition.key] = Entry { first: @definitions.size }
@@ -296,25 +297,6 @@ fn list_as_referrer(edit index: Map<(Key, Kind), Set<Key>>, definition: Definiti
       index.get_or_insert((link.target, definition.key.kind), Set()).add(definition.key)
     }
   }
-}
-
-// A mix may repeat a common definition. Its own comes first, and is the one to mend.
-fn conflict(first: Definition, second: Definition, agrees: Bool) -> Problem? {
-  claim if not agrees { result is some(problem) and problem.severity is :error }
-
-  id = first.key.id
-  if first.at.source == second.at.source {
-    how = if agrees { "already" } else { "differently" }
-    return second.at.error("{id} is {how} defined on line {first.at.line}")
-  }
-
-  place = "on line {second.at.line} of the common definitions"
-  if not agrees { return first.at.error("{id} is differently defined {place}") }
-  if first.name != second.name {
-    return first.at.warning("{id} is named \"{second.name}\" {place}")
-  }
-
-  none
 }
 
 pub fn Catalog.defines(self, key: Key) -> Bool {

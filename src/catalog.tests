@@ -1,5 +1,9 @@
 import ./fixtures { catalog_of, define, listed, timed_channel }
 
+fn repeat_problems(catalog: Catalog) -> List<Text> {
+  listed(catalog.conflicts + catalog.copy_problems)
+}
+
 fn pack_key() -> Key { Key { kind: :pack, id: "AP_00011001" } }
 
 test "an ID that's defined twice alike is an error, but can be followed" {
@@ -7,35 +11,35 @@ test "an ID that's defined twice alike is an error, but can be followed" {
     define("AP_00011001 AC_00011001 AC_00011002"),
     define("AP_00011001 AC_00011002 AC_00011001"),
   ])
-  expect listed(catalog.conflicts) == ["2 error: AP_00011001 is already defined on line 1"]
+  expect repeat_problems(catalog) == ["2 error: AP_00011001 is already defined on line 1"]
   expect catalog.get(pack_key()) is not none
 }
 
 test "an ID with two meanings gives neither" {
   catalog = catalog_of([define("AP_00011001 AC_00011001"), define("AP_00011001 AC_00011002")])
-  expect listed(catalog.conflicts) == ["2 error: AP_00011001 is differently defined on line 1"]
+  expect repeat_problems(catalog) == ["2 error: AP_00011001 is differently defined on line 1"]
   expect catalog.defines(pack_key()) and catalog.get(pack_key()) is none
 }
 
 test "a mix may repeat a common definition, but not change it" {
   standard = define("AP_00011001 AC_00011001")
   repeated = catalog_of([standard], [standard])
-  expect repeated.conflicts.is_empty() and repeated.definitions.size == 1
+  expect repeat_problems(repeated).is_empty() and repeated.definitions.size == 1
 
   renamed = catalog_of([standard.replace("ap_00011001", "Mine")], [standard])
-  expect listed(renamed.conflicts)
+  expect repeat_problems(renamed)
     == [`1 warning: AP_00011001 is named "ap_00011001" on line 1 of the common definitions`]
   expect renamed.get(pack_key())?.name == "Mine"
 
   changed = catalog_of([define("AP_00011001 AC_00011002")], ["", standard])
-  expect listed(changed.conflicts)
+  expect repeat_problems(changed)
     == ["1 error: AP_00011001 is differently defined on line 2 of the common definitions"]
   expect changed.get(pack_key()) is none
 }
 
 test "a repeated stream that names its channel needn't say again that it's PCM" {
   ids = "AS_00010001 AC_00010001 AP_00010001"
-  expect catalog_of([define(ids)], [define(ids, "formatLabel='0001'")]).conflicts.is_empty()
+  expect repeat_problems(catalog_of([define(ids)], [define(ids, "formatLabel='0001'")])).is_empty()
 }
 
 test "only the common definitions that the mix uses are kept" {
@@ -55,7 +59,7 @@ test "only the common definitions that the mix uses are kept" {
 test "two channels agree if their times and positions have the same values" {
   standard = timed_channel("AC_00031001", "0.0+0.5")
   respelled = timed_channel("AC_00031001", "0S1+24000S48000").replace(">0<", ">0.00<")
-  expect catalog_of([respelled], [standard]).conflicts.is_empty()
+  expect repeat_problems(catalog_of([respelled], [standard])).is_empty()
 
   changed = each(
     timed_channel("AC_00031001", "0.0+24001S48000"),

@@ -67,7 +67,7 @@ fn check_blocks(edit channel: Definition) {
   var first_lines = Map<Str, Int>()
   for Block { id, at, .. } in channel.blocks {
     if first_lines.get(id) is some(line) {
-      channel.problems.push(at.error("{id} is already defined on line {line}"))
+      channel.problems.push(at.already_defined(id, line))
     } else if adm.has_form(id, block_id_form) {
       first_lines[id] = at.line
     }

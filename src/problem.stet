@@ -12,6 +12,7 @@ pub data Problem {
   severity: Severity,
   message: Text,
   stands_alone: Bool = false,  // Whether it keeps its own line with --brief.
+  redefined_id: Text? = none,  // The ID, if the problem is that it's already defined.
 }
 
 pub spec fn has_error(problems: [Problem]) -> Bool {
@@ -49,6 +50,12 @@ pub fn Location.lone_error(self, take message: Text) -> Problem {
   claim result.is_lone_error_at(self)
 
   Problem { at: self, severity: :error, message, stands_alone: true }
+}
+
+// The error for a definition or a block whose ID its own file has already used.
+pub fn Location.already_defined(self, id: Str, first_line: Int) -> Problem {
+  message = "{id} is already defined on line {first_line}"
+  Problem { at: self, severity: :error, message, redefined_id: id }
 }
 
 pub fn Location.warning(self, take message: Text) -> Problem {

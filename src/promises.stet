@@ -17,7 +17,8 @@ import ./ways
 // What the checks promise, each in its own module's words.
 pub spec fn misses_nothing(problems: [Problem], catalog: Catalog) -> Bool {
   (every definition in catalog.definitions { has_all(problems, definition.problems) })
-    and has_all(problems, catalog.unknown_names)
+    and (every definition in catalog.definitions { has_all(problems, definition.unknown_names) })
+    and has_all(problems, catalog.copy_problems)
     and has_all(problems, catalog.conflicts)
     and reports_missing(problems, catalog.definitions)
     and (any nesting: Nesting { reports_circles(problems, nesting, catalog.definitions) })

@@ -38,6 +38,12 @@ test "an error in both copies is reported once, even if it names a line" {
   expect places(channel([0, 0]), ["", twice]) == "common:3"
 }
 
+test "copies that each define a different block twice both get their error" {
+  first_twice = channel([0, 0]).replace("_00000002", "_00000001")
+  second_twice = channel([0, 0]).replace("_00000001", "_00000002")
+  expect places(first_twice, [second_twice]) == "mix:2 common:2"
+}
+
 test "a warning that only the common copy has isn't reported" {
   own = channel([0, 0])
   expect places(own, [own.replace("AB_00031001", "AB_00031002")]) == ""

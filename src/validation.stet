@@ -119,6 +119,7 @@ fn problems_in(mix: Survey, table: TrackTable?) -> List<Problem> {
   schedules = channel_timing.schedules(catalog)
 
   as_read = catalog.definitions.flat_map(definition => definition.problems)
+  unknown_names = catalog.definitions.flat_map(definition => definition.unknown_names)
   missing = references.missing(catalog, table)
   circles = nesting.problems()
   containment = Containment(catalog, nesting)
@@ -128,7 +129,8 @@ fn problems_in(mix: Survey, table: TrackTable?) -> List<Problem> {
   var problems = List<Problem>()
   problems.extend(mix.strays)
   problems.extend(as_read)
-  problems.extend(catalog.unknown_names)
+  problems.extend(unknown_names)
+  problems.extend(catalog.copy_problems)
   problems.extend(catalog.conflicts)
   problems.extend(missing)
   problems.extend(circles)
@@ -149,6 +151,9 @@ fn problems_in(mix: Survey, table: TrackTable?) -> List<Problem> {
   prove every definition in catalog.definitions { has_all(as_read, definition.problems) }
   prove has_all(problems, catalog.conflicts)
   prove every definition in catalog.definitions { has_all(problems, definition.problems) }
+  prove every definition in catalog.definitions { has_all(unknown_names, definition.unknown_names) }
+  prove every definition in catalog.definitions { has_all(problems, definition.unknown_names) }
+  prove has_all(problems, catalog.copy_problems)
   prove reports_missing(problems, catalog.definitions)
   prove reports_circles(problems, nesting, catalog.definitions)
   prove reports_channels(problems, catalog)
