@@ -101,9 +101,9 @@ pub fn Key.is_common(self) -> Bool {
 pub fn Definition.targets(self, kind: Kind) -> List<Key> {
   claim every key: Key { result.has(key) == (key.kind == kind and @names(key)) }
 
-  @references
-    .filter(link => link.target.kind == kind and not link.is_complement)
-    .map(link => link.target)
+  @references.filter_map(link => {
+    if link.target.kind == kind and not link.is_complement { link.target } else { none }
+  })
 }
 
 // Returns none if the type is unknown, or is one whose blocks aren't read.

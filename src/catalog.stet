@@ -305,6 +305,9 @@ pub fn Catalog.defines(self, key: Key) -> Bool {
   @entries.has(key)
 }
 
+// The position of the ID's first definition.
+pub fn Catalog.position(self, key: Key) -> Size? { @entries.get(key)?.first }
+
 // Returns none if the ID isn't defined, or is ambiguous.
 pub fn Catalog.get(self, key: Key) -> read Definition? {
   from self

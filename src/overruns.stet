@@ -52,7 +52,7 @@ fn channels_of(catalog: Catalog, layouts: Map<Key, Layout>, object: Definition) 
       if is_in_pack(catalog.definitions, pack, channel) { layout.channels.has(channel) }
     }
 
-    channels.add_all(layout.channels)
+    for channel, _ in layout.channels { channels.add(channel) }
   }
 
   spec from_packs = channels

@@ -7,9 +7,23 @@ import ./nesting { Nesting }
 import ./problem { Problem }
 import ./routes { is_settled }
 
+// A pack's position in the catalog. Deep nesting puts millions of packs in the layouts, where their
+// IDs would take several times the memory.
+type PackNumber = Size
+
 // All that's in a pack at any depth, including the pack itself. If some of it is missing, ambiguous
 // or circular, it isn't whole, and nothing is concluded from what it lacks.
-pub data Layout { packs: Set<Key>, channels: Set<Key>, is_whole: Bool }
+pub data Layout {
+  number: PackNumber?,  // None if the pack isn't defined.
+  packs: Set<PackNumber>,
+  is_whole: Bool,
+
+  // Each channel, with the packs that list it directly. Each of those has one place for it, however
+  // often it's reached.
+  channels: Map<Key, List<PackNumber>>,
+}
+
+fn Layout.holds(self, inner: Layout) -> Bool { inner.number is some(number) and @packs.has(number) }
 
 // Whether the path leads down through packs, none of them ambiguous, to the channel at its end.
 pub spec fn is_way_down(all: [Definition], path: [Key]) -> Bool {
@@ -20,11 +34,12 @@ pub spec fn is_way_down(all: [Definition], path: [Key]) -> Bool {
   }
 }
 
-spec fn is_closed(layout: Layout, all: [Definition]) -> Bool {
-  every outer in layout.packs {
+// Whether `packs` has every pack that's in one of them, and the layout has every channel.
+spec fn is_closed(packs: Set<Key>, layout: Layout, all: [Definition]) -> Bool {
+  every outer in packs {
     every inner: Key {
       if is_settled(all, outer) and is_referrer(all, outer, inner) {
-        (inner.kind is not :pack or layout.packs.has(inner))
+        (inner.kind is not :pack or packs.has(inner))
           and (inner.kind is not :channel or layout.channels.has(inner))
       }
     }
@@ -39,18 +54,20 @@ pub spec fn has_the_channels_of(layout: Layout, all: [Definition], pack: Key) ->
   }
 }
 
-proof fn way_down_stays_inside(layout: Layout, all: [Definition], path: [Key], step: Int) {
-  require is_closed(layout, all), is_way_down(all, path), layout.packs.has(path[0])
+proof fn way_down_stays_inside(
+  packs: Set<Key>,
+  layout: Layout,
+  all: [Definition],
+  path: [Key],
+  step: Int,
+) {
+  require is_closed(packs, layout, all), is_way_down(all, path), packs.has(path[0])
   require 0 <= step < path.size
-  claim if step < path.size - 1 {
-    layout.packs.has(path[step])
-  } else {
-    layout.channels.has(path[step])
-  }
+  claim if step < path.size - 1 { packs.has(path[step]) } else { layout.channels.has(path[step]) }
 
   decreases step
 
-  if step > 0 { way_down_stays_inside(layout, all, path, step - 1) }
+  if step > 0 { way_down_stays_inside(packs, layout, all, path, step - 1) }
 }
 
 fn contents_of(catalog: Catalog, pack: Key, kind: Kind) -> List<Key> {
@@ -64,30 +81,54 @@ fn contents_of(catalog: Catalog, pack: Key, kind: Kind) -> List<Key> {
   chain.look_up(catalog, pack).targets(kind) catch _ { [] }  // That has its own error.
 }
 
+fn Layout.add_pack(edit self, number: PackNumber, channels: [Key]) {
+  claim every channel: Key {
+    if channels.has(channel) or (old @channels).has(channel) { @channels.has(channel) }
+  }
+
+  @packs.add(number)
+  for channel in channels {
+    edit listed_by = @channels.get_or_insert(channel, [])
+    if listed_by.last() != number { listed_by.push(number) }
+  }
+}
+
 fn layout_of(catalog: Catalog, nesting: Nesting, pack: Key) -> Layout {
   claim has_the_channels_of(result, catalog.definitions, pack)
 
   packs = graph.reachable([pack], key => contents_of(catalog, key, :pack))
-  channels = Set.of(packs.keys().flat_map(key => contents_of(catalog, key, :channel)))
-  is_whole = packs.all(key => catalog.get(key) is not none and not nesting.circular.has(key))
-    and channels.all(key => catalog.get(key) is not none)
+  var layout = Layout {
+    number: catalog.position(pack),
+    packs: Set(),
+    is_whole: false,
+    channels: Map(),
+  }
+
+  layout.packs.reserve(packs.size)
+  for key in packs {
+    number = catalog.position(key) else continue  // A missing pack holds nothing.
+    layout.add_pack(number, contents_of(catalog, key, :channel))
+  }
+
+  layout.channels.shrink_to_fit()  // Thousands of layouts may be kept at once.
+  layout.is_whole = packs.all(key => catalog.get(key) is not none and not nesting.circular.has(key))
+    and layout.channels.all((key, _) => catalog.get(key) is not none)
   prove every outer in packs { contents_of(catalog, outer, :channel) returns _ }
   prove every outer in packs {
-    every inner in contents_of(catalog, outer, :channel) { channels.has(inner) }
+    every inner in contents_of(catalog, outer, :channel) { layout.channels.has(inner) }
   }
 
   prove every outer in packs {
     every inner in contents_of(catalog, outer, :pack) { packs.has(inner) }
   }
 
-  layout = Layout { packs, channels, is_whole }
-  prove is_closed(layout, catalog.definitions)
+  prove is_closed(packs, layout, catalog.definitions)
   prove every path: List<Key> {
     if is_way_down(catalog.definitions, path) and path[0] == pack {
       layout.channels.has(path[path.size - 1])
     }
   } by {
-    way_down_stays_inside(layout, catalog.definitions, path, path.size - 1)
+    way_down_stays_inside(packs, layout, catalog.definitions, path, path.size - 1)
   }
 
   layout
@@ -158,100 +199,70 @@ fn check_track(
   }
 }
 
-// For each channel of a pack, the packs in its layout that list the channel directly. Each of those
-// has one place for it, however often it's reached.
-type Listers = Map<Key, List<Key>>
-
-// The listers of each pack that an object names.
-fn all_listers(catalog: Catalog, layouts: Map<Key, Layout>) -> Map<Key, Listers> {
-  var found = Map<Key, Listers>()
-  for outer, layout in layouts {
-    if catalog.referrers(outer, :object).is_empty() { continue }
-    edit listers = found.get_or_insert(outer, Listers())
-    for pack in layout.packs {
-      for channel in Set.of(contents_of(catalog, pack, :channel)) {
-        listers.get_or_insert(channel, []).push(pack)
-      }
-    }
-  }
-
-  found
-}
-
-fn listers_in(listers: Map<Key, Listers>, pack: Key) -> read Listers {
-  from listers
-
-  listers.get(pack) else panic("each pack that an object names has its listers")
-}
-
 // An object may name a pack several times, and then has each of its places as often.
-fn room_in(listers: Map<Key, Listers>, packs: [Key]) -> Map<Key, Int> {
+fn room_in(layouts: Map<Key, Layout>, packs: [Key]) -> Map<Key, Int> {
   var room = Map<Key, Int>()
   for pack in packs {
-    for channel, inner in listers_in(listers, pack) {
-      for _ in inner { room.increment(channel) }
+    for channel, listed_by in layout_in(layouts, pack).channels {
+      for _ in listed_by { room.increment(channel) }
     }
   }
 
   room
 }
 
-// A channel of a pack.
-data Place { pack: Key, channel: Key }
+// What a track fills. `pack` lists the channel directly, and is or is nested in `outer`, which is
+// one that the object names.
+data Place { outer: Key, pack: PackNumber, channel: Key }
 
-// An object's references to tracks, by the place that each track says it has.
-type Members = Map<Place, List<Reference>>
+// The pack that a track names, and the channel that it carries. Several places may suit it.
+data Request { pack: Key, channel: Key }
 
-// The packs in `outer` whose place a track may fill: the one that it names, and those nested in
-// that. If they lack its channel, which has its own error, it may fill any.
-fn packs_open_to(
-  layouts: Map<Key, Layout>,
-  listers: Map<Key, Listers>,
-  outer: Key,
-  wanted: Place,
-) -> List<Key> {
-  if not layout_in(layouts, outer).packs.has(wanted.pack) { return [] }
-  all = listers_in(listers, outer).get(wanted.channel) else return []
-  own = layout_in(layouts, wanted.pack)
-  if own.channels.has(wanted.channel) { all.filter(pack => own.packs.has(pack)) } else { all }
+// An object's references to tracks, by what each track asks for.
+type Requests = Map<Request, List<Reference>>
+
+// The packs in `outer` whose place for `channel` a track may fill: `own`, which is the one that it
+// names, and those nested in that. If they lack its channel, which has its own error, it may fill
+// any.
+fn packs_open_to(outer: Layout, own: Layout, channel: Key) -> List<PackNumber> {
+  if not outer.holds(own) { return [] }
+  all = outer.channels.get(channel) else return []
+  if own.channels.has(channel) { all.filter(pack => own.packs.has(pack)) } else { all }
 }
 
 data Edge { from: Int, to: Int, room: Int }
 
-// Returns how many of each group of members find a place in `packs`, when as many as can be do.
-// Counting isn't enough, since a member of a nested pack may go in any pack that holds that one.
-fn placed_counts(
-  layouts: Map<Key, Layout>,
-  listers: Map<Key, Listers>,
-  packs: [Key],
-  members: Members,
-) -> List<u32> {
-  var copies = Map<Key, Int>(), holders = Map<Key, List<Key>>()
+// Returns how many of each request's tracks find a place in `packs`, when as many as can be placed
+// are. Counting isn't enough, since different requests may compete for a place. A pack may be
+// nested in several of the object's packs, and may itself nest several that list the same channel.
+fn placed_counts(layouts: Map<Key, Layout>, packs: [Key], requests: Requests) -> List<u32> {
+  var copies = Map<Key, Int>(), packs_with = Map<Key, List<Key>>()
   for pack in packs { copies.increment(pack) }
   for pack, _ in copies {
-    for channel in layout_in(layouts, pack).channels {
-      holders.get_or_insert(channel, []).push(pack)
+    for channel, _ in layout_in(layouts, pack).channels {
+      packs_with.get_or_insert(channel, []).push(pack)
     }
   }
 
-  // Tracks flow from the source to their group, then to a place, and on to the sink.
-  sizes = members.map((_, links) => links.size)
+  // Tracks flow from the source to their request, then to a place, and on to the sink.
+  sizes = requests.map((_, links) => links.size)
   (source, sink) = (sizes.size, sizes.size + 1)
   var edges =
-    List.filled_by(sizes.size, group => Edge { from: source, to: group, room: sizes[group] })
-  var nodes = Map<(Key, Place), Int>()
-  for group, wanted in members.keys() {
-    for outer in holders.get(wanted.channel) else panic("a member's channel is in a pack") {
-      for pack in packs_open_to(layouts, listers, outer, wanted) {
-        place = (outer, Place { pack, channel: wanted.channel })
-        room = copies.get(outer) else panic("each holder was counted")
+    List.filled_by(sizes.size, index => Edge { from: source, to: index, room: sizes[index] })
+  var nodes = Map<Place, Int>()
+  for index, wanted in requests.keys() {
+    own = layout_in(layouts, wanted.pack)
+    for outer in packs_with.get(wanted.channel) else panic("a requested channel is in a pack") {
+      for pack in packs_open_to(layout_in(layouts, outer), own, wanted.channel) {
+        place = Place { outer, pack, channel: wanted.channel }
+        room = copies.get(outer) else panic("each pack was counted")
         node = nodes.get(place) else (sink + 1 + nodes.size)
         if not nodes.has(place) {
           nodes[place] = node
           edges.push(Edge { from: node, to: sink, room })
         }
 
-        edges.push(Edge { from: group, to: node, room })
+        edges.push(Edge { from: index, to: node, room })
       }
     }
   }
@@ -260,22 +271,21 @@ fn placed_counts(
     else panic("an object has under 2^30 pairs of a track and a place")
   capacities =
     edges.map(edge => u32.of(edge.room) else panic("an object has under 2^32 references"))
-  network.max_flow(source, sink, capacities).edge_flows[..members.size]
+  network.max_flow(source, sink, capacities).edge_flows[..requests.size]
 }
 
 fn unplaced_errors(
   layouts: Map<Key, Layout>,
-  listers: Map<Key, Listers>,
   object: Definition,
-  members: Members,
+  requests: Requests,
 ) -> List<Problem> {
-  counts = placed_counts(layouts, listers, object.targets(:pack), members)
+  counts = placed_counts(layouts, object.targets(:pack), requests)
   var found = List<Problem>()
-  for group, place in members.keys() {
-    for number, Reference { target, at, .. } in members[place] {
-      if number < counts[group] { continue }
+  for index, request in requests.keys() {
+    for number, Reference { target, at, .. } in requests[request] {
+      if number < counts[index] { continue }
       found.push(
-        at.error("{target.id} belongs to {place.pack.id}, for which {object.key.id} has no place")
+        at.error("{target.id} belongs to {request.pack.id}, for which {object.key.id} has no place")
       )
     }
   }
@@ -287,7 +297,6 @@ fn unplaced_errors(
 fn check_object(
   catalog: Catalog,
   layouts: Map<Key, Layout>,
-  listers: Map<Key, Listers>,
   object: Definition,
   edit problems: List<Problem>,
 ) {
@@ -295,8 +304,8 @@ fn check_object(
   packs = object.targets(:pack)
   if not packs.all(pack => layout_in(layouts, pack).is_whole) { return }
 
-  room = room_in(listers, packs)
-  var filled = Map<Key, Int>(), members = Members(), seen = Set<Key>()
+  room = room_in(layouts, packs)
+  var filled = Map<Key, Int>(), requests = Requests(), seen = Set<Key>()
   var knows_all_tracks = true
   for link in object.references {
     Reference { target: track, at, .. } = link
@@ -319,11 +328,11 @@ fn check_object(
       )
     } else if catalog.get(track)?.targets(:pack) is some([pack])
         and layout_in(layouts, pack).is_whole {
-      members.get_or_insert(Place { pack, channel }, []).push(link)
+      requests.get_or_insert(Request { pack, channel }, []).push(link)
     }
   }
 
-  problems.append(unplaced_errors(layouts, listers, object, members))
+  problems.append(unplaced_errors(layouts, object, requests))
 
   if knows_all_tracks and unfilled_error(object, room, filled) is some(problem) {
     problems.push(problem)
@@ -349,13 +358,12 @@ fn unfilled_error(object: Definition, room: Map<Key, Int>, filled: Map<Key, Int>
 }
 
 pub fn problems(catalog: Catalog, layouts: Map<Key, Layout>) -> List<Problem> {
-  listers = all_listers(catalog, layouts)
   var found = List<Problem>()
   for definition in catalog.definitions {
     match definition.key.kind {
       :pack => check_pack(catalog, definition, edit found)
       :track => check_track(catalog, layouts, definition, edit found)
-      :object => check_object(catalog, layouts, listers, definition, edit found)
+      :object => check_object(catalog, layouts, definition, edit found)
       :programme | :content | :channel | :stream | :track_format => {}
     }
   }
