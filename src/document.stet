@@ -1,5 +1,5 @@
 // Reads the definitions in an ADM file. Their references aren't followed here.
-import ./adm { Definition, Key, Kind, Reference, are_from, block_id_form }
+import ./adm { Definition, Key, Kind, Reference, are_from, block_id_form, hide_no_time }
 import ./block { Block }
 import ./encoding
 import ./format_type
@@ -16,7 +16,7 @@ pub data Document {
 }
 
 pub spec fn are_read_from(definitions: [Definition], source: Source) -> Bool {
-  are_from(definitions, source) and every definition in definitions { definition.hides_no_time() }
+  are_from(definitions, source) and hide_no_time(definitions)
 }
 
 // Valid elements that are outside the core, and so are passed over without a warning.

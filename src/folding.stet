@@ -1,6 +1,6 @@
 // Puts alike problems on one line.
-import ./likeness { Likeness }
 import ./problem { Problem }
+import ./problem_kind { ProblemKind }
 
 // A line prints the problem whose position is `first`, and counts `others` that are like it.
 pub data Line { first: Size, others: Int = 0 }
@@ -13,7 +13,7 @@ pub fn unfolded(problems: [Problem]) -> List<Line> {
 }
 
 // Whether the lines are in order, and each has the first of a kind and the number of the rest.
-spec fn are_firsts(lines: [Line], kinds: [Likeness]) -> Bool {
+spec fn are_firsts(lines: [Line], kinds: [ProblemKind]) -> Bool {
   every i, line in lines {
     line.first < kinds.size
       and (every at in 0..line.first { kinds[at] != kinds[line.first] })
@@ -23,7 +23,7 @@ spec fn are_firsts(lines: [Line], kinds: [Likeness]) -> Bool {
 }
 
 // Whether each problem has exactly one line of its kind.
-spec fn has_one_line_each(lines: [Line], kinds: [Likeness]) -> Bool {
+spec fn has_one_line_each(lines: [Line], kinds: [ProblemKind]) -> Bool {
   (every kind in kinds {
     any line in lines { kinds.get(line.first) == kind }
   })
@@ -32,11 +32,11 @@ spec fn has_one_line_each(lines: [Line], kinds: [Likeness]) -> Bool {
     }
 }
 
-fn lines_for(kinds: [Likeness]) -> List<Line> {
+fn lines_for(kinds: [ProblemKind]) -> List<Line> {
   claim are_firsts(result, kinds) and has_one_line_each(result, kinds)
   claim result.sum(line => 1 + line.others) == kinds.size
 
-  var lines = List<Line>(), places = Map<Likeness, Size>()
+  var lines = List<Line>(), places = Map<ProblemKind, Size>()
   for at, kind in kinds {
     invariant every known, place in places {
       place < lines.size and lines[place].first < at and kinds[lines[place].first] == known
@@ -60,7 +60,7 @@ fn lines_for(kinds: [Likeness]) -> List<Line> {
 
 pub fn folded(problems: [Problem]) -> List<Line> {
   claim every line in result { line.first < problems.size }
-  claim are_firsts(result, likenesses(problems)) and has_one_line_each(result, likenesses(problems))
+  claim are_firsts(result, kinds_of(problems)) and has_one_line_each(result, kinds_of(problems))
 
   // Whatever is taken to be alike, no problem is lost or counted twice.
   claim result.sum(line => 1 + line.others) == problems.size
@@ -80,10 +80,10 @@ pub fn folded(problems: [Problem]) -> List<Line> {
     }
   }
 
-  lines_for(likenesses(problems))
+  lines_for(kinds_of(problems))
 }
 
-fn likenesses(problems: [Problem]) -> List<Likeness> {
+fn kinds_of(problems: [Problem]) -> List<ProblemKind> {
   claim result.size == problems.size
   claim every at, problem in problems {
     result[at].source == problem.at.source
@@ -91,5 +91,5 @@ fn likenesses(problems: [Problem]) -> List<Likeness> {
       and result[at].lone == if problem.stands_alone { some(problem) } else { none }
   }
 
-  problems.map(problem => Likeness.of(problem))
+  problems.map(problem => ProblemKind.of(problem))
 }

@@ -1,6 +1,6 @@
 // Joins and compares the periods in which UIDs are in use. Times are replaced by their ranks, since
 // thousands of UIDs make millions of pairs, and comparing two fractions is slow.
-import ./seconds { Seconds, is_before }
+import ./seconds { Seconds, is_before, order_is_transitive }
 
 // A period with no end goes on forever.
 pub data Period { start: Seconds, end: Seconds? }
@@ -57,10 +57,6 @@ pub spec fn Scale.shows(self, stretches: [Stretch], periods: [Period]) -> Bool {
   }
 }
 
-proof fn times_are_ordered(a: Seconds, b: Seconds, c: Seconds) {
-  claim if is_before(a, c) { is_before(a, b) or is_before(b, c) }
-}
-
 // No proof covers the order that the sort gives, so it's checked.
 fn rises(times: [Seconds]) -> Bool {
   claim if result { are_in_order(times) }
@@ -95,7 +91,7 @@ fn Scale.rank(self, time: Seconds) -> Size {
     middle = (low + high) / 2
     if @times[middle].compare(time) < 0 {
       prove every i in 0..middle { is_before(@times[i], time) } by {
-        times_are_ordered(@times[middle], @times[i], time)
+        order_is_transitive(@times[i], @times[middle], time)
       }
 
       low = middle + 1
@@ -198,8 +194,8 @@ proof fn overlap_is_at_a_start(ones: [Period], others: [Period], time: Seconds) 
   one = ones.first_where(period => period.holds(time)) else return
   other = others.first_where(period => period.holds(time)) else return
   later = if is_before(one.start, other.start) { other } else { one }
-  if one.end is some(end) { times_are_ordered(time, later.start, end) }
-  if other.end is some(end) { times_are_ordered(time, later.start, end) }
+  if one.end is some(end) { order_is_transitive(later.start, time, end) }
+  if other.end is some(end) { order_is_transitive(later.start, time, end) }
   prove one.holds(later.start) and other.holds(later.start)
 }
 

@@ -108,17 +108,6 @@ proof fn touching_spans_end_in_order(spans: [Span], first: Int, second: Int) {
   }
 }
 
-// A correct mix is never refused: blocks that each start where the one before ends all pass.
-pub proof fn touching_spans_pass(spans: [Span], later: Int) {
-  require touch_until(spans, spans.size), 1 <= later < spans.size
-  claim seams(spans)[later - 1].fit is :touch
-
-  last = seams(spans)[later - 1].earlier
-  touching_spans_end_in_order(spans, last, later - 1)
-  order_is_transitive(spans[last].end, spans[later - 1].end, spans[later].start)
-  order_is_transitive(spans[later].start, spans[later - 1].end, spans[last].end)
-}
-
 // Whether these are the seams of the spans, as `seams` finds them.
 pub spec fn are_seams_of(found: [Seam], spans: [Span]) -> Bool {
   found.size == max(spans.size - 1, 0)
@@ -136,6 +125,7 @@ pub proof fn first_misfit_is_found(found: [Seam], spans: [Span], later: Int) {
   sameness_is_transitive(spans[later - 1].end, spans[last].end, spans[later].start)
 }
 
+// Blocks that each start where the one before ends all pass, and no others do.
 pub proof fn seams_touch_just_if_spans_do(found: [Seam], spans: [Span], count: Int) {
   require are_seams_of(found, spans), 0 <= count <= spans.size
   claim touch_until(spans, count) == every i in 0..count - 1 { found[i].fit is :touch }

@@ -3,8 +3,8 @@ import ./adm { Kind, block_id_form, has_form }
 import ./problem { Problem, Severity, Source }
 import ./timecode
 
-// Two problems are alike if their likenesses are equal.
-pub data Likeness {
+// Two problems are alike if they're of the same kind.
+pub data ProblemKind {
   source: Source,
   severity: Severity,
   wording: List<u8>,
@@ -44,8 +44,8 @@ fn wording_of(message: Str) -> List<u8> {
   wording
 }
 
-pub fn Likeness.of(problem: Problem) -> Likeness {
-  Likeness {
+pub fn ProblemKind.of(problem: Problem) -> ProblemKind {
+  ProblemKind {
     source: problem.at.source,
     severity: problem.severity,
     wording: wording_of(problem.message),

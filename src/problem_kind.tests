@@ -3,7 +3,7 @@ import ./problem { Location }
 const start = Location { source: :mix, line: 1, column: 1 }
 
 fn are_alike(one: Str, other: Str) -> Bool {
-  Likeness.of(start.error(one)) == Likeness.of(start.error(other))
+  ProblemKind.of(start.error(one)) == ProblemKind.of(start.error(other))
 }
 
 test are_alike {
@@ -72,7 +72,7 @@ test "the file and the severity count, and the place only if a problem stands al
   other: Problem,
 ) {
   twin = Problem { ..other, message: one.message }
-  expect (Likeness.of(one) == Likeness.of(twin))
+  expect (ProblemKind.of(one) == ProblemKind.of(twin))
     == if one.stands_alone or twin.stands_alone {
       one == twin
     } else {
