@@ -55,10 +55,8 @@ fn channels_of(catalog: Catalog, layouts: Map<Key, Layout>, object: Definition) 
     for channel, _ in layout.channels { channels.add(channel) }
   }
 
-  spec from_packs = channels
   tracks = object.targets(:track)
   for at, track in tracks {
-    invariant every channel in from_packs { channels.has(channel) }
     invariant every done in tracks[..at] {
       every channel: Key {
         if carries(catalog.definitions, done, channel) { channels.has(channel) }

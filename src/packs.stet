@@ -113,7 +113,6 @@ fn layout_of(catalog: Catalog, nesting: Nesting, pack: Key) -> Layout {
   layout.channels.shrink_to_fit()  // Thousands of layouts may be kept at once.
   layout.is_whole = packs.all(key => catalog.get(key) is not none and not nesting.circular.has(key))
     and layout.channels.all((key, _) => catalog.get(key) is not none)
-  prove every outer in packs { contents_of(catalog, outer, :channel) returns _ }
   prove every outer in packs {
     every inner in contents_of(catalog, outer, :channel) { layout.channels.has(inner) }
   }

@@ -67,6 +67,7 @@ proof fn clean_catalog_is_sound(
     circle_is_kept(kept.definitions, mix + common, path, path.size - 1)
   }
 
+  // The catalog's own definition of each channel is the twin whose blocks were checked.
   prove every channel in mix {
     if channel.key.kind is :channel {
       kept.get(channel.key) is some(twin) and twin.is_like(channel) and all_touch(twin.blocks)

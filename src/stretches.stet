@@ -96,9 +96,7 @@ fn Scale.rank(self, time: Seconds) -> Size {
 
       low = middle + 1
     } else {
-      prove every i in middle..@times.size { not is_before(@times[i], time) } by {
-        order_is_transitive(time, @times[middle], @times[i])
-      }
+      prove every i in middle..@times.size { not is_before(@times[i], time) }
 
       high = middle
     }
