@@ -44,6 +44,11 @@ test "copies that each define a different block twice both get their error" {
   expect places(first_twice, [second_twice]) == "mix:2 common:2"
 }
 
+test "text that's quoted from a file can't make two errors count as one" {
+  own = define("AO_1001 ATU_000000FF AP_000110FF", "start='x defined on line 1'")
+  expect places(own, [own.replace("line 1", "line 2")]) == "mix:1 common:1"
+}
+
 test "a warning that only the common copy has isn't reported" {
   own = channel([0, 0])
   expect places(own, [own.replace("AB_00031001", "AB_00031002")]) == ""
